@@ -1,0 +1,44 @@
+// Finds the places where the next crack may start.
+import math { pi }
+import ./glaze { Glaze }
+import ./lattice { Node, bowl_radius, cell_at, is_on_bowl, node_count, place_of }
+import ./tip { Tip }
+import ./vector { Vector, polar }
+
+// A branch keeps this far from where lines already join, or it would look as if they had crossed.
+const junction_gap = 3.0
+
+// The first crack runs inward from the rim.
+pub fn rim_starts() -> List<Tip> {
+  var starts = List<Tip>()
+  for node in 0..node_count {
+    place = place_of(node)
+    if not is_on_bowl(node) and place.length() < F64(bowl_radius + 1) {
+      starts.push(Tip(node, place, place.angle() + pi))
+    }
+  }
+
+  starts
+}
+
+// A branch leaves its line squarely, on either side. `passes` has the tip as it was at each node.
+pub fn branch_starts(passes: Map<Node, Tip>, junctions: [Vector]) -> List<Tip> {
+  var starts = List<Tip>()
+  for node, pass in passes {
+    if not is_on_bowl(node) { continue }
+    if junctions.any(junction => junction.distance_to(pass.mark()) < junction_gap) { continue }
+    for turn in [-pi / 2.0, pi / 2.0] { starts.push(Tip(node, pass.mark(), pass.heading + turn)) }
+  }
+
+  starts
+}
+
+// A start is offered if it has the tension to get going, and leads where there's still work to do.
+pub fn is_worth_offering(start: Tip, glaze: Glaze, is_shared: [Bool]) -> Bool {
+  start.first_run(glaze) is some(place) and is_shared[cell_at(place)]
+}
+
+// Measuring from a little way along each start picks the side of the line that the aim is on.
+pub fn nearest(starts: [Tip], aim: Vector) -> Tip? {
+  starts.min_by(start => (start.place + polar(1.0, start.heading)).distance_to(aim))
+}

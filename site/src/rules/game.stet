@@ -1,0 +1,120 @@
+// One bowl in play, from its first crack until every flower has an island.
+import ./branches
+import ./design { Design }
+import ./glaze { Ending, Glaze }
+import ./islands { has_own_island, survey }
+import ./lattice { Cell, Node, Step }
+import ./tip { Steering, Tip, stride }
+import ./vector { Vector }
+
+pub type Phase = aiming | running | finished | spent
+
+pub data End { place: Vector, ending: Ending }
+
+pub type Game {
+  pub readonly design: Design,
+  pub readonly glaze: Glaze,
+  pub readonly hearts: List<Cell>,
+
+  // For each flower, whether it has an island of its own.
+  pub readonly is_alone: List<Bool>,
+  pub readonly ends: List<End> = [],
+
+  // The running tip, or the one that ran last.
+  pub readonly tip: Tip? = none,
+
+  // The tip as it was when a crack first reached each node.
+  passes: Map<Node, Tip> = Map(),
+  junctions: List<Vector> = [],
+  starts: List<Tip> = [],
+  spare_seconds: F64 = 0.0,
+}
+  // Between cracks, a flower counts as separated exactly when no stretch of glaze joins it to
+  // another.
+  claim @is_alone.size == @hearts.size
+  claim if @glaze.tip is none {
+    every i in 0..@hearts.size { @is_alone[i] == has_own_island(@glaze.steps, @hearts, i) }
+  }
+
+pub fn Game.new(take design: Design) -> Game {
+  hearts = design.flowers.map(flower => flower.heart())
+  glaze = Glaze(design.cooled())
+  found = survey(glaze.steps, hearts)
+  var starts = branches.rim_starts()
+  starts.retain(start => branches.is_worth_offering(start, glaze, found.is_shared))
+  Game { design, glaze, hearts, is_alone: found.is_alone, starts }
+}
+
+pub fn Game.phase(self) -> Phase {
+  // The bowl is finished exactly when the last crack has ended, and every flower has an island.
+  spec are_all_alone = every i in 0..@hearts.size { has_own_island(@glaze.steps, @hearts, i) }
+  claim (result == :finished) == (@glaze.tip is none and are_all_alone)
+
+  if @glaze.tip is not none { return :running }
+  if @is_alone.all(is_alone => is_alone) { return :finished }
+  if @starts.is_empty() { :spent } else { :aiming }
+}
+
+pub fn Game.alone_count(self) -> Int { @is_alone.count(is_alone => is_alone) }
+
+// The crack that `start` would begin for this aim.
+pub fn Game.start_near(self, aim: Vector) -> Tip? { branches.nearest(@starts, aim) }
+
+// Returns false if no crack can start now.
+pub fn Game.start(edit self, aim: Vector) -> Bool {
+  tip = @start_near(aim) else return false
+  if not @glaze.start_crack(tip.node) { return false }
+  _ = @passes.get_or_insert(tip.node, tip)
+  @junctions.push(tip.place)
+  @tip = tip
+  @starts = []
+  @spare_seconds = 0.0
+  true
+}
+
+// Runs the crack for this long. Returns how it ended, if it did.
+pub fn Game.run(edit self, seconds: F64, steering: Steering) -> Ending? {
+  claim @glaze.tension.is_at_most(old @glaze.tension)
+
+  if @glaze.tip is none { return none }
+  var tip = @tip else panic("a running crack has a tip")
+  var ending: Ending? = none
+  @spare_seconds += seconds
+  while ending is none and @spare_seconds >= stride / tip.speed(@glaze) {
+    invariant (ending is none) == (@glaze.tip is not none)
+    invariant @glaze.tension.is_at_most(old @glaze.tension)
+
+    @spare_seconds -= stride / tip.speed(@glaze)
+    ending = tip.creep(edit @glaze, steering, pass => _ = @passes.get_or_insert(pass.node, pass))
+  }
+
+  @tip = tip
+  how = try ending
+  found = survey(@glaze.steps, @hearts)
+  @is_alone = found.is_alone
+  @end_crack(tip.node, how, found.is_shared)
+  how
+}
+
+fn Game.end_crack(edit self, node: Node, ending: Ending, is_shared: [Bool]) {
+  place = @mark_at(node)
+  @ends.push(End { place, ending })
+  if ending != :stalled { @junctions.push(place) }
+  starts = branches.branch_starts(@passes, @junctions)
+  @starts = starts.filter(start => branches.is_worth_offering(start, @glaze, is_shared))
+}
+
+fn Game.mark_at(self, node: Node) -> Vector {
+  @passes.get(node)?.mark() else panic("a crack has passed every node that's drawn")
+}
+
+// Each crack as a line to draw.
+pub fn Game.lines(self) -> List<List<Vector>> {
+  var lines = List<List<Vector>>()
+  for step in @glaze.steps {
+    if step.crack == lines.size { lines.push([@mark_at(step.from)]) }
+    lines[step.crack].push(@mark_at(step.to))
+  }
+
+  lines
+}

@@ -1,0 +1,76 @@
+import ./design { Flower, Patch }
+import ./vector { xy }
+
+fn flower(x: F64, y: F64) -> Flower { Flower { place: xy(x, y), radius: 9.0 } }
+
+const three = Design { flowers: [flower(0.0, -40.0), flower(-35.0, 35.0), flower(35.0, 35.0)] }
+const west = xy(-70.0, 0.0)
+
+fn crack(edit game: Game, aim: Vector) -> Ending? {
+  expect game.start(aim)
+  game.run(60.0, :straight)
+}
+
+test "a crack and a branch give three flowers their islands" {
+  var game = Game(three)
+  expect game.phase() == :aiming and game.alone_count() == 0
+  expect crack(edit game, west) == :met_rim
+  expect game.is_alone == [true, false, false] and game.phase() == :aiming
+  expect crack(edit game, xy(0.0, 10.0)) == :met_rim
+  expect game.alone_count() == 3 and game.phase() == :finished
+  expect not game.start(west)
+}
+
+test "no second crack starts while one is running" {
+  var game = Game(three)
+  expect game.start(west) and game.run(1.0, :straight) is none
+  expect game.phase() == :running and not game.start(xy(-70.0, 10.0))
+  expect game.glaze.crack_count == 1
+}
+
+test "a crack stalls at a flower, and a branch can carry on from it" {
+  var game = Game(three)
+  expect crack(edit game, xy(0.0, -70.0)) == :stalled
+  expect game.ends[0].place.distance_to(xy(0.0, -50.0)) < 1.5 and game.alone_count() == 0
+  expect crack(edit game, xy(10.0, -60.0)) == :met_rim
+}
+
+test "a branch leaves squarely, on the side of the aim" {
+  var game = Game(Design { flowers: three.flowers + [flower(40.0, -40.0)] })
+  _ = crack(edit game, west)
+  for y in [-12.0, 12.0] {
+    start = game.start_near(xy(20.0, y)) else panic("there's no start")
+    expect start.place.distance_to(xy(20.0, 0.0)) < 1.0
+    expect start.heading.sin().is_near(y.sign(), 0.01)
+  }
+}
+
+test "no branch is offered into a finished island, or straight across from a junction" {
+  var game = Game(Design { flowers: three.flowers + [flower(0.0, 60.0)] })
+  _ = crack(edit game, west)
+  expect game.starts.all(start => start.heading.sin() > 0.0)
+
+  game = Game(Design { flowers: three.flowers + [flower(40.0, -40.0)] })
+  _ = crack(edit game, west)
+  _ = crack(edit game, xy(0.0, 10.0))
+  expect game.start_near(xy(0.0, -10.0)) is some(start) and start.place.length() > 2.0
+}
+
+test "the bowl is spent when no line has the tension for a branch" {
+  var game = Game(Design {
+    ..three,
+    tension: 0.0,
+    patches: [Patch { place: xy(-80.0, 0.0), radius: 7.0, change: 255.0 }],
+  })
+
+  expect crack(edit game, west) == :stalled
+  expect game.phase() == :spent
+}
+
+test "a crack takes the same path at any frame rate" {
+  var slow = Game(three), fast = Game(three)
+  expect slow.start(west) and fast.start(west)
+  while slow.run(0.05, :toward(xy(10.0, 12.0))) is none {}
+  while fast.run(0.004, :toward(xy(10.0, 12.0))) is none {}
+  expect slow.lines() == fast.lines()
+}

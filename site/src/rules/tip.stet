@@ -1,0 +1,157 @@
+// How the tip of a crack moves. It travels freely, and the crack follows it along the lattice.
+import math { pi }
+import ./glaze { Ending, Glaze }
+import ./lattice { Node, node_near, place_of, side }
+import ./tension { Losses, bearing_of, toughness }
+import ./vector { Vector, polar, turn_between, xy }
+
+// The tip moves in strides of a fixed length, so that its path doesn't depend on the frame rate.
+pub const stride = 0.25
+
+// A new crack runs straight for this far, to get clear of the line that it came from.
+const straight_run = 4.0
+
+// Turns are in radians for each cell traveled. Close to an old crack, the grain beats the player.
+const sharpest_turn = 0.11
+const grain_pull = 0.36
+
+// Speeds are in cells a second.
+const slowest = 7.0
+const fastest = 52.0
+
+// A crack releases tension this far to each side. It does so a little behind its tip, or it would
+// starve itself.
+const reach = 20.0
+const wake_lag = 2.0
+
+pub type Steering = straight | left | right | toward(Vector)
+
+pub type Tip {
+  pub readonly place: Vector,
+  pub readonly heading: F64,
+  pub readonly node: Node,
+  previous_node: Node,
+  distance_run: F64 = 0.0,
+}
+
+pub fn Tip.new(node: Node, place: Vector, heading: F64) -> Tip {
+  Tip { place, heading, node, previous_node: node }
+}
+
+// How tight the glaze is at the tip, from 0 where it's about to stall, to 1.
+pub fn Tip.tightness(self, glaze: Glaze) -> F64 {
+  spare = Int(glaze.tension.at(@node, bearing_of(@heading))) - toughness
+  F64(max(spare, 0)) / F64(255 - toughness)
+}
+
+pub fn Tip.speed(self, glaze: Glaze) -> F64 {
+  // A crack gathers speed, which gives the player a moment to take hold of it.
+  run_up = min(0.35 + @distance_run / 16.0, 1.0)
+  (slowest + (fastest - slowest) * @tightness(glaze)) * run_up
+}
+
+// Takes one stride, and cracks the glaze as far as that. Returns how the crack ended, if it did.
+pub fn Tip.creep(edit self, edit glaze: Glaze, steering: Steering, on_node: fn(Tip)) -> Ending? {
+  require glaze.tip is not none
+  claim (result is none) == (glaze.tip is not none)
+  claim glaze.tension.is_at_most(old glaze.tension)
+
+  if @distance_run >= straight_run { @heading += (@steer(steering) + @bend(glaze)) * stride }
+  @move_on()
+  while @next_node() is some(node) {
+    ending = glaze.advance(node, bearing_of(@heading))
+    if ending is not some(:stalled) {
+      @enter(node)
+      on_node(self)
+    }
+
+    if ending is not none {
+      for strides in 0..=8 { @release_beside(edit glaze, wake_lag * F64(strides) / 8.0) }
+      return ending
+    }
+  }
+
+  @release_beside(edit glaze, wake_lag)
+  none
+}
+
+// Where a new crack would be after its straight run, or none if it wouldn't get that far.
+pub fn Tip.first_run(self, glaze: Glaze) -> Vector? {
+  var trial = copy self
+  while trial.distance_run < straight_run {
+    trial.move_on()
+    while trial.next_node() is some(node) {
+      if glaze.ending_at(node, bearing_of(@heading)) is not none { return none }
+      trial.enter(node)
+    }
+  }
+
+  trial.place
+}
+
+// Where the crack is drawn as it passes the tip's node. That's kept inside the node's own square,
+// so two drawn lines touch only where their cracks share a node.
+pub fn Tip.mark(self) -> Vector {
+  center = place_of(@node)
+  center + xy((@place.x - center.x).clamp(-0.49, 0.49), (@place.y - center.y).clamp(-0.49, 0.49))
+}
+
+fn Tip.steer(self, steering: Steering) -> F64 {
+  match steering {
+    :straight => 0.0
+    :left => -sharpest_turn
+    :right => sharpest_turn
+    :toward(target) => {
+      // A target that has been passed is let go, or the crack would circle it and end on itself.
+      turn = turn_between(@heading, (target - @place).angle())
+      if turn.abs() > 0.6 * pi or @place.distance_to(target) < 3.0 { return 0.0 }
+      (turn * 0.3).clamp(-sharpest_turn, sharpest_turn)
+    }
+  }
+}
+
+// The tip turns toward the grain, which is what brings it in square to an older crack.
+fn Tip.bend(self, glaze: Glaze) -> F64 {
+  grain = glaze.tension.grain(@node)
+  grain_pull * grain.strength * (2.0 * (grain.angle - @heading)).sin()
+}
+
+fn Tip.move_on(edit self) {
+  @place += polar(stride, @heading)
+  @distance_run += stride
+}
+
+fn Tip.enter(edit self, node: Node) {
+  @previous_node = @node
+  @node = node
+}
+
+// The node that the crack has to reach next to keep up with the tip. A tip that grazes the border
+// of two squares may slip back over it, and the crack doesn't follow it there.
+fn Tip.next_node(self) -> Node? {
+  offset = @place - place_of(@node)
+  across = @node + (if offset.x > 0.0 { 1 } else { -1 })
+  down = @node + (if offset.y > 0.0 { side } else { -side })
+  goes_across = offset.x.abs() > 0.5 and across != @previous_node
+  goes_down = offset.y.abs() > 0.5 and down != @previous_node
+  if goes_across and (not goes_down or offset.x.abs() > offset.y.abs()) { return across }
+  if goes_down { down } else { none }
+}
+
+// Releases tension along a line to each side. An older crack shields the glaze beyond it.
+fn Tip.release_beside(self, edit glaze: Glaze, lag: F64) {
+  claim glaze.tip == old glaze.tip and glaze.tension.is_at_most(old glaze.tension)
+
+  if lag > @distance_run { return }
+  origin = @place - polar(lag, @heading)
+  losses = Losses.beside(@heading)
+  for outward in [polar(1.0, @heading - pi / 2.0), polar(1.0, @heading + pi / 2.0)] {
+    var distance = 0.0
+    while distance < reach {
+      node = node_near(origin + outward * distance)
+      if distance > 1.5 and glaze.is_cracked(node) { break }
+      glaze.release(node, losses, 1.0 - distance / reach)
+      distance += 0.5
+    }
+  }
+}

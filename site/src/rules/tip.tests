@@ -1,0 +1,72 @@
+import ./tension { Tension }
+
+data Run { ending: Ending, tip: Tip, seconds: F64 }
+
+fn run(edit glaze: Glaze, from: Vector, heading: F64, steering: Steering = :straight) -> Run {
+  expect glaze.start_crack(node_near(from))
+  var tip = Tip(node_near(from), from, heading), seconds = 0.0
+  loop {
+    seconds += stride / tip.speed(glaze)
+    if tip.creep(edit glaze, steering, _ => {}) is some(ending) {
+      return Run { ending, tip, seconds }
+    }
+  }
+}
+
+fn even_glaze(stored: u8 = 170) -> Glaze { Glaze(Tension(_ => stored)) }
+
+const west = xy(-80.0, 0.0)
+
+test "a crack that's left alone runs straight across fresh glaze" {
+  var glaze = even_glaze()
+  crossing = run(edit glaze, west, 0.0)
+  expect crossing.ending == :met_rim and crossing.tip.place.distance_to(xy(79.5, 0.0)) < 0.5
+}
+
+test "a crack speeds through tight glaze, and crawls through slack glaze" {
+  var tight = even_glaze(255), slack = even_glaze(60)
+  expect run(edit tight, west, 0.0).seconds.is_near(3.3, 0.2)
+  expect run(edit slack, west, 0.0).seconds.is_near(23.8, 0.3)
+}
+
+test "a crack is steered through its target, and runs on past it" {
+  var glaze = even_glaze()
+  crossing = run(edit glaze, west, 0.0, steering: :toward(xy(0.0, 30.0)))
+  expect crossing.ending == :met_rim and crossing.tip.place.distance_to(xy(58.0, 54.0)) < 3.0
+}
+
+test "left and right are the crack's own" {
+  var one = even_glaze(), other = even_glaze()
+  expect run(edit one, west, 0.0, steering: :left).tip.place.y < -10.0
+  expect run(edit other, west, 0.0, steering: :right).tip.place.y > 10.0
+}
+
+test "a crack releases the glaze beside it, and leaves the rest" {
+  var glaze = even_glaze(200)
+  _ = run(edit glaze, west, 0.0)
+  along = [2.0, 10.0, -10.0, 21.0].map(y => glaze.tension.at(node_near(xy(0.0, y)), 0))
+  expect along[0] < toughness and along[3] == 200
+  expect 95 <= along[1] <= 110 and 95 <= along[2] <= 110
+}
+
+test "a crack shields the glaze beyond it from a later one" {
+  var glaze = even_glaze()
+  _ = run(edit glaze, west, 0.0)
+  before = glaze.tension.average(node_near(xy(5.0, -3.0)))
+  _ = run(edit glaze, xy(0.0, 0.0), pi / 2.0, steering: :left)
+  expect glaze.tension.average(node_near(xy(5.0, -3.0))) == before
+}
+
+test "a crack bends to meet an older one squarely, though it's aimed at a slant" {
+  degrees = each(25, 35, 45, 60, 75)
+  var glaze = even_glaze()
+  _ = run(edit glaze, west, 0.0)
+
+  // This branch only gives the next a place to start. It releases nothing, so it bends nothing.
+  expect glaze.start_crack(node_near(xy(-50.0, 0.0)))
+  while glaze.tip is some(node) { _ = glaze.advance(node + side, 4) }
+
+  meeting = run(edit glaze, xy(-49.6, 45.0), -F64(degrees).to_radians())
+  expect meeting.ending == :met_crack and meeting.tip.place.y.abs() < 1.0
+  expect turn_between(meeting.tip.heading, -pi / 2.0).abs() < 8.0.to_radians()
+}
