@@ -1,0 +1,108 @@
+// The proofs are about the lattice, but the player sees smooth lines. These tests play at random,
+// and hold the drawn lines to the same rules by plain geometry, which knows nothing of the lattice.
+import random
+import ./design { Design, Flower, Patch }
+import ./game { Game }
+import ./tip { Steering }
+import ./vector { Vector, polar }
+
+data Segment { from: Vector, to: Vector }
+
+fn segments_of(game: Game) -> List<Segment> {
+  game.lines().flat_map(line => {
+    List.filled_by(line.size - 1, i => Segment { from: line[i], to: line[i + 1] })
+  })
+}
+
+fn Segment.side_of(self, point: Vector) -> F64 {
+  (@to.x - @from.x) * (point.y - @from.y) - (@to.y - @from.y) * (point.x - @from.x)
+}
+
+fn Segment.crosses(self, other: Segment) -> Bool {
+  @side_of(other.from) * @side_of(other.to) < 0.0
+    and other.side_of(@from) * other.side_of(@to) < 0.0
+}
+
+// Two places are separated if some loop of lines crosses the straight way between them an odd
+// number of times. The rim counts as a single point, since the straight way never crosses it.
+fn are_separated(game: Game, a: Vector, b: Vector) -> Bool {
+  way = Segment { from: a, to: b }
+
+  // Each crack grows from a point that's already known, so one pass gives every point its parity.
+  var is_odd = Map<(u64, u64), Bool>()
+  for i, line in game.lines() {
+    var parity = if i == 0 { false } else { is_odd.get(key_of(line[0])) else panic("a stray line") }
+    is_odd[key_of(line[0])] = parity
+    for j in 1..line.size {
+      if way.crosses(Segment { from: line[j - 1], to: line[j] }) { parity = not parity }
+      if is_odd.get_or_insert(key_of(line[j]), parity) != parity { return true }
+    }
+
+    if game.ends[i].ending == :met_rim and parity { return true }
+  }
+
+  false
+}
+
+fn key_of(point: Vector) -> (u64, u64) { (point.x.bits(), point.y.bits()) }
+
+fn anywhere(edit rng: random.Rng, radius: F64) -> Vector {
+  polar(radius * rng.float().sqrt(), rng.float() * 6.283)
+}
+
+fn random_design(edit rng: random.Rng) -> Design {
+  var flowers = List<Flower>()
+  for _ in 0..2 + rng.below(5) {
+    flowers.push(Flower { place: anywhere(edit rng, 65.0), radius: 5.0 })
+  }
+
+  patch = Patch {
+    place: anywhere(edit rng, 70.0),
+    radius: 30.0,
+    change: rng.float() * 300.0 - 150.0,
+  }
+
+  Design { flowers, tension: 120.0 + 130.0 * rng.float(), patches: [patch] }
+}
+
+fn random_steering(edit rng: random.Rng) -> Steering {
+  match rng.below(5) {
+    0 => :left
+    1 => :right
+    2 => :straight
+    else => :toward(anywhere(edit rng, 90.0))
+  }
+}
+
+fn random_game(seed: Int) -> Game {
+  var rng = random.new(seed)
+  var game = Game(random_design(edit rng))
+  while game.ends.size < 9 and game.start(anywhere(edit rng, 80.0)) {
+    while game.run(rng.float(), random_steering(edit rng)) is none {}
+  }
+
+  game
+}
+
+test "drawn lines never cross, and never enter a flower" {
+  game = random_game(each(0..12))
+  segments = segments_of(game)
+  for i, segment in segments {
+    expect not segments[..i].any(earlier => earlier.crosses(segment))
+    expect game.design.flowers.all(it => it.place.distance_to(segment.to) > it.radius - 0.75)
+  }
+}
+
+test "a flower counts as alone exactly when the drawn lines part it from every other" {
+  game = random_game(each(12..40))
+  for i, flower in game.design.flowers {
+    parted = game.design.flowers.count(other => are_separated(game, flower.place, other.place))
+    expect game.is_alone[i] == (parted == game.design.flowers.size - 1)
+  }
+}
+
+test "the random games have every kind of ending, and flowers both alone and not" {
+  games = List.filled_by(8, i => random_game(12 + i))
+  expect Set.of(games.flat_map(game => game.ends.map(end => end.ending))).size == 3
+  expect Set.of(games.flat_map(game => game.is_alone)).size == 2
+}
