@@ -13,7 +13,7 @@ const straight_run = 4.0
 
 // Turns are in radians for each cell traveled. Close to an old crack, the grain beats the player.
 const sharpest_turn = 0.11
-const grain_pull = 0.36
+const grain_pull = 0.3
 
 // Speeds are in cells a second.
 const slowest = 7.0
@@ -21,7 +21,7 @@ const fastest = 52.0
 
 // A crack releases tension this far to each side. It does so a little behind its tip, or it would
 // starve itself.
-const reach = 20.0
+const reach = 27.0
 const wake_lag = 2.0
 
 pub type Steering = straight | left | right | toward(Vector)

@@ -44,9 +44,9 @@ test "left and right are the crack's own" {
 test "a crack releases the glaze beside it, and leaves the rest" {
   var glaze = even_glaze(200)
   _ = run(edit glaze, west, 0.0)
-  along = [2.0, 10.0, -10.0, 21.0].map(y => glaze.tension.at(node_near(xy(0.0, y)), 0))
+  along = [2.0, 10.0, -10.0, 28.0].map(y => glaze.tension.at(node_near(xy(0.0, y)), 0))
   expect along[0] < toughness and along[3] == 200
-  expect 95 <= along[1] <= 110 and 95 <= along[2] <= 110
+  expect 73 <= along[1] <= 88 and 73 <= along[2] <= 88
 }
 
 test "a crack shields the glaze beyond it from a later one" {
