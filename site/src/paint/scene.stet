@@ -1,0 +1,58 @@
+// Puts the whole picture together, and keeps what's needed to animate it.
+import browser
+import ../bowls { Bowl }
+import ../rules/game { Game }
+import ../rules/vector { Vector }
+import ./body
+import ./colors { palette_of }
+import ./flowers { paint_flower }
+import ./drawing { Pen, circle, ease, wipe }
+import ./stress { Wash, paint_grain, paint_halo, paint_wash }
+
+const cooling_seconds = 1.6
+
+pub type Scene { pub readonly bowl: Bowl, seconds: F64 = 0.0, wash: Wash, blooms: List<F64> }
+
+pub fn Scene.new(bowl: Bowl) -> Scene {
+  Scene { bowl, wash: Wash(), blooms: bowl.design().flowers.map(_ => 0.0) }
+}
+
+pub fn Scene.advance(edit self, seconds: F64, game: Game) {
+  @seconds += seconds
+  rate = 1.0 + 5.0 * ease(@seconds, 0.0, cooling_seconds)
+  @wash.follow(game.glaze.tension, min(rate * seconds, 1.0))
+  for i, is_alone in game.is_alone {
+    @blooms[i] = (@blooms[i] + (if is_alone { 1.4 } else { -4.0 }) * seconds).clamp(0.0, 1.0)
+  }
+}
+
+pub fn Scene.paint(self, pen: Pen, game: Game) {
+  palette = palette_of(@bowl.finish)
+  wipe(pen)
+  pen.save()
+  body.clip_to_glaze(pen)
+  paint_wash(pen, @wash, palette)
+  for flower in game.design.flowers { paint_halo(pen, flower, palette) }
+  body.paint_texture(pen)
+  paint_grain(pen, game.glaze.tension, palette)
+  @paint_heat(pen)
+  for i, flower in game.design.flowers {
+    paint_flower(pen, flower, @bowl.species, palette, ease(@blooms[i], 0.0, 1.0))
+  }
+
+  body.paint_light(pen)
+  pen.restore()
+  body.paint_rim(pen, palette)
+}
+
+// A bowl comes out of the kiln glowing.
+fn Scene.paint_heat(self, pen: Pen) {
+  heat = 1.0 - ease(@seconds, 0.0, cooling_seconds)
+  if heat == 0.0 { return }
+  glow = pen.create_radial_gradient(0, 0, 0, 0, 0, 82)
+  glow.add_color_stop(0, "rgb(255 196 96 / {heat.to_fixed(3)})")
+  glow.add_color_stop(1, "rgb(206 62 18 / {(heat * heat).to_fixed(3)})")
+  pen.fill_style = glow
+  circle(pen, Vector {}, 82.0)
+  pen.fill()
+}

@@ -1,0 +1,35 @@
+// The canvas, and the loop that moves and paints it.
+import browser
+import ./paint/scene { Scene }
+import ./play
+
+fn animate(canvas: HTMLCanvasElement) {
+  pen = canvas.get_context("2d") else return
+  var scene = Scene(play.bowl)
+  var last_frame = await Window.next_frame()
+  loop {
+    now = await Window.next_frame()
+
+    // A hidden tab gets no frames, so a long gap counts as a short one.
+    seconds = min(now - last_frame, 100.0) / 1000.0
+    last_frame = now
+    scene.advance(seconds, play.game)
+    fit_to_screen(canvas)
+    scene.paint(pen, play.game)
+  }
+}
+
+// The canvas is never wider or taller than the window, so this gives it a pixel for each of the
+// screen's.
+fn fit_to_screen(canvas: HTMLCanvasElement) {
+  (width, height) = Window.size()
+  size = (F64(min(width, height)) * window.device_pixel_ratio).to_int_clamped(300, 1800)
+  if canvas.width != size {
+    canvas.width = size
+    canvas.height = size
+  }
+}
+
+pub view Stage() {
+  <canvas id="bowl" role="img" aria-label="The bowl" on.mount={await animate(element)}></canvas>
+}
