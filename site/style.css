@@ -34,9 +34,27 @@ h2 { margin: 0; font: 400 1.5rem/1.2 var(--font-heading); }
 .studio > header p, .note { margin: 0.3rem 0 0; color: var(--faded); }
 
 .stage { grid-area: stage; align-self: center; }
-.stage canvas { display: block; width: 100%; aspect-ratio: 1; }
+.stage canvas { display: block; width: 100%; aspect-ratio: 1; touch-action: none; cursor: crosshair; user-select: none; -webkit-tap-highlight-color: transparent; }
 
 .card-of-bowl { grid-area: card; padding-block: 1rem; border-top: 1px solid var(--line); }
+
+.tally { display: grid; grid-template-columns: 1fr 1fr; margin: 0.9rem 0 0; }
+.tally dt { font-size: 0.8rem; color: var(--faded); }
+.tally dd { margin: 0; font: 1.7rem/1.2 var(--font-heading); font-variant-numeric: lining-nums; }
+.tally small { font: 0.85rem var(--font-sans); color: var(--faded); }
+
+/* The advice keeps its height as its words change, so that the buttons below it stay put. */
+.advice {
+  display: grid;
+  align-items: center;
+  min-height: 4.2rem;
+  margin: 0.8rem 0;
+  padding: 0.4rem 0.9rem;
+  font-size: 1rem;
+  line-height: 1.35;
+  background: #ffffff0d;
+  border-radius: var(--radius);
+}
 
 @media (max-width: 52rem) and (orientation: portrait), (max-width: 38rem) {
   .studio {

@@ -1,4 +1,4 @@
-import ./play
+import ./card { Card }
 import ./stage { Stage }
 
 view Page() {
@@ -8,9 +8,6 @@ view Page() {
       <p>"Give every flower an island of its own."</p>
     </header>
     <div class="stage"><Stage/></div>
-    <section class="card-of-bowl">
-      <h2>{play.bowl.title}</h2>
-      <p class="note">{play.bowl.note()}</p>
-    </section>
+    <Card/>
   </main>
 }

@@ -1,9 +1,72 @@
-import test_tabs { css, open_tab, wait }
+import test_tabs { css, wait }
+import ./helpers {
+  advice, brightness, canvas, color, crack, is_running, open_game, pixel, point, press, tally,
+  wait_for_ending,
+}
 
 with test_tabs
 
-test "the page opens on the first bowl" {
-  tab = open_tab("/")
-  wait(1s)
+test "the page opens on the first bowl, and waits for the player" {
+  tab = open_game()
+  wait(2s)
   expect tab.texts(css("h2")) == ["First Frost"]
+  expect tally(tab) == ["0 of 3", "0 (2 is flawless)"]
+  expect advice(tab) == "Press just inside the rim to start a crack, then lead it across."
+}
+
+test "a crack and a branch finish the first bowl" {
+  tab = open_game()
+  crack(tab, -70.0, 0.0)
+  expect tally(tab) == ["1 of 3", "1 (2 is flawless)"]
+  expect advice(tab) == "It reached the rim. Press beside a line to branch."
+  crack(tab, 0.0, 8.0)
+  expect tally(tab) == ["3 of 3", "2 (2 is flawless)"]
+}
+
+test "the crack follows the pointer, and stalls if it's led into a flower" {
+  tab = open_game()
+  press(tab, -70.0, 0.0)
+  point(tab, 2.0, -40.0)
+  wait_for_ending(tab)
+  expect advice(tab).starts_with("It stalled at a flower")
+  expect tally(tab) == ["0 of 3", "1 (2 is flawless)"]
+}
+
+test "pressing again while a crack runs doesn't start another" {
+  tab = open_game()
+  press(tab, -70.0, 0.0)
+  wait(1s)
+  crack(tab, 70.0, 0.0)
+  expect tally(tab) == ["1 of 3", "1 (2 is flawless)"]
+}
+
+test "a right click, or a click off the bowl, starts nothing" {
+  tab = open_game()
+  tab.right_click(canvas)
+  press(tab, -85.0, -85.0)
+  expect not is_running(tab)
+  press(tab, -70.0, 0.0)
+  expect is_running(tab)
+}
+
+test "the picture shows tight glaze deep, released glaze pale, and the crack where it ran" {
+  tab = open_game()
+  wait(3s)
+  fresh = brightness(tab, -20.0, -4.0)
+  far_off = brightness(tab, 0.0, 50.0)
+  expect brightness(tab, 25.0, -5.0) < fresh - 20
+
+  crack(tab, -70.0, 0.0)
+  wait(2s)
+  expect brightness(tab, -20.0, -4.0) > fresh + 40
+  expect (brightness(tab, 0.0, 50.0) - far_off).abs() <= 2
+  expect [-0.2, 0.0, 0.2].any(y => brightness(tab, -20.0, y) < 90)
+}
+
+test "only a flower that has its own island takes its color" {
+  tab = open_game()
+  crack(tab, -70.0, 0.0)
+  wait(1s)
+  (freed, waiting) = (color(tab, 2.0, -40.0), color(tab, -36.0, 32.0))
+  expect freed.r - freed.b > 100 and waiting.r - waiting.b < 20
 }

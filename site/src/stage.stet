@@ -1,5 +1,6 @@
 // The canvas, and the loop that moves and paints it.
 import browser
+import ./hand
 import ./paint/scene { Scene }
 import ./play
 
@@ -13,9 +14,10 @@ fn animate(canvas: HTMLCanvasElement) {
     // A hidden tab gets no frames, so a long gap counts as a short one.
     seconds = min(now - last_frame, 100.0) / 1000.0
     last_frame = now
+    play.advance(seconds, hand.steering)
     scene.advance(seconds, play.game)
     fit_to_screen(canvas)
-    scene.paint(pen, play.game)
+    scene.paint(pen, play.game, hand.aim)
   }
 }
 
@@ -31,5 +33,14 @@ fn fit_to_screen(canvas: HTMLCanvasElement) {
 }
 
 pub view Stage() {
-  <canvas id="bowl" role="img" aria-label="The bowl" on.mount={await animate(element)}></canvas>
+  <canvas
+    id="bowl"
+    role="img"
+    aria-label="The bowl"
+    on.mount={await animate(element)}
+    on.pointerdown={hand.press(event)}
+    on.pointermove={hand.follow(event)}
+    on.pointerup={hand.lift(event)}
+    on.pointercancel={hand.lift(event)}
+  ></canvas>
 }

@@ -6,12 +6,19 @@ import ../rules/vector { Vector }
 import ./body
 import ./colors { palette_of }
 import ./flowers { paint_flower }
+import ./cracks
 import ./drawing { Pen, circle, ease, wipe }
 import ./stress { Wash, paint_grain, paint_halo, paint_wash }
 
 const cooling_seconds = 1.6
 
-pub type Scene { pub readonly bowl: Bowl, seconds: F64 = 0.0, wash: Wash, blooms: List<F64> }
+pub type Scene {
+  pub readonly bowl: Bowl,
+  seconds: F64 = 0.0,
+  wash: Wash,
+  blooms: List<F64>,
+  seconds_since_ending: F64 = 0.0,
+}
 
 pub fn Scene.new(bowl: Bowl) -> Scene {
   Scene { bowl, wash: Wash(), blooms: bowl.design().flowers.map(_ => 0.0) }
@@ -19,6 +26,12 @@ pub fn Scene.new(bowl: Bowl) -> Scene {
 
 pub fn Scene.advance(edit self, seconds: F64, game: Game) {
   @seconds += seconds
+  @seconds_since_ending = if game.phase() == :running {
+    0.0
+  } else {
+    @seconds_since_ending + seconds
+  }
+
   rate = 1.0 + 5.0 * ease(@seconds, 0.0, cooling_seconds)
   @wash.follow(game.glaze.tension, min(rate * seconds, 1.0))
   for i, is_alone in game.is_alone {
@@ -26,7 +39,7 @@ pub fn Scene.advance(edit self, seconds: F64, game: Game) {
   }
 }
 
-pub fn Scene.paint(self, pen: Pen, game: Game) {
+pub fn Scene.paint(self, pen: Pen, game: Game, aim: Vector) {
   palette = palette_of(@bowl.finish)
   wipe(pen)
   pen.save()
@@ -40,9 +53,36 @@ pub fn Scene.paint(self, pen: Pen, game: Game) {
     paint_flower(pen, flower, @bowl.species, palette, ease(@blooms[i], 0.0, 1.0))
   }
 
+  cracks.paint_cracks(pen, game.lines(), palette)
   body.paint_light(pen)
   pen.restore()
   body.paint_rim(pen, palette)
+  @paint_ripples(pen, game)
+  @paint_guides(pen, game, aim)
+}
+
+fn Scene.paint_ripples(self, pen: Pen, game: Game) {
+  if game.ends.last() is some(end) {
+    cracks.paint_ripple(pen, end.place, 1.0, @seconds_since_ending / 0.6)
+  }
+
+  for i, flower in game.design.flowers {
+    if game.is_alone[i] {
+      cracks.paint_ripple(pen, flower.place, flower.radius, @blooms[i])
+    }
+  }
+}
+
+fn Scene.paint_guides(self, pen: Pen, game: Game, aim: Vector) {
+  cracks.paint_loose_ends(pen, game.ends)
+  if game.start_near(aim) is some(start) {
+    cracks.paint_start(pen, start, 0.5 + 0.5 * (4.0 * @seconds).sin())
+  }
+
+  if game.phase() == :running and game.tip is some(tip) {
+    if tip.is_led_by(aim) { cracks.paint_tether(pen, tip.place, aim) }
+    cracks.paint_tip(pen, tip, tip.tightness(game.glaze), @seconds)
+  }
 }
 
 // A bowl comes out of the kiln glowing.

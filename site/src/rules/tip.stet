@@ -101,14 +101,18 @@ fn Tip.steer(self, steering: Steering) -> F64 {
     :straight => 0.0
     :left => -sharpest_turn
     :right => sharpest_turn
-    :toward(target) => {
-      // A target that has been passed is let go, or the crack would circle it and end on itself.
-      turn = turn_between(@heading, (target - @place).angle())
-      if turn.abs() > 0.6 * pi or @place.distance_to(target) < 3.0 { return 0.0 }
-      (turn * 0.3).clamp(-sharpest_turn, sharpest_turn)
-    }
+    :toward(target) if @is_led_by(target) =>
+      (0.3 * @turn_to(target)).clamp(-sharpest_turn, sharpest_turn)
+    :toward(_) => 0.0
   }
 }
+
+// A target that has been passed is let go, or the crack would circle it and end on itself.
+pub fn Tip.is_led_by(self, target: Vector) -> Bool {
+  @turn_to(target).abs() <= 0.6 * pi and @place.distance_to(target) >= 3.0
+}
+
+fn Tip.turn_to(self, target: Vector) -> F64 { turn_between(@heading, (target - @place).angle()) }
 
 // The tip turns toward the grain, which is what brings it in square to an older crack.
 fn Tip.bend(self, glaze: Glaze) -> F64 {

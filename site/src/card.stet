@@ -1,0 +1,24 @@
+// The card beside the bowl, with its name, the score and what to do next.
+import ./play
+import ./words
+
+pub view Card() {
+  <section class="card-of-bowl">
+    <h2>{play.bowl.title}</h2>
+    <p class="note">{play.bowl.note()}</p>
+    <dl class="tally">
+      <div>
+        <dt>"Flowers on their own"</dt>
+        <dd>"{play.game.alone_count()} " <small>"of {play.game.hearts.size}"</small></dd>
+      </div>
+      <div>
+        <dt>"Cracks"</dt>
+        <dd>
+          "{play.game.glaze.crack_count} "
+          <small>"({play.game.design.fewest_cracks()} is flawless)"</small>
+        </dd>
+      </div>
+    </dl>
+    <p class="advice" role="status">{words.advice(play.game)}</p>
+  </section>
+}

@@ -1,0 +1,49 @@
+import test_tabs { BrowserTab, TestColor, becomes_true, css, open_blank_tab, wait }
+
+pub const canvas = css("#bowl")
+
+// A small window and a low frame rate keep the painting cheap.
+pub fn open_game() -> BrowserTab {
+  tab = open_blank_tab()
+  tab.resize(900, 500)
+  tab.set_frame_rate(10)
+  tab.visit("/")
+  tab
+}
+
+// Places are in the rules' units, in which the canvas is 180 across and its center is (0, 0).
+pub fn pixel(tab: BrowserTab, coordinate: F64) -> F64 {
+  (coordinate + 90.0) / 180.0 * tab.bounding_box(canvas).width
+}
+
+pub fn point(tab: BrowserTab, x: F64, y: F64) { tab.point_at(canvas, pixel(tab, x), pixel(tab, y)) }
+
+pub fn press(tab: BrowserTab, x: F64, y: F64) {
+  point(tab, x, y)
+  tab.pointer_down()
+  tab.pointer_up()
+}
+
+pub fn advice(tab: BrowserTab) -> Text { tab.texts(css(".advice")).join("") }
+pub fn tally(tab: BrowserTab) -> List<Text> { tab.texts(css(".tally dd")) }
+pub fn is_running(tab: BrowserTab) -> Bool { advice(tab).starts_with("Lead") }
+
+pub fn wait_for_ending(tab: BrowserTab) {
+  expect is_running(tab)
+  expect becomes_true(30s, () => not is_running(tab))
+}
+
+// Starts a crack, and leaves it to run straight.
+pub fn crack(tab: BrowserTab, x: F64, y: F64) {
+  press(tab, x, y)
+  wait_for_ending(tab)
+}
+
+pub fn color(tab: BrowserTab, x: F64, y: F64) -> TestColor {
+  tab.color_at(canvas, pixel(tab, x), pixel(tab, y))
+}
+
+pub fn brightness(tab: BrowserTab, x: F64, y: F64) -> Int {
+  TestColor { r, g, b, .. } = color(tab, x, y)
+  (r + g + b) / 3
+}

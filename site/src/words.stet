@@ -1,0 +1,25 @@
+// What the page says about a game.
+import ./rules/game { End, Game }
+
+pub fn advice(game: Game) -> Text {
+  match game.phase() {
+    :running => "Lead the bright tip between the flowers."
+    :finished => "Every flower has its island."
+    :spent => "No line has the tension left for a useful branch. Undo, or start over."
+    :aiming => {
+      end = game.ends.last()
+        else return "Press just inside the rim to start a crack, then lead it across."
+      "{how_it_ended(game, end)} Press beside a line to branch."
+    }
+  }
+}
+
+fn how_it_ended(game: Game, end: End) -> Str {
+  is_at_flower = game.design.flowers.any(it => it.place.distance_to(end.place) < it.radius + 2.5)
+  match end.ending {
+    :met_rim => "It reached the rim."
+    :met_crack => "It met an older crack."
+    :stalled if is_at_flower => "It stalled at a flower, where there's no tension."
+    :stalled => "It stalled in slack glaze."
+  }
+}
