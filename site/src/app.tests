@@ -60,7 +60,7 @@ test "the picture shows tight glaze deep, released glaze pale, and the crack whe
   wait(2s)
   expect brightness(tab, -20.0, -4.0) > fresh + 40
   expect (brightness(tab, 0.0, 50.0) - far_off).abs() <= 2
-  expect [-0.2, 0.0, 0.2].any(y => brightness(tab, -20.0, y) < 90)
+  expect List.filled_by(13, i => 0.2 * F64(i - 6)).any(y => brightness(tab, -20.0, y) < 90)
 }
 
 test "only a flower that has its own island takes its color" {

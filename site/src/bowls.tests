@@ -41,49 +41,49 @@ fn solution(bowl: Bowl) -> List<Move> {
       move((27, 33), (3, -71), (-37, 13)),
       move((-7, 30), (-44, 47), (-33, -73)),
       move((-60, -4), (-4, -71), (-8, -37)),
-      move((68, -37), (66, 32), (-33, 16)),
+      move((-52, 16), (6, -78), (-16, 54)),
     ]
     :sweethearts => [
-      move((1, 70), (37, -10), (-73, -20)),
-      move((30, -60), (72, -9), (3, -64)),
-      move((19, -13), (-43, -5), (-78, 4)),
-      move((6, 5), (-11, -46), (-64, -8)),
-      move((-42, 46), (76, 20), (21, 64)),
-      move((6, -69), (54, -55), (26, 45)),
-      move((-12, 6), (3, 6), (25, 49)),
+      move((17, -62), (62, -1), (1, 70)),
+      move((75, 8), (9, 0), (-38, -14)),
+      move((-50, 24), (22, 41), (-13, -16)),
+      move((-52, 5), (-1, 52), (-64, 46)),
+      move((-21, 43), (67, -11), (-38, 48)),
+      move((30, 24), (28, 64), (-1, -17)),
+      move((45, -53), (13, 72), (-33, -28)),
     ]
     :dry_garden => [
-      move((-28, 30), (-13, 7), (52, 58)),
-      move((10, -55), (-36, -33), (45, -36)),
-      move((-22, 23), (30, 59), (-17, -46)),
-      move((20, 41), (54, -40), (-1, -27)),
-      move((-23, -24), (5, 3), (37, 38)),
-      move((-19, -42), (58, -44), (26, 71)),
+      move((-10, -54), (-43, 16), (15, -12)),
+      move((-7, 16), (26, -68), (69, 9)),
+      move((35, -7), (11, -32), (-51, 19)),
+      move((-43, 12), (63, 18), (25, -3)),
+      move((27, 61), (18, -35), (79, -7)),
+      move((-73, 1), (79, -14), (4, -63)),
     ]
     :nautilus => [
-      move((51, 60), (37, -45), (-24, 66)),
-      move((38, 11), (-15, -20), (56, -12)),
-      move((35, -12), (-78, -2), (-27, -61)),
-      move((39, -48), (-70, 19), (-62, -36)),
-      move((-3, 4), (-51, -33), (-47, 25)),
-      move((0, 1), (-36, 39), (39, 36)),
-      move((2, -15), (16, -77), (-46, -27)),
-      move((-15, -28), (-4, -6), (19, 51)),
-      move((29, 61), (-2, -66), (-18, -48)),
+      move((-8, -66), (63, 39), (4, 61)),
+      move((-7, 16), (26, -68), (69, 9)),
+      move((-54, 46), (11, -5), (70, 30)),
+      move((-66, -13), (26, -50), (56, 21)),
+      move((-7, 30), (-44, 47), (-33, -73)),
+      move((-3, -25), (-19, -49), (22, 38)),
+      move((-52, 16), (6, -78), (-16, 54)),
+      move((41, 1), (-8, 36), (19, 3)),
+      move((33, -42), (33, -6), (-11, 43)),
     ]
     :night_bloom => [
-      move((39, -48), (-70, 19), (-62, -36)),
-      move((-5, -55), (-29, 68), (-16, 19)),
-      move((60, 18), (-8, 7), (28, -49)),
-      move((39, -23), (-17, -21), (32, -21)),
-      move((27, -6), (9, 11), (-19, -45)),
-      move((52, 5), (-65, 36), (23, 57)),
-      move((55, 54), (-51, -13), (71, -16)),
-      move((-25, -16), (62, 46), (34, 66)),
-      move((57, -16), (-25, -71), (29, -28)),
-      move((18, -64), (42, -67), (-68, 13)),
-      move((20, 50), (-62, -1), (-49, 24)),
-      move((-59, -10), (-62, 21), (47, 64)),
+      move((-34, -27), (-38, -8), (-16, -37)),
+      move((-29, -25), (0, -14), (-64, 36)),
+      move((33, -42), (33, -6), (-11, 43)),
+      move((-9, 48), (46, 13), (-34, -14)),
+      move((32, 11), (77, -18), (-19, -72)),
+      move((60, -6), (-2, 76), (-28, 71)),
+      move((-69, 33), (26, 32), (-38, 24)),
+      move((64, -43), (-76, -23), (-61, 4)),
+      move((-74, 16), (54, 12), (-48, -50)),
+      move((-60, 21), (2, 37), (-41, 3)),
+      move((32, -27), (45, 65), (-43, 8)),
+      move((2, -32), (-2, 19), (-15, -24)),
     ]
   }
 }

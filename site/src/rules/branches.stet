@@ -38,7 +38,10 @@ pub fn is_worth_offering(start: Tip, glaze: Glaze, is_shared: [Bool]) -> Bool {
   start.first_run(glaze) is some(place) and is_shared[cell_at(place)]
 }
 
-// Measuring from a little way along each start picks the side of the line that the aim is on.
+// Of the starts that are near the aim, this favors one that points at it.
 pub fn nearest(starts: [Tip], aim: Vector) -> Tip? {
-  starts.min_by(start => (start.place + polar(1.0, start.heading)).distance_to(aim))
+  starts.min_by(start => {
+    offset = aim - start.place
+    offset.length() + 0.5 * offset.distance_to(polar(offset.length(), start.heading))
+  })
 }

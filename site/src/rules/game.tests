@@ -40,7 +40,7 @@ test "a branch leaves squarely, on the side of the aim" {
   _ = crack(edit game, west)
   for y in [-12.0, 12.0] {
     start = game.start_near(xy(20.0, y)) else panic("there's no start")
-    expect start.place.distance_to(xy(20.0, 0.0)) < 1.0
+    expect start.place.distance_to(xy(20.0, 0.0)) < 2.2
     expect start.heading.sin().is_near(y.sign(), 0.01)
   }
 }

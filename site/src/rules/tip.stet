@@ -1,5 +1,6 @@
 // How the tip of a crack moves. It travels freely, and the crack follows it along the lattice.
 import math { pi }
+import random
 import ./glaze { Ending, Glaze }
 import ./lattice { Node, node_near, place_of, side }
 import ./tension { Losses, bearing_of, toughness }
@@ -10,6 +11,7 @@ pub const stride = 0.25
 
 // A new crack runs straight for this far, to get clear of the line that it came from.
 const straight_run = 4.0
+const kink_length = 2.5
 
 // Turns are in radians for each cell traveled. Close to an old crack, the grain beats the player.
 const sharpest_turn = 0.11
@@ -30,12 +32,16 @@ pub type Tip {
   pub readonly place: Vector,
   pub readonly heading: F64,
   pub readonly node: Node,
+
+  // The smooth path that's steered, which the tip wavers about.
+  course: Vector,
+  first_node: Node,
   previous_node: Node,
   distance_run: F64 = 0.0,
 }
 
 pub fn Tip.new(node: Node, place: Vector, heading: F64) -> Tip {
-  Tip { place, heading, node, previous_node: node }
+  Tip { place, heading, node, course: place, first_node: node, previous_node: node }
 }
 
 // How tight the glaze is at the tip, from 0 where it's about to stall, to 1.
@@ -109,10 +115,10 @@ fn Tip.steer(self, steering: Steering) -> F64 {
 
 // A target that has been passed is let go, or the crack would circle it and end on itself.
 pub fn Tip.is_led_by(self, target: Vector) -> Bool {
-  @turn_to(target).abs() <= 0.6 * pi and @place.distance_to(target) >= 3.0
+  @turn_to(target).abs() <= 0.6 * pi and @course.distance_to(target) >= 3.0
 }
 
-fn Tip.turn_to(self, target: Vector) -> F64 { turn_between(@heading, (target - @place).angle()) }
+fn Tip.turn_to(self, target: Vector) -> F64 { turn_between(@heading, (target - @course).angle()) }
 
 // The tip turns toward the grain, which is what brings it in square to an older crack.
 fn Tip.bend(self, glaze: Glaze) -> F64 {
@@ -121,8 +127,24 @@ fn Tip.bend(self, glaze: Glaze) -> F64 {
 }
 
 fn Tip.move_on(edit self) {
-  @place += polar(stride, @heading)
+  @course += polar(stride, @heading)
   @distance_run += stride
+  @place = @course + polar(@waver(), @heading + pi / 2.0)
+}
+
+// No crack is ruler straight. This is how far it has strayed to the right of its course, which is
+// never more than 1.2 cells.
+fn Tip.waver(self) -> F64 {
+  kinks = @distance_run / kink_length
+  last = kinks.to_int_clamped(0, 1_000_000)
+  share = kinks - F64(last)
+  @sidestep(last) * (1.0 - share) + @sidestep(last + 1) * share
+}
+
+fn Tip.sidestep(self, kink: Int) -> F64 {
+  if kink <= 1 { return 0.0 }
+  var dice = random.stream(@first_node, kink)
+  0.85 * (dice.float() - 0.5) + 0.7 * (0.55 * F64(kink - 1)).sin()
 }
 
 fn Tip.enter(edit self, node: Node) {

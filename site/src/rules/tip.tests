@@ -67,6 +67,6 @@ test "a crack bends to meet an older one squarely, though it's aimed at a slant"
   while glaze.tip is some(node) { _ = glaze.advance(node + side, 4) }
 
   meeting = run(edit glaze, xy(-49.6, 45.0), -F64(degrees).to_radians())
-  expect meeting.ending == :met_crack and meeting.tip.place.y.abs() < 1.0
+  expect meeting.ending == :met_crack and meeting.tip.place.y.abs() < 2.2
   expect turn_between(meeting.tip.heading, -pi / 2.0).abs() < 8.0.to_radians()
 }
