@@ -36,6 +36,10 @@ h2 { margin: 0; font: 400 1.5rem/1.2 var(--font-heading); }
 .stage { grid-area: stage; align-self: center; }
 .stage canvas { display: block; width: 100%; aspect-ratio: 1; touch-action: none; cursor: crosshair; user-select: none; -webkit-tap-highlight-color: transparent; }
 
+/* The keys' own cursor shows that the bowl has the focus, so this ring can be faint. */
+.stage canvas:focus-visible { outline: none; }
+.stage:has(:focus-visible) { outline: 1px solid var(--line); outline-offset: -4px; border-radius: 50%; }
+
 .card-of-bowl { grid-area: card; padding-block: 1rem; border-top: 1px solid var(--line); }
 
 .tally { display: grid; grid-template-columns: 1fr 1fr; margin: 0.9rem 0 0; }

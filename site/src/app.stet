@@ -1,8 +1,17 @@
 import ./card { Card }
+import ./commands
+import ./hand
 import ./stage { Stage }
 
 view Page() {
-  <main class="dark studio">
+  <main
+    class="dark studio"
+    on.keydown={
+      hand.hold_key(event)
+      commands.hear(event)
+    }
+    on.keyup={hand.release_key(event)}
+  >
     <header>
       <h1>"Steer the Crack"</h1>
       <p>"Give every flower an island of its own."</p>

@@ -70,3 +70,36 @@ test "only a flower that has its own island takes its color" {
   (freed, waiting) = (color(tab, 2.0, -40.0), color(tab, -36.0, 32.0))
   expect freed.r - freed.b > 100 and waiting.r - waiting.b < 20
 }
+
+test "Undo takes back a crack, with its island and the tension that it released" {
+  tab = open_game()
+  wait(3s)
+  fresh = brightness(tab, -20.0, -4.0)
+  expect tab.is_disabled("Undo") and tab.is_disabled("Start over")
+  crack(tab, -70.0, 0.0)
+  tab.click("Undo")
+  wait(2s)
+  expect tally(tab) == ["0 of 3", "0 (2 is flawless)"] and tab.is_disabled("Undo")
+  expect (brightness(tab, -20.0, -4.0) - fresh).abs() <= 2
+}
+
+test "Undo stops a running crack, and leaves the one before it" {
+  tab = open_game()
+  crack(tab, -70.0, 0.0)
+  press(tab, 0.0, 8.0)
+  wait(1s)
+  tab.press("z")
+  wait(5s)
+  expect tally(tab) == ["1 of 3", "1 (2 is flawless)"]
+}
+
+test "starting over can be undone, and doesn't bring back a crack that was running" {
+  tab = open_game()
+  crack(tab, -70.0, 0.0)
+  press(tab, 0.0, 8.0)
+  tab.click("Start over")
+  expect tally(tab) == ["0 of 3", "0 (2 is flawless)"]
+  tab.press("r")
+  tab.click("Undo")
+  expect tally(tab) == ["1 of 3", "1 (2 is flawless)"] and not is_running(tab)
+}

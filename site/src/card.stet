@@ -1,4 +1,6 @@
 // The card beside the bowl, with its name, the score and what to do next.
+import icons { Icon }
+import ./commands
 import ./play
 import ./words
 
@@ -20,5 +22,13 @@ pub view Card() {
       </div>
     </dl>
     <p class="advice" role="status">{words.advice(play.game)}</p>
+    <div class="row">
+      <button disabled={not play.can_undo} on.click={commands.run(:undo)}>
+        <Icon name={icons.undo_2}/>"Undo"
+      </button>
+      <button disabled={not play.can_start_over} on.click={commands.run(:start_over)}>
+        <Icon name={icons.flame}/>"Start over"
+      </button>
+    </div>
   </section>
 }

@@ -14,10 +14,11 @@ fn animate(canvas: HTMLCanvasElement) {
     // A hidden tab gets no frames, so a long gap counts as a short one.
     seconds = min(now - last_frame, 100.0) / 1000.0
     last_frame = now
+    hand.move_aim(seconds)
     play.advance(seconds, hand.steering)
     scene.advance(seconds, play.game)
     fit_to_screen(canvas)
-    scene.paint(pen, play.game, hand.aim)
+    scene.paint(pen, play.game, hand.aim, hand.is_using_keys)
   }
 }
 
@@ -35,9 +36,13 @@ fn fit_to_screen(canvas: HTMLCanvasElement) {
 pub view Stage() {
   <canvas
     id="bowl"
-    role="img"
-    aria-label="The bowl"
+    role="application"
+    tabindex="0"
+    autofocus
+    aria-label="The bowl. The arrow keys aim and steer, and Space starts a crack."
     on.mount={await animate(element)}
+    on.keydown.space.prevent={hand.start_by_key(event)}
+    on.keydown.enter={hand.start_by_key(event)}
     on.pointerdown={hand.press(event)}
     on.pointermove={hand.follow(event)}
     on.pointerup={hand.lift(event)}

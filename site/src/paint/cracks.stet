@@ -83,3 +83,10 @@ pub fn paint_ripple(pen: Pen, center: Vector, radius: F64, age: F64) {
   circle(pen, center, radius + 9.0 * age.sqrt())
   stroke(pen, ember.css(opacity: 1.0 - age), 0.9 * (1.0 - age))
 }
+
+// The keys have no pointer to show where they're aiming.
+pub fn paint_cursor(pen: Pen, aim: Vector) {
+  circle(pen, aim, 2.2)
+  stroke(pen, "rgb(30 16 6 / 0.6)", 0.9)
+  stroke(pen, "#fffdf4", 0.45)
+}

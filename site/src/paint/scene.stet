@@ -39,7 +39,7 @@ pub fn Scene.advance(edit self, seconds: F64, game: Game) {
   }
 }
 
-pub fn Scene.paint(self, pen: Pen, game: Game, aim: Vector) {
+pub fn Scene.paint(self, pen: Pen, game: Game, aim: Vector, is_using_keys: Bool) {
   palette = palette_of(@bowl.finish)
   wipe(pen)
   pen.save()
@@ -58,7 +58,7 @@ pub fn Scene.paint(self, pen: Pen, game: Game, aim: Vector) {
   pen.restore()
   body.paint_rim(pen, palette)
   @paint_ripples(pen, game)
-  @paint_guides(pen, game, aim)
+  @paint_guides(pen, game, aim, is_using_keys)
 }
 
 fn Scene.paint_ripples(self, pen: Pen, game: Game) {
@@ -73,14 +73,15 @@ fn Scene.paint_ripples(self, pen: Pen, game: Game) {
   }
 }
 
-fn Scene.paint_guides(self, pen: Pen, game: Game, aim: Vector) {
+fn Scene.paint_guides(self, pen: Pen, game: Game, aim: Vector, is_using_keys: Bool) {
   cracks.paint_loose_ends(pen, game.ends)
   if game.start_near(aim) is some(start) {
+    if is_using_keys { cracks.paint_cursor(pen, aim) }
     cracks.paint_start(pen, start, 0.5 + 0.5 * (4.0 * @seconds).sin())
   }
 
   if game.phase() == :running and game.tip is some(tip) {
-    if tip.is_led_by(aim) { cracks.paint_tether(pen, tip.place, aim) }
+    if not is_using_keys and tip.is_led_by(aim) { cracks.paint_tether(pen, tip.place, aim) }
     cracks.paint_tip(pen, tip, tip.tightness(game.glaze), @seconds)
   }
 }

@@ -67,8 +67,7 @@ fn random_design(edit rng: random.Rng) -> Design {
 
 fn random_steering(edit rng: random.Rng) -> Steering {
   match rng.below(5) {
-    0 => :left
-    1 => :right
+    0 | 1 => :along(rng.float() * 6.283)
     2 => :straight
     else => :toward(anywhere(edit rng, 90.0))
   }

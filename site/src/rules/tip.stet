@@ -26,7 +26,7 @@ const fastest = 52.0
 const reach = 27.0
 const wake_lag = 2.0
 
-pub type Steering = straight | left | right | toward(Vector)
+pub type Steering = straight | toward(Vector) | along(heading: F64)
 
 pub type Tip {
   pub readonly place: Vector,
@@ -103,14 +103,13 @@ pub fn Tip.mark(self) -> Vector {
 }
 
 fn Tip.steer(self, steering: Steering) -> F64 {
-  match steering {
-    :straight => 0.0
-    :left => -sharpest_turn
-    :right => sharpest_turn
-    :toward(target) if @is_led_by(target) =>
-      (0.3 * @turn_to(target)).clamp(-sharpest_turn, sharpest_turn)
-    :toward(_) => 0.0
+  turn = match steering {
+    :toward(target) if @is_led_by(target) => @turn_to(target)
+    :along(heading) => turn_between(@heading, heading)
+    :toward(_) | :straight => 0.0
   }
+
+  (0.3 * turn).clamp(-sharpest_turn, sharpest_turn)
 }
 
 // A target that has been passed is let go, or the crack would circle it and end on itself.

@@ -35,10 +35,10 @@ test "a crack is steered through its target, and runs on past it" {
   expect crossing.ending == :met_rim and crossing.tip.place.distance_to(xy(58.0, 54.0)) < 3.0
 }
 
-test "left and right are the crack's own" {
+test "a crack comes round to the heading that it's given" {
   var one = even_glaze(), other = even_glaze()
-  expect run(edit one, west, 0.0, steering: :left).tip.place.y < -10.0
-  expect run(edit other, west, 0.0, steering: :right).tip.place.y > 10.0
+  expect run(edit one, west, 0.0, steering: :along(-0.5)).tip.heading.is_near(-0.5, 0.01)
+  expect run(edit other, west, 0.0, steering: :along(0.9)).tip.heading.is_near(0.9, 0.01)
 }
 
 test "a crack releases the glaze beside it, and leaves the rest" {
@@ -53,7 +53,7 @@ test "a crack shields the glaze beyond it from a later one" {
   var glaze = even_glaze()
   _ = run(edit glaze, west, 0.0)
   before = glaze.tension.average(node_near(xy(5.0, -3.0)))
-  _ = run(edit glaze, xy(0.0, 0.0), pi / 2.0, steering: :left)
+  _ = run(edit glaze, xy(0.0, 0.0), pi / 2.0, steering: :along(0.0))
   expect glaze.tension.average(node_near(xy(5.0, -3.0))) == before
 }
 

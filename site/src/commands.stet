@@ -1,0 +1,24 @@
+// The things that both a button and a key can do.
+import widgets/shortcuts { Command }
+import ./play
+
+pub type Action = undo | start_over
+
+pub const all: List<Command<Action>> = [
+  Command { id: :undo, label: "Undo", keys: "z" },
+  Command { id: :undo, label: "Undo", keys: "mod+z" },
+  Command { id: :start_over, label: "Start over", keys: "r" },
+]
+
+var listener = shortcuts.Listener()
+
+pub fn hear(event: KeyEvent) {
+  if @listener.press(event, all) is some(action) { run(action) }
+}
+
+pub fn run(action: Action) {
+  match action {
+    :undo => play.undo_crack()
+    :start_over => play.start_over()
+  }
+}
