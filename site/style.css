@@ -36,9 +36,9 @@ h2 { margin: 0; font: 400 1.5rem/1.2 var(--font-heading); }
 .stage { grid-area: stage; align-self: center; }
 .stage canvas { display: block; width: 100%; aspect-ratio: 1; touch-action: none; cursor: crosshair; user-select: none; -webkit-tap-highlight-color: transparent; }
 
-/* The keys' own cursor shows that the bowl has the focus, so this ring can be faint. */
+/* The bowl has the focus from the start, but only someone who uses the keys needs to see that. */
 .stage canvas:focus-visible { outline: none; }
-.stage:has(:focus-visible) { outline: 1px solid var(--line); outline-offset: -4px; border-radius: 50%; }
+.stage.keyed:has(:focus) { outline: 1px solid var(--faded); outline-offset: -4px; border-radius: 50%; }
 
 .card-of-bowl { grid-area: card; padding-block: 1rem; border-top: 1px solid var(--line); }
 

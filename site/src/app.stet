@@ -16,7 +16,7 @@ view Page() {
       <h1>"Steer the Crack"</h1>
       <p>"Give every flower an island of its own."</p>
     </header>
-    <div class="stage"><Stage/></div>
+    <div class="stage" class.keyed={hand.is_using_keys}><Stage/></div>
     <Card/>
   </main>
 }

@@ -1,7 +1,7 @@
 import test_tabs { css, wait }
 import ./helpers {
-  advice, brightness, canvas, color, crack, is_running, open_game, pixel, point, press, tally,
-  wait_for_ending,
+  advice, brightness, canvas, color, crack, finish_first_bowl, has_gold_near, is_running, open_game,
+  pixel, point, press, tally, wait_for_ending,
 }
 
 with test_tabs
@@ -21,6 +21,7 @@ test "a crack and a branch finish the first bowl" {
   expect advice(tab) == "It reached the rim. Press beside a line to branch."
   crack(tab, 0.0, 8.0)
   expect tally(tab) == ["3 of 3", "2 (2 is flawless)"]
+  expect advice(tab).starts_with("Flawless!")
 }
 
 test "the crack follows the pointer, and stalls if it's led into a flower" {
@@ -102,4 +103,23 @@ test "starting over can be undone, and doesn't bring back a crack that was runni
   tab.press("r")
   tab.click("Undo")
   expect tally(tab) == ["1 of 3", "1 (2 is flawless)"] and not is_running(tab)
+}
+
+test "a wasted crack is counted in the verdict" {
+  tab = open_game()
+  crack(tab, -70.0, 0.0)
+  crack(tab, -36.0, 8.0)
+  crack(tab, 0.0, 8.0)
+  expect advice(tab) == "Finished in 3 cracks, and stained with gold. It can be done in 2."
+}
+
+test "the finished bowl is tipped up for display, with gold where its cracks ran" {
+  tab = open_game(is_calm: true)
+  finish_first_bowl(tab)
+  expect color(tab, 0.0, -81.0).a == 255 and not has_gold_near(tab, -40.0, 0.0)
+  wait(2s)
+
+  // The first crack ran across the middle, and this part of it is drawn 4.75 above the center.
+  expect color(tab, 0.0, -81.0).a == 0 and has_gold_near(tab, -40.0, -4.75)
+  expect not has_gold_near(tab, -40.0, -20.0)
 }

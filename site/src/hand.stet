@@ -47,6 +47,7 @@ pub fn lift(event: PointerEvent) {
 }
 
 pub fn hold_key(event: KeyEvent) {
+  if event.key == "Tab" { @is_using_keys = true }
   if not event.key.starts_with("Arrow") or event.alt or event.ctrl or event.meta { return }
   event.prevent_default()
   @held_keys.add(event.key)

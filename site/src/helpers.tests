@@ -3,9 +3,10 @@ import test_tabs { BrowserTab, TestColor, becomes_true, css, open_blank_tab, wai
 pub const canvas = css("#bowl")
 
 // A small window and a low frame rate keep the painting cheap.
-pub fn open_game() -> BrowserTab {
+pub fn open_game(is_calm: Bool = false) -> BrowserTab {
   tab = open_blank_tab()
   tab.resize(900, 500)
+  tab.set_reduced_motion(is_calm)
   tab.set_frame_rate(10)
   tab.visit("/")
   tab
@@ -46,4 +47,16 @@ pub fn color(tab: BrowserTab, x: F64, y: F64) -> TestColor {
 pub fn brightness(tab: BrowserTab, x: F64, y: F64) -> Int {
   TestColor { r, g, b, .. } = color(tab, x, y)
   (r + g + b) / 3
+}
+
+pub fn finish_first_bowl(tab: BrowserTab) {
+  crack(tab, -70.0, 0.0)
+  crack(tab, 0.0, 8.0)
+}
+
+// Whether there's gold anywhere on a short upright line through this place.
+pub fn has_gold_near(tab: BrowserTab, x: F64, y: F64) -> Bool {
+  List
+    .filled_by(13, i => color(tab, x, y + 0.3 * F64(i - 6)))
+    .any(it => it.r > 190 and it.r - it.b > 60)
 }

@@ -6,7 +6,7 @@ import ./play
 
 fn animate(canvas: HTMLCanvasElement) {
   pen = canvas.get_context("2d") else return
-  var scene = Scene(play.bowl)
+  var scene = Scene(play.bowl, Window.matches_media("(prefers-reduced-motion: reduce)"))
   var last_frame = await Window.next_frame()
   loop {
     now = await Window.next_frame()

@@ -4,7 +4,7 @@ import ./rules/game { End, Game }
 pub fn advice(game: Game) -> Text {
   match game.phase() {
     :running => "Lead the bright tip between the flowers."
-    :finished => "Every flower has its island."
+    :finished => verdict(game.glaze.crack_count, game.design.fewest_cracks())
     :spent => "No line has the tension left for a useful branch. Undo, or start over."
     :aiming => {
       end = game.ends.last()
@@ -22,4 +22,12 @@ fn how_it_ended(game: Game, end: End) -> Str {
     :stalled if is_at_flower => "It stalled at a flower, where there's no tension."
     :stalled => "It stalled in slack glaze."
   }
+}
+
+pub fn verdict(cracks: Int, fewest: Int) -> Text {
+  if cracks == fewest {
+    return "Flawless! Every flower has its island, and not one crack was wasted."
+  }
+
+  "Finished in {cracks} cracks, and stained with gold. It can be done in {fewest}."
 }

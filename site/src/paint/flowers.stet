@@ -5,6 +5,7 @@ import math { tau }
 import ../bowls { Species }
 import ../rules/design { Flower }
 import ../rules/vector { Vector, polar }
+import ./camera { Camera }
 import ./colors { Palette, hex }
 import ./drawing { Pen, circle, fill, scatter, stroke }
 
@@ -33,9 +34,16 @@ fn whorls_of(species: Species) -> List<Whorl> {
 const slip = hex(0xf6f3ea)
 
 // `bloom` goes from 0 for a sketch to 1 for full color.
-pub fn paint_flower(pen: Pen, flower: Flower, species: Species, palette: Palette, bloom: F64) {
+pub fn paint_flower(
+  pen: Pen,
+  camera: Camera,
+  flower: Flower,
+  species: Species,
+  palette: Palette,
+  bloom: F64,
+) {
   pen.save()
-  pen.translate(flower.place.x, flower.place.y)
+  camera.lay_on_glaze(pen, flower.place)
   pen.scale(flower.radius, flower.radius)
   pen.rotate(tau * scatter(flower.place.x + 3.0 * flower.place.y) + 0.5 * bloom)
   paint_ground(pen, palette, bloom)

@@ -4,6 +4,8 @@ import ../bowls { Bowl }
 import ../rules/game { Game }
 import ../rules/vector { Vector }
 import ./body
+import ./camera { Camera, display_tilt, overhead }
+import ./showpiece { Showing, paint_showpiece }
 import ./colors { palette_of }
 import ./flowers { paint_flower }
 import ./cracks
@@ -14,14 +16,17 @@ const cooling_seconds = 1.6
 
 pub type Scene {
   pub readonly bowl: Bowl,
+
+  // This is for someone who has asked their device for less motion.
+  is_calm: Bool,
   seconds: F64 = 0.0,
   wash: Wash,
   blooms: List<F64>,
   seconds_since_ending: F64 = 0.0,
 }
 
-pub fn Scene.new(bowl: Bowl) -> Scene {
-  Scene { bowl, wash: Wash(), blooms: bowl.design().flowers.map(_ => 0.0) }
+pub fn Scene.new(bowl: Bowl, is_calm: Bool) -> Scene {
+  Scene { bowl, is_calm, wash: Wash(), blooms: bowl.design().flowers.map(_ => 0.0) }
 }
 
 pub fn Scene.advance(edit self, seconds: F64, game: Game) {
@@ -40,23 +45,47 @@ pub fn Scene.advance(edit self, seconds: F64, game: Game) {
 }
 
 pub fn Scene.paint(self, pen: Pen, game: Game, aim: Vector, is_using_keys: Bool) {
-  palette = palette_of(@bowl.finish)
   wipe(pen)
+
+  // The last flower has a moment to open, before the finished bowl fades in over the one in play.
+  unveiled = if game.phase() == :finished { ease(@seconds_since_ending, 0.7, 1.5) } else { 0.0 }
+  if unveiled < 1.0 { @paint_play(pen, game, aim, is_using_keys) }
+  if unveiled > 0.0 {
+    pen.global_alpha = unveiled
+    paint_showpiece(pen, @bowl, game.lines(), @showing())
+    pen.global_alpha = 1
+  }
+}
+
+// The gold runs in, and then the bowl tips up and slowly turns.
+fn Scene.showing(self) -> Showing {
+  seconds = @seconds_since_ending
+  if @is_calm { return Showing { camera: Camera { tilt: display_tilt } } }
+  camera = Camera {
+    tilt: display_tilt * ease(seconds, 3.0, 5.2),
+    spin: 0.11 * max(seconds - 3.0, 0.0) * ease(seconds, 3.0, 6.0),
+  }
+
+  Showing { camera, gilded: ease(seconds, 1.2, 3.6), seconds }
+}
+
+fn Scene.paint_play(self, pen: Pen, game: Game, aim: Vector, is_using_keys: Bool) {
+  palette = palette_of(@bowl.finish)
   pen.save()
-  body.clip_to_glaze(pen)
+  body.clip_to_glaze(pen, overhead)
   paint_wash(pen, @wash, palette)
   for flower in game.design.flowers { paint_halo(pen, flower, palette) }
-  body.paint_texture(pen)
+  body.paint_texture(pen, overhead)
   paint_grain(pen, game.glaze.tension, palette)
   @paint_heat(pen)
   for i, flower in game.design.flowers {
-    paint_flower(pen, flower, @bowl.species, palette, ease(@blooms[i], 0.0, 1.0))
+    paint_flower(pen, overhead, flower, @bowl.species, palette, ease(@blooms[i], 0.0, 1.0))
   }
 
   cracks.paint_cracks(pen, game.lines(), palette)
-  body.paint_light(pen)
+  body.paint_light(pen, overhead)
   pen.restore()
-  body.paint_rim(pen, palette)
+  body.paint_rim(pen, overhead, palette)
   @paint_ripples(pen, game)
   @paint_guides(pen, game, aim, is_using_keys)
 }
