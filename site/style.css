@@ -12,7 +12,7 @@
 
 body {
   color: var(--ink);
-  background: radial-gradient(ellipse 75% 85% at 36% 48%, #3a322c, #1c1816 62%, #110f0e) fixed #110f0e;
+  background: radial-gradient(ellipse 75% 85% at 36% 48%, #3a322c, #1c1816 62%, #110f0e) no-repeat #110f0e;
 }
 
 /* The bowl takes all the height that there is, and the rest stands in a column beside it. */
@@ -42,7 +42,9 @@ h2 { margin: 0; font: 400 1.5rem/1.2 var(--font-heading); }
 
 .card-of-bowl { grid-area: card; padding-block: 1rem; border-top: 1px solid var(--line); }
 
-.tally { display: grid; grid-template-columns: 1fr 1fr; margin: 0.9rem 0 0; }
+.note { min-height: 2lh; }
+
+.tally { display: grid; grid-template-columns: 1fr 1fr; margin: 0.5rem 0 0; }
 .tally dt { font-size: 0.8rem; color: var(--faded); }
 .tally dd { margin: 0; font: 1.7rem/1.2 var(--font-heading); font-variant-numeric: lining-nums; }
 .tally small { font: 0.85rem var(--font-sans); color: var(--faded); }
@@ -60,6 +62,30 @@ h2 { margin: 0; font: 400 1.5rem/1.2 var(--font-heading); }
   border-radius: var(--radius);
 }
 
+.shelf { grid-area: shelf; padding-block: 0.9rem; border-top: 1px solid var(--line); }
+.shelf h3 { display: flex; justify-content: space-between; align-items: baseline; margin: 0 0 0.4rem; font: 400 1.1rem var(--font-heading); }
+.shelf h3 span { font: 0.8rem var(--font-sans); color: var(--faded); }
+.shelf ul { display: grid; grid-template-columns: repeat(5, 1fr); gap: 0.15rem; margin: 0; padding: 0; list-style: none; }
+.shelf li { margin: 0; min-width: 0; }
+
+.shelf button {
+  display: grid;
+  gap: 0;
+  width: 100%;
+  padding: 0.2rem 0.15rem 0.3rem;
+  font-size: 0.72rem;
+  color: var(--faded);
+  text-align: center;
+  border-radius: var(--radius);
+}
+
+.shelf button:hover { background: #ffffff0d; }
+.shelf button[aria-current="true"] { background: #ffffff14; box-shadow: inset 0 0 0 1px #e6bf6a80; }
+.shelf canvas { width: 100%; opacity: 0.5; transition: opacity 150ms; }
+.shelf :is(.finished, :hover, [aria-current="true"]) > canvas { opacity: 1; }
+.shelf button.finished { color: var(--ink); }
+.shelf button.flawless { color: var(--gold); }
+
 @media (max-width: 52rem) and (orientation: portrait), (max-width: 38rem) {
   .studio {
     grid-template: auto auto auto 1fr / minmax(0, min(100vw, 72dvh));
@@ -68,5 +94,6 @@ h2 { margin: 0; font: 400 1.5rem/1.2 var(--font-heading); }
 
   .studio > header { padding: 0.9rem 1rem 0; }
   .card-of-bowl { margin-inline: 1rem; padding-top: 0.25rem; border: 0; }
+  .shelf { margin-inline: 1rem; }
   h1 { font-size: 1.6rem; }
 }

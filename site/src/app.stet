@@ -1,6 +1,7 @@
 import ./card { Card }
 import ./commands
 import ./hand
+import ./shelf { Shelf }
 import ./stage { Stage }
 
 view Page() {
@@ -18,5 +19,6 @@ view Page() {
     </header>
     <div class="stage" class.keyed={hand.is_using_keys}><Stage/></div>
     <Card/>
+    <Shelf/>
   </main>
 }

@@ -5,27 +5,39 @@ import ./play
 import ./words
 
 pub view Card() {
+  live advice = if play.on_display is some(piece) {
+    words.verdict(piece)
+  } else {
+    words.advice(play.game)
+  }
+
   <section class="card-of-bowl">
     <h2>{play.bowl.title}</h2>
     <p class="note">{play.bowl.note()}</p>
     <dl class="tally">
       <div>
         <dt>"Flowers on their own"</dt>
-        <dd>"{play.game.alone_count()} " <small>"of {play.game.hearts.size}"</small></dd>
+        <dd>"{play.alone_count} " <small>"of {play.game.hearts.size}"</small></dd>
       </div>
       <div>
         <dt>"Cracks"</dt>
         <dd>
-          "{play.game.glaze.crack_count} "
+          "{play.crack_count} "
           <small>"({play.game.design.fewest_cracks()} is flawless)"</small>
         </dd>
       </div>
     </dl>
-    <p class="advice" role="status">{words.advice(play.game)}</p>
+    <p class="advice" role="status">{@advice}</p>
     <div class="row">
-      <button disabled={not play.can_undo} on.click={commands.run(:undo)}>
-        <Icon name={icons.undo_2}/>"Undo"
-      </button>
+      if play.phase == :finished {
+        <button class="primary" on.click={commands.run(:next_bowl)}>
+          "Next bowl"<Icon name={icons.arrow_right}/>
+        </button>
+      } else {
+        <button disabled={not play.can_undo} on.click={commands.run(:undo)}>
+          <Icon name={icons.undo_2}/>"Undo"
+        </button>
+      }
       <button disabled={not play.can_start_over} on.click={commands.run(:start_over)}>
         <Icon name={icons.flame}/>"Start over"
       </button>

@@ -2,12 +2,13 @@
 import widgets/shortcuts { Command }
 import ./play
 
-pub type Action = undo | start_over
+pub type Action = undo | start_over | next_bowl
 
 pub const all: List<Command<Action>> = [
   Command { id: :undo, label: "Undo", keys: "z" },
   Command { id: :undo, label: "Undo", keys: "mod+z" },
   Command { id: :start_over, label: "Start over", keys: "r" },
+  Command { id: :next_bowl, label: "Next bowl", keys: "n" },
 ]
 
 var listener = shortcuts.Listener()
@@ -20,5 +21,9 @@ pub fn run(action: Action) {
   match action {
     :undo => play.undo_crack()
     :start_over => play.start_over()
+    :next_bowl => {
+      play.choose(play.bowl.next())
+      Window.focus("bowl")
+    }
   }
 }

@@ -1,18 +1,58 @@
-// The bowl on the table, and everything that changes it.
+// The bowl on the table, the shelf of finished ones, and everything that changes them.
+import storage
 import extra/undo
 import ./bowls { Bowl }
-import ./rules/game { Game }
+import ./collection { Collection, Piece }
+import ./rules/game { Game, Phase }
 import ./rules/tip { Steering }
-import ./rules/vector { Vector, xy }
+import ./rules/vector { Vector }
+
+live saved = storage.slot("shelf", Collection {})
+pub live shelf = @saved.value
 
 pub var bowl = Bowl.first_frost
 pub var game = Game(Bowl.first_frost.design())
+var history = new_history()
 
-var history = undo.History<Game>.new(max_steps: 60)
+// A half-finished bowl waits here while the player looks at another.
+data Attempt { game: Game, history: undo.History<Game> }
+var set_aside = Map<Bowl, Attempt>()
 
-pub live phase = @game.phase()
-pub live can_undo = @history.can_undo()
-pub live can_start_over = @game.glaze.crack_count > 0
+// The finished bowl that's on display in place of the game, if any.
+pub var on_display: Piece? = none
+
+// This changes whenever a different bowl is put on the table, or the same one is fired again.
+pub var firing = 0
+
+pub live phase: Phase = if @on_display is none { @game.phase() } else { :finished }
+pub live crack_count = @on_display?.crack_count() else @game.glaze.crack_count
+pub live alone_count = if @on_display is none { @game.alone_count() } else { @game.hearts.size }
+pub live can_undo = @on_display is none and @history.can_undo()
+pub live can_start_over = @crack_count > 0
+
+fn new_history() -> undo.History<Game> { undo.History<Game>.new(max_steps: 60) }
+
+task pick_up_where_left { choose(@shelf.first_unfinished() else Bowl.first_frost) }
+
+// Goes back to an attempt at this bowl, or else shows the one on the shelf, or else begins it.
+pub fn choose(bowl: Bowl) {
+  if @phase == :running { undo_crack() }
+  if @phase != :finished and @can_start_over {
+    @set_aside[@bowl] = Attempt { game: @game, history: @history }
+  }
+
+  @bowl = bowl
+  @firing += 1
+  if @set_aside.swap_remove(bowl) is some(attempt) {
+    @game = attempt.game
+    @history = attempt.history
+    @on_display = none
+  } else {
+    @game = Game(bowl.design())
+    @history = new_history()
+    @on_display = @shelf.piece_of(bowl)
+  }
+}
 
 pub fn start_crack(aim: Vector) {
   if @phase != :aiming { return }
@@ -21,17 +61,28 @@ pub fn start_crack(aim: Vector) {
 }
 
 // Takes back the last crack, even if it's still running.
-pub fn undo_crack() { @history.undo(edit @game) }
+pub fn undo_crack() {
+  if @can_undo { @history.undo(edit @game) }
+}
 
-// This can be undone too, unless a crack is running, which is dropped first.
+// This can be undone too, as far as the last crack that had ended.
 pub fn start_over() {
   if @phase == :running { undo_crack() }
   if not @can_start_over { return }
-  @history.record(@game)
+  if @phase == :finished { @history.clear() } else { @history.record(@game) }
   @game = Game(@bowl.design())
+  @on_display = none
+  @firing += 1
 }
 
 pub fn advance(seconds: F64, steering: Steering) {
   if @phase != :running { return }
   _ = @game.run(seconds, steering)
+  if @game.phase() == :finished { finish() }
+}
+
+fn finish() {
+  piece = Piece(@bowl, @game.lines())
+  @on_display = piece
+  @saved.change(it => it.keep(piece))
 }

@@ -1,12 +1,13 @@
 // The canvas, and the loop that moves and paints it.
 import browser
 import ./hand
+import ./paint/drawing { Pen, wipe }
 import ./paint/scene { Scene }
 import ./play
 
 fn animate(canvas: HTMLCanvasElement) {
   pen = canvas.get_context("2d") else return
-  var scene = Scene(play.bowl, Window.matches_media("(prefers-reduced-motion: reduce)"))
+  var scene = new_scene(), firing = play.firing
   var last_frame = await Window.next_frame()
   loop {
     now = await Window.next_frame()
@@ -14,11 +15,32 @@ fn animate(canvas: HTMLCanvasElement) {
     // A hidden tab gets no frames, so a long gap counts as a short one.
     seconds = min(now - last_frame, 100.0) / 1000.0
     last_frame = now
+    if firing != play.firing {
+      scene = new_scene()
+      firing = play.firing
+    }
+
     hand.move_aim(seconds)
     play.advance(seconds, hand.steering)
     scene.advance(seconds, play.game)
     fit_to_screen(canvas)
-    scene.paint(pen, play.game, hand.aim, hand.is_using_keys)
+    paint(pen, scene)
+  }
+}
+
+fn new_scene() -> Scene {
+  var scene = Scene(play.bowl, Window.matches_media("(prefers-reduced-motion: reduce)"))
+  if play.on_display is not none { scene.unveil() }
+  scene
+}
+
+fn paint(pen: Pen, scene: Scene) {
+  wipe(pen)
+  if play.on_display is some(piece) {
+    scene.paint_finished(pen, play.game, piece)
+  } else {
+    scene.paint_play(pen, play.game)
+    scene.paint_guides(pen, play.game, hand.aim, hand.is_using_keys)
   }
 }
 

@@ -1,10 +1,11 @@
 // What the page says about a game.
+import ./collection { Piece }
 import ./rules/game { End, Game }
 
 pub fn advice(game: Game) -> Text {
   match game.phase() {
     :running => "Lead the bright tip between the flowers."
-    :finished => verdict(game.glaze.crack_count, game.design.fewest_cracks())
+    :finished => "Every flower has its island."
     :spent => "No line has the tension left for a useful branch. Undo, or start over."
     :aiming => {
       end = game.ends.last()
@@ -24,10 +25,11 @@ fn how_it_ended(game: Game, end: End) -> Str {
   }
 }
 
-pub fn verdict(cracks: Int, fewest: Int) -> Text {
-  if cracks == fewest {
+pub fn verdict(piece: Piece) -> Text {
+  if piece.is_flawless() {
     return "Flawless! Every flower has its island, and not one crack was wasted."
   }
 
-  "Finished in {cracks} cracks, and stained with gold. It can be done in {fewest}."
+  fewest = piece.bowl.design().fewest_cracks()
+  "Finished in {piece.crack_count()} cracks, and stained with gold. It can be done in {fewest}."
 }

@@ -1,6 +1,7 @@
 // Puts the whole picture together, and keeps what's needed to animate it.
 import browser
 import ../bowls { Bowl }
+import ../collection { Piece }
 import ../rules/game { Game }
 import ../rules/vector { Vector }
 import ./body
@@ -9,10 +10,11 @@ import ./showpiece { Showing, paint_showpiece }
 import ./colors { palette_of }
 import ./flowers { paint_flower }
 import ./cracks
-import ./drawing { Pen, circle, ease, wipe }
+import ./drawing { Pen, circle, ease }
 import ./stress { Wash, paint_grain, paint_halo, paint_wash }
 
 const cooling_seconds = 1.6
+const unveiling_seconds = 1.5
 
 pub type Scene {
   pub readonly bowl: Bowl,
@@ -44,17 +46,16 @@ pub fn Scene.advance(edit self, seconds: F64, game: Game) {
   }
 }
 
-pub fn Scene.paint(self, pen: Pen, game: Game, aim: Vector, is_using_keys: Bool) {
-  wipe(pen)
+// Skips the opening of the last flower, for a bowl that was finished earlier.
+pub fn Scene.unveil(edit self) { @seconds_since_ending = unveiling_seconds }
 
+pub fn Scene.paint_finished(self, pen: Pen, game: Game, piece: Piece) {
   // The last flower has a moment to open, before the finished bowl fades in over the one in play.
-  unveiled = if game.phase() == :finished { ease(@seconds_since_ending, 0.7, 1.5) } else { 0.0 }
-  if unveiled < 1.0 { @paint_play(pen, game, aim, is_using_keys) }
-  if unveiled > 0.0 {
-    pen.global_alpha = unveiled
-    paint_showpiece(pen, @bowl, game.lines(), @showing())
-    pen.global_alpha = 1
-  }
+  unveiled = ease(@seconds_since_ending, 0.7, unveiling_seconds)
+  if unveiled < 1.0 { @paint_play(pen, game) }
+  pen.global_alpha = unveiled
+  paint_showpiece(pen, @bowl, piece.lines(), @showing())
+  pen.global_alpha = 1
 }
 
 // The gold runs in, and then the bowl tips up and slowly turns.
@@ -69,7 +70,7 @@ fn Scene.showing(self) -> Showing {
   Showing { camera, gilded: ease(seconds, 1.2, 3.6), seconds }
 }
 
-fn Scene.paint_play(self, pen: Pen, game: Game, aim: Vector, is_using_keys: Bool) {
+pub fn Scene.paint_play(self, pen: Pen, game: Game) {
   palette = palette_of(@bowl.finish)
   pen.save()
   body.clip_to_glaze(pen, overhead)
@@ -87,7 +88,6 @@ fn Scene.paint_play(self, pen: Pen, game: Game, aim: Vector, is_using_keys: Bool
   pen.restore()
   body.paint_rim(pen, overhead, palette)
   @paint_ripples(pen, game)
-  @paint_guides(pen, game, aim, is_using_keys)
 }
 
 fn Scene.paint_ripples(self, pen: Pen, game: Game) {
@@ -102,7 +102,7 @@ fn Scene.paint_ripples(self, pen: Pen, game: Game) {
   }
 }
 
-fn Scene.paint_guides(self, pen: Pen, game: Game, aim: Vector, is_using_keys: Bool) {
+pub fn Scene.paint_guides(self, pen: Pen, game: Game, aim: Vector, is_using_keys: Bool) {
   cracks.paint_loose_ends(pen, game.ends)
   if game.start_near(aim) is some(start) {
     if is_using_keys { cracks.paint_cursor(pen, aim) }

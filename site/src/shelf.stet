@@ -1,0 +1,54 @@
+// The shelf, which shows every bowl and is how one is chosen.
+import browser
+import ./bowls { Bowl }
+import ./collection { Piece }
+import ./paint/camera { Camera, display_tilt }
+import ./paint/drawing { wipe }
+import ./paint/showpiece { Showing, paint_showpiece }
+import ./play
+
+pub view Shelf() {
+  <nav class="shelf" aria-label="Bowls">
+    <h3>"Your shelf" <span>"{play.shelf.finished_count()} of {Bowl.all.size} finished"</span></h3>
+    <ul>
+      for bowl in Bowl.all {
+        <li><Place bowl={bowl} piece={play.shelf.piece_of(bowl)}/></li>
+      }
+    </ul>
+  </nav>
+}
+
+view Place(bowl: Bowl, piece: Piece?) {
+  <button
+    class="plain"
+    class.finished={piece is not none}
+    class.flawless={piece?.is_flawless() else false}
+    aria-label="{bowl.title}, {caption(bowl, piece)}"
+    aria-current={bowl == play.bowl}
+    title={bowl.title}
+    on.click={
+      play.choose(bowl)
+      Window.focus("bowl")
+    }
+  >
+    <canvas
+      width="160"
+      height="160"
+      key={piece}
+      on.mount={paint_small(element, bowl, piece)}
+    ></canvas>
+    <span>{caption(bowl, piece)}</span>
+  </button>
+}
+
+fn caption(bowl: Bowl, piece: Piece?) -> Text {
+  finished = piece else return "{bowl.design().flowers.size} flowers"
+  if finished.is_flawless() { "flawless" } else { "{finished.crack_count()} cracks" }
+}
+
+fn paint_small(canvas: HTMLCanvasElement, bowl: Bowl, piece: Piece?) {
+  pen = canvas.get_context("2d") else return
+  wipe(pen)
+  showing = Showing { camera: Camera { tilt: display_tilt }, boldness: 2.6 }
+  paint_showpiece(pen, bowl, piece?.lines() else [], showing)
+}

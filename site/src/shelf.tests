@@ -1,0 +1,80 @@
+import test_tabs { BrowserTab, css, wait }
+import ./helpers {
+  advice, crack, finish_first_bowl, has_gold_near, is_running, open_game, press, tally,
+}
+
+with test_tabs
+
+fn captions(tab: BrowserTab) -> List<Text> { tab.texts(css(".shelf li")) }
+fn title(tab: BrowserTab) -> Text { tab.texts(css("h2")).join("") }
+
+fn finish_with_a_wasted_crack(tab: BrowserTab) {
+  crack(tab, -70.0, 0.0)
+  crack(tab, -36.0, 8.0)
+  crack(tab, 0.0, 8.0)
+}
+
+test "an empty shelf lists every bowl, and any can be chosen" {
+  tab = open_game()
+  expect captions(tab) == [3, 5, 7, 5, 6, 8, 7, 10, 13].map(count => "{count} flowers")
+  expect tab.is_visible("0 of 9 finished")
+  tab.click("Nautilus, 10 flowers")
+  expect title(tab) == "Nautilus" and tally(tab) == ["0 of 10", "0 (9 is flawless)"]
+  expect tab.attribute("Nautilus, 10 flowers", "aria-current") == "true"
+}
+
+test "a finished bowl is still on the shelf after a reload, and can be looked at" {
+  tab = open_game(is_calm: true)
+  finish_first_bowl(tab)
+  tab.reload()
+  expect title(tab) == "Four Winds" and tab.is_visible("1 of 9 finished")
+
+  tab.click("First Frost, flawless")
+  wait(300ms)
+  expect tally(tab) == ["3 of 3", "2 (2 is flawless)"] and has_gold_near(tab, -40.0, -4.75)
+  press(tab, -70.0, 0.0)
+  expect advice(tab).starts_with("Flawless!")
+}
+
+test "the shelf keeps the best of several tries" {
+  set_time_limit(120s)
+  tab = open_game()
+  finish_with_a_wasted_crack(tab)
+  expect captions(tab)[0] == "3 cracks"
+  tab.click("Start over")
+  expect tally(tab) == ["0 of 3", "0 (2 is flawless)"] and tab.is_disabled("Undo")
+  finish_first_bowl(tab)
+  expect captions(tab)[0] == "flawless"
+  tab.click("Start over")
+  finish_with_a_wasted_crack(tab)
+  expect captions(tab)[0] == "flawless" and advice(tab).starts_with("Finished in 3 cracks")
+}
+
+test "Next bowl goes on to a fresh one" {
+  tab = open_game()
+  finish_first_bowl(tab)
+  tab.click("Next bowl")
+  expect title(tab) == "Four Winds" and tally(tab) == ["0 of 5", "0 (4 is flawless)"]
+  expect tab.is_disabled("Undo")
+}
+
+test "a bowl that's left half done is waiting, without the crack that was running" {
+  tab = open_game()
+  crack(tab, -70.0, 0.0)
+  press(tab, 0.0, 8.0)
+  tab.click("Rapids, 6 flowers")
+  expect tally(tab) == ["0 of 6", "0 (5 is flawless)"] and tab.is_disabled("Undo")
+  tab.click("First Frost, 3 flowers")
+  expect tally(tab) == ["1 of 3", "1 (2 is flawless)"] and not is_running(tab)
+  tab.click("Undo")
+  expect tally(tab)[0] == "0 of 3"
+}
+
+test "the page still works if what was saved is damaged, or nothing more can be saved" {
+  tab = open_game()
+  tab.store(:local, "shelf", `{"pieces": 7}`)
+  tab.reload()
+  tab.set_storage_full(true)
+  finish_first_bowl(tab)
+  expect advice(tab).starts_with("Flawless!")
+}
