@@ -53,8 +53,8 @@ pub fn paint_wash(pen: Pen, wash: Wash, palette: Palette) {
 pub fn paint_halo(pen: Pen, flower: Flower, palette: Palette) {
   Vector { x, y } = flower.place
   halo = pen.create_radial_gradient(x, y, flower.radius, x, y, flower.radius + 3.2)
-  for (at, opacity) in [(0.4, 1.0), (0.7, 0.35), (1.0, 0.0)] {
-    halo.add_color_stop(at, palette.slack.mixed(palette.even, 0.3).css(opacity: opacity))
+  for (at, opacity) in [(0.35, 1.0), (0.65, 0.35), (1.0, 0.0)] {
+    halo.add_color_stop(at, palette.slack.mixed(palette.even, 0.08).css(opacity: opacity))
   }
 
   pen.fill_style = halo

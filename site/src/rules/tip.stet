@@ -71,9 +71,9 @@ pub fn Tip.creep(edit self, edit glaze: Glaze, steering: Steering, on_node: fn(T
       on_node(self)
     }
 
-    if ending is not none {
-      for strides in 0..=8 { @release_beside(edit glaze, wake_lag * F64(strides) / 8.0) }
-      return ending
+    if ending is some(how) {
+      @release_end(edit glaze, how)
+      return how
     }
   }
 
@@ -163,20 +163,39 @@ fn Tip.next_node(self) -> Node? {
   if goes_down { down } else { none }
 }
 
-// Releases tension along a line to each side. An older crack shields the glaze beyond it.
 fn Tip.release_beside(self, edit glaze: Glaze, lag: F64) {
   claim glaze.tip == old glaze.tip and glaze.tension.is_at_most(old glaze.tension)
 
   if lag > @distance_run { return }
   origin = @place - polar(lag, @heading)
   losses = Losses.beside(@heading)
-  for outward in [polar(1.0, @heading - pi / 2.0), polar(1.0, @heading + pi / 2.0)] {
-    var distance = 0.0
-    while distance < reach {
-      node = node_near(origin + outward * distance)
-      if distance > 1.5 and glaze.is_cracked(node) { break }
-      glaze.release(node, losses, 1.0 - distance / reach)
-      distance += 0.5
-    }
+  release_along(edit glaze, origin, @heading - pi / 2.0, losses)
+  release_along(edit glaze, origin, @heading + pi / 2.0, losses)
+}
+
+// Once a crack has ended, its wake catches up with it. If it came to the rim at a slant, there's a
+// wedge of glaze ahead of it, which is released too.
+fn Tip.release_end(self, edit glaze: Glaze, ending: Ending) {
+  claim glaze.tip == old glaze.tip and glaze.tension.is_at_most(old glaze.tension)
+
+  for eighths in 0..=8 { @release_beside(edit glaze, wake_lag * F64(eighths) / 8.0) }
+  if ending != :met_rim { return }
+  losses = Losses.beside(@heading)
+  for degrees in -90..=90 {
+    release_along(edit glaze, @place, @heading + F64(degrees).to_radians(), losses)
+  }
+}
+
+// Releases tension along a ray. An older crack shields the glaze beyond it.
+fn release_along(edit glaze: Glaze, origin: Vector, angle: F64, losses: Losses) {
+  claim glaze.tip == old glaze.tip and glaze.tension.is_at_most(old glaze.tension)
+
+  outward = polar(1.0, angle)
+  var distance = 0.0
+  while distance < reach {
+    node = node_near(origin + outward * distance)
+    if distance > 1.5 and glaze.is_cracked(node) { break }
+    glaze.release(node, losses, 1.0 - distance / reach)
+    distance += 0.5
   }
 }

@@ -70,3 +70,10 @@ test "a crack bends to meet an older one squarely, though it's aimed at a slant"
   expect meeting.ending == :met_crack and meeting.tip.place.y.abs() < 2.2
   expect turn_between(meeting.tip.heading, -pi / 2.0).abs() < 8.0.to_radians()
 }
+
+test "a crack that reaches the rim at a slant leaves no tight wedge ahead of it" {
+  var glaze = even_glaze(200)
+  end = run(edit glaze, west, -pi / 4.0).tip.place
+  expect end.distance_to(xy(0.0, -80.0)) < 3.0
+  expect glaze.tension.average(node_near(xy(8.0, -78.0))) < 140.0
+}
