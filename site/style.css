@@ -28,7 +28,9 @@ body {
   background: none;
 }
 
-.studio > header { grid-area: title; padding-bottom: 1rem; }
+.studio > header { grid-area: title; display: flex; gap: 0.2rem; align-items: center; padding-bottom: 1rem; }
+.studio > header > div { flex: 1; }
+.studio > header button:not(:hover) { color: var(--faded); background: none; }
 h1 { margin: 0; font: 400 2.2rem/1.1 var(--font-heading); color: var(--gold); }
 h2 { margin: 0; font: 400 1.5rem/1.2 var(--font-heading); }
 .studio > header p, .note { margin: 0.3rem 0 0; color: var(--faded); }

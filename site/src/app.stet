@@ -1,7 +1,9 @@
+import icons { Icon }
 import ./card { Card }
 import ./commands
 import ./hand
 import ./shelf { Shelf }
+import ./sound
 import ./stage { Stage }
 
 view Page() {
@@ -14,8 +16,19 @@ view Page() {
     on.keyup={hand.release_key(event)}
   >
     <header>
-      <h1>"Steer the Crack"</h1>
-      <p>"Give every flower an island of its own."</p>
+      <div>
+        <h1>"Steer the Crack"</h1>
+        <p>"Give every flower an island of its own."</p>
+      </div>
+      <button
+        class="ghost icon"
+        aria-label="Sound"
+        title="Sound"
+        aria-pressed={sound.is_on}
+        on.click={commands.run(:toggle_sound)}
+      >
+        <Icon name={if sound.is_on { icons.volume_2 } else { icons.volume_x }}/>
+      </button>
     </header>
     <div class="stage" class.keyed={hand.is_using_keys}><Stage/></div>
     <Card/>

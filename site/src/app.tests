@@ -123,3 +123,13 @@ test "the finished bowl is tipped up for display, with gold where its cracks ran
   expect color(tab, 0.0, -81.0).a == 0 and has_gold_near(tab, -40.0, -4.75)
   expect not has_gold_near(tab, -40.0, -20.0)
 }
+
+test "the sound can be switched off, and stays off" {
+  tab = open_game()
+  expect tab.attribute("Sound", "aria-pressed") == "true"
+  tab.click("Sound")
+  tab.reload()
+  expect tab.attribute("Sound", "aria-pressed") == "false"
+  tab.press("m")
+  expect tab.attribute("Sound", "aria-pressed") == "true"
+}

@@ -4,6 +4,7 @@ import ./play
 import ./rules/lattice { bowl_radius }
 import ./rules/tip { Steering }
 import ./rules/vector { Vector, polar, xy }
+import ./sound
 
 // Between cracks, this chooses where the next one starts. While one runs, it's led toward this.
 pub var aim = xy(-62.0, 0.0)
@@ -43,6 +44,8 @@ pub fn follow(event: PointerEvent) {
 }
 
 pub fn lift(event: PointerEvent) {
+  // A finger doesn't count as a press until it's lifted.
+  sound.wake()
   if @held_pointer == event.id { @held_pointer = none }
 }
 

@@ -1,4 +1,4 @@
-import test_tabs { BrowserTab, css, open_blank_tab, wait }
+import test_tabs { BrowserTab, css, wait }
 import ./helpers { advice, canvas, crack, is_running, open_game, pixel, tally, wait_for_ending }
 
 with test_tabs
@@ -58,10 +58,7 @@ test "after a button is clicked, an arrow key hands Space back to the bowl" {
 }
 
 test "a second finger doesn't take the crack from the first, and a canceled touch lets go" {
-  tab = open_blank_tab()
-  tab.add_touch_screen()
-  tab.set_frame_rate(10)
-  tab.visit("/")
+  tab = open_game(has_touch: true)
   tab.finger_down(canvas, pixel(tab, -70.0), pixel(tab, 0.0))
   tab.finger_down(canvas, pixel(tab, 0.0), pixel(tab, -40.0), finger: 2)
   tab.finger_move(canvas, pixel(tab, 2.0), pixel(tab, -40.0), finger: 2)

@@ -3,10 +3,11 @@ import test_tabs { BrowserTab, TestColor, becomes_true, css, open_blank_tab, wai
 pub const canvas = css("#bowl")
 
 // A small window and a low frame rate keep the painting cheap.
-pub fn open_game(is_calm: Bool = false) -> BrowserTab {
+pub fn open_game(is_calm: Bool = false, has_touch: Bool = false) -> BrowserTab {
   tab = open_blank_tab()
   tab.resize(900, 500)
   tab.set_reduced_motion(is_calm)
+  if has_touch { tab.add_touch_screen() }
   tab.set_frame_rate(10)
   tab.visit("/")
   tab

@@ -1,11 +1,14 @@
 // The bowl on the table, the shelf of finished ones, and everything that changes them.
 import storage
 import extra/undo
+import ./sound
 import ./bowls { Bowl }
 import ./collection { Collection, Piece }
 import ./rules/game { Game, Phase }
 import ./rules/tip { Steering }
 import ./rules/vector { Vector }
+
+const steps_a_tick = 3
 
 live saved = storage.slot("shelf", Collection {})
 pub live shelf = @saved.value
@@ -56,6 +59,7 @@ pub fn choose(bowl: Bowl) {
 
 pub fn start_crack(aim: Vector) {
   if @phase != :aiming { return }
+  sound.wake()
   @history.record(@game)
   _ = @game.start(aim)
 }
@@ -77,12 +81,24 @@ pub fn start_over() {
 
 pub fn advance(seconds: F64, steering: Steering) {
   if @phase != :running { return }
-  _ = @game.run(seconds, steering)
+  (steps_before, alone_before) = (@game.glaze.steps.size, @alone_count)
+  ending = @game.run(seconds, steering)
+  if @game.glaze.steps.size / steps_a_tick > steps_before / steps_a_tick
+      and @game.tip is some(tip) {
+    sound.tick(tip.tightness(@game.glaze))
+  }
+
+  if ending is some(how) { sound.end(how) }
+  for count in alone_before..@game.alone_count() {
+    sound.bloom(count, 0.15 * F64(count - alone_before + 1))
+  }
+
   if @game.phase() == :finished { finish() }
 }
 
 fn finish() {
   piece = Piece(@bowl, @game.lines())
   @on_display = piece
+  sound.finish()
   @saved.change(it => it.keep(piece))
 }
