@@ -31,7 +31,7 @@ body {
 .studio > header { grid-area: title; display: flex; gap: 0.2rem; align-items: center; padding-bottom: 1rem; }
 .studio > header > div { flex: 1; }
 .studio > header button:not(:hover) { color: var(--faded); background: none; }
-h1 { margin: 0; font: 400 2.2rem/1.1 var(--font-heading); color: var(--gold); }
+h1 { margin: 0; font: 400 2.1rem/1.1 var(--font-heading); color: var(--gold); }
 h2 { margin: 0; font: 400 1.5rem/1.2 var(--font-heading); }
 .studio > header p, .note { margin: 0.3rem 0 0; color: var(--faded); }
 
@@ -87,6 +87,20 @@ h2 { margin: 0; font: 400 1.5rem/1.2 var(--font-heading); }
 .shelf :is(.finished, :hover, [aria-current="true"]) > canvas { opacity: 1; }
 .shelf button.finished { color: var(--ink); }
 .shelf button.flawless { color: var(--gold); }
+
+.help { width: min(36rem, 100vw - 2rem); max-width: none; font-size: 0.95rem; }
+.help h2 { margin-bottom: 0.9rem; color: var(--gold); }
+.help ul { display: grid; gap: 0.4rem; margin: 0; padding-left: 1.1rem; }
+.help li { margin: 0; }
+.help dl { display: grid; grid-template-columns: repeat(auto-fill, minmax(13rem, 1fr)); gap: 0 2rem; }
+.help .keys { color: var(--faded); }
+.legend { margin: 1rem 0; }
+.legend canvas { display: block; width: 100%; height: 0.9rem; border-radius: 1rem; }
+.legend figcaption { display: flex; justify-content: space-between; margin-top: 0.2rem; font-size: 0.8rem; color: var(--faded); }
+
+@media (hover: none) {
+  .help .keys, .help dl { display: none; }
+}
 
 @media (max-width: 52rem) and (orientation: portrait), (max-width: 38rem) {
   .studio {

@@ -2,6 +2,7 @@ import icons { Icon }
 import ./card { Card }
 import ./commands
 import ./hand
+import ./help { Help }
 import ./shelf { Shelf }
 import ./sound
 import ./stage { Stage }
@@ -29,9 +30,18 @@ view Page() {
       >
         <Icon name={if sound.is_on { icons.volume_2 } else { icons.volume_x }}/>
       </button>
+      <button
+        class="ghost icon"
+        aria-label="How to play"
+        title="How to play"
+        on.click={commands.run(:help)}
+      >
+        <Icon name={icons.circle_question_mark}/>
+      </button>
     </header>
     <div class="stage" class.keyed={hand.is_using_keys}><Stage/></div>
     <Card/>
     <Shelf/>
+    if commands.shows_help { <Help on.close={commands.close_help()}/> }
   </main>
 }

@@ -133,3 +133,14 @@ test "the sound can be switched off, and stays off" {
   tab.press("m")
   expect tab.attribute("Sound", "aria-pressed") == "true"
 }
+
+test "a crack waits while the help is open" {
+  tab = open_game()
+  press(tab, -70.0, 0.0)
+  tab.click("How to play")
+  wait(8s)
+  expect tab.is_visible("Slack: it stalls") and tally(tab)[0] == "0 of 3"
+  tab.click("Back to the bowl")
+  wait_for_ending(tab)
+  expect tally(tab)[0] == "1 of 3"
+}

@@ -3,16 +3,20 @@ import widgets/shortcuts { Command }
 import ./play
 import ./sound
 
-pub type Action = undo | start_over | next_bowl | toggle_sound
+pub type Action = undo | start_over | next_bowl | toggle_sound | help
 
-pub const all: List<Command<Action>> = [
+pub const listed: List<Command<Action>> = [
   Command { id: :undo, label: "Undo", keys: "z" },
-  Command { id: :undo, label: "Undo", keys: "mod+z" },
   Command { id: :start_over, label: "Start over", keys: "r" },
   Command { id: :next_bowl, label: "Next bowl", keys: "n" },
   Command { id: :toggle_sound, label: "Sound on or off", keys: "m" },
+  Command { id: :help, label: "How to play", keys: "?" },
 ]
 
+// Anyone would try this, so the help needn't list it.
+const all: List<Command<Action>> = listed + [Command { id: :undo, label: "Undo", keys: "mod+z" }]
+
+pub var shows_help = false
 var listener = shortcuts.Listener()
 
 pub fn hear(event: KeyEvent) {
@@ -23,6 +27,7 @@ pub fn run(action: Action) {
   match action {
     :undo => play.undo_crack()
     :start_over => play.start_over()
+    :help => @shows_help = true
     :toggle_sound => sound.toggle()
     :next_bowl => {
       play.choose(play.bowl.next())
@@ -30,3 +35,5 @@ pub fn run(action: Action) {
     }
   }
 }
+
+pub fn close_help() { @shows_help = false }

@@ -1,5 +1,6 @@
 // The canvas, and the loop that moves and paints it.
 import browser
+import ./commands
 import ./hand
 import ./paint/drawing { Pen, wipe }
 import ./paint/scene { Scene }
@@ -21,7 +22,7 @@ fn animate(canvas: HTMLCanvasElement) {
     }
 
     hand.move_aim(seconds)
-    play.advance(seconds, hand.steering)
+    if not commands.shows_help { play.advance(seconds, hand.steering) }
     scene.advance(seconds, play.game)
     fit_to_screen(canvas)
     paint(pen, scene)
