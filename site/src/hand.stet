@@ -32,6 +32,7 @@ pub fn press(event: PointerEvent) {
   if event.button != 0 or @held_pointer is not none { return }
   @held_pointer = event.id
   follow(event)
+  if not event.touch { sound.wake() }
 
   // The canvas is square, and its corners aren't part of the bowl.
   if @aim.length() < half_view { play.start_crack(@aim) }
@@ -44,8 +45,8 @@ pub fn follow(event: PointerEvent) {
 }
 
 pub fn lift(event: PointerEvent) {
-  // A finger doesn't count as a press until it's lifted.
-  sound.wake()
+  // To a browser, a finger hasn't pressed until it's lifted, so no sound is allowed before that.
+  if event.touch { sound.wake() }
   if @held_pointer == event.id { @held_pointer = none }
 }
 
@@ -66,6 +67,7 @@ pub fn start_by_key(event: KeyEvent) {
   // A key that's still held when a crack ends mustn't start the next.
   if event.repeat { return }
   @is_using_keys = true
+  sound.wake()
   play.start_crack(@aim)
 }
 

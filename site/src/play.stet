@@ -59,7 +59,6 @@ pub fn choose(bowl: Bowl) {
 
 pub fn start_crack(aim: Vector) {
   if @phase != :aiming { return }
-  sound.wake()
   @history.record(@game)
   _ = @game.start(aim)
 }
