@@ -2,6 +2,7 @@
 import icons { Icon }
 import ./commands
 import ./play
+import ./souvenir
 import ./words
 
 pub view Card() {
@@ -41,6 +42,9 @@ pub view Card() {
       <button disabled={not play.can_start_over} on.click={commands.run(:start_over)}>
         <Icon name={icons.flame}/>"Start over"
       </button>
+      if play.on_display is some(piece) {
+        <button aria-label="Save a picture" on.click={souvenir.save(piece)}><Icon name={icons.download}/>"Picture"</button>
+      }
     </div>
   </section>
 }

@@ -1,4 +1,4 @@
-import test_tabs { BrowserTab, css, wait }
+import test_tabs { BrowserTab, becomes_true, css, wait }
 import ./helpers {
   advice, crack, finish_first_bowl, has_gold_near, is_running, open_game, press, tally,
 }
@@ -77,4 +77,15 @@ test "the page still works if what was saved is damaged, or nothing more can be 
   tab.set_storage_full(true)
   finish_first_bowl(tab)
   expect advice(tab).starts_with("Flawless!")
+}
+
+test "a finished bowl can be saved as a picture" {
+  tab = open_game()
+  expect not tab.is_visible("Save a picture")
+  finish_first_bowl(tab)
+  tab.click("Save a picture")
+  expect becomes_true(5s, () => tab.downloads().size == 1)
+  file = tab.downloads()[0]
+  expect file.name == "First Frost.png" and file.body[1..4] == "PNG".bytes
+  expect file.body.be32(16) == 1600
 }
