@@ -47,6 +47,10 @@ pub fn follow(event: PointerEvent) {
 pub fn lift(event: PointerEvent) {
   // To a browser, a finger hasn't pressed until it's lifted, so no sound is allowed before that.
   if event.touch { sound.wake() }
+  lose(event)
+}
+
+pub fn lose(event: PointerEvent) {
   if @held_pointer == event.id { @held_pointer = none }
 }
 

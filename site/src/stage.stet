@@ -69,6 +69,6 @@ pub view Stage() {
     on.pointerdown={hand.press(event)}
     on.pointermove={hand.follow(event)}
     on.pointerup={hand.lift(event)}
-    on.pointercancel={hand.lift(event)}
+    on.pointercancel={hand.lose(event)}
   ></canvas>
 }
