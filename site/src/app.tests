@@ -144,3 +144,35 @@ test "a crack waits while the help is open" {
   wait_for_ending(tab)
   expect tally(tab)[0] == "1 of 3"
 }
+
+test "the picture answers at once after a long think" {
+  tab = open_game()
+  crack(tab, -70.0, 0.0)
+  wait(10s)
+  released = brightness(tab, -20.0, -4.0)
+  tab.press("z")
+  wait(500ms)
+  expect brightness(tab, -20.0, -4.0) < released - 40
+}
+
+test "the arrow shows where a crack would start, and follows the pointer round the rim" {
+  tab = open_game()
+  wait(6s)
+  expect has_gold_near(tab, -75.0, 0.0) and not has_gold_near(tab, 75.0, 0.0)
+  point(tab, 50.0, 0.0)
+  wait(200ms)
+  expect has_gold_near(tab, 75.0, 0.0) and not has_gold_near(tab, -75.0, 0.0)
+}
+
+test "the page fits a phone, with the bowl and Undo on the first screen" {
+  tab = open_game()
+  tab.resize(360, 700)
+  undo = tab.bounding_box("Undo")
+  expect not tab.overflows_horizontally(css("html")) and undo.y + undo.height <= 700.0
+}
+
+test "no run of clicks and keys breaks the page" {
+  set_time_limit(120s)
+  tab = open_game()
+  expect tab.run_random_steps(60) succeeds
+}

@@ -43,7 +43,9 @@ pub view Card() {
         <Icon name={icons.flame}/>"Start over"
       </button>
       if play.on_display is some(piece) {
-        <button aria-label="Save a picture" on.click={souvenir.save(piece)}><Icon name={icons.download}/>"Picture"</button>
+        <button aria-label="Save a picture" on.click={souvenir.save(piece)}>
+          <Icon name={icons.download}/>"Picture"
+        </button>
       }
     </div>
   </section>

@@ -1,21 +1,35 @@
 // How to play.
+import browser
+import widgets/dialog
+import widgets/shortcuts
 import ./commands
 import ./paint/colors { palette_of }
 import ./paint/stress { color_for }
 import ./play
-import browser
-import widgets/dialog
-import widgets/shortcuts
 
 pub view Help(on.close) {
   <dialog.Dialog class="help" aria-label="How to play" on.close={on.close()}>
     <h2>"How to play"</h2>
-    <p>"A glaze shrinks as it cools, and that tension is what lets a crack run. Crack it until no unbroken glaze joins any two flowers."</p>
+    <p>
+      "A glaze shrinks as it cools, and that tension is what lets a crack run. Crack it until no unbroken glaze joins any two flowers."
+    </p>
     <ul>
-      <li><strong>"Press to start a crack"</strong> " at the arrow, and lead its tip with the pointer or your finger. The first starts at the rim, and each later one branches from a line."</li>
-      <li><strong>"It feeds on tension."</strong> " It races through deep color, and stalls in pale glaze or at a flower."</li>
-      <li><strong>"It drains the glaze beside it."</strong> " What's left runs along the fine strokes, so a later crack is bent to meet it squarely."</li>
-      <li><strong>"It never crosses a line."</strong> " It ends there, or at the rim, and you branch again."</li>
+      <li>
+        <strong>"Press to start a crack"</strong>
+        " at the arrow, and lead its tip with the pointer or your finger. The first starts at the rim, and each later one branches from a line."
+      </li>
+      <li>
+        <strong>"It feeds on tension."</strong>
+        " It races through deep color, and stalls in pale glaze or at a flower."
+      </li>
+      <li>
+        <strong>"It drains the glaze beside it."</strong>
+        " What's left runs along the fine strokes, so a later crack is bent to meet it squarely."
+      </li>
+      <li>
+        <strong>"It never crosses a line."</strong>
+        " It ends there, or at the rim, and you branch again."
+      </li>
     </ul>
     <Legend/>
     <p class="keys">"With a keyboard, the arrow keys aim and steer, and Space starts a crack."</p>

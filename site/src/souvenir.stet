@@ -1,9 +1,9 @@
 // A picture of a finished bowl, to download.
+import browser
 import ./collection { Piece }
 import ./paint/camera { Camera, display_tilt }
 import ./paint/drawing { Pen, wipe }
 import ./paint/showpiece { Showing, paint_showpiece }
-import browser
 
 const size = 1600
 

@@ -5,27 +5,56 @@ import ./hand
 import ./paint/drawing { Pen, wipe }
 import ./paint/scene { Scene }
 import ./play
+import ./rules/game { Phase }
+import ./rules/vector { Vector }
+
+// Once nothing has changed for this many milliseconds, the picture has settled, and is painted only
+// now and then. That spares the battery while the player thinks.
+const settling_time = 4000.0
+const resting_frame_time = 1000.0
+
+// Everything that the picture depends on, apart from the time.
+data Outlook { firing: Int, phase: Phase, steps: Int, aim: Vector, is_using_keys: Bool, size: Int }
 
 fn animate(canvas: HTMLCanvasElement) {
   pen = canvas.get_context("2d") else return
-  var scene = new_scene(), firing = play.firing
+  var scene = new_scene(), outlook = outlook_now()
   var last_frame = await Window.next_frame()
+  var changed_at = last_frame, painted_at = last_frame
   loop {
     now = await Window.next_frame()
 
     // A hidden tab gets no frames, so a long gap counts as a short one.
-    seconds = min(now - last_frame, 100.0) / 1000.0
+    gap = now - last_frame
+    seconds = min(gap, 100.0) / 1000.0
     last_frame = now
-    if firing != play.firing {
-      scene = new_scene()
-      firing = play.firing
-    }
-
     hand.move_aim(seconds)
     if not commands.shows_help { play.advance(seconds, hand.steering) }
-    scene.advance(seconds, play.game)
-    fit_to_screen(canvas)
-    paint(pen, scene)
+
+    if outlook.firing != play.firing { scene = new_scene() }
+    if outlook != outlook_now() or gap > 100.0 or scene.is_moving(play.phase) { changed_at = now }
+    outlook = outlook_now()
+    is_resting = now - changed_at > settling_time
+    if not is_resting { scene.advance(seconds, play.game) }
+    if not is_resting or now - painted_at > resting_frame_time {
+      paint(pen, scene, outlook.size)
+      painted_at = now
+    }
+  }
+}
+
+fn outlook_now() -> Outlook {
+  // The canvas is never wider or taller than the window, so this gives it all the pixels it can
+  // use.
+  (width, height) = Window.size()
+  size = (F64(min(width, height)) * window.device_pixel_ratio).to_int_clamped(300, 1800)
+  Outlook {
+    firing: play.firing,
+    phase: play.phase,
+    steps: play.game.glaze.steps.size,
+    aim: hand.aim,
+    is_using_keys: hand.is_using_keys,
+    size,
   }
 }
 
@@ -35,24 +64,18 @@ fn new_scene() -> Scene {
   scene
 }
 
-fn paint(pen: Pen, scene: Scene) {
+fn paint(pen: Pen, scene: Scene, size: Int) {
+  if pen.canvas.width != size {
+    pen.canvas.width = size
+    pen.canvas.height = size
+  }
+
   wipe(pen)
   if play.on_display is some(piece) {
     scene.paint_finished(pen, play.game, piece)
   } else {
     scene.paint_play(pen, play.game)
     scene.paint_guides(pen, play.game, hand.aim, hand.is_using_keys)
-  }
-}
-
-// The canvas is never wider or taller than the window, so this gives it a pixel for each of the
-// screen's.
-fn fit_to_screen(canvas: HTMLCanvasElement) {
-  (width, height) = Window.size()
-  size = (F64(min(width, height)) * window.device_pixel_ratio).to_int_clamped(300, 1800)
-  if canvas.width != size {
-    canvas.width = size
-    canvas.height = size
   }
 }
 

@@ -2,7 +2,7 @@
 import browser
 import ../bowls { Bowl }
 import ../collection { Piece }
-import ../rules/game { Game }
+import ../rules/game { Game, Phase }
 import ../rules/vector { Vector }
 import ./body
 import ./camera { Camera, display_tilt, overhead }
@@ -44,6 +44,11 @@ pub fn Scene.advance(edit self, seconds: F64, game: Game) {
   for i, is_alone in game.is_alone {
     @blooms[i] = (@blooms[i] + (if is_alone { 1.4 } else { -4.0 }) * seconds).clamp(0.0, 1.0)
   }
+}
+
+// Whether the picture would go on changing, if nobody touched it.
+pub fn Scene.is_moving(self, phase: Phase) -> Bool {
+  phase == :running or (phase == :finished and not @is_calm)
 }
 
 // Skips the opening of the last flower, for a bowl that was finished earlier.
