@@ -79,11 +79,11 @@ fn solution(bowl: Bowl) -> List<Move> {
       move((32, 11), (77, -18), (-19, -72)),
       move((60, -6), (-2, 76), (-28, 71)),
       move((-69, 33), (26, 32), (-38, 24)),
-      move((64, -43), (-76, -23), (-61, 4)),
       move((-74, 16), (54, 12), (-48, -50)),
       move((-60, 21), (2, 37), (-41, 3)),
-      move((32, -27), (45, 65), (-43, 8)),
-      move((2, -32), (-2, 19), (-15, -24)),
+      move((25, -39), (7, -77), (-53, 40)),
+      move((-12, 51), (-4, -33), (18, 13)),
+      move((51, -35), (2, 24), (-51, -1)),
     ]
   }
 }

@@ -7,9 +7,9 @@ import ./camera { Camera, depth_at }
 import ./colors { Palette, hex }
 import ./drawing { Pen, circle, fill, scatter, stroke }
 
-// The rim covers the last half cell of the glaze, and with it the ragged ends of the cracks.
-const inner_radius = F64(bowl_radius) - 0.7
-const outer_radius = 83.5
+// The rim stands clear of every square on the bowl, so a crack that seems to touch it really does.
+const inner_radius = F64(bowl_radius) + 0.7
+const outer_radius = inner_radius + 4.0
 
 pub fn clip_to_glaze(pen: Pen, camera: Camera) {
   level_circle(pen, camera, inner_radius + 0.5, 0.0)

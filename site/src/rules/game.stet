@@ -3,9 +3,9 @@ import ./branches
 import ./design { Design }
 import ./glaze { Ending, Glaze }
 import ./islands { has_own_island, survey }
-import ./lattice { Cell, Node, Step }
+import ./lattice { Cell, Node, bowl_radius, is_on_bowl }
 import ./tip { Steering, Tip, stride }
-import ./vector { Vector }
+import ./vector { Vector, polar }
 
 pub type Phase = aiming | running | finished | spent
 
@@ -105,7 +105,10 @@ fn Game.end_crack(edit self, node: Node, ending: Ending, is_shared: [Bool]) {
 }
 
 fn Game.mark_at(self, node: Node) -> Vector {
-  @passes.get(node)?.mark() else panic("a crack has passed every node that's drawn")
+  mark = @passes.get(node)?.mark() else panic("a crack has passed every node that's drawn")
+
+  // The lattice's edge is ragged, so a line that has left the bowl is drawn on to a smooth rim.
+  if is_on_bowl(node) { mark } else { polar(F64(bowl_radius) + 1.2, mark.angle()) }
 }
 
 // Each crack as a line to draw.

@@ -105,3 +105,12 @@ test "the random games have every kind of ending, and flowers both alone and not
   expect Set.of(games.flat_map(game => game.ends.map(end => end.ending))).size == 3
   expect Set.of(games.flat_map(game => game.is_alone)).size == 2
 }
+
+test "a line is drawn as far as the rim only where its crack begins or ends there" {
+  game = random_game(each(40..52))
+  for i, line in game.lines() {
+    at_rim = line.map(point => point.length() > 80.7)
+    expect at_rim[0] == (i == 0) and not at_rim[1..line.size - 1].has(true)
+    expect at_rim[line.size - 1] == (game.ends[i].ending == :met_rim)
+  }
+}
