@@ -169,33 +169,36 @@ fn Tip.release_beside(self, edit glaze: Glaze, lag: F64) {
   if lag > @distance_run { return }
   origin = @place - polar(lag, @heading)
   losses = Losses.beside(@heading)
-  release_along(edit glaze, origin, @heading - pi / 2.0, losses)
-  release_along(edit glaze, origin, @heading + pi / 2.0, losses)
+  release_along(edit glaze, origin, polar(reach, @heading - pi / 2.0), losses)
+  release_along(edit glaze, origin, polar(reach, @heading + pi / 2.0), losses)
 }
 
-// Once a crack has ended, its wake catches up with it. If it came to the rim at a slant, there's a
-// wedge of glaze ahead of it, which is released too.
+// Once a crack has ended, its wake catches up with it, and spreads a little way ahead. If it came
+// to the rim at a slant, there's a whole wedge of glaze ahead of it to release.
 fn Tip.release_end(self, edit glaze: Glaze, ending: Ending) {
   claim glaze.tip == old glaze.tip and glaze.tension.is_at_most(old glaze.tension)
 
   for eighths in 0..=8 { @release_beside(edit glaze, wake_lag * F64(eighths) / 8.0) }
-  if ending != :met_rim { return }
+  if ending == :met_crack { return }
+  reach_ahead = if ending == :met_rim { reach } else { 5.0 }
   losses = Losses.beside(@heading)
   for degrees in -90..=90 {
-    release_along(edit glaze, @place, @heading + F64(degrees).to_radians(), losses)
+    turn = F64(degrees).to_radians()
+    length = 1.0 / (turn.cos() / reach_ahead).hypot(turn.sin() / reach)
+    release_along(edit glaze, @place, polar(length, @heading + turn), losses)
   }
 }
 
 // Releases tension along a ray. An older crack shields the glaze beyond it.
-fn release_along(edit glaze: Glaze, origin: Vector, angle: F64, losses: Losses) {
+fn release_along(edit glaze: Glaze, origin: Vector, ray: Vector, losses: Losses) {
   claim glaze.tip == old glaze.tip and glaze.tension.is_at_most(old glaze.tension)
 
-  outward = polar(1.0, angle)
+  length = ray.length()
   var distance = 0.0
-  while distance < reach {
-    node = node_near(origin + outward * distance)
+  while distance < length {
+    node = node_near(origin + ray * (distance / length))
     if distance > 1.5 and glaze.is_cracked(node) { break }
-    glaze.release(node, losses, 1.0 - distance / reach)
+    glaze.release(node, losses, 1.0 - distance / length)
     distance += 0.5
   }
 }

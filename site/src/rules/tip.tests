@@ -59,6 +59,7 @@ test "a crack shields the glaze beyond it from a later one" {
 
 test "a crack bends to meet an older one squarely, though it's aimed at a slant" {
   degrees = each(25, 35, 45, 60, 75)
+  is_held_on_slant = each(false, true)
   var glaze = even_glaze()
   _ = run(edit glaze, west, 0.0)
 
@@ -66,9 +67,12 @@ test "a crack bends to meet an older one squarely, though it's aimed at a slant"
   expect glaze.start_crack(node_near(xy(-50.0, 0.0)))
   while glaze.tip is some(node) { _ = glaze.advance(node + side, 4) }
 
-  meeting = run(edit glaze, xy(-49.6, 45.0), -F64(degrees).to_radians())
+  slant = -F64(degrees).to_radians()
+  steering: Steering = if is_held_on_slant { :along(slant) } else { :straight }
+  meeting = run(edit glaze, xy(-49.6, 45.0), slant, steering: steering)
   expect meeting.ending == :met_crack and meeting.tip.place.y.abs() < 2.2
-  expect turn_between(meeting.tip.heading, -pi / 2.0).abs() < 8.0.to_radians()
+  degrees_off_square = turn_between(meeting.tip.heading, -pi / 2.0).abs().to_degrees()
+  expect degrees_off_square < if is_held_on_slant { 20.0 } else { 8.0 }
 }
 
 test "a crack that reaches the rim at a slant leaves no tight wedge ahead of it" {
@@ -76,4 +80,11 @@ test "a crack that reaches the rim at a slant leaves no tight wedge ahead of it"
   end = run(edit glaze, west, -pi / 4.0).tip.place
   expect end.distance_to(xy(0.0, -80.0)) < 3.0
   expect glaze.tension.average(node_near(xy(8.0, -78.0))) < 140.0
+}
+
+test "a crack that stalls releases only a little of the glaze ahead of it" {
+  var glaze = Glaze(Tension(node => if place_of(node).x == 0.0 { 0 } else { 200 }))
+  expect run(edit glaze, west, 0.0).ending == :stalled
+  expect glaze.tension.average(node_near(xy(2.0, 0.0))) < 180.0
+  expect glaze.tension.average(node_near(xy(6.0, 0.0))) == 200.0
 }
