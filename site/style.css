@@ -28,14 +28,23 @@ body {
   background: none;
 }
 
-.studio > header { grid-area: title; display: flex; gap: 0.2rem; align-items: center; padding-bottom: 1rem; }
+.studio > header { grid-area: title; display: flex; gap: 0.2rem; align-items: center; padding-block: 0.5rem 1rem; }
 .studio > header > div { flex: 1; }
 .studio > header button:not(:hover) { color: var(--faded); background: none; }
 h1 { margin: 0; font: 400 2.1rem/1.1 var(--font-heading); color: var(--gold); }
 h2 { margin: 0; font: 400 1.5rem/1.2 var(--font-heading); }
 .studio > header p, .note { margin: 0.3rem 0 0; color: var(--faded); }
 
-.stage { grid-area: stage; align-self: center; }
+/* In a low window, the column scrolls past the bowl. */
+.stage {
+  --stage-gap: calc((100dvh - var(--stage-size)) / 2);
+  grid-area: stage;
+  align-self: start;
+  position: sticky;
+  top: var(--stage-gap);
+  margin-top: var(--stage-gap);
+}
+
 .stage canvas { display: block; width: 100%; aspect-ratio: 1; touch-action: none; cursor: crosshair; user-select: none; -webkit-tap-highlight-color: transparent; }
 
 /* The bowl has the focus from the start, but only someone who uses the keys needs to see that. */
@@ -104,12 +113,14 @@ h2 { margin: 0; font: 400 1.5rem/1.2 var(--font-heading); }
 
 @media (max-width: 52rem) and (orientation: portrait), (max-width: 38rem) {
   .studio {
-    grid-template: auto auto auto 1fr / minmax(0, min(100vw, 72dvh));
+    grid-template: auto auto auto 1fr / minmax(0, min(100vw, 66dvh));
     grid-template-areas: "title" "stage" "card" "shelf";
   }
 
   .studio > header { padding: 0.9rem 1rem 0; }
   .card-of-bowl { margin-inline: 1rem; padding-top: 0.25rem; border: 0; }
+  .stage { position: static; margin: 0; }
   .shelf { margin-inline: 1rem; }
+  .shelf ul { grid-template-columns: repeat(auto-fit, minmax(3.9rem, 1fr)); }
   h1 { font-size: 1.6rem; }
 }

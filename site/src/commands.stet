@@ -1,5 +1,6 @@
 // The things that both a button and a key can do.
 import widgets/shortcuts { Command }
+import ./bowls { Bowl }
 import ./play
 import ./sound
 
@@ -29,11 +30,15 @@ pub fn run(action: Action) {
     :start_over => play.start_over()
     :help => @shows_help = true
     :toggle_sound => sound.toggle()
-    :next_bowl => {
-      play.choose(play.bowl.next())
-      Window.focus("bowl")
-    }
+    :next_bowl => go_to(play.bowl.next())
   }
+}
+
+// On a phone, the shelf is a long way below the bowl.
+pub fn go_to(bowl: Bowl) {
+  play.choose(bowl)
+  Window.focus("bowl")
+  Window.scroll_into_view("bowl")
 }
 
 pub fn close_help() { @shows_help = false }

@@ -2,6 +2,7 @@
 import browser
 import ./bowls { Bowl }
 import ./collection { Piece }
+import ./commands
 import ./paint/camera { Camera, display_tilt }
 import ./paint/drawing { wipe }
 import ./paint/showpiece { Showing, paint_showpiece }
@@ -26,10 +27,7 @@ view Place(bowl: Bowl, piece: Piece?) {
     aria-label="{bowl.title}, {caption(bowl, piece)}"
     aria-current={bowl == play.bowl}
     title={bowl.title}
-    on.click={
-      play.choose(bowl)
-      Window.focus("bowl")
-    }
+    on.click={commands.go_to(bowl)}
   >
     <canvas
       width="160"

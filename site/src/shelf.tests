@@ -1,6 +1,6 @@
 import test_tabs { BrowserTab, becomes_true, css, wait }
 import ./helpers {
-  advice, crack, finish_first_bowl, has_gold_near, is_running, open_game, press, tally,
+  advice, canvas, crack, finish_first_bowl, has_gold_near, is_running, open_game, press, tally,
 }
 
 with test_tabs
@@ -88,4 +88,14 @@ test "a finished bowl can be saved as a picture" {
   file = tab.downloads()[0]
   expect file.name == "First Frost.png" and file.body[1..4] == "PNG".bytes
   expect file.body.be32(16) == 1600
+}
+
+test "on a phone held either way, choosing a bowl brings all of it into view" {
+  (width, height) = each((360, 560), (844, 390))
+  tab = open_game()
+  tab.resize(width, height)
+  tab.click("Nautilus, 10 flowers")
+  wait(1s)
+  box = tab.bounding_box(canvas)
+  expect box.y >= -1.0 and box.y + box.height <= F64(height) + 1.0
 }

@@ -30,7 +30,7 @@ pub fn palette_of(finish: Finish) -> Palette {
     :plum => palette(0xece1ec, 0x8c5c9e, 0x2c1250, 0xfff0f3, 0xf2799b)
     :persimmon => palette(0xf6e8d2, 0xcb6b33, 0x66200e, 0xe3ebff, 0x4a63d0)
     :moss => palette(0xeae6cf, 0x74893f, 0x1f3818, 0xffe98f, 0xee7f22)
-    :tenmoku => palette(0xecdcc0, 0x7d4d2b, 0x22100a, 0xffd6c9, 0xd8352f)
+    :tenmoku => palette(0xecdcc0, 0x6f3818, 0x22100a, 0xffd6c9, 0xd8352f)
     :midnight => palette(0xd8dcec, 0x3c4680, 0x0a0c2a, 0xffffff, 0xf08fb8)
   }
 }
