@@ -99,3 +99,18 @@ test "on a phone held either way, choosing a bowl brings all of it into view" {
   box = tab.bounding_box(canvas)
   expect box.y >= -1.0 and box.y + box.height <= F64(height) + 1.0
 }
+
+// Counts the gold pixels on an upright line through the first bowl's small picture.
+fn gold_on_shelf(tab: BrowserTab) -> Int {
+  small = css(".shelf li:first-child canvas")
+  size = tab.bounding_box(small).width
+  column = List.filled_by(20, i => tab.color_at(small, 0.28 * size, (0.42 + 0.005 * F64(i)) * size))
+  column.count(it => it.r > 190 and it.r - it.b > 60)
+}
+
+test "a bowl on the shelf gets its gold as soon as it's finished" {
+  tab = open_game()
+  expect gold_on_shelf(tab) == 0
+  finish_first_bowl(tab)
+  expect gold_on_shelf(tab) > 0
+}
