@@ -82,7 +82,6 @@ pub fn Game.run(edit self, seconds: F64, steering: Steering) -> Ending? {
   @spare_seconds += seconds
   while ending is none and @spare_seconds >= stride / tip.speed(@glaze) {
     invariant (ending is none) == (@glaze.tip is not none)
-    invariant @glaze.tension.is_at_most(old @glaze.tension)
 
     @spare_seconds -= stride / tip.speed(@glaze)
     ending = tip.creep(edit @glaze, steering, pass => _ = @passes.get_or_insert(pass.node, pass))

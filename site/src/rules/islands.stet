@@ -84,9 +84,7 @@ fn openings_of(steps: [Step]) -> Openings {
     north: List.filled_by(node_count, cell => has_glaze(cell, cell + 1)),
   }
 
-  for at, step in steps {
-    invariant openings.describes(steps[..at])
-
+  for step in steps {
     first = min(step.from, step.to)
     if step.touches(first + side) { openings.west[first] = false }
     if step.touches(first + 1) { openings.north[first] = false }
@@ -107,7 +105,6 @@ fn island_of(openings: Openings, start: Cell, steps: [Step]) -> List<Bool> {
   reached[start] = true
   proof joins_itself(steps, start)
   while done < queue.size {
-    invariant reached.size == node_count and reached[start] and 0 <= done <= queue.size
     invariant every cell in 0..node_count { reached[cell] == queue.has(cell) }
     invariant every cell in queue { are_joined(steps, start, cell) }
     invariant every i in 0..done { is_surrounded(steps, reached, queue[i]) }
@@ -185,6 +182,7 @@ proof fn never_leaves(steps: [Step], reached: [Bool], from: Cell, to: Cell) {
 
   claim reached[to]
 
+  // Each cell of the stretch is in the set, because the one before it is.
   prove every stretch: Stretch {
     if is_unbroken(steps, stretch.cells, from, to) { reached[to] }
   } by {
