@@ -1,12 +1,13 @@
 // The bowl on the table, the shelf of finished ones, and everything that changes them.
 import storage
 import extra/undo
-import ./sound
 import ./bowls { Bowl }
 import ./collection { Collection, Piece }
 import ./rules/game { Game, Phase }
+import ./rules/glaze { Ending }
 import ./rules/tip { Steering }
 import ./rules/vector { Vector }
+import ./sound
 
 const steps_a_tick = 3
 
@@ -82,17 +83,17 @@ pub fn advance(seconds: F64, steering: Steering) {
   if @phase != :running { return }
   (steps_before, alone_before) = (@game.glaze.steps.size, @alone_count)
   ending = @game.run(seconds, steering)
-  if @game.glaze.steps.size / steps_a_tick > steps_before / steps_a_tick
-      and @game.tip is some(tip) {
-    sound.tick(tip.tightness(@game.glaze))
-  }
+  make_sounds(steps_before, alone_before, ending)
+  if @game.phase() == :finished { finish() }
+}
 
+fn make_sounds(steps_before: Int, alone_before: Int, ending: Ending?) {
+  is_tick_due = @game.glaze.steps.size / steps_a_tick > steps_before / steps_a_tick
+  if is_tick_due and @game.tip is some(tip) { sound.tick(tip.tightness(@game.glaze)) }
   if ending is some(how) { sound.end(how) }
   for count in alone_before..@game.alone_count() {
     sound.bloom(count, 0.15 * F64(count - alone_before + 1))
   }
-
-  if @game.phase() == :finished { finish() }
 }
 
 fn finish() {

@@ -6,11 +6,11 @@ import ../rules/game { Game, Phase }
 import ../rules/vector { Vector }
 import ./body
 import ./camera { Camera, display_tilt, overhead }
-import ./showpiece { Showing, paint_showpiece }
 import ./colors { palette_of }
-import ./flowers { paint_flower }
 import ./cracks
 import ./drawing { Pen, circle, ease }
+import ./flowers { paint_flower }
+import ./showpiece { Showing, paint_showpiece }
 import ./stress { Wash, paint_grain, paint_halo, paint_wash }
 
 const cooling_seconds = 1.6
