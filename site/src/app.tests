@@ -176,3 +176,25 @@ test "no run of clicks and keys breaks the page" {
   tab = open_game()
   expect tab.run_random_steps(60) succeeds
 }
+
+test "the strokes beside a crack are square to it" {
+  tab = open_game()
+  crack(tab, -70.0, 0.0)
+  wait(2s)
+  tab.resize(1400, 900)
+  wait(200ms)
+
+  // One stroke is centered on (-21.6, 6.2). It should show below that place, and not beside it.
+  below = [-0.2, 0.0, 0.2].map(dx => brightness(tab, -21.6 + dx, 7.0)).min() else 0
+  beside = [-0.2, 0.0, 0.2].map(dy => brightness(tab, -20.8, 6.2 + dy)).min() else 0
+  expect below < beside - 15
+}
+
+test "a red ring marks where a crack stalled" {
+  tab = open_game()
+  crack(tab, 0.0, -70.0)
+  point(tab, 20.0, -70.0)
+  wait(1s)
+  across = List.filled_by(20, i => color(tab, 0.3 * F64(i - 10), -55.0))
+  expect across.any(it => it.r - it.g > 60)
+}
