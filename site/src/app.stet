@@ -3,9 +3,14 @@ import ./card { Card }
 import ./commands
 import ./hand
 import ./help { Help }
+import ./rules/glaze { Glaze }
+import ./rules/tip { Tip }
 import ./shelf { Shelf }
 import ./sound
 import ./stage { Stage }
+
+// The glaze takes its caller's word for a crack's bearing, so only the tip may move a crack on.
+claim never uses Glaze.advance except [Tip.creep]
 
 view Page() {
   <main

@@ -130,6 +130,14 @@ pub fn Glaze.ending_at(self, node: Node, bearing: Bearing) -> Ending? {
   none
 }
 
+// Whether nothing has happened to the earlier glaze, except that it may have lost tension.
+pub spec fn Glaze.is_relaxed_from(self, earlier: Glaze) -> Bool {
+  @steps == earlier.steps
+    and @crack_count == earlier.crack_count
+    and @tip == earlier.tip
+    and @tension.is_at_most(earlier.tension)
+}
+
 pub fn Glaze.release(edit self, node: Node, losses: Losses, closeness: F64) {
   claim @tension.is_at_most(old @tension)
   claim identical(self, Glaze { ..old self, tension: @tension })

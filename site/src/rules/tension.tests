@@ -4,6 +4,13 @@ const south = 4
 
 expect [0.0, pi / 2.0, pi, -pi / 2.0, -0.1, -0.3].map(bearing_of) == [0, 4, 0, 4, 0, 7]
 
+test "a heading gets the nearest bearing, however many times the tip has turned round" {
+  for degrees in -1080..=1080 {
+    bearing = bearing_of(F64(degrees).to_radians())
+    expect (F64(degrees) - 22.5 * F64(bearing)).to_radians().sin().abs() < 11.25.to_radians().sin()
+  }
+}
+
 test "a crack leaves little for one beside it, and most for one that's square to it" {
   var tension = Tension(_ => 201)
   tension.release(node, Losses.beside(0.0), 1.0)

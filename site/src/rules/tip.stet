@@ -62,6 +62,17 @@ pub fn Tip.creep(edit self, edit glaze: Glaze, steering: Steering, on_node: fn(T
   claim (result is none) == (glaze.tip is not none)
   claim glaze.tension.is_at_most(old glaze.tension)
 
+  // It feeds only on the tension that runs the way that it has just moved, and stalls only for lack
+  // of that.
+  claim identical(@course, old @course + polar(stride, @heading))
+  claim every i in old glaze.steps.size..glaze.steps.size {
+    (old glaze.tension).at(glaze.steps[i].to, bearing_of(@heading)) >= toughness
+  }
+
+  claim if result == some(Ending.stalled) {
+    @next_node() is some(ahead) and (old glaze.tension).at(ahead, bearing_of(@heading)) < toughness
+  }
+
   if @distance_run >= straight_run { @heading += (@steer(steering) + @bend(glaze)) * stride }
   @move_on()
   while @next_node() is some(node) {
@@ -164,7 +175,7 @@ fn Tip.next_node(self) -> Node? {
 }
 
 fn Tip.release_beside(self, edit glaze: Glaze, lag: F64) {
-  claim glaze.tip == old glaze.tip and glaze.tension.is_at_most(old glaze.tension)
+  claim glaze.is_relaxed_from(old glaze)
 
   if lag > @distance_run { return }
   origin = @place - polar(lag, @heading)
@@ -176,7 +187,7 @@ fn Tip.release_beside(self, edit glaze: Glaze, lag: F64) {
 // Once a crack has ended, its wake catches up with it, and spreads a little way ahead. If it came
 // to the rim at a slant, there's a whole wedge of glaze ahead of it to release.
 fn Tip.release_end(self, edit glaze: Glaze, ending: Ending) {
-  claim glaze.tip == old glaze.tip and glaze.tension.is_at_most(old glaze.tension)
+  claim glaze.is_relaxed_from(old glaze)
 
   for eighths in 0..=8 { @release_beside(edit glaze, wake_lag * F64(eighths) / 8.0) }
   if ending == :met_crack { return }
@@ -191,7 +202,7 @@ fn Tip.release_end(self, edit glaze: Glaze, ending: Ending) {
 
 // Releases tension along a ray. An older crack shields the glaze beyond it.
 fn release_along(edit glaze: Glaze, origin: Vector, ray: Vector, losses: Losses) {
-  claim glaze.tip == old glaze.tip and glaze.tension.is_at_most(old glaze.tension)
+  claim glaze.is_relaxed_from(old glaze)
 
   length = ray.length()
   var distance = 0.0

@@ -1,3 +1,5 @@
+import ./branches
+import ./lattice { node_count }
 import ./tension { Tension }
 
 data Run { ending: Ending, tip: Tip, seconds: F64 }
@@ -87,4 +89,27 @@ test "a crack that stalls releases only a little of the glaze ahead of it" {
   expect run(edit glaze, west, 0.0).ending == :stalled
   expect glaze.tension.average(node_near(xy(2.0, 0.0))) < 180.0
   expect glaze.tension.average(node_near(xy(6.0, 0.0))) == 200.0
+}
+
+// The glaze within 20 cells of the center is left with 10 along this line, and 150 across it.
+fn drained_along(heading: F64) -> Glaze {
+  var glaze = even_glaze(201)
+  losses = Losses.beside(heading)
+  for node in 0..node_count {
+    if place_of(node).length() < 20.0 { glaze.release(node, losses, 1.0) }
+  }
+
+  glaze
+}
+
+test "a crack feeds on the tension that runs its way, and on no other" {
+  heading = F64(each(0..16)) * pi / 8.0
+  var along = drained_along(heading), across = drained_along(heading + pi / 2.0)
+  starts = branches.rim_starts().filter(start => start.first_run(along) is not none)
+  from = branches.nearest(starts, polar(-80.0, heading))?.place else panic("there's no start")
+
+  starved = run(edit along, from, heading)
+  expect starved.ending == :stalled and starved.tip.place.length().is_near(20.0, 1.5)
+  fed = run(edit across, from, heading)
+  expect fed.ending == :met_rim and fed.tip.place.distance_to(from) > 155.0
 }
