@@ -74,3 +74,16 @@ test "a crack takes the same path at any frame rate" {
   while fast.run(0.004, :toward(xy(10.0, 12.0))) is none {}
   expect slow.lines() == fast.lines()
 }
+
+test "a branch sets off at the speed of the tension across its line, and not of the average" {
+  var game = Game(Design { ..three, tension: 250.0 })
+  _ = crack(edit game, west)
+  expect game.start(xy(0.0, 10.0))
+  from = game.tip?.place else panic("there's no tip")
+  _ = game.run(0.25, :straight)
+
+  // The line left about 190 across it, which is good for 38 cells a second. A crack starts at 0.35
+  // of that and gains a sixteenth with each cell, so it covers 5.6 * (e^(38 / 64) - 1), or 4.5. The
+  // average there is about 110, which would take it less than 2.
+  expect game.tip is some(tip) and tip.place.distance_to(from).is_near(4.5, 0.4)
+}

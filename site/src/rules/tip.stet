@@ -56,6 +56,19 @@ pub fn Tip.speed(self, glaze: Glaze) -> F64 {
   (slowest + (fastest - slowest) * @tightness(glaze)) * run_up
 }
 
+// The tension on the tip's own bearing sets its speed, and no other tension has any say in it.
+pub proof fn speed_is_set_by_own_bearing(tip: Tip, one: Glaze, other: Glaze) {
+  spec bearing = bearing_of(tip.heading)
+  claim if one.tension.at(tip.node, bearing) == other.tension.at(tip.node, bearing) {
+    identical(tip.speed(one), tip.speed(other))
+  }
+
+  claim if one.tension.at(tip.node, bearing) < other.tension.at(tip.node, bearing)
+      and tip.distance_run >= 0.0 {
+    tip.speed(one) <= tip.speed(other)
+  }
+}
+
 // Takes one stride, and cracks the glaze as far as that. Returns how the crack ended, if it did.
 pub fn Tip.creep(edit self, edit glaze: Glaze, steering: Steering, on_node: fn(Tip)) -> Ending? {
   require glaze.tip is not none

@@ -113,3 +113,17 @@ test "a crack feeds on the tension that runs its way, and on no other" {
   fed = run(edit across, from, heading)
   expect fed.ending == :met_rim and fed.tip.place.distance_to(from) > 155.0
 }
+
+// This tip is at the center, and has finished gathering speed.
+fn under_way(heading: F64) -> Tip {
+  Tip { ..Tip(node_near(Vector {}), Vector {}, heading), distance_run: 20.0 }
+}
+
+test "a crack's speed comes from the tension that runs its way" {
+  heading = F64(each(0..16)) * pi / 8.0
+  tip = under_way(heading)
+
+  // From 7 cells a second at a tension of 60, it rises evenly to 52 at 255. So 150 gives 27.8.
+  expect tip.speed(drained_along(heading + pi / 2.0)).is_near(27.8, 0.05)
+  expect tip.speed(drained_along(heading)) == 7.0
+}
