@@ -3,7 +3,7 @@ import ./branches
 import ./design { Design }
 import ./glaze { Ending, Glaze }
 import ./islands { has_own_island, survey }
-import ./lattice { Cell, Node, bowl_radius, is_on_bowl }
+import ./lattice { Cell, Node, bowl_radius, is_on_bowl, node_count }
 import ./tip { Steering, Tip, stride }
 import ./vector { Vector, polar }
 
@@ -31,12 +31,30 @@ pub type Game {
 }
   // Between cracks, a flower counts as separated exactly when no stretch of glaze joins it to
   // another.
+  claim @hearts == @design.flowers.map(flower => flower.heart())
   claim @is_alone.size == @hearts.size
   claim if @glaze.tip is none {
     every i in 0..@hearts.size { @is_alone[i] == has_own_island(@glaze.steps, @hearts, i) }
   }
 
+// Whether this is still the earlier game's bowl, and what was drawn on that hasn't moved.
+spec fn Game.keeps_all_of(self, earlier: Game) -> Bool {
+  identical(@design, earlier.design)
+    and @ends.size >= earlier.ends.size
+    and identical(@ends[..earlier.ends.size], earlier.ends[..])
+    and keeps_passes(@passes, earlier.passes)
+}
+
+spec fn keeps_passes(passes: Map<Node, Tip>, earlier: Map<Node, Tip>) -> Bool {
+  every node in 0..node_count {
+    if earlier.has(node) { identical(passes.get(node), earlier.get(node)) }
+  }
+}
+
 pub fn Game.new(take design: Design) -> Game {
+  claim identical(result.design, design)
+  claim result.glaze.steps.is_empty() and result.glaze.crack_count == 0
+
   hearts = design.flowers.map(flower => flower.heart())
   glaze = Glaze(design.cooled())
   found = survey(glaze.steps, hearts)
@@ -62,6 +80,14 @@ pub fn Game.start_near(self, aim: Vector) -> Tip? { branches.nearest(@starts, ai
 
 // Returns false if no crack can start now.
 pub fn Game.start(edit self, aim: Vector) -> Bool {
+  claim @keeps_all_of(old self) and @glaze.steps == old @glaze.steps
+  claim @glaze.tension.is_at_most(old @glaze.tension)
+  claim if result {
+    @glaze.tip is not none and @glaze.crack_count == old @glaze.crack_count + 1
+  } else {
+    identical(self, old self)
+  }
+
   tip = @start_near(aim) else return false
   if not @glaze.start_crack(tip.node) { return false }
   _ = @passes.get_or_insert(tip.node, tip)
@@ -74,7 +100,9 @@ pub fn Game.start(edit self, aim: Vector) -> Bool {
 
 // Runs the crack for this long. Returns how it ended, if it did.
 pub fn Game.run(edit self, seconds: F64, steering: Steering) -> Ending? {
+  claim @keeps_all_of(old self) and @glaze.has_run_on_from(old @glaze)
   claim @glaze.tension.is_at_most(old @glaze.tension)
+  claim if old @glaze.tip is none { identical(self, old self) }
 
   if @glaze.tip is none { return none }
   var tip = @tip else panic("a running crack has a tip")
@@ -82,6 +110,7 @@ pub fn Game.run(edit self, seconds: F64, steering: Steering) -> Ending? {
   @spare_seconds += seconds
   while ending is none and @spare_seconds >= stride / tip.speed(@glaze) {
     invariant (ending is none) == (@glaze.tip is not none)
+    invariant @glaze.has_run_on_from(old @glaze) and keeps_passes(@passes, old @passes)
 
     @spare_seconds -= stride / tip.speed(@glaze)
     ending = tip.creep(edit @glaze, steering, pass => _ = @passes.get_or_insert(pass.node, pass))
@@ -96,6 +125,8 @@ pub fn Game.run(edit self, seconds: F64, steering: Steering) -> Ending? {
 }
 
 fn Game.end_crack(edit self, node: Node, ending: Ending, is_shared: [Bool]) {
+  claim @keeps_all_of(old self) and identical(@glaze, old @glaze)
+
   place = @mark_at(node)
   @ends.push(End { place, ending })
   if ending != :stalled { @junctions.push(place) }

@@ -101,6 +101,7 @@ pub fn Glaze.advance(edit self, to: Node, bearing: Bearing) -> Ending? {
   }
 
   claim if is_fed { @steps[..old @steps.size] == old @steps } else { @steps == old @steps }
+  claim @has_run_on_from(old self)
   claim (result == some(Ending.stalled)) == not is_fed
 
   // It ends when it meets a crack or the rim, and otherwise goes on.
@@ -128,6 +129,14 @@ pub fn Glaze.ending_at(self, node: Node, bearing: Bearing) -> Ending? {
   if @cracked[node] { return :met_crack }
   if not is_on_bowl(node) { return :met_rim }
   none
+}
+
+// Whether the earlier glaze's cracks are all as they were, except that its last may have run on.
+pub spec fn Glaze.has_run_on_from(self, earlier: Glaze) -> Bool {
+  @crack_count == earlier.crack_count
+    and @steps.size >= earlier.steps.size
+    and @steps[..earlier.steps.size] == earlier.steps
+    and every i in earlier.steps.size..@steps.size { @steps[i].crack == @crack_count - 1 }
 }
 
 // Whether nothing has happened to the earlier glaze, except that it may have lost tension.

@@ -74,6 +74,7 @@ pub fn Tip.creep(edit self, edit glaze: Glaze, steering: Steering, on_node: fn(T
   require glaze.tip is not none
   claim (result is none) == (glaze.tip is not none)
   claim glaze.tension.is_at_most(old glaze.tension)
+  claim glaze.has_run_on_from(old glaze)
 
   // It feeds only on the tension that runs the way that it has just moved, and stalls only for lack
   // of that.
