@@ -35,11 +35,16 @@ pub fn branch_starts(passes: Map<Node, Tip>, junctions: [Vector]) -> List<Tip> {
 
 // A start is offered if it has the tension to get going, and leads where there's still work to do.
 pub fn is_worth_offering(start: Tip, glaze: Glaze, is_shared: [Bool]) -> Bool {
+  claim if result { start.is_bound_to_step(glaze.tension) }
+
   start.first_run(glaze) is some(place) and is_shared[cell_at(place)]
 }
 
 // Of the starts that are near the aim, this favors one that points at it.
 pub fn nearest(starts: [Tip], aim: Vector) -> Tip? {
+  claim (result is none) == starts.is_empty()
+  claim if result is some(found) { any start in starts { identical(start, found) } }
+
   starts.min_by(start => {
     offset = aim - start.place
     offset.length() + 0.5 * offset.distance_to(polar(offset.length(), start.heading))

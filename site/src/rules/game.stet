@@ -3,7 +3,7 @@ import ./branches
 import ./design { Design }
 import ./glaze { Ending, Glaze }
 import ./islands { has_own_island, survey }
-import ./lattice { Cell, Node, bowl_radius, is_on_bowl, node_count }
+import ./lattice { Cell, Node, Step, bowl_radius, is_on_bowl, node_count }
 import ./tip { Steering, Tip, stride }
 import ./vector { Vector, polar }
 
@@ -36,6 +36,24 @@ pub type Game {
   claim if @glaze.tip is none {
     every i in 0..@hearts.size { @is_alone[i] == has_own_island(@glaze.steps, @hearts, i) }
   }
+  // Every crack that starts takes at least one step. Only the running one may not have yet.
+  claim every start in @starts { start.is_bound_to_step(@glaze.tension) }
+  claim @glaze.tip is none or @starts.is_empty()
+  claim leaves_no_crack_out(@glaze.steps)
+  claim @glaze.drawn_count() == @glaze.crack_count or is_about_to_draw(@glaze, @tip)
+
+// Whether the cracks that took these steps are numbered from 0, with no gaps.
+spec fn leaves_no_crack_out(steps: [Step]) -> Bool {
+  (steps.is_empty() or steps[0].crack == 0)
+    and every i in 1..steps.size { 0 <= steps[i].crack - steps[i - 1].crack <= 1 }
+}
+
+spec fn is_about_to_draw(glaze: Glaze, tip: Tip?) -> Bool {
+  glaze.tip is not none
+    and glaze.drawn_count() == glaze.crack_count - 1
+    and tip is some(running)
+    and running.is_bound_to_step(glaze.tension)
+}
 
 // Whether this is still the earlier game's bowl, and what was drawn on that hasn't moved.
 spec fn Game.keeps_all_of(self, earlier: Game) -> Bool {
@@ -111,11 +129,16 @@ pub fn Game.run(edit self, seconds: F64, steering: Steering) -> Ending? {
   while ending is none and @spare_seconds >= stride / tip.speed(@glaze) {
     invariant (ending is none) == (@glaze.tip is not none)
     invariant @glaze.has_run_on_from(old @glaze) and keeps_passes(@passes, old @passes)
+    invariant if (old @glaze).drawn_count() < @glaze.crack_count
+        and @glaze.steps.size == old @glaze.steps.size {
+      ending is none and tip.is_bound_to_step(@glaze.tension)
+    }
 
     @spare_seconds -= stride / tip.speed(@glaze)
     ending = tip.creep(edit @glaze, steering, pass => _ = @passes.get_or_insert(pass.node, pass))
   }
 
+  proof runs_on_in_order(@glaze, old @glaze)
   @tip = tip
   how = try ending
   found = survey(@glaze.steps, @hearts)
@@ -125,6 +148,7 @@ pub fn Game.run(edit self, seconds: F64, steering: Steering) -> Ending? {
 }
 
 fn Game.end_crack(edit self, node: Node, ending: Ending, is_shared: [Bool]) {
+  proved require @glaze.tip is none
   claim @keeps_all_of(old self) and identical(@glaze, old @glaze)
 
   place = @mark_at(node)
@@ -150,4 +174,14 @@ pub fn Game.lines(self) -> List<List<Vector>> {
   }
 
   lines
+}
+
+proof fn runs_on_in_order(glaze: Glaze, earlier: Glaze) {
+  require glaze.has_run_on_from(earlier) and leaves_no_crack_out(earlier.steps)
+  require earlier.tip is not none and earlier.drawn_count() >= earlier.crack_count - 1
+  claim leaves_no_crack_out(glaze.steps)
+  claim glaze.drawn_count()
+    == if glaze.steps.size > earlier.steps.size { glaze.crack_count } else { earlier.drawn_count() }
+
+  prove every i in 0..earlier.steps.size { glaze.steps[i] == earlier.steps[i] }
 }

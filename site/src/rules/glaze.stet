@@ -36,6 +36,7 @@ pub type Glaze {
   // Every crack after the first grows from a line that's already there.
   claim every i in 1..@steps.size { is_on_line(@steps[..i], @steps[i].from) }
   claim if @tip is some(tip) { @steps.is_empty() or is_on_line(@steps, tip) }
+  claim @crack_count >= if @tip is none { 0 } else { 1 }
   claim @cracked.size == node_count
   claim every node in 0..node_count { @cracked[node] == is_on_line(@steps, node) }
 
@@ -49,6 +50,11 @@ spec fn goes_on(steps: [Step], i: Int, tip: Node?, crack_count: Int) -> Bool {
 
   if i + 1 < steps.size { return steps[i + 1].crack == steps[i].crack }
   tip is not none and steps[i].crack == crack_count - 1
+}
+
+// How many of the cracks have taken a step.
+pub spec fn Glaze.drawn_count(self) -> Int {
+  if @steps.last() is some(last) { last.crack + 1 } else { 0 }
 }
 
 pub fn Glaze.new(take tension: Tension) -> Glaze {
@@ -81,6 +87,7 @@ pub fn Glaze.start_crack(edit self, from: Node) -> Bool {
   }
 
   claim @steps == old @steps and @tension.is_at_most(old @tension)
+  claim (old @tension).is_at_most(@tension)
 
   can_start = if @steps.is_empty() { not is_on_bowl(from) } else { @cracked[from] }
   if @tip is not none or not can_start { return false }

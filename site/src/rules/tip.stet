@@ -3,7 +3,7 @@ import math { pi }
 import random
 import ./glaze { Ending, Glaze }
 import ./lattice { Node, node_near, place_of, side }
-import ./tension { Losses, bearing_of, toughness }
+import ./tension { Losses, Tension, bearing_of, toughness }
 import ./vector { Vector, polar, turn_between, xy }
 
 // The tip moves in strides of a fixed length, so that its path doesn't depend on the frame rate.
@@ -24,7 +24,8 @@ const fastest = 52.0
 // A crack releases tension this far to each side. It does so a little behind its tip, or it would
 // starve itself.
 const reach = 27.0
-const wake_lag = 2.0
+const wake_strides = 8
+const wake_lag = F64(wake_strides) * stride
 
 pub type Steering = straight | toward(Vector) | along(heading: F64)
 
@@ -37,12 +38,14 @@ pub type Tip {
   course: Vector,
   first_node: Node,
   previous_node: Node,
-  distance_run: F64 = 0.0,
+  strides: Size = 0,
 }
 
 pub fn Tip.new(node: Node, place: Vector, heading: F64) -> Tip {
   Tip { place, heading, node, course: place, first_node: node, previous_node: node }
 }
+
+fn Tip.distance_run(self) -> F64 { F64(@strides) * stride }
 
 // How tight the glaze is at the tip, from 0 where it's about to stall, to 1.
 pub fn Tip.tightness(self, glaze: Glaze) -> F64 {
@@ -52,7 +55,7 @@ pub fn Tip.tightness(self, glaze: Glaze) -> F64 {
 
 pub fn Tip.speed(self, glaze: Glaze) -> F64 {
   // A crack gathers speed, which gives the player a moment to take hold of it.
-  run_up = min(0.35 + @distance_run / 16.0, 1.0)
+  run_up = min(0.35 + @distance_run() / 16.0, 1.0)
   (slowest + (fastest - slowest) * @tightness(glaze)) * run_up
 }
 
@@ -63,8 +66,7 @@ pub proof fn speed_is_set_by_own_bearing(tip: Tip, one: Glaze, other: Glaze) {
     identical(tip.speed(one), tip.speed(other))
   }
 
-  claim if one.tension.at(tip.node, bearing) < other.tension.at(tip.node, bearing)
-      and tip.distance_run >= 0.0 {
+  claim if one.tension.at(tip.node, bearing) < other.tension.at(tip.node, bearing) {
     tip.speed(one) <= tip.speed(other)
   }
 }
@@ -87,9 +89,21 @@ pub fn Tip.creep(edit self, edit glaze: Glaze, steering: Steering, on_node: fn(T
     @next_node() is some(ahead) and (old glaze.tension).at(ahead, bearing_of(@heading)) < toughness
   }
 
-  if @distance_run >= straight_run { @heading += (@steer(steering) + @bend(glaze)) * stride }
-  @move_on()
+  // A tip that's bound to take a step either takes it now, or is still bound to.
+  claim if (old self).is_bound_to_step(old glaze.tension)
+      and glaze.steps.size == old glaze.steps.size {
+    result is none and @is_bound_to_step(glaze.tension)
+  }
+
+  prove if @is_bound_to_step(glaze.tension) { @strides < wake_strides }
+  if @distance_run() >= straight_run { @heading += (@steer(steering) + @bend(glaze)) * stride }
+  self = @moved_on()
+  spec moved = self
+  prove if (old self).is_bound_to_step(glaze.tension) { identical(moved, (old self).moved_on()) }
   while @next_node() is some(node) {
+    invariant glaze.has_run_on_from(old glaze) and identical(glaze.tension, old glaze.tension)
+    invariant if glaze.steps.size == old glaze.steps.size { identical(self, moved) }
+
     ending = glaze.advance(node, bearing_of(@heading))
     if ending is not some(:stalled) {
       @enter(node)
@@ -102,22 +116,68 @@ pub fn Tip.creep(edit self, edit glaze: Glaze, steering: Steering, on_node: fn(T
     }
   }
 
+  spec was_bound =
+    (old self).is_bound_to_step(old glaze.tension) and glaze.steps.size == old glaze.steps.size
+  prove if was_bound { @first_step() == (old self).first_step() }
+  prove if was_bound { @strides < wake_strides }
+  prove if was_bound { @is_bound_to_step(glaze.tension) }
+  prove if was_bound { wake_lag > @distance_run() }
   @release_beside(edit glaze, wake_lag)
+  prove if was_bound { identical(glaze.tension, old glaze.tension) }
+  prove if was_bound { @is_bound_to_step(glaze.tension) }
   none
 }
 
 // Where a new crack would be after its straight run, or none if it wouldn't get that far.
 pub fn Tip.first_run(self, glaze: Glaze) -> Vector? {
-  var trial = copy self
-  while trial.distance_run < straight_run {
-    trial.move_on()
-    while trial.next_node() is some(node) {
+  claim if result is not none { @is_bound_to_step(glaze.tension) }
+
+  var trial = try @about_to_step()
+  spec first = trial
+  loop {
+    invariant identical(trial, first) or @is_bound_to_step(glaze.tension)
+
+    if trial.next_node() is some(node) {
       if glaze.ending_at(node, bearing_of(@heading)) is not none { return none }
       trial.enter(node)
+    } else if trial.distance_run() < straight_run {
+      trial = trial.moved_on()
+    } else {
+      return trial.place
     }
   }
+}
 
-  trial.place
+// A new tip once it has left its own square. That has to be before its wake begins, or the tension
+// that a trial relies on might be gone.
+fn Tip.about_to_step(self) -> Tip? {
+  claim if result is some(tip) {
+    tip.next_node() is not none and tip.next_node() == @first_step()
+  }
+
+  var trial = copy self
+  while trial.strides < wake_strides {
+    invariant trial.first_step() == @first_step()
+
+    trial = trial.moved_on()
+    if trial.next_node() is not none { return trial }
+  }
+
+  none
+}
+
+// Whether a new crack will take at least one step, however it's steered.
+pub spec fn Tip.is_bound_to_step(self, tension: Tension) -> Bool {
+  @first_step() is some(node) and tension.at(node, bearing_of(@heading)) >= toughness
+}
+
+// The first node that a new crack heads for, if it does so before it has released any tension.
+spec fn Tip.first_step(self) -> Node? {
+  decreases wake_strides - @strides
+
+  if @strides >= wake_strides { return none }
+  moved = @moved_on()
+  moved.next_node() else moved.first_step()
 }
 
 // Where the crack is drawn as it passes the tip's node. That's kept inside the node's own square,
@@ -150,16 +210,20 @@ fn Tip.bend(self, glaze: Glaze) -> F64 {
   grain_pull * grain.strength * (2.0 * (grain.angle - @heading)).sin()
 }
 
-fn Tip.move_on(edit self) {
-  @course += polar(stride, @heading)
-  @distance_run += stride
-  @place = @course + polar(@waver(), @heading + pi / 2.0)
+fn Tip.moved_on(self) -> Tip {
+  claim identical(result.course, @course + polar(stride, @heading))
+    and result.strides == @strides + 1
+  claim identical(result.heading, @heading) and result.node == @node
+
+  var tip = Tip { ..self, course: @course + polar(stride, @heading), strides: @strides + 1 }
+  tip.place = tip.course + polar(tip.waver(), @heading + pi / 2.0)
+  tip
 }
 
 // No crack is ruler straight. This is how far it has strayed to the right of its course, which is
 // never more than 1.2 cells.
 fn Tip.waver(self) -> F64 {
-  kinks = @distance_run / kink_length
+  kinks = @distance_run() / kink_length
   last = kinks.to_int_clamped(0, 1_000_000)
   share = kinks - F64(last)
   @sidestep(last) * (1.0 - share) + @sidestep(last + 1) * share
@@ -190,8 +254,9 @@ fn Tip.next_node(self) -> Node? {
 
 fn Tip.release_beside(self, edit glaze: Glaze, lag: F64) {
   claim glaze.is_relaxed_from(old glaze)
+  claim if lag > @distance_run() { identical(glaze, old glaze) }
 
-  if lag > @distance_run { return }
+  if lag > @distance_run() { return }
   origin = @place - polar(lag, @heading)
   losses = Losses.beside(@heading)
   release_along(edit glaze, origin, polar(reach, @heading - pi / 2.0), losses)

@@ -1,6 +1,5 @@
 import ./branches
 import ./lattice { node_count }
-import ./tension { Tension }
 
 data Run { ending: Ending, tip: Tip, seconds: F64 }
 
@@ -116,7 +115,7 @@ test "a crack feeds on the tension that runs its way, and on no other" {
 
 // This tip is at the center, and has finished gathering speed.
 fn under_way(heading: F64) -> Tip {
-  Tip { ..Tip(node_near(Vector {}), Vector {}, heading), distance_run: 20.0 }
+  Tip { ..Tip(node_near(Vector {}), Vector {}, heading), strides: 80 }
 }
 
 test "a crack's speed comes from the tension that runs its way" {
@@ -126,4 +125,11 @@ test "a crack's speed comes from the tension that runs its way" {
   // From 7 cells a second at a tension of 60, it rises evenly to 52 at 255. So 150 gives 27.8.
   expect tip.speed(drained_along(heading + pi / 2.0)).is_near(27.8, 0.05)
   expect tip.speed(drained_along(heading)) == 7.0
+}
+
+test "a new tip leaves its square before its wake begins, from any corner and on any heading" {
+  corner = xy(each(-0.49, 0.49), each(-0.49, 0.49))
+  for degrees in 0..360 {
+    expect Tip(node_near(corner), corner, F64(degrees).to_radians()).about_to_step() is not none
+  }
 }
