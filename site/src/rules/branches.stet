@@ -1,8 +1,8 @@
 // Finds the places where the next crack may start.
 import math { pi }
 import ./glaze { Glaze }
-import ./lattice { Node, bowl_radius, cell_at, is_on_bowl, node_count, place_of }
-import ./tip { Tip }
+import ./lattice { bowl_radius, cell_at, is_on_bowl, node_count, place_of }
+import ./tip { Passes, Tip }
 import ./vector { Vector, polar }
 
 // A branch keeps this far from where lines already join, or it would look as if they had crossed.
@@ -10,6 +10,8 @@ const junction_gap = 3.0
 
 // The first crack runs inward from the rim.
 pub fn rim_starts() -> List<Tip> {
+  claim every start in result { not is_on_bowl(start.node) }
+
   var starts = List<Tip>()
   for node in 0..node_count {
     place = place_of(node)
@@ -21,8 +23,10 @@ pub fn rim_starts() -> List<Tip> {
   starts
 }
 
-// A branch leaves its line squarely, on either side. `passes` has the tip as it was at each node.
-pub fn branch_starts(passes: Map<Node, Tip>, junctions: [Vector]) -> List<Tip> {
+// A branch leaves its line squarely, on either side.
+pub fn branch_starts(passes: Passes, junctions: [Vector]) -> List<Tip> {
+  claim every start in result { passes.has(start.node) }
+
   var starts = List<Tip>()
   for node, pass in passes {
     if not is_on_bowl(node) { continue }
@@ -43,7 +47,9 @@ pub fn is_worth_offering(start: Tip, glaze: Glaze, is_shared: [Bool]) -> Bool {
 // Of the starts that are near the aim, this favors one that points at it.
 pub fn nearest(starts: [Tip], aim: Vector) -> Tip? {
   claim (result is none) == starts.is_empty()
-  claim if result is some(found) { any start in starts { identical(start, found) } }
+  claim if result is some(found) {
+    any start in starts { identical(start, found) }
+  }
 
   starts.min_by(start => {
     offset = aim - start.place

@@ -3,8 +3,8 @@ import ./branches
 import ./design { Design }
 import ./glaze { Ending, Glaze }
 import ./islands { has_own_island, survey }
-import ./lattice { Cell, Node, Step, bowl_radius, is_on_bowl, node_count }
-import ./tip { Steering, Tip, stride }
+import ./lattice { Cell, Node, Step, bowl_radius, is_on_bowl }
+import ./tip { Passes, Steering, Tip, has_every_pass, keeps_passes, stride }
 import ./vector { Vector, polar }
 
 pub type Phase = aiming | running | finished | spent
@@ -22,16 +22,14 @@ pub type Game {
 
   // The running tip, or the one that ran last.
   pub readonly tip: Tip? = none,
-
-  // The tip as it was when a crack first reached each node.
-  passes: Map<Node, Tip> = Map(),
+  passes: Passes = Map(),
   junctions: List<Vector> = [],
   starts: List<Tip> = [],
   spare_seconds: F64 = 0.0,
 }
+  claim @hearts == @design.flowers.map(flower => flower.heart())
   // Between cracks, a flower counts as separated exactly when no stretch of glaze joins it to
   // another.
-  claim @hearts == @design.flowers.map(flower => flower.heart())
   claim @is_alone.size == @hearts.size
   claim if @glaze.tip is none {
     every i in 0..@hearts.size { @is_alone[i] == has_own_island(@glaze.steps, @hearts, i) }
@@ -41,33 +39,11 @@ pub type Game {
   claim @glaze.tip is none or @starts.is_empty()
   claim leaves_no_crack_out(@glaze.steps)
   claim @glaze.drawn_count() == @glaze.crack_count or is_about_to_draw(@glaze, @tip)
-
-// Whether the cracks that took these steps are numbered from 0, with no gaps.
-spec fn leaves_no_crack_out(steps: [Step]) -> Bool {
-  (steps.is_empty() or steps[0].crack == 0)
-    and every i in 1..steps.size { 0 <= steps[i].crack - steps[i - 1].crack <= 1 }
-}
-
-spec fn is_about_to_draw(glaze: Glaze, tip: Tip?) -> Bool {
-  glaze.tip is not none
-    and glaze.drawn_count() == glaze.crack_count - 1
-    and tip is some(running)
-    and running.is_bound_to_step(glaze.tension)
-}
-
-// Whether this is still the earlier game's bowl, and what was drawn on that hasn't moved.
-spec fn Game.keeps_all_of(self, earlier: Game) -> Bool {
-  identical(@design, earlier.design)
-    and @ends.size >= earlier.ends.size
-    and identical(@ends[..earlier.ends.size], earlier.ends[..])
-    and keeps_passes(@passes, earlier.passes)
-}
-
-spec fn keeps_passes(passes: Map<Node, Tip>, earlier: Map<Node, Tip>) -> Bool {
-  every node in 0..node_count {
-    if earlier.has(node) { identical(passes.get(node), earlier.get(node)) }
-  }
-}
+  // The glaze and the tip keep in step, so every node of every crack has a place to be drawn.
+  claim if @glaze.tip is some(node) { @tip is some(tip) and tip.node == node }
+  claim has_every_pass(@passes, @glaze)
+  // Whichever start the player picks, the glaze will take it.
+  claim every start in @starts { @glaze.can_start_at(start.node) }
 
 pub fn Game.new(take design: Design) -> Game {
   claim identical(result.design, design)
@@ -98,6 +74,8 @@ pub fn Game.start_near(self, aim: Vector) -> Tip? { branches.nearest(@starts, ai
 
 // Returns false if no crack can start now.
 pub fn Game.start(edit self, aim: Vector) -> Bool {
+  claim if (old self).phase() == :aiming { result }
+  claim if (old self).phase() == :running { not result }
   claim @keeps_all_of(old self) and @glaze.steps == old @glaze.steps
   claim @glaze.tension.is_at_most(old @glaze.tension)
   claim if result {
@@ -120,6 +98,7 @@ pub fn Game.start(edit self, aim: Vector) -> Bool {
 pub fn Game.run(edit self, seconds: F64, steering: Steering) -> Ending? {
   claim @keeps_all_of(old self) and @glaze.has_run_on_from(old @glaze)
   claim @glaze.tension.is_at_most(old @glaze.tension)
+  claim (result is not none) == (old @glaze.tip is not none and @glaze.tip is none)
   claim if old @glaze.tip is none { identical(self, old self) }
 
   if @glaze.tip is none { return none }
@@ -129,13 +108,14 @@ pub fn Game.run(edit self, seconds: F64, steering: Steering) -> Ending? {
   while ending is none and @spare_seconds >= stride / tip.speed(@glaze) {
     invariant (ending is none) == (@glaze.tip is not none)
     invariant @glaze.has_run_on_from(old @glaze) and keeps_passes(@passes, old @passes)
+    invariant has_every_pass(@passes, @glaze) and (ending is not none or @glaze.tip == tip.node)
     invariant if (old @glaze).drawn_count() < @glaze.crack_count
         and @glaze.steps.size == old @glaze.steps.size {
       ending is none and tip.is_bound_to_step(@glaze.tension)
     }
 
     @spare_seconds -= stride / tip.speed(@glaze)
-    ending = tip.creep(edit @glaze, steering, pass => _ = @passes.get_or_insert(pass.node, pass))
+    ending = tip.creep(edit @glaze, edit @passes, steering)
   }
 
   proof runs_on_in_order(@glaze, old @glaze)
@@ -167,13 +147,58 @@ fn Game.mark_at(self, node: Node) -> Vector {
 
 // Each crack as a line to draw.
 pub fn Game.lines(self) -> List<List<Vector>> {
+  claim never panics
+
+  // There's a line for every crack, which passes through all of its nodes in order.
+  claim result.size == @glaze.drawn_count()
+  claim if @glaze.tip is none { result.size == @glaze.crack_count }
+  claim every crack, line in result { @is_line_of(line, path_of(@glaze.steps, crack)) }
+
   var lines = List<List<Vector>>()
-  for step in @glaze.steps {
+  for i, step in @glaze.steps {
+    invariant lines.size == if i == 0 { 0 } else { @glaze.steps[i - 1].crack + 1 }
+    invariant every j in 0..i { @glaze.steps[j].crack < lines.size }
+    invariant every crack, line in lines {
+      line.size > 0 and @is_line_of(line, path_of(@glaze.steps[..i], crack))
+    }
+
     if step.crack == lines.size { lines.push([@mark_at(step.from)]) }
     lines[step.crack].push(@mark_at(step.to))
   }
 
   lines
+}
+
+// The nodes that a crack has passed through, from the one where it started.
+pub spec fn path_of(steps: [Step], crack: Int) -> [Node] {
+  own = steps.filter(step => step.crack == crack)
+  first = own.first() else return []
+  [first.from] + own.map(step => step.to)
+}
+
+spec fn Game.is_line_of(self, line: [Vector], path: [Node]) -> Bool {
+  line.size == path.size and every i in 0..line.size { identical(line[i], @mark_at(path[i])) }
+}
+
+// Whether the cracks that took these steps are numbered from 0, with no gaps.
+spec fn leaves_no_crack_out(steps: [Step]) -> Bool {
+  (steps.is_empty() or steps[0].crack == 0)
+    and every i in 1..steps.size { 0 <= steps[i].crack - steps[i - 1].crack <= 1 }
+}
+
+spec fn is_about_to_draw(glaze: Glaze, tip: Tip?) -> Bool {
+  glaze.tip is not none
+    and glaze.drawn_count() == glaze.crack_count - 1
+    and tip is some(running)
+    and running.is_bound_to_step(glaze.tension)
+}
+
+// Whether this is still the earlier game's bowl, and what was drawn on that hasn't moved.
+spec fn Game.keeps_all_of(self, earlier: Game) -> Bool {
+  identical(@design, earlier.design)
+    and @ends.size >= earlier.ends.size
+    and identical(@ends[..earlier.ends.size], earlier.ends[..])
+    and keeps_passes(@passes, earlier.passes)
 }
 
 proof fn runs_on_in_order(glaze: Glaze, earlier: Glaze) {
@@ -182,6 +207,4 @@ proof fn runs_on_in_order(glaze: Glaze, earlier: Glaze) {
   claim leaves_no_crack_out(glaze.steps)
   claim glaze.drawn_count()
     == if glaze.steps.size > earlier.steps.size { glaze.crack_count } else { earlier.drawn_count() }
-
-  prove every i in 0..earlier.steps.size { glaze.steps[i] == earlier.steps[i] }
 }

@@ -40,7 +40,7 @@ pub type Glaze {
   claim @cracked.size == node_count
   claim every node in 0..node_count { @cracked[node] == is_on_line(@steps, node) }
 
-spec fn is_on_line(steps: [Step], node: Int) -> Bool {
+pub spec fn is_on_line(steps: [Step], node: Int) -> Bool {
   any step in steps { step.touches(node) }
 }
 
@@ -71,15 +71,13 @@ pub fn Glaze.can_feed(self, node: Node, bearing: Bearing) -> Bool {
   @tension.at(node, bearing) >= toughness
 }
 
+pub spec fn Glaze.can_start_at(self, node: Node) -> Bool {
+  if @steps.is_empty() { not is_on_bowl(node) } else { is_on_line(@steps, node) }
+}
+
 // The first crack starts at the rim. After that, each ending allows one branch from an old line.
 pub fn Glaze.start_crack(edit self, from: Node) -> Bool {
-  spec is_place = if (old @steps).is_empty() {
-    not is_on_bowl(from)
-  } else {
-    is_on_line(old @steps, from)
-  }
-
-  claim result == (old @tip is none and is_place)
+  claim result == (old @tip is none and (old self).can_start_at(from))
   claim if result {
     @tip == from and @crack_count == old @crack_count + 1
   } else {

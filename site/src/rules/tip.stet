@@ -1,8 +1,8 @@
 // How the tip of a crack moves. It travels freely, and the crack follows it along the lattice.
 import math { pi }
 import random
-import ./glaze { Ending, Glaze }
-import ./lattice { Node, node_near, place_of, side }
+import ./glaze { Ending, Glaze, is_on_line }
+import ./lattice { Node, node_count, node_near, place_of, side }
 import ./tension { Losses, Tension, bearing_of, toughness }
 import ./vector { Vector, polar, turn_between, xy }
 
@@ -45,6 +45,21 @@ pub fn Tip.new(node: Node, place: Vector, heading: F64) -> Tip {
   Tip { place, heading, node, course: place, first_node: node, previous_node: node }
 }
 
+// The tip as it was when a crack first reached each node.
+pub type Passes = Map<Node, Tip>
+
+pub spec fn has_every_pass(passes: Passes, glaze: Glaze) -> Bool {
+  every node in 0..node_count {
+    passes.has(node) == (is_on_line(glaze.steps, node) or glaze.tip == node)
+  }
+}
+
+pub spec fn keeps_passes(passes: Passes, earlier: Passes) -> Bool {
+  every node in 0..node_count {
+    if earlier.has(node) { identical(passes.get(node), earlier.get(node)) }
+  }
+}
+
 fn Tip.distance_run(self) -> F64 { F64(@strides) * stride }
 
 // How tight the glaze is at the tip, from 0 where it's about to stall, to 1.
@@ -72,11 +87,15 @@ pub proof fn speed_is_set_by_own_bearing(tip: Tip, one: Glaze, other: Glaze) {
 }
 
 // Takes one stride, and cracks the glaze as far as that. Returns how the crack ended, if it did.
-pub fn Tip.creep(edit self, edit glaze: Glaze, steering: Steering, on_node: fn(Tip)) -> Ending? {
-  require glaze.tip is not none
-  claim (result is none) == (glaze.tip is not none)
-  claim glaze.tension.is_at_most(old glaze.tension)
-  claim glaze.has_run_on_from(old glaze)
+pub fn Tip.creep(edit self, edit glaze: Glaze, edit passes: Passes, steering: Steering) -> Ending? {
+  require glaze.tip == @node
+  claim glaze.tip == if result is none { some(@node) } else { none }
+  claim glaze.has_run_on_from(old glaze) and glaze.tension.is_at_most(old glaze.tension)
+  claim keeps_passes(passes, old passes)
+  claim if has_every_pass(old passes, old glaze)
+      and (result is none or not glaze.steps.is_empty()) {
+    has_every_pass(passes, glaze)
+  }
 
   // It feeds only on the tension that runs the way that it has just moved, and stalls only for lack
   // of that.
@@ -90,41 +109,43 @@ pub fn Tip.creep(edit self, edit glaze: Glaze, steering: Steering, on_node: fn(T
   }
 
   // A tip that's bound to take a step either takes it now, or is still bound to.
-  claim if (old self).is_bound_to_step(old glaze.tension)
-      and glaze.steps.size == old glaze.steps.size {
+  spec was_bound = (old self).is_bound_to_step(old glaze.tension)
+  claim if was_bound and glaze.steps.size == old glaze.steps.size {
     result is none and @is_bound_to_step(glaze.tension)
   }
 
-  prove if @is_bound_to_step(glaze.tension) { @strides < wake_strides }
+  prove if was_bound { @strides < wake_strides and @distance_run() < straight_run }
   if @distance_run() >= straight_run { @heading += (@steer(steering) + @bend(glaze)) * stride }
   self = @moved_on()
-  spec moved = self
-  prove if (old self).is_bound_to_step(glaze.tension) { identical(moved, (old self).moved_on()) }
+  prove if was_bound { identical(self, (old self).moved_on()) }
+  ending = @crack_up_to_place(edit glaze, edit passes)
+  spec is_waiting = was_bound and glaze.steps.size == old glaze.steps.size
+  prove if is_waiting { ending is none }
+  prove if is_waiting { @first_step() == (old self).first_step() }
+  prove if is_waiting { wake_lag > @distance_run() }
+  if ending is some(how) {
+    @release_end(edit glaze, how)
+  } else {
+    @release_beside(edit glaze, wake_lag)
+  }
+
+  ending
+}
+
+fn Tip.crack_up_to_place(edit self, edit glaze: Glaze, edit passes: Passes) -> Ending? {
   while @next_node() is some(node) {
     invariant glaze.has_run_on_from(old glaze) and identical(glaze.tension, old glaze.tension)
-    invariant if glaze.steps.size == old glaze.steps.size { identical(self, moved) }
+    invariant if glaze.steps.size == old glaze.steps.size { identical(self, old self) }
 
     ending = glaze.advance(node, bearing_of(@heading))
     if ending is not some(:stalled) {
       @enter(node)
-      on_node(self)
+      _ = passes.get_or_insert(node, self)
     }
 
-    if ending is some(how) {
-      @release_end(edit glaze, how)
-      return how
-    }
+    if ending is not none { return ending }
   }
 
-  spec was_bound =
-    (old self).is_bound_to_step(old glaze.tension) and glaze.steps.size == old glaze.steps.size
-  prove if was_bound { @first_step() == (old self).first_step() }
-  prove if was_bound { @strides < wake_strides }
-  prove if was_bound { @is_bound_to_step(glaze.tension) }
-  prove if was_bound { wake_lag > @distance_run() }
-  @release_beside(edit glaze, wake_lag)
-  prove if was_bound { identical(glaze.tension, old glaze.tension) }
-  prove if was_bound { @is_bound_to_step(glaze.tension) }
   none
 }
 

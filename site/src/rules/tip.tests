@@ -5,10 +5,10 @@ data Run { ending: Ending, tip: Tip, seconds: F64 }
 
 fn run(edit glaze: Glaze, from: Vector, heading: F64, steering: Steering = :straight) -> Run {
   expect glaze.start_crack(node_near(from))
-  var tip = Tip(node_near(from), from, heading), seconds = 0.0
+  var tip = Tip(node_near(from), from, heading), passes = Passes(), seconds = 0.0
   loop {
     seconds += stride / tip.speed(glaze)
-    if tip.creep(edit glaze, steering, _ => {}) is some(ending) {
+    if tip.creep(edit glaze, edit passes, steering) is some(ending) {
       return Run { ending, tip, seconds }
     }
   }
