@@ -1,6 +1,7 @@
 // The finished bowls that the player keeps, in the form in which they're saved.
 import json { Json }
 import ./bowls { Bowl }
+import ./rules/game { Game }
 import ./rules/vector { Vector, xy }
 
 // These are in tenths of a cell.
@@ -10,14 +11,46 @@ Point is Json
 pub type Piece { pub readonly bowl: Bowl, cracks: List<List<Point>> }
 pub Piece is Json
 
-pub fn Piece.new(bowl: Bowl, lines: [List<Vector>]) -> Piece {
+// This is the only way for other files to make a piece, so its gold is the cracks that were played.
+pub fn Piece.of(bowl: Bowl, game: Game) -> Piece? {
+  claim (result is not none) == (game.phase() == :finished)
+  claim if result is some(piece) {
+    piece.bowl == bowl and piece.crack_count() == game.glaze.crack_count
+  }
+
+  claim if result is some(piece) and game.lines() returns lines { piece.holds(lines) }
+
+  if game.phase() == :finished { Piece(bowl, game.lines()) } else { none }
+}
+
+fn Piece.new(bowl: Bowl, lines: [List<Vector>]) -> Piece {
   cracks = lines.map(line => line.map(place => Point { x: tenths(place.x), y: tenths(place.y) }))
   Piece { bowl, cracks }
 }
 
-fn tenths(cells: F64) -> i16 { i16((10.0 * cells).round().to_int_clamped(-1000, 1000)) }
+// Whether it has every point of these lines, and no other.
+spec fn Piece.holds(self, lines: [List<Vector>]) -> Bool {
+  @cracks.size == lines.size and every i, line in lines {
+    @cracks[i].size == line.size and every j, place in line {
+      @cracks[i][j].x == tenths(place.x) and @cracks[i][j].y == tenths(place.y)
+    }
+  }
+}
+
+fn tenths(cells: F64) -> i16 {
+  claim if cells.abs() <= 100.0 { (F64(result) / 10.0 - cells).abs() <= 0.051 }
+
+  i16((10.0 * cells).round().to_int_clamped(-1000, 1000))
+}
 
 pub fn Piece.lines(self) -> List<List<Vector>> {
+  claim result.size == @cracks.size
+  claim every i, crack in @cracks {
+    result[i].size == crack.size and every j, point in crack {
+      identical(result[i][j], xy(F64(point.x) / 10.0, F64(point.y) / 10.0))
+    }
+  }
+
   @cracks.map(crack => crack.map(point => xy(F64(point.x), F64(point.y)) / 10.0))
 }
 
@@ -41,6 +74,17 @@ pub fn Collection.keep(edit self, take piece: Piece) {
   claim @pieces.size >= old @pieces.size
   claim every i, before in old @pieces {
     @pieces[i].bowl == before.bowl and @pieces[i].crack_count() <= before.crack_count()
+  }
+
+  // No piece is touched but for this one to take its place, and no other is added.
+  claim every i, kept in @pieces {
+    kept == piece or (i < old @pieces.size and kept == (old @pieces)[i])
+  }
+
+  // What the shelf then shows for this bowl is the better of the two, and the newer in a tie.
+  claim @piece_of(piece.bowl) == match (old self).piece_of(piece.bowl) {
+    some(before) if before.crack_count() < piece.crack_count() => some(before)
+    else => some(piece)
   }
 
   at = @pieces.find_where(it => it.bowl == piece.bowl) else {

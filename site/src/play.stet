@@ -84,7 +84,7 @@ pub fn advance(seconds: F64, steering: Steering) {
   (steps_before, alone_before) = (@game.glaze.steps.size, @alone_count)
   ending = @game.run(seconds, steering)
   make_sounds(steps_before, alone_before, ending)
-  if @game.phase() == :finished { finish() }
+  if Piece.of(@bowl, @game) is some(piece) { finish(piece) }
 }
 
 fn make_sounds(steps_before: Int, alone_before: Int, ending: Ending?) {
@@ -96,8 +96,7 @@ fn make_sounds(steps_before: Int, alone_before: Int, ending: Ending?) {
   }
 }
 
-fn finish() {
-  piece = Piece(@bowl, @game.lines())
+fn finish(piece: Piece) {
   @on_display = piece
   sound.finish()
   @saved.change(it => it.keep(piece))

@@ -20,6 +20,12 @@ pub action save(piece: Piece) {
 }
 
 fn paint(pen: Pen, piece: Piece) {
+  // No test can look inside the picture, so this says that it's of the whole piece, fully gilded.
+  claim paint_showpiece called
+  claim before paint_showpiece(_, bowl, lines, showing) {
+    bowl == piece.bowl and showing.gilded == 1.0 and identical(lines, piece.lines()[..])
+  }
+
   wipe(pen)
   backdrop = pen.create_radial_gradient(0, -10, 20, 0, 0, 130)
   backdrop.add_color_stop(0, "#453b33")

@@ -1,0 +1,89 @@
+// The finished bowl's gold has to be the whole of the cracks that were played, wherever it's shown.
+import json
+import test_tabs { BrowserTab, TestColor, css, wait }
+import ./bowls { Bowl }
+import ./collection { Collection }
+import ./helpers { canvas, open_game, point, wait_for_ending }
+import ./rules/game { Game }
+import ./rules/vector { Vector, xy }
+
+with test_tabs
+
+// The second of these is wasted, since it stalls at a flower.
+const aims = [xy(-70.0, 0.0), xy(-36.0, 8.0), xy(0.0, 8.0)]
+
+// Space leaves a crack unsteered, so these run just as they do in `played_lines`.
+fn play(tab: BrowserTab) {
+  for aim in aims {
+    point(tab, aim.x, aim.y)
+    tab.press("space")
+    wait_for_ending(tab)
+  }
+}
+
+fn played_lines() -> List<List<Vector>> {
+  var game = Game(Bowl.first_frost.design())
+  for aim in aims {
+    expect game.start(aim) and game.run(60.0, :straight) is not none
+  }
+
+  game.lines()
+}
+
+// Places along every crack, from end to end, apart from those that the rim covers.
+fn samples() -> List<Vector> {
+  played_lines().flat_map(line => {
+    clear = line.filter(place => place.length() < 77.0)
+    List.filled_by(13, i => clear[2 + i * (clear.size - 5) / 12])
+  })
+}
+
+// The bowl on display is tipped by 47 degrees, and its center is 22 below its rim.
+fn on_display(place: Vector) -> Vector {
+  depth = 22.0 * (1.0 - (place.length() / 80.0).powi(2))
+  xy(place.x, 0.682 * place.y + 0.731 * (depth - 23.0))
+}
+
+// Each seam has one glint on it, which hides the gold there.
+const glint = TestColor { r: 255, g: 251, b: 232, a: 255 }
+
+fn is_gold(color: TestColor) -> Bool {
+  color == glint or (color.r > 170 and color.r - color.b > 50)
+}
+
+fn is_gilded_at(tab: BrowserTab, target: Str, place: Vector) -> Bool {
+  middle = (on_display(place) + xy(90.0, 90.0)) * (tab.bounding_box(target).width / 180.0)
+  [xy(0.0, 0.0), xy(-1.0, 0.0), xy(1.0, 0.0), xy(0.0, -1.0), xy(0.0, 1.0)].any(
+    nudge => is_gold(tab.color_at(target, middle.x + nudge.x, middle.y + nudge.y))
+  )
+}
+
+fn expect_gold_on_the_cracks(tab: BrowserTab, target: Str) {
+  expect samples().filter(place => not is_gilded_at(tab, target, place)) == []
+  expect not is_gilded_at(tab, target, xy(-40.0, -20.0))
+}
+
+test "every point of every crack is saved" {
+  tab = open_game()
+  play(tab)
+  shelf = json.decode<Collection>(tab.stored(:local, "shelf") else "")
+  saved = shelf.piece_of(:first_frost)?.lines() else []
+  lines = played_lines()
+  expect saved.map(line => line.size) == lines.map(line => line.size) and lines.size == 3
+  for i, line in lines {
+    for j, place in line { expect saved[i][j].distance_to(place) < 0.08 }
+  }
+}
+
+test "the gold runs the whole length of every crack, on display and on the shelf" {
+  tab = open_game(is_calm: true)
+  play(tab)
+  wait(2s)
+  expect_gold_on_the_cracks(tab, canvas)
+  expect_gold_on_the_cracks(tab, css(".shelf li:first-child canvas"))
+
+  tab.reload()
+  tab.click("First Frost, 3 cracks")
+  wait(300ms)
+  expect_gold_on_the_cracks(tab, canvas)
+}
