@@ -3,7 +3,7 @@ import json
 import test_tabs { BrowserTab, TestColor, css, wait }
 import ./bowls { Bowl }
 import ./collection { Collection }
-import ./helpers { canvas, open_game, point, wait_for_ending }
+import ./helpers { canvas, open_game, start_unsteered, wait_for_ending }
 import ./rules/game { Game }
 import ./rules/vector { Vector, xy }
 
@@ -12,11 +12,9 @@ with test_tabs
 // The second of these is wasted, since it stalls at a flower.
 const aims = [xy(-70.0, 0.0), xy(-36.0, 8.0), xy(0.0, 8.0)]
 
-// Space leaves a crack unsteered, so these run just as they do in `played_lines`.
 fn play(tab: BrowserTab) {
   for aim in aims {
-    point(tab, aim.x, aim.y)
-    tab.press("space")
+    start_unsteered(tab, aim)
     wait_for_ending(tab)
   }
 }

@@ -1,4 +1,5 @@
 import test_tabs { BrowserTab, TestColor, becomes_true, css, open_blank_tab, wait }
+import ./rules/vector { Vector }
 
 pub const canvas = css("#bowl")
 
@@ -27,6 +28,8 @@ pub fn press(tab: BrowserTab, x: F64, y: F64) {
 }
 
 pub fn advice(tab: BrowserTab) -> Text { tab.texts(css(".advice")).join("") }
+pub fn title(tab: BrowserTab) -> Text { tab.texts(css("h2")).join("") }
+pub fn captions(tab: BrowserTab) -> List<Text> { tab.texts(css(".shelf li")) }
 pub fn tally(tab: BrowserTab) -> List<Text> { tab.texts(css(".tally dd")) }
 pub fn is_running(tab: BrowserTab) -> Bool { advice(tab).starts_with("Lead") }
 
@@ -39,6 +42,12 @@ pub fn wait_for_ending(tab: BrowserTab) {
 pub fn crack(tab: BrowserTab, x: F64, y: F64) {
   press(tab, x, y)
   wait_for_ending(tab)
+}
+
+// Space leaves a crack unsteered, so it runs just as `Game.run` would run it straight.
+pub fn start_unsteered(tab: BrowserTab, aim: Vector) {
+  point(tab, aim.x, aim.y)
+  tab.press_in(canvas, "space")
 }
 
 pub fn color(tab: BrowserTab, x: F64, y: F64) -> TestColor {

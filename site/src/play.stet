@@ -34,6 +34,10 @@ pub live alone_count = if @on_display is none { @game.alone_count() } else { @ga
 pub live can_undo = @on_display is none and @history.can_undo()
 pub live can_start_over = @crack_count > 0
 
+// Whatever the player has done, the game and the piece on display are those of the chosen bowl.
+tested claim @game.design == @bowl.design()
+tested claim if @on_display is some(piece) { piece.bowl == @bowl }
+
 fn new_history() -> undo.History<Game> { undo.History<Game>.new(max_steps: 60) }
 
 task pick_up_where_left { choose(@shelf.first_unfinished() else Bowl.first_frost) }

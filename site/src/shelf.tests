@@ -1,12 +1,10 @@
 import test_tabs { BrowserTab, becomes_true, css, wait }
 import ./helpers {
-  advice, canvas, crack, finish_first_bowl, has_gold_near, is_running, open_game, press, tally,
+  advice, canvas, captions, crack, finish_first_bowl, has_gold_near, is_running, open_game, press,
+  tally, title,
 }
 
 with test_tabs
-
-fn captions(tab: BrowserTab) -> List<Text> { tab.texts(css(".shelf li")) }
-fn title(tab: BrowserTab) -> Text { tab.texts(css("h2")).join("") }
 
 fn finish_with_a_wasted_crack(tab: BrowserTab) {
   crack(tab, -70.0, 0.0)

@@ -1,0 +1,54 @@
+import test_tabs { BrowserTab, css }
+import ./helpers { crack, open_game, tally, title }
+
+with test_tabs
+
+fn go_to(tab: BrowserTab, bowl: Bowl) {
+  tab.click(css(".shelf li:nth-child({Int(bowl) + 1}) button"))
+}
+
+fn fresh_tally(flower_count: Int) -> List<Text> {
+  ["0 of {flower_count}", "0 ({flower_count - 1} is flawless)"]
+}
+
+const flower_counts = [3, 5, 7, 5, 6, 8, 7, 10, 13]
+
+test "Start over fires the same bowl again, whichever it is" {
+  chosen = each(Bowl.all)
+  tab = open_game()
+  go_to(tab, chosen)
+  crack(tab, -70.0, 0.0)
+  expect tally(tab)[1].starts_with("1 (")
+  tab.click("Start over")
+  expect title(tab) == chosen.title and tally(tab) == fresh_tally(flower_counts[Int(chosen)])
+}
+
+test "Start over on a bowl from the shelf fires that bowl, and leaves the shelf alone" {
+  tab = open_game()
+  stored = `{"pieces":[{"bowl":"rapids","cracks":[[{"x":-800,"y":0},{"x":800,"y":0}]]}]}`
+  tab.store(:local, "shelf", stored)
+  go_to(tab, :rapids)
+  expect tally(tab)[0] == "6 of 6"
+  tab.click("Start over")
+  expect title(tab) == "Rapids" and tally(tab) == fresh_tally(6)
+  expect tab.stored(:local, "shelf") == stored
+}
+
+test "Undo goes back 60 steps, and no further" {
+  set_time_limit(5m)
+  tab = open_game()
+
+  // That's 61 steps. Each crack soon stalls at a flower.
+  crack(tab, -55.0, 55.0)
+  for _ in 0..30 {
+    tab.click("Start over")
+    crack(tab, -55.0, 55.0)
+  }
+
+  for undone in 1..=60 {
+    tab.click("Undo")
+    expect tally(tab)[1] == "{1 - undone % 2} (2 is flawless)"
+  }
+
+  expect tab.is_disabled("Undo")
+}
