@@ -1,4 +1,5 @@
 import test_tabs { BrowserTab, TestColor, becomes_true, css, open_blank_tab, wait }
+import ./bowls { Bowl }
 import ./rules/vector { Vector }
 
 pub const canvas = css("#bowl")
@@ -28,6 +29,11 @@ pub fn press(tab: BrowserTab, x: F64, y: F64) {
 }
 
 pub fn advice(tab: BrowserTab) -> Text { tab.texts(css(".advice")).join("") }
+
+pub fn go_to(tab: BrowserTab, bowl: Bowl) {
+  tab.click(css(".shelf li:nth-child({Int(bowl) + 1}) button"))
+}
+
 pub fn title(tab: BrowserTab) -> Text { tab.texts(css("h2")).join("") }
 pub fn captions(tab: BrowserTab) -> List<Text> { tab.texts(css(".shelf li")) }
 pub fn tally(tab: BrowserTab) -> List<Text> { tab.texts(css(".tally dd")) }

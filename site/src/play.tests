@@ -1,11 +1,7 @@
-import test_tabs { BrowserTab, css }
-import ./helpers { crack, open_game, tally, title }
+import test_tabs
+import ./helpers { crack, go_to, open_game, tally, title }
 
 with test_tabs
-
-fn go_to(tab: BrowserTab, bowl: Bowl) {
-  tab.click(css(".shelf li:nth-child({Int(bowl) + 1}) button"))
-}
 
 fn fresh_tally(flower_count: Int) -> List<Text> {
   ["0 of {flower_count}", "0 ({flower_count - 1} is flawless)"]

@@ -48,6 +48,21 @@ test "the shelf keeps the best of several tries" {
   expect captions(tab)[0] == "flawless" and advice(tab).starts_with("Finished in 3 cracks")
 }
 
+test "two tabs share the shelf, and neither loses the other's better bowl" {
+  set_time_limit(120s)
+  (one, other) = (open_game(), open_game())
+  crack(one, -70.0, 0.0)
+  crack(other, -70.0, 0.0)
+  crack(other, -36.0, 8.0)
+
+  // Both last cracks run at once, and the flawless bowl is finished first.
+  press(one, 0.0, 8.0)
+  wait(300ms)
+  crack(other, 0.0, 8.0)
+  expect advice(one).starts_with("Flawless!") and advice(other).starts_with("Finished in 3 cracks")
+  expect captions(one)[0] == "flawless" and captions(other)[0] == "flawless"
+}
+
 test "Next bowl goes on to a fresh one" {
   tab = open_game()
   finish_first_bowl(tab)

@@ -1,0 +1,155 @@
+// Plays the page at random beside a plain model of Undo, Start over and the shelf. The model keeps
+// only the aims of the cracks, and plays them again to see where a bowl stands.
+import random
+import test_tabs { BrowserTab, wait }
+import ./bowls { Bowl }
+import ./helpers {
+  captions, go_to, is_running, open_game, start_unsteered, tally, title, wait_for_ending,
+}
+import ./rules/game { Game }
+import ./rules/vector { Vector, xy }
+
+with test_tabs
+
+type Move = crack(Vector) | undo | start_over | choose(Bowl) | reload
+
+data Attempt { aims: List<Vector> = [], earlier: List<List<Vector>> = [] }
+
+data Model {
+  bowl: Bowl = :first_frost,
+  attempt: Attempt = Attempt {},
+  waiting: Map<Bowl, Attempt> = Map(),
+  best: Map<Bowl, Int> = Map(),
+
+  // The number of cracks in the finished bowl that's on display.
+  shown: Int? = none,
+}
+
+fn Model.replay(self) -> Game {
+  var game = Game(@bowl.design())
+  for aim in @attempt.aims {
+    if game.start(aim) { _ = game.run(60.0, :straight) }
+  }
+
+  game
+}
+
+fn Model.apply(edit self, move: Move) {
+  match move {
+    :crack(aim) => if @shown is none { @crack(aim) }
+    :undo => if @attempt.earlier.pop() is some(aims) { @attempt.aims = aims }
+    :start_over => {
+      if not @attempt.aims.is_empty() { @attempt.earlier.push(@attempt.aims) }
+      @attempt.aims = []
+      @shown = none
+    }
+    :choose(bowl) => {
+      if not @attempt.aims.is_empty() { @waiting[@bowl] = @attempt }
+      @bowl = bowl
+      @shown = if @waiting.has(bowl) { none } else { @best.get(bowl) }
+      @attempt = @waiting.swap_remove(bowl) else Attempt {}
+    }
+    :reload => {
+      bowl = Bowl.all.first_where(it => not @best.has(it)) else panic("every bowl is finished")
+      self = Model { bowl, best: @best }
+    }
+  }
+}
+
+fn Model.crack(edit self, aim: Vector) {
+  @attempt.earlier.push(@attempt.aims)
+  @attempt.aims.push(aim)
+  if @replay().is_alone.has(false) { return }
+  count = @attempt.aims.size
+  @best[@bowl] = min(count, @best.get(@bowl) else count)
+  @shown = count
+  @attempt = Attempt {}
+}
+
+fn make_move(tab: BrowserTab, move: Move) {
+  match move {
+    :crack(aim) => {
+      start_unsteered(tab, aim)
+      if is_running(tab) { wait_for_ending(tab) }
+    }
+    :undo => tab.press("z")
+    :start_over => tab.press("r")
+    :choose(bowl) => go_to(tab, bowl)
+    :reload => tab.reload()
+  }
+}
+
+fn expect_agreement(tab: BrowserTab, model: Model) {
+  game = model.replay()
+  flowers = game.design.flowers.size
+  alone = if model.shown is none { game.is_alone.count(it => it) } else { flowers }
+  cracks = model.shown else model.attempt.aims.size
+  expect title(tab) == model.bowl.title
+  expect tally(tab) == ["{alone} of {flowers}", "{cracks} ({flowers - 1} is flawless)"]
+  expect tab.is_disabled("Start over") == (cracks == 0)
+  expect tab.is_visible("Undo") == (model.shown is none)
+  if model.shown is none {
+    expect tab.is_disabled("Undo") == model.attempt.earlier.is_empty()
+  }
+
+  expect captions(tab)[0] == match model.best.get(:first_frost) {
+    none => "3 flowers"
+    some(2) => "flawless"
+    some(count) => "{count} cracks"
+  }
+}
+
+// The aims are those that finish the first bowl, with now and then a wasted one.
+fn random_move(edit rng: random.Rng, model: Model) -> Move {
+  match rng.below(16) {
+    0..=6 if model.attempt.aims.is_empty() => :crack(xy(-70.0, 0.0))
+    0..=6 => :crack(if rng.below(3) == 0 { xy(-36.0, 8.0) } else { xy(0.0, 8.0) })
+    7..=9 => :undo
+    10 | 11 => :start_over
+    12 | 13 => :choose(:first_frost)
+    14 => :choose(:four_winds)
+    else => :reload
+  }
+}
+
+// A move may be made while a new crack is running, which should then leave no trace.
+data Turn { move: Move, interrupts: Bool, after: Model }
+
+fn session(seed: Int) -> List<Turn> {
+  var rng = random.new(seed), model = Model {}, turns = List<Turn>()
+  for _ in 0..25 {
+    move = random_move(edit rng, model)
+    interrupts = move is :start_over | :choose(_) | :reload and rng.below(2) == 0
+    model.apply(move)
+    turns.push(Turn { move, interrupts, after: model })
+  }
+
+  turns
+}
+
+const seeds = [0, 1, 2]
+
+test "the page agrees with a plain model of a player's session" {
+  set_time_limit(5m)
+  tab = open_game()
+  for turn in session(each(seeds)) {
+    if turn.interrupts {
+      start_unsteered(tab, xy(0.0, 8.0))
+      wait(200ms)
+    }
+
+    make_move(tab, turn.move)
+    expect_agreement(tab, turn.after)
+  }
+}
+
+test "the sessions finish a bowl, look at it again, and come back to a half-finished one" {
+  set_time_limit(120s)
+  turns = seeds.flat_map(session)
+  expect turns.any(turn => turn.move is :crack(_) and turn.after.shown is not none)
+  expect turns.any(turn => turn.move is :choose(_) and turn.after.shown is not none)
+  expect turns.any(turn => turn.move is :choose(_) and not turn.after.attempt.aims.is_empty())
+  expect turns.any(turn => turn.move is :start_over and not turn.after.best.is_empty())
+  expect turns.any(turn => turn.move is :reload and not turn.after.best.is_empty())
+  expect turns.any(turn => turn.interrupts) and turns.any(turn => not turn.after.waiting.is_empty())
+}
