@@ -1,4 +1,5 @@
 import ./rules/game { Game }
+import ./rules/lattice { node_count, place_of }
 import ./rules/vector { Vector }
 
 // A crack that starts near `aim`, is led toward `first` for a second and a half, and then toward
@@ -106,6 +107,21 @@ test "every flower has room for a crack to pass on each side" {
     expect one.place.length() + one.radius < 74.0
     for other in flowers[..i] {
       expect one.place.distance_to(other.place) - one.radius - other.radius > 6.0
+    }
+  }
+}
+
+// A crack is proved to need tension, and never to add any. So this is why no flower is ever cut,
+// and why its heart can stand for all of it.
+test "no flower's paint holds any tension, and each has its heart well inside it" {
+  design = each(Bowl.all).design()
+  tension = design.cooled()
+  for painted in design.flowers {
+    expect place_of(painted.heart()).distance_to(painted.place) < painted.radius - 2.0
+    for node in 0..node_count {
+      if place_of(node).distance_to(painted.place) <= painted.radius {
+        expect tension.average(node) == 0.0
+      }
     }
   }
 }

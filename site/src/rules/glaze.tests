@@ -51,3 +51,14 @@ test "only the first crack starts at the rim, and a branch has to wait for an en
   expect not glaze.start_crack(node_near(xy(0.0, -80.0)))
   expect glaze.start_crack(center) and glaze.crack_count == 2
 }
+
+test "a new crack takes its share of the tension that the last one left" {
+  center = node_near(xy(0.0, 0.0))
+  var glaze = begun(Tension(_ => 201))
+  glaze.release(center, Losses.beside(0.0), 1.0)
+  expect run(edit glaze, 1, 999) == :stalled and glaze.tension.at(center, 4) == 150
+
+  expect glaze.start_crack(center - 1)
+  glaze.release(center, Losses.beside(0.0), 1.0)
+  expect glaze.tension.at(center, 4) == 112
+}
