@@ -64,6 +64,16 @@ test "the picture shows tight glaze deep, released glaze pale, and the crack whe
   expect List.filled_by(13, i => 0.2 * F64(i - 6)).any(y => brightness(tab, -20.0, y) < 90)
 }
 
+test "a crack is drawn all the way across" {
+  tab = open_game()
+  crack(tab, -70.0, 0.0)
+  wait(2s)
+  for x in -75..=75 by 25 {
+    column = List.filled_by(21, i => brightness(tab, F64(x), 0.2 * F64(i - 10)))
+    expect column.any(it => it < brightness(tab, F64(x), 3.0) - 50)
+  }
+}
+
 test "only a flower that has its own island takes its color" {
   tab = open_game()
   crack(tab, -70.0, 0.0)

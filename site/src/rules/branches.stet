@@ -1,7 +1,7 @@
 // Finds the places where the next crack may start.
 import math { pi }
 import ./glaze { Glaze }
-import ./lattice { bowl_radius, cell_at, is_on_bowl, node_count, place_of }
+import ./lattice { Node, bowl_radius, cell_at, is_on_bowl, node_count, place_of }
 import ./tip { Passes, Tip }
 import ./vector { Vector, polar }
 
@@ -25,16 +25,33 @@ pub fn rim_starts() -> List<Tip> {
 
 // A branch leaves its line squarely, on either side.
 pub fn branch_starts(passes: Passes, junctions: [Vector]) -> List<Tip> {
-  claim every start in result { passes.has(start.node) }
+  claim every start in result { passes.has(start.node) and is_on_bowl(start.node) }
+
+  // No place is overlooked, or the page might say that no branch is left while one is.
+  claim every node in 0..node_count { count_at(result, node) == sides_at(passes, junctions, node) }
 
   var starts = List<Tip>()
   for node, pass in passes {
+    invariant every other in 0..node_count {
+      count_at(starts, other)
+        == if _rest.has(other) { 0 } else { sides_at(passes, junctions, other) }
+    }
+
     if not is_on_bowl(node) { continue }
     if junctions.any(junction => junction.distance_to(pass.mark()) < junction_gap) { continue }
-    for turn in [-pi / 2.0, pi / 2.0] { starts.push(Tip(node, pass.mark(), pass.heading + turn)) }
+    starts.push(Tip(node, pass.mark(), pass.heading - pi / 2.0))
+    starts.push(Tip(node, pass.mark(), pass.heading + pi / 2.0))
   }
 
   starts
+}
+
+spec fn count_at(starts: [Tip], node: Node) -> Int { starts.count(start => start.node == node) }
+
+spec fn sides_at(passes: Passes, junctions: [Vector], node: Node) -> Int {
+  pass = passes.get(node) else return 0
+  is_crowded = any junction in junctions { junction.distance_to(pass.mark()) < junction_gap }
+  if is_on_bowl(node) and not is_crowded { 2 } else { 0 }
 }
 
 // A start is offered if it has the tension to get going, and leads where there's still work to do.

@@ -67,7 +67,13 @@ pub fn Game.phase(self) -> Phase {
   if @starts.is_empty() { :spent } else { :aiming }
 }
 
-pub fn Game.alone_count(self) -> Int { @is_alone.count(is_alone => is_alone) }
+pub fn Game.alone_count(self) -> Int {
+  claim if @glaze.tip is none {
+    result == range_list(0, @hearts.size).count(i => has_own_island(@glaze.steps, @hearts, i))
+  }
+
+  @is_alone.count(is_alone => is_alone)
+}
 
 // The crack that `start` would begin for this aim.
 pub fn Game.start_near(self, aim: Vector) -> Tip? { branches.nearest(@starts, aim) }

@@ -56,6 +56,24 @@ test "no branch is offered into a finished island, or straight across from a jun
   expect game.start_near(xy(0.0, -10.0)) is some(start) and start.place.length() > 2.0
 }
 
+test "a branch is offered on both sides, all along every line that runs through shared glaze" {
+  corners = [
+    xy(-60.0, -20.0), xy(-60.0, 20.0), xy(60.0, -20.0), xy(60.0, 20.0), xy(-30.0, 60.0),
+    xy(30.0, 60.0),
+  ]
+  var game = Game(Design { flowers: corners.map(it => flower(it.x, it.y)), tension: 220.0 })
+  _ = crack(edit game, west)
+  _ = crack(edit game, xy(0.0, 10.0))
+  for far in 10..=70 by 5 {
+    for aside in [-3.0, 3.0] {
+      for aim in [xy(-F64(far), aside), xy(F64(far), aside), xy(aside, F64(far))] {
+        start = game.start_near(aim) else panic("there's no start")
+        expect (start.place + polar(3.0, start.heading)).distance_to(aim) < 2.0
+      }
+    }
+  }
+}
+
 test "the bowl is spent when no line has the tension for a branch" {
   var game = Game(Design {
     ..three,

@@ -3,6 +3,7 @@
 import random
 import ./design { Design, Flower, Patch }
 import ./game { Game }
+import ./lattice { is_on_bowl, node_near }
 import ./tip { Steering }
 import ./vector { Vector, polar }
 
@@ -73,10 +74,10 @@ fn random_steering(edit rng: random.Rng) -> Steering {
   }
 }
 
-fn random_game(seed: Int) -> Game {
+fn random_game(seed: Int, most_cracks: Int = 9) -> Game {
   var rng = random.new(seed)
   var game = Game(random_design(edit rng))
-  while game.ends.size < 9 and game.start(anywhere(edit rng, 80.0)) {
+  while game.ends.size < most_cracks and game.start(anywhere(edit rng, 80.0)) {
     while game.run(rng.float(), random_steering(edit rng)) is none {}
   }
 
@@ -112,5 +113,36 @@ test "a line is drawn as far as the rim only where its crack begins or ends ther
     at_rim = line.map(point => point.length() > 80.7)
     expect at_rim[0] == (i == 0) and not at_rim[1..line.size - 1].has(true)
     expect at_rim[line.size - 1] == (game.ends[i].ending == :met_rim)
+  }
+}
+
+test "each point of a line is drawn in the square of the node that its crack reached" {
+  game = random_game(each(52..58))
+  drawn = game.lines().flat_map(line => line[1..].list())
+  expect drawn.size == game.glaze.steps.size
+  for i, step in game.glaze.steps {
+    if is_on_bowl(step.to) { expect node_near(drawn[i]) == step.to }
+  }
+}
+
+// The places where a line branches from another, or ends on one or on the rim.
+fn junctions_of(game: Game) -> List<Vector> {
+  joins = game.ends.filter(end => end.ending != :stalled).map(end => end.place)
+  game.lines()[1..].map(line => line[0]) + joins
+}
+
+test "a branch is offered only where it's clear of every junction, and can get going" {
+  game = random_game(each(58..70), most_cracks: 4)
+  aims = game.ends.flat_map(end => List.filled_by(6, i => end.place + polar(2.0, F64(i))))
+  for aim in aims {
+    start = game.start_near(aim) else continue
+    expect is_on_bowl(start.node)
+    expect junctions_of(game).all(junction => junction.distance_to(start.place) >= 3.0)
+
+    var trial = copy game
+    expect trial.start(aim)
+    while trial.tip is some(tip) and tip.place.distance_to(start.place) < 3.0 {
+      expect trial.run(0.01, :straight) is none
+    }
   }
 }
