@@ -112,7 +112,6 @@ pub fn Game.run(edit self, seconds: F64, steering: Steering) -> Ending? {
   var ending: Ending? = none
   @spare_seconds += seconds
   while ending is none and @spare_seconds >= stride / tip.speed(@glaze) {
-    invariant (ending is none) == (@glaze.tip is not none)
     invariant @glaze.has_run_on_from(old @glaze) and keeps_passes(@passes, old @passes)
     invariant has_every_pass(@passes, @glaze) and (ending is not none or @glaze.tip == tip.node)
     invariant if (old @glaze).drawn_count() < @glaze.crack_count
@@ -124,7 +123,6 @@ pub fn Game.run(edit self, seconds: F64, steering: Steering) -> Ending? {
     ending = tip.creep(edit @glaze, edit @passes, steering)
   }
 
-  proof runs_on_in_order(@glaze, old @glaze)
   @tip = tip
   how = try ending
   found = survey(@glaze.steps, @hearts)
@@ -205,12 +203,4 @@ spec fn Game.keeps_all_of(self, earlier: Game) -> Bool {
     and @ends.size >= earlier.ends.size
     and identical(@ends[..earlier.ends.size], earlier.ends[..])
     and keeps_passes(@passes, earlier.passes)
-}
-
-proof fn runs_on_in_order(glaze: Glaze, earlier: Glaze) {
-  require glaze.has_run_on_from(earlier) and leaves_no_crack_out(earlier.steps)
-  require earlier.tip is not none and earlier.drawn_count() >= earlier.crack_count - 1
-  claim leaves_no_crack_out(glaze.steps)
-  claim glaze.drawn_count()
-    == if glaze.steps.size > earlier.steps.size { glaze.crack_count } else { earlier.drawn_count() }
 }

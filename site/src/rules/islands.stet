@@ -182,10 +182,10 @@ proof fn never_leaves(steps: [Step], reached: [Bool], from: Cell, to: Cell) {
 
   claim reached[to]
 
-  // Each cell of the stretch is in the set, because the one before it is.
   prove every stretch: Stretch {
     if is_unbroken(steps, stretch.cells, from, to) { reached[to] }
   } by {
+    // Each cell of the stretch is in the set, because the one before it is.
     prove every i in 0..stretch.cells.size { reached[stretch.cells[i]] }
   }
 }

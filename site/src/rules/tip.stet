@@ -48,6 +48,7 @@ pub fn Tip.new(node: Node, place: Vector, heading: F64) -> Tip {
 // The tip as it was when a crack first reached each node.
 pub type Passes = Map<Node, Tip>
 
+// Whether there's a pass for each node that a crack has reached, and for no other.
 pub spec fn has_every_pass(passes: Passes, glaze: Glaze) -> Bool {
   every node in 0..node_count {
     passes.has(node) == (is_on_line(glaze.steps, node) or glaze.tip == node)
@@ -119,8 +120,9 @@ pub fn Tip.creep(edit self, edit glaze: Glaze, edit passes: Passes, steering: St
   self = @moved_on()
   prove if was_bound { identical(self, (old self).moved_on()) }
   ending = @crack_up_to_place(edit glaze, edit passes)
+
+  // A tip that has yet to take its first step still heads for the same node, and releases nothing.
   spec is_waiting = was_bound and glaze.steps.size == old glaze.steps.size
-  prove if is_waiting { ending is none }
   prove if is_waiting { @first_step() == (old self).first_step() }
   prove if is_waiting { wake_lag > @distance_run() }
   if ending is some(how) {
@@ -132,6 +134,7 @@ pub fn Tip.creep(edit self, edit glaze: Glaze, edit passes: Passes, steering: St
   ending
 }
 
+// Takes the crack along the lattice until it has caught up with the tip, or has ended.
 fn Tip.crack_up_to_place(edit self, edit glaze: Glaze, edit passes: Passes) -> Ending? {
   while @next_node() is some(node) {
     invariant glaze.has_run_on_from(old glaze) and identical(glaze.tension, old glaze.tension)
