@@ -27,26 +27,49 @@ glaze is the cells. What's proved is proved about that lattice, whatever the pla
 
 | Proved | Where |
 |-|-|
-| A crack is an unbroken chain that never goes on from a point that any crack has reached, itself included. So it ends when it meets another, and never crosses it. | `Glaze` |
-| A crack takes a step exactly when enough tension remains at the point ahead, for the bearing that it's given. It ends only by stalling, or at a crack or the rim. | `Glaze.advance` |
+| A crack is an unbroken chain that never goes on after it steps to a point that any crack has reached, itself included. So it ends when it meets another, and never crosses it. | `Glaze` |
+| A crack takes a step exactly when enough tension remains at the point ahead. It ends only by stalling, or at a crack or the rim. | `Glaze.advance` |
+| The tension that counts for that is on the bearing of the tip's own course. Only the tip can move a crack on. | `Tip.creep`, app.stet |
+| No other tension affects the tip's speed, and more of it never slows the tip. | `speed_is_set_by_own_bearing` |
 | The first crack starts off the edge of the glaze. Each later one starts on a line, and only once the last has ended. | `Glaze.start_crack` |
-| Running a crack never adds tension anywhere. | `Game.run` |
-| Between cracks, a flower counts as separated exactly when no unbroken stretch of glaze joins its center to another flower's. The game is finished exactly when that's so of them all. | `survey`, `Game`, `Game.phase` |
-| Adding a finished bowl to the shelf never removes one, or replaces it with one that took more cracks. | `Collection.keep` |
+| While any start is on offer in an unfinished game, aiming anywhere starts a crack. That crack takes at least one step before it ends. | `Game.start`, `Game` |
+| Both sides of every point on a line are considered for a branch, unless it's off the bowl or near one of the junctions that the game has listed. | `branch_starts` |
+| Starting or running a crack never adds tension anywhere, and leaves the earlier cracks as they were. | `Game.start`, `Game.run` |
+| Between cracks, a flower counts as separated exactly when no unbroken stretch of glaze joins its center to another flower's. The score is the number of those, and the game is finished exactly when that's all of them. | `survey`, `Game`, `Game.alone_count`, `Game.phase` |
+| Every crack that has taken a step has a line to draw, with a point for each point that it reached, in order. Listing those lines can't panic. | `Game.lines` |
+| A game gives a piece for the shelf exactly when it's finished. The piece has every point of every line, to a tenth of a cell. The downloaded picture's painter is given all of them. | `Piece.of`, `Piece.lines`, souvenir.stet |
+| Adding a piece to the shelf keeps the better of the two for that bowl, and leaves the others alone. | `Collection.keep` |
+
+Where those proofs stop:
+
+- They're about calls that return. That the tip stays on the lattice, and that a crack ends at all,
+  are only tested.
+- They take `bearing_of`, which rounds a heading to one of eight bearings, as it is. They do the same
+  with `Game.mark_at`, which says where a point is drawn. Tests check both.
+- A crack's first step is certain because each start is tried out before it's offered.
+- Nothing is proved about play.stet, which holds the page's state, or about what's painted.
 
 These are only tested:
 
 - **The smooth lines on the screen agree with the lattice.** Random games are checked by plain
   geometry. Their lines never cross, never enter a flower, and part just the flowers that the game
   says they do.
-- How the tip moves: its speed, its steering, the bearing that it gives the glaze, how much tension it
-  releases, and its bend toward an older crack.
-- Which branches are offered, and noticing that none is left.
+- No flower of the nine bowls holds any tension. That's tried at every point, so no flower is ever cut.
+- How the tip moves: how fast it goes for a given tension, its steering, how much tension it releases,
+  and its bend toward an older crack. These have tests of their own, apart from the recorded solutions.
+- Listing the junctions, which of the possible branches are worth offering, and noticing that none is
+  left.
 - Every bowl can be finished flawlessly. The tests replay a solution to each.
-- The page: the pointer, touch and keys, the figures, Undo, saving, and the canvas's colors at
-  chosen points.
+- **The gold runs the whole length of every crack.** It's read back from what's saved, from the bowl
+  on display, and from the shelf.
+- **Undo, Start over and changing bowls.** Random sessions are compared with a plain model. Start over
+  is tried on every bowl, and Undo to its 60th step. After each event in a page test, two `tested
+  claim`s check that the game and the piece on display belong to the chosen bowl.
+- The rest of the page: the pointer, touch and keys, the figures, saving, two tabs at once, and the
+  canvas's colors at chosen points.
 
-No test listens to the sound, or looks inside the downloaded picture.
+Indexes and sums that the compiler couldn't prove safe are checked as the page runs. No test listens
+to the sound, or looks inside the downloaded picture.
 
 ## What the brief left open
 
@@ -57,7 +80,8 @@ No test listens to the sound, or looks inside the downloaded picture.
   leads into glaze that flowers still share. None starts right at a junction, where it would look
   like a crossing.
 - Finished bowls are saved in the browser. A half-finished one waits while you look at others, but is
-  lost on a reload. Undo goes back 60 steps, and stops once the bowl is finished.
+  lost on a reload. Undo goes back 60 steps, and stops once the bowl is finished. Starting over is one
+  step, which is forgotten if you leave the bowl before cracking it again.
 
 ## The code
 
