@@ -1,5 +1,5 @@
 import test_tabs
-import ./helpers { crack, go_to, open_game, tally, title }
+import ./helpers { advice, crack, finish_first_bowl, go_to, open_game, tally, title }
 
 with test_tabs
 
@@ -28,6 +28,30 @@ test "Start over on a bowl from the shelf fires that bowl, and leaves the shelf 
   tab.click("Start over")
   expect title(tab) == "Rapids" and tally(tab) == fresh_tally(6)
   expect tab.stored(:local, "shelf") == stored
+}
+
+test "Start over can still be undone after a look at another bowl" {
+  tab = open_game()
+  crack(tab, -70.0, 0.0)
+  tab.click("Start over")
+  go_to(tab, :rapids)
+  go_to(tab, :first_frost)
+  tab.press("z")
+  expect tally(tab) == ["1 of 3", "1 (2 is flawless)"]
+}
+
+test "Start over can still be undone after a look at the same bowl's finished piece" {
+  set_time_limit(120s)
+  tab = open_game()
+  finish_first_bowl(tab)
+  tab.click("Start over")
+  crack(tab, -70.0, 0.0)
+  tab.click("Start over")
+  go_to(tab, :first_frost)
+  expect advice(tab).starts_with("Flawless!")
+  tab.click("Start over")
+  tab.press("z")
+  expect tally(tab) == ["1 of 3", "1 (2 is flawless)"]
 }
 
 test "Undo goes back 60 steps, and no further" {
