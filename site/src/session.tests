@@ -15,6 +15,8 @@ type Move = crack(Vector) | undo | start_over | choose(Bowl) | reload
 
 data Attempt { aims: List<Vector> = [], earlier: List<List<Vector>> = [] }
 
+fn Attempt.is_all_in_undo(self) -> Bool { @aims.is_empty() and not @earlier.is_empty() }
+
 data Model {
   bowl: Bowl = :first_frost,
   attempt: Attempt = Attempt {},
@@ -37,17 +39,18 @@ fn Model.replay(self) -> Game {
 fn Model.apply(edit self, move: Move) {
   match move {
     :crack(aim) => if @shown is none { @crack(aim) }
-    :undo => if @attempt.earlier.pop() is some(aims) { @attempt.aims = aims }
+    :undo => if @shown is none and @attempt.earlier.pop() is some(aims) { @attempt.aims = aims }
     :start_over => {
       if not @attempt.aims.is_empty() { @attempt.earlier.push(@attempt.aims) }
       @attempt.aims = []
       @shown = none
     }
     :choose(bowl) => {
-      if not @attempt.aims.is_empty() { @waiting[@bowl] = @attempt }
+      // Looking at another bowl never costs the player a crack, or a step of Undo.
+      @waiting[@bowl] = @attempt
       @bowl = bowl
-      @shown = if @waiting.has(bowl) { none } else { @best.get(bowl) }
       @attempt = @waiting.swap_remove(bowl) else Attempt {}
+      @shown = if @attempt.aims.is_empty() { @best.get(bowl) } else { none }
     }
     :reload => {
       bowl = Bowl.all.first_where(it => not @best.has(it)) else panic("every bowl is finished")
@@ -127,7 +130,8 @@ fn session(seed: Int) -> List<Turn> {
   turns
 }
 
-const seeds = [0, 1, 2]
+// These reach every case that the last test lists.
+const seeds = [0, 1, 2, 241]
 
 test "the page agrees with a plain model of a player's session" {
   set_time_limit(5m)
@@ -151,5 +155,10 @@ test "the sessions finish a bowl, look at it again, and come back to a half-fini
   expect turns.any(turn => turn.move is :choose(_) and not turn.after.attempt.aims.is_empty())
   expect turns.any(turn => turn.move is :start_over and not turn.after.best.is_empty())
   expect turns.any(turn => turn.move is :reload and not turn.after.best.is_empty())
-  expect turns.any(turn => turn.interrupts) and turns.any(turn => not turn.after.waiting.is_empty())
+  expect turns.any(turn => turn.interrupts)
+  expect turns.any(turn => turn.after.waiting.any((_, attempt) => not attempt.aims.is_empty()))
+
+  // They also come back to a bowl whose cracks only Undo has, with a piece on display and without.
+  comebacks = turns.filter(turn => turn.move is :choose(_) and turn.after.attempt.is_all_in_undo())
+  expect Set.of(comebacks.map(turn => turn.after.shown is none)).size == 2
 }
