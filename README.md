@@ -81,7 +81,9 @@ to the sound, or looks inside the downloaded picture.
   like a crossing.
 - Finished bowls are saved in the browser. A half-finished one waits while you look at others, but is
   lost on a reload. Undo goes back 60 steps, and stops once the bowl is finished. Starting over is one
-  step, which is forgotten if you leave the bowl before cracking it again.
+  step, and changing bowls costs none.
+- Choosing a bowl that's on the shelf shows the finished piece, unless a new try at it has cracks.
+  Start over puts the piece back, and Undo then has that try's steps again.
 
 ## The code
 

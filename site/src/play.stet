@@ -18,7 +18,7 @@ pub var bowl = Bowl.first_frost
 pub var game = Game(Bowl.first_frost.design())
 var history = new_history()
 
-// A half-finished bowl waits here while the player looks at another.
+// An unfinished bowl waits here, with its Undo steps, while the player looks at another.
 data Attempt { game: Game, history: undo.History<Game> }
 var set_aside = Map<Bowl, Attempt>()
 
@@ -42,24 +42,21 @@ fn new_history() -> undo.History<Game> { undo.History<Game>.new(max_steps: 60) }
 
 task pick_up_where_left { choose(@shelf.first_unfinished() else Bowl.first_frost) }
 
-// Goes back to an attempt at this bowl, or else shows the one on the shelf, or else begins it.
+// Goes back to the attempt at this bowl, or begins one. If that has no cracks and the shelf has a
+// piece, the piece is shown, and the attempt waits behind it until the player starts over.
 pub fn choose(bowl: Bowl) {
   if @phase == :running { undo_crack() }
-  if @phase != :finished and @can_start_over {
+  if @game.phase() != :finished {
     @set_aside[@bowl] = Attempt { game: @game, history: @history }
   }
 
+  attempt = @set_aside.swap_remove(bowl)
+    else Attempt { game: Game(bowl.design()), history: new_history() }
   @bowl = bowl
+  @game = attempt.game
+  @history = attempt.history
+  @on_display = if @game.glaze.crack_count == 0 { @shelf.piece_of(bowl) } else { none }
   @firing += 1
-  if @set_aside.swap_remove(bowl) is some(attempt) {
-    @game = attempt.game
-    @history = attempt.history
-    @on_display = none
-  } else {
-    @game = Game(bowl.design())
-    @history = new_history()
-    @on_display = @shelf.piece_of(bowl)
-  }
 }
 
 pub fn start_crack(aim: Vector) {
@@ -77,7 +74,7 @@ pub fn undo_crack() {
 pub fn start_over() {
   if @phase == :running { undo_crack() }
   if not @can_start_over { return }
-  if @phase == :finished { @history.clear() } else { @history.record(@game) }
+  if @phase != :finished { @history.record(@game) }
   @game = Game(@bowl.design())
   @on_display = none
   @firing += 1
@@ -102,6 +99,7 @@ fn make_sounds(steps_before: Int, alone_before: Int, ending: Ending?) {
 
 fn finish(piece: Piece) {
   @on_display = piece
+  @history.clear()
   sound.finish()
   @saved.change(it => it.keep(piece))
 }
