@@ -101,6 +101,14 @@ test "every bowl can be finished in its fewest cracks" {
   expect game.phase() == :finished and game.glaze.crack_count == game.design.fewest_cracks()
 }
 
+test "a branch can close the narrow gap that a crack left as it skimmed the rim" {
+  var game = Game(Bowl.first_frost.design())
+  expect game.start(xy(11.0, -31.0)) and game.run(5.0, :toward(xy(23.0, 30.0))) is none
+  expect game.run(60.0, :toward(xy(-4.0, 62.0))) == :stalled and game.alone_count() == 0
+  expect game.start(xy(12.4, 79.0)) and game.run(60.0, :straight) == :met_rim
+  expect game.alone_count() == 1
+}
+
 test "every flower has room for a crack to pass on each side" {
   flowers = each(Bowl.all).design().flowers
   for i, one in flowers {
