@@ -1,3 +1,4 @@
+import random
 import ./design { Flower, Patch }
 import ./vector { xy }
 
@@ -72,6 +73,42 @@ test "a branch is offered on both sides, all along every line that runs through 
       }
     }
   }
+}
+
+// The last crack of this game is stopped by a slack spot, just short of where it would have ended.
+fn stopped_short(seed: Int) -> Game {
+  var rng = random.new(seed)
+  moves = List.filled_by(1 + seed % 2, _ => (rng.float() * 6.283, rng.float() * 6.283))
+  tight = Design { ..three, tension: 200.0 }
+  goal = played(tight, moves).ends[moves.size - 1].place
+  slack = Patch { place: goal, radius: 2.0 + 3.0 * rng.float(), change: -255.0 }
+  played(Design { ..tight, patches: [slack] }, moves)
+}
+
+// Each move is the angle of an aim, and the heading that its crack is steered to.
+fn played(take design: Design, moves: [(F64, F64)]) -> Game {
+  var game = Game(design)
+  for (angle, heading) in moves {
+    expect game.start(polar(60.0, angle)) and game.run(60.0, :along(heading)) is not none
+  }
+
+  game
+}
+
+// Runs a branch straight, whether or not it's on offer.
+fn frees_a_flower(game: Game, take branch: Tip) -> Bool {
+  var glaze = copy game.glaze, passes = Passes()
+  expect glaze.start_crack(branch.node)
+  while branch.creep(edit glaze, edit passes, :straight) is none {}
+  survey(glaze.steps, game.hearts).is_alone != game.is_alone
+}
+
+test "a branch that would free a flower is on offer, however short it is" {
+  set_time_limit(120s)
+  game = stopped_short(each(0..32))
+  withheld =
+    branches.branch_starts(game.passes, game.junctions).filter(it => not game.starts.has(it))
+  expect withheld.filter(branch => frees_a_flower(game, branch)).map(branch => branch.place) == []
 }
 
 test "the bowl is spent when no line has the tension for a branch" {
