@@ -58,7 +58,7 @@ These are only tested:
 - How the tip moves: how fast it goes for a given tension, its steering, how much tension it releases,
   and its bend toward an older crack. These have tests of their own, apart from the recorded solutions.
 - Listing the junctions, which of the possible branches are worth offering, and noticing that none is
-  left.
+  left. In random games, every branch that's withheld is run anyway, and none may free a flower.
 - Every bowl can be finished flawlessly. The tests replay a solution to each.
 - **The gold runs the whole length of every crack.** It's read back from what's saved, from the bowl
   on display, and from the shelf.
@@ -76,9 +76,9 @@ to the sound, or looks inside the downloaded picture.
 - Paint holds no tension, so a crack stalls at a flower and never cuts one in two.
 - There's no limit on cracks, apart from the tension. The page says when no branch is left, but a bowl
   may have become impossible before that.
-- A branch leaves its line squarely. It's offered only where it has the tension to get going, and
-  leads into glaze that flowers still share. None starts right at a junction, where it would look
-  like a crossing.
+- A branch leaves its line squarely. It's offered only where it has the tension to run four cells or
+  to reach the rim, and leads into glaze that flowers still share. None starts right at a junction,
+  where it would look like a crossing.
 - Finished bowls are saved in the browser. A half-finished one waits while you look at others, but is
   lost on a reload. Undo goes back 60 steps, and stops once the bowl is finished. Starting over is one
   step, and changing bowls costs none.

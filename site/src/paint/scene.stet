@@ -25,6 +25,7 @@ pub type Scene {
   wash: Wash,
   blooms: List<F64>,
   seconds_since_ending: F64 = 0.0,
+  ends_seen: Int = 0,
 }
 
 pub fn Scene.new(bowl: Bowl, is_calm: Bool) -> Scene {
@@ -33,11 +34,11 @@ pub fn Scene.new(bowl: Bowl, is_calm: Bool) -> Scene {
 
 pub fn Scene.advance(edit self, seconds: F64, game: Game) {
   @seconds += seconds
-  @seconds_since_ending = if game.phase() == :running {
-    0.0
-  } else {
-    @seconds_since_ending + seconds
-  }
+
+  // A very short branch can start and end between two frames.
+  is_fresh = game.phase() == :running or game.ends.size > @ends_seen
+  @seconds_since_ending = if is_fresh { 0.0 } else { @seconds_since_ending + seconds }
+  @ends_seen = game.ends.size
 
   rate = 1.0 + 5.0 * ease(@seconds, 0.0, cooling_seconds)
   @wash.follow(game.glaze.tension, min(rate * seconds, 1.0))

@@ -1,7 +1,7 @@
 // Finds the places where the next crack may start.
 import math { pi }
 import ./glaze { Glaze }
-import ./lattice { Node, bowl_radius, cell_at, is_on_bowl, node_count, place_of }
+import ./lattice { Node, bowl_radius, is_on_bowl, node_count, place_of }
 import ./tip { Passes, Tip }
 import ./vector { Vector, polar }
 
@@ -58,7 +58,7 @@ spec fn sides_at(passes: Passes, junctions: [Vector], node: Node) -> Int {
 pub fn is_worth_offering(start: Tip, glaze: Glaze, is_shared: [Bool]) -> Bool {
   claim if result { start.is_bound_to_step(glaze.tension) }
 
-  start.first_run(glaze) is some(place) and is_shared[cell_at(place)]
+  start.first_run(glaze) is some(cell) and is_shared[cell]
 }
 
 // Of the starts that are near the aim, this favors one that points at it.

@@ -2,7 +2,7 @@
 import math { pi }
 import random
 import ./glaze { Ending, Glaze, is_on_line }
-import ./lattice { Node, node_count, node_near, place_of, side }
+import ./lattice { Cell, Node, cell_at, is_on_bowl, node_count, node_near, place_of, side }
 import ./tension { Losses, Tension, bearing_of, toughness }
 import ./vector { Vector, polar, turn_between, xy }
 
@@ -152,8 +152,9 @@ fn Tip.crack_up_to_place(edit self, edit glaze: Glaze, edit passes: Passes) -> E
   none
 }
 
-// Where a new crack would be after its straight run, or none if it wouldn't get that far.
-pub fn Tip.first_run(self, glaze: Glaze) -> Vector? {
+// A cell of the glaze that a new crack would lead into. It's none if the crack would stall, or fall
+// back onto a line, before the end of its straight run.
+pub fn Tip.first_run(self, glaze: Glaze) -> Cell? {
   claim if result is not none { @is_bound_to_step(glaze.tension) }
 
   var trial = try @about_to_step()
@@ -162,12 +163,17 @@ pub fn Tip.first_run(self, glaze: Glaze) -> Vector? {
     invariant identical(trial, first) or @is_bound_to_step(glaze.tension)
 
     if trial.next_node() is some(node) {
-      if glaze.ending_at(node, bearing_of(@heading)) is not none { return none }
-      trial.enter(node)
+      match glaze.ending_at(node, bearing_of(@heading)) {
+        none => trial.enter(node)
+
+        // A branch may have only a narrow gap to close. This cell borders its last step.
+        some(:met_rim) if is_on_bowl(@node) => return min(trial.node, node)
+        else => return none
+      }
     } else if trial.distance_run() < straight_run {
       trial = trial.moved_on()
     } else {
-      return trial.place
+      return cell_at(trial.place)
     }
   }
 }
