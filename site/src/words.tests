@@ -30,6 +30,13 @@ test "a branch that's led back to its line is said to have met it" {
   expect advice(game) == "It met an older crack. Press beside a line to branch."
 }
 
+test "a first crack that's led round in a loop is said to have met itself" {
+  var game = Game(Design { flowers, tension: 255.0 })
+  expect game.start(west) and game.run(2.0, :straight) is none
+  while game.tip is some(tip) and game.run(0.02, :along(tip.heading + 0.2)) is none {}
+  expect advice(game) == "It looped back and met itself. Press beside a line to branch."
+}
+
 test "a player who has no branch left is told what to do" {
   patches: List<Patch> = [Patch { place: xy(-80.0, 0.0), radius: 7.0, change: 255.0 }]
   expect advice(after_a_crack(Design { flowers, tension: 0.0, patches }))
