@@ -1,6 +1,7 @@
 // The proofs are about the lattice, but the player sees smooth lines. These tests play at random,
 // and hold the drawn lines to the same rules by plain geometry, which knows nothing of the lattice.
 import random
+import ../words { advice }
 import ./design { Design, Flower, Patch }
 import ./game { Game }
 import ./lattice { is_on_bowl, node_near }
@@ -123,6 +124,23 @@ test "each point of a line is drawn in the square of the node that its crack rea
   for i, step in game.glaze.steps {
     if is_on_bowl(step.to) { expect node_near(drawn[i]) == step.to }
   }
+}
+
+// What anyone who looked at the lines would say of how the last one ended.
+fn ending_seen(lines: [List<Vector>]) -> Str {
+  (older, line) = (lines[..lines.size - 1], lines[lines.size - 1])
+  end = line[line.size - 1]
+  if older.any(other => other.has(end)) { return "It met an older crack" }
+  if line[..line.size - 1].has(end) { return "It looped back and met itself" }
+  if end.length() > 80.7 { "It reached the rim" } else { "It stalled" }
+}
+
+test "what the page says of an ending is what the drawn lines show" {
+  games = List
+    .filled_by(40, seed => random_game(seed, most_cracks: 1 + seed % 3))
+    .filter(game => game.phase() == :aiming)
+  for game in games { expect advice(game).starts_with(ending_seen(game.lines())) }
+  expect Set.of(games.map(game => Text(ending_seen(game.lines())))).size == 4
 }
 
 // The places where a line branches from another, or ends on one or on the rim.
