@@ -52,8 +52,8 @@ Where those proofs stop:
 These are only tested:
 
 - **The smooth lines on the screen agree with the lattice.** Random games are checked by plain
-  geometry. Their lines never cross, never enter a flower, and part just the flowers that the game
-  says they do.
+  geometry. Their lines never cross, never enter a flower, part just the flowers that the game says
+  they do, and end as the page says they did.
 - No flower of the nine bowls holds any tension. That's tried at every point, so no flower is ever cut.
 - How the tip moves: how fast it goes for a given tension, its steering, how much tension it releases,
   and its bend toward an older crack. These have tests of their own, apart from the recorded solutions.

@@ -19,7 +19,8 @@ fn how_it_ended(game: Game, end: End) -> Str {
   is_at_flower = game.design.flowers.any(it => it.place.distance_to(end.place) < it.radius + 2.5)
   match end.ending {
     :met_rim => "It reached the rim."
-    :met_crack => "It met an older crack."
+    :met_crack if game.glaze.ends_on_older_crack() => "It met an older crack."
+    :met_crack => "It looped back and met itself."
     :stalled if is_at_flower => "It stalled at a flower, where there's no tension."
     :stalled => "It stalled in slack glaze."
   }

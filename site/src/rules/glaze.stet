@@ -67,6 +67,12 @@ pub fn Glaze.is_cracked(self, node: Node) -> Bool {
   @cracked[node]
 }
 
+// Whether the latest step came to a node that an older crack had reached.
+pub fn Glaze.ends_on_older_crack(self) -> Bool {
+  last = @steps.last() else return false
+  @steps.any(step => step.crack < last.crack and step.touches(last.to))
+}
+
 pub fn Glaze.can_feed(self, node: Node, bearing: Bearing) -> Bool {
   @tension.at(node, bearing) >= toughness
 }
