@@ -109,11 +109,15 @@ test "the random games have every kind of ending, and flowers both alone and not
 }
 
 test "a line is drawn as far as the rim only where its crack begins or ends there" {
-  game = random_game(each(40..52))
-  for i, line in game.lines() {
+  // In the last of these, a crack meets an older one just where that reaches the rim.
+  game = random_game(each(List.filled_by(12, i => 40 + i) + [5577]))
+  lines = game.lines()
+  for i, line in lines {
     at_rim = line.map(point => point.length() > 80.7)
     expect at_rim[0] == (i == 0) and not at_rim[1..line.size - 1].has(true)
-    expect at_rim[line.size - 1] == (game.ends[i].ending == :met_rim)
+    rim_ends = lines[..i].flat_map(older => older.filter(point => point.length() > 80.7))
+    ends_at_rim = game.ends[i].ending == :met_rim or rim_ends.has(line[line.size - 1])
+    expect at_rim[line.size - 1] == ends_at_rim
   }
 }
 
