@@ -98,7 +98,7 @@ h2 { margin: 0; font: 400 1.5rem/1.2 var(--font-heading); }
 .shelf button.flawless { color: var(--gold); }
 
 .help { width: min(36rem, 100vw - 2rem); max-width: none; font-size: 0.95rem; }
-.help h2 { margin-bottom: 0.9rem; color: var(--gold); }
+.help h2 { margin-bottom: 0.9rem; color: var(--gold); outline: none; }
 .help ul { display: grid; gap: 0.4rem; margin: 0; padding-left: 1.1rem; }
 .help li { margin: 0; }
 .help dl { display: grid; grid-template-columns: repeat(auto-fill, minmax(13rem, 1fr)); gap: 0 2rem; }

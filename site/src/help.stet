@@ -9,7 +9,8 @@ import ./play
 
 pub view Help(on.close) {
   <dialog.Dialog class="help" aria-label="How to play" on.close={on.close()}>
-    <h2>"How to play"</h2>
+    // The browser scrolls to whatever has the focus, so that starts at the top.
+    <h2 tabindex="-1" autofocus>"How to play"</h2>
     <p>
       "A glaze shrinks as it cools, and that tension is what lets a crack run. Crack it until no unbroken glaze joins any two flowers."
     </p>
@@ -34,7 +35,7 @@ pub view Help(on.close) {
     <Legend/>
     <p class="keys">"With a keyboard, the arrow keys aim and steer, and Space starts a crack."</p>
     <shortcuts.Sheet commands={commands.listed}/>
-    <button class="primary" autofocus on.click={on.close()}>"Back to the bowl"</button>
+    <button class="primary" on.click={on.close()}>"Back to the bowl"</button>
   </dialog.Dialog>
 }
 

@@ -22,7 +22,7 @@ test "in any window, the help is read from the top, and the keys can reach its e
     tab.resize(width, height)
     tab.press("?")
     expect is_in_view(tab, css(".help h2")) and is_in_view(tab, css(".help h2 + p"))
-    if not tab.is_focused("Back to the bowl") { tab.press("tab") }
+    tab.press("tab")
     expect is_in_view(tab, "Back to the bowl")
     tab.press("enter")
     expect not tab.is_visible("Back to the bowl")
