@@ -33,9 +33,10 @@ glaze is the cells. What's proved is proved about that lattice, whatever the pla
 | No other tension affects the tip's speed, and more of it never slows the tip. | `speed_is_set_by_own_bearing` |
 | The first crack starts off the edge of the glaze. Each later one starts on a line, and only once the last has ended. | `Glaze.start_crack` |
 | While any start is on offer in an unfinished game, aiming anywhere starts a crack. That crack takes at least one step before it ends. | `Game.start`, `Game` |
-| Both sides of every point on a line are considered for a branch, unless it's off the bowl or near one of the junctions that the game has listed. | `branch_starts` |
+| At every point of the lines that it's given, the search for branches tries one square to each side, unless the point is off the bowl or near one of the junctions that the game has listed. | `branch_starts` |
 | Starting or running a crack never adds tension anywhere, and leaves the earlier cracks as they were. | `Game.start`, `Game.run` |
 | Between cracks, a flower counts as separated exactly when no unbroken stretch of glaze joins its center to another flower's. The score is the number of those, and the game is finished exactly when that's all of them. | `survey`, `Game`, `Game.alone_count`, `Game.phase` |
+| Glaze counts as shared, and so as worth a branch, exactly when it's joined to a flower that has no island of its own. | `survey` |
 | Every crack that has taken a step has a line to draw, with a point for each point that it reached, in order. Listing those lines can't panic. | `Game.lines` |
 | A game gives a piece for the shelf exactly when it's finished. The piece has every point of every line, to a tenth of a cell. The downloaded picture's painter is given all of them. | `Piece.of`, `Piece.lines`, souvenir.stet |
 | Adding a piece to the shelf keeps the better of the two for that bowl, and leaves the others alone. | `Collection.keep` |

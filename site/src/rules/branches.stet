@@ -29,12 +29,17 @@ pub fn branch_starts(passes: Passes, junctions: [Vector]) -> List<Tip> {
 
   // No place is overlooked, or the page might say that no branch is left while one is.
   claim every node in 0..node_count { count_at(result, node) == sides_at(passes, junctions, node) }
+  claim every node in 0..node_count { has_both_sides(result, passes, junctions, node) }
 
   var starts = List<Tip>()
   for node, pass in passes {
     invariant every other in 0..node_count {
       count_at(starts, other)
         == if _rest.has(other) { 0 } else { sides_at(passes, junctions, other) }
+    }
+
+    invariant every other in 0..node_count {
+      _rest.has(other) or has_both_sides(starts, passes, junctions, other)
     }
 
     if not is_on_bowl(node) { continue }
@@ -52,6 +57,19 @@ spec fn sides_at(passes: Passes, junctions: [Vector], node: Node) -> Int {
   pass = passes.get(node) else return 0
   is_crowded = any junction in junctions { junction.distance_to(pass.mark()) < junction_gap }
   if is_on_bowl(node) and not is_crowded { 2 } else { 0 }
+}
+
+// Whether a node that should have starts has one square to the left of its line, and one to the
+// right.
+spec fn has_both_sides(starts: [Tip], passes: Passes, junctions: [Vector], node: Node) -> Bool {
+  pass = passes.get(node) else return true
+  sides_at(passes, junctions, node) == 0
+    or (has_start(starts, node, pass.heading - pi / 2.0)
+      and has_start(starts, node, pass.heading + pi / 2.0))
+}
+
+spec fn has_start(starts: [Tip], node: Node, heading: F64) -> Bool {
+  any start in starts { start.node == node and identical(start.heading, heading) }
 }
 
 // A start is offered if it has the tension to get going, and leads where there's still work to do.

@@ -50,6 +50,12 @@ pub data Survey {
 pub fn survey(steps: [Step], flowers: [Cell]) -> Survey {
   claim result.is_alone.size == flowers.size
   claim every i in 0..flowers.size { result.is_alone[i] == has_own_island(steps, flowers, i) }
+  claim result.is_shared.size == node_count
+  claim every cell in 0..node_count {
+    result.is_shared[cell] == any i in 0..flowers.size {
+      not has_own_island(steps, flowers, i) and are_joined(steps, flowers[i], cell)
+    }
+  }
 
   openings = openings_of(steps)
   var is_alone = List<Bool>(), is_shared = List.filled(node_count, false)
