@@ -10,6 +10,20 @@ stained gold, and the bowl goes on your shelf. There are nine bowls.
 
 It's written in Stet, whose pages are experimental. It has been tried only in Chromium.
 
+## Questions for the owner
+
+The brief doesn't settle these, and each of the first three can cost a player something that they made.
+
+1. **Should a half-finished bowl outlast a reload?** Today it's lost, with no warning. The page could
+   ask before it's closed, or save each crack's steering and play it again.
+2. **Should the shelf keep more than one piece of a bowl?** Today a piece is replaced by a later one
+   that took as few cracks, and a worse one is gone once the player leaves it. Either can be saved as
+   a picture first. A tie could keep the older piece instead, or the shelf could keep them all.
+3. **Should there be a Redo?** Today a crack that's undone can only be steered again.
+4. **Must every ending allow a branch?** Today there's none if no line has the tension for one, which
+   can happen after one short crack in slack glaze. The player has to undo, or start over. The rim
+   could be offered again instead.
+
 ## How to play
 
 - **Press** to start a crack at the arrow, and **lead the tip** with the pointer or a finger. With a
@@ -47,27 +61,29 @@ Where those proofs stop:
   are only tested.
 - They take `bearing_of`, which rounds a heading to one of eight bearings, as it is. They do the same
   with `Game.mark_at`, which says where a point is drawn. Tests check both.
+- They'd all hold if a crack released no tension, or if no start were ever offered. Tests check both.
 - A crack's first step is certain because each start is tried out before it's offered.
 - Nothing is proved about play.stet, which holds the page's state, or about what's painted.
 
 These are only tested:
 
 - **The smooth lines on the screen agree with the lattice.** Random games are checked by plain
-  geometry. Their lines never cross, never enter a flower, part just the flowers that the game says
-  they do, and end as the page says they did.
+  geometry. Their lines never cross, never go as much as a cell into a flower, part just the flowers
+  that the game says they do, and end as the page says they did.
 - No flower of the nine bowls holds any tension. That's tried at every point, so no flower is ever cut.
 - How the tip moves: how fast it goes for a given tension, its steering, how much tension it releases,
   and its bend toward an older crack. These have tests of their own, apart from the recorded solutions.
 - Listing the junctions, which of the possible branches are worth offering, and noticing that none is
-  left. In random games, every branch that's withheld is run anyway, and none may free a flower.
+  left. In random games, every branch that's withheld, apart from those at a junction, is run anyway,
+  and none may free a flower.
 - Every bowl can be finished flawlessly. The tests replay a solution to each.
 - **The gold runs the whole length of every crack.** It's read back from what's saved, from the bowl
   on display, and from the shelf.
 - **Undo, Start over and changing bowls.** Random sessions are compared with a plain model. Start over
   is tried on every bowl, and Undo to its 60th step. After each event in a page test, two `tested
   claim`s check that the game and the piece on display belong to the chosen bowl.
-- The rest of the page: the pointer, touch and keys, the figures, saving, two tabs at once, and the
-  canvas's colors at chosen points.
+- The rest of the page: the pointer, touch and keys, the figures, saving, two tabs at once, the help in
+  small windows, and the canvas's colors at chosen points.
 
 Indexes and sums that the compiler couldn't prove safe are checked as the page runs. No test listens
 to the sound, or looks inside the downloaded picture.
