@@ -127,3 +127,16 @@ test "a bowl on the shelf gets its gold as soon as it's finished" {
   finish_first_bowl(tab)
   expect gold_on_shelf(tab) > 0
 }
+
+test "a saved piece with too few cracks doesn't lock its bowl, or keep out a real one" {
+  cracks = each(`[]`, `[[{"x":0,"y":0},{"x":10,"y":0}]]`)
+  tab = open_game()
+  tab.store(:local, "shelf", `{"pieces":[{"bowl":"first_frost","cracks":` + cracks + `}]}`)
+  tab.reload()
+  expect title(tab) == "First Frost" and tally(tab)[0] == "0 of 3"
+  expect tab.is_visible("0 of 9 finished")
+  finish_first_bowl(tab)
+  expect captions(tab)[0] == "flawless"
+  tab.reload()
+  expect captions(tab)[0] == "flawless"
+}
