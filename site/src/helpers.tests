@@ -76,3 +76,11 @@ pub fn has_gold_near(tab: BrowserTab, x: F64, y: F64) -> Bool {
     .filled_by(13, i => color(tab, x, y + 0.3 * F64(i - 6)))
     .any(it => it.r > 190 and it.r - it.b > 60)
 }
+
+// A piece and a shelf, in the form in which they've always been saved.
+pub fn saved_piece(bowl: Bowl, crack_count: Size) -> Text {
+  cracks = List.filled(crack_count, Text(`[{"x":-800,"y":0},{"x":800,"y":0}]`))
+  `{"bowl":"` + bowl.name + `","cracks":[` + cracks.join(",") + `]}`
+}
+
+pub fn saved_shelf(pieces: [Text]) -> Text { `{"pieces":[` + pieces.join(",") + `]}` }

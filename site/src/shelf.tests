@@ -1,7 +1,8 @@
 import test_tabs { BrowserTab, becomes_true, css, wait }
+import ./bowls { Bowl }
 import ./helpers {
   advice, canvas, captions, crack, finish_first_bowl, has_gold_near, is_running, open_game, press,
-  tally, title,
+  tally, title, go_to, saved_piece, saved_shelf,
 }
 
 with test_tabs
@@ -139,4 +140,32 @@ test "a saved piece with too few cracks doesn't lock its bowl, or keep out a rea
   expect captions(tab)[0] == "flawless"
   tab.reload()
   expect captions(tab)[0] == "flawless"
+}
+
+test "on any shelf, a piece counts exactly when it has at least its bowl's flawless number" {
+  set_time_limit(120s)
+  shift = each(0..5)
+  var pieces = List<Text>(), expected = List<Text>()
+  for i, flowers in [3, 5, 7, 5, 6, 8, 7, 10, 13] {
+    count = [0, 1, flowers - 2, flowers - 1, flowers][(i + shift) % 5]
+    pieces.push(saved_piece(Bowl.all[i], count))
+    expected.push(match count - (flowers - 1) {
+      0 => "flawless"
+      1 => "{count} cracks"
+      else => "{flowers} flowers"
+    })
+  }
+
+  tab = open_game()
+  tab.store(:local, "shelf", saved_shelf(pieces))
+  expect captions(tab) == expected
+  tab.reload()
+  expect captions(tab) == expected
+  expect tab.is_visible("{expected.count(it => not it.ends_with("flowers"))} of 9 finished")
+
+  // Every bowl can be played, either at once or by starting over.
+  for bowl in Bowl.all {
+    go_to(tab, bowl)
+    expect advice(tab).starts_with("Press") or tab.is_enabled("Start over")
+  }
 }
