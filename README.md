@@ -99,6 +99,8 @@ to the sound, or looks inside the downloaded picture.
 - Finished bowls are saved in the browser. A half-finished one waits while you look at others, but is
   lost on a reload. Undo goes back 60 steps, and stops once the bowl is finished. Starting over is one
   step, and changing bowls costs none.
+- A saved piece with fewer cracks than its bowl's flawless number counts as no piece. Nothing else
+  about a piece is checked.
 - Choosing a bowl that's on the shelf shows the finished piece, unless a new try at it has cracks.
   Start over puts the piece back, and Undo then has that try's steps again.
 

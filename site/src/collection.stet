@@ -60,6 +60,21 @@ pub fn Piece.is_flawless(self) -> Bool { @crack_count() == @bowl.design().fewest
 pub data Collection { pieces: List<Piece> = [] }
 pub Collection is Json
 
+// No bowl can be finished in fewer cracks than its flawless number, so such a piece is damaged.
+pub fn Collection.read(text: Str) -> Collection? {
+  claim (result is none) == (json.try_decode<Collection>(text) is none)
+  claim if result is some(shelf) and json.try_decode<Collection>(text) is some(saved) {
+    every piece: Piece {
+      shelf.pieces.has(piece)
+        == (saved.pieces.has(piece) and piece.crack_count() >= piece.bowl.design().fewest_cracks())
+    }
+  }
+
+  var shelf = try json.try_decode<Collection>(text)
+  shelf.pieces.retain(piece => piece.crack_count() >= piece.bowl.design().fewest_cracks())
+  shelf
+}
+
 pub fn Collection.piece_of(self, bowl: Bowl) -> Piece? {
   @pieces.first_where(it => it.bowl == bowl)
 }

@@ -11,7 +11,7 @@ import ./sound
 
 const steps_a_tick = 3
 
-live saved = storage.slot("shelf", Collection {})
+live saved = storage.slot("shelf", Collection {}, from_text: Collection.read)
 pub live shelf = @saved.value
 
 pub var bowl = Bowl.first_frost

@@ -1,5 +1,5 @@
 import test_tabs
-import ./helpers { advice, crack, finish_first_bowl, go_to, open_game, tally, title }
+import ./helpers { advice, crack, finish_first_bowl, go_to, open_game, saved_piece, saved_shelf, tally, title }
 
 with test_tabs
 
@@ -21,7 +21,7 @@ test "Start over fires the same bowl again, whichever it is" {
 
 test "Start over on a bowl from the shelf fires that bowl, and leaves the shelf alone" {
   tab = open_game()
-  stored = `{"pieces":[{"bowl":"rapids","cracks":[[{"x":-800,"y":0},{"x":800,"y":0}]]}]}`
+  stored = saved_shelf([saved_piece(:rapids, 5)])
   tab.store(:local, "shelf", stored)
   go_to(tab, :rapids)
   expect tally(tab)[0] == "6 of 6"

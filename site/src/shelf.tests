@@ -169,3 +169,12 @@ test "on any shelf, a piece counts exactly when it has at least its bowl's flawl
     expect advice(tab).starts_with("Press") or tab.is_enabled("Start over")
   }
 }
+
+test "a damaged piece that turns up during play costs neither that finish nor another piece" {
+  tab = open_game()
+  crack(tab, -70.0, 0.0)
+  tab.store(:local, "shelf", saved_shelf([saved_piece(:first_frost, 1), saved_piece(:rapids, 6)]))
+  crack(tab, 0.0, 8.0)
+  tab.reload()
+  expect captions(tab)[0] == "flawless" and captions(tab)[4] == "6 cracks"
+}
