@@ -1,5 +1,5 @@
-// Plays the page at random beside a plain model of Undo, Start over and the shelf. The model keeps
-// only the aims of the cracks, and plays them again to see where a bowl stands.
+// Plays the page at random beside a plain model of Undo, Start over, reloads and the shelf. The
+// model keeps only the aims of the cracks, and plays them again to see where a bowl stands.
 import random
 import test_tabs { BrowserTab, wait }
 import ./bowls { Bowl }
@@ -16,6 +16,10 @@ type Move = crack(Vector) | undo | start_over | choose(Bowl) | reload
 data Attempt { aims: List<Vector> = [], earlier: List<List<Vector>> = [] }
 
 fn Attempt.is_all_in_undo(self) -> Bool { @aims.is_empty() and not @earlier.is_empty() }
+
+fn Attempt.reloaded(self) -> Attempt {
+  Attempt { aims: @aims, earlier: List.filled_by(@aims.size, count => @aims[..count].list()) }
+}
 
 data Model {
   bowl: Bowl = :first_frost,
@@ -53,8 +57,13 @@ fn Model.apply(edit self, move: Move) {
       @shown = if @attempt.aims.is_empty() { @best.get(bowl) } else { none }
     }
     :reload => {
-      bowl = Bowl.all.first_where(it => not @best.has(it)) else panic("every bowl is finished")
-      self = Model { bowl, best: @best }
+      // A reload never costs the player a crack. Undo then has a step for each, and no others.
+      @attempt = @attempt.reloaded()
+      for _, edit attempt in @waiting { attempt = attempt.reloaded() }
+      if @attempt.aims.is_empty() {
+        bowl = Bowl.all.first_where(it => not @best.has(it)) else panic("every bowl is finished")
+        @apply(:choose(bowl))
+      }
     }
   }
 }
@@ -131,7 +140,7 @@ fn session(seed: Int) -> List<Turn> {
 }
 
 // These reach every case that the last test lists.
-const seeds = [0, 1, 2, 241]
+const seeds = [0, 1, 2, 30, 241]
 
 test "the page agrees with a plain model of a player's session" {
   set_time_limit(5m)
@@ -161,4 +170,10 @@ test "the sessions finish a bowl, look at it again, and come back to a half-fini
   // They also come back to a bowl whose cracks only Undo has, with a piece on display and without.
   comebacks = turns.filter(turn => turn.move is :choose(_) and turn.after.attempt.is_all_in_undo())
   expect Set.of(comebacks.map(turn => turn.after.shown is none)).size == 2
+
+  // They reload with cracks on the table, on a bowl that's on the shelf, and on one that's waiting.
+  reloads = turns.filter(turn => turn.move is :reload).map(turn => turn.after)
+  expect reloads.any(model => model.attempt.aims.size > 1)
+  expect reloads.any(model => not model.attempt.aims.is_empty() and model.best.has(model.bowl))
+  expect reloads.any(model => model.waiting.any((_, attempt) => not attempt.aims.is_empty()))
 }
