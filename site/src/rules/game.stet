@@ -4,6 +4,7 @@ import ./design { Design }
 import ./glaze { Ending, Glaze }
 import ./islands { has_own_island, survey }
 import ./lattice { Cell, Node, Step, bowl_radius, is_on_bowl }
+import ./move { Move }
 import ./tip { Passes, Steering, Tip, has_every_pass, keeps_passes, stride }
 import ./vector { Vector, polar }
 
@@ -19,6 +20,7 @@ pub type Game {
   // For each flower, whether it has an island of its own.
   pub readonly is_alone: List<Bool>,
   pub readonly ends: List<End> = [],
+  pub readonly moves: List<Move> = [],
 
   // The running tip, or the one that ran last.
   pub readonly tip: Tip? = none,
@@ -42,6 +44,8 @@ pub type Game {
   // The glaze and the tip keep in step, so every node of every crack has a place to be drawn.
   claim if @glaze.tip is some(node) { @tip is some(tip) and tip.node == node }
   claim has_every_pass(@passes, @glaze)
+  // No crack is made without a move that records it.
+  claim @moves.size == @glaze.crack_count
   // Whichever start the player picks, the glaze will take it.
   claim every start in @starts { @glaze.can_start_at(start.node) }
 
@@ -94,9 +98,9 @@ pub fn Game.start(edit self, aim: Vector) -> Bool {
   if not @glaze.start_crack(tip.node) { return false }
   _ = @passes.get_or_insert(tip.node, tip)
   @junctions.push(tip.place)
+  @moves.push(Move { aim })
   @tip = tip
   @starts = []
-  @spare_seconds = 0.0
   true
 }
 
@@ -120,15 +124,37 @@ pub fn Game.run(edit self, seconds: F64, steering: Steering) -> Ending? {
     }
 
     @spare_seconds -= stride / tip.speed(@glaze)
+    @moves[@moves.size - 1].add_stride(steering)
     ending = tip.creep(edit @glaze, edit @passes, steering)
   }
 
   @tip = tip
   how = try ending
+  @spare_seconds = 0.0
   found = survey(@glaze.steps, @hearts)
   @is_alone = found.is_alone
   @end_crack(tip.node, how, found.is_shared)
   how
+}
+
+// Makes a crack again from its move. Returns false, and leaves a game that's of no use, unless the
+// crack ends on the move's last stride.
+pub fn Game.replay(edit self, move: Move) -> Bool {
+  claim @keeps_all_of(old self)
+  claim if result {
+    @glaze.tip is none and @glaze.crack_count == old @glaze.crack_count + 1
+  }
+
+  if not move.is_finite() or not @start(move.aim) { return false }
+  for leg in move.legs {
+    for _ in 0..leg.strides {
+      if @glaze.tip is none { return false }
+      tip = @tip else panic("a running crack has a tip")
+      _ = @run(stride / tip.speed(@glaze), leg.steering)
+    }
+  }
+
+  @glaze.tip is none
 }
 
 fn Game.end_crack(edit self, node: Node, ending: Ending, is_shared: [Bool]) {

@@ -10,6 +10,7 @@ pub fn polar(length: F64, angle: F64) -> Vector { xy(angle.cos(), angle.sin()) *
 
 pub fn Vector.length(self) -> F64 { (@x * @x + @y * @y).sqrt() }
 pub fn Vector.angle(self) -> F64 { @y.atan2(@x) }
+pub fn Vector.is_finite(self) -> Bool { @x.is_finite() and @y.is_finite() }
 pub fn Vector.distance_to(self, other: Vector) -> F64 { (other - self).length() }
 
 // The shorter turn from one angle to another, which is positive if it's clockwise.
