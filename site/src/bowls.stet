@@ -1,4 +1,5 @@
 // The nine bowls, from the easiest to the hardest.
+import json { Json }
 import math { pi, tau }
 import ./rules/design { Design, Flower, Patch }
 import ./rules/vector { polar, xy }
@@ -27,6 +28,8 @@ pub table Bowl | title: Str    | finish: Finish | species: Species {
   nautilus     | "Nautilus"    | :tenmoku       | :peony
   night_bloom  | "Night Bloom" | :midnight      | :blossom
 }
+
+pub Bowl is Json
 
 pub fn Bowl.note(self) -> Str {
   match self {

@@ -1,6 +1,6 @@
 // The bowl on the table, the shelf of finished ones, and everything that changes them.
 import storage
-import extra/undo
+import ./attempt { Attempt, new_history }
 import ./bowls { Bowl }
 import ./collection { Collection, Piece }
 import ./rules/game { Game, Phase }
@@ -8,18 +8,19 @@ import ./rules/glaze { Ending }
 import ./rules/tip { Steering }
 import ./rules/vector { Vector }
 import ./sound
+import ./tries
 
 const steps_a_tick = 3
 
 live saved = storage.slot("shelf", Collection {}, from_text: Collection.read)
 pub live shelf = @saved.value
 
+live last_chosen = storage.slot("last_bowl", Bowl.first_frost)
 pub var bowl = Bowl.first_frost
 pub var game = Game(Bowl.first_frost.design())
 var history = new_history()
 
 // An unfinished bowl waits here, with its Undo steps, while the player looks at another.
-data Attempt { game: Game, history: undo.History<Game> }
 var set_aside = Map<Bowl, Attempt>()
 
 // The finished bowl that's on display in place of the game, if any.
@@ -38,20 +39,33 @@ pub live can_start_over = @crack_count > 0
 tested claim @game.design == @bowl.design()
 tested claim if @on_display is some(piece) { piece.bowl == @bowl }
 
-fn new_history() -> undo.History<Game> { undo.History<Game>.new(max_steps: 60) }
+task pick_up_where_left {
+  take_in_saved_try(@last_chosen.value)
+  put_on_table(@last_chosen.value)
+  next = @shelf.first_unfinished() else Bowl.first_frost
+  if @game.glaze.crack_count == 0 and next != @bowl { choose(next) }
+}
 
-task pick_up_where_left { choose(@shelf.first_unfinished() else Bowl.first_frost) }
-
-// Goes back to the attempt at this bowl, or begins one. If that has no cracks and the shelf has a
-// piece, the piece is shown, and the attempt waits behind it until the player starts over.
 pub fn choose(bowl: Bowl) {
-  if @phase == :running { undo_crack() }
+  if @phase == :running { @history.undo(edit @game) }
   if @game.phase() != :finished {
     @set_aside[@bowl] = Attempt { game: @game, history: @history }
   }
 
-  attempt = @set_aside.swap_remove(bowl)
-    else Attempt { game: Game(bowl.design()), history: new_history() }
+  if not @set_aside.has(bowl) { take_in_saved_try(bowl) }
+  put_on_table(bowl)
+  @last_chosen.set(bowl)
+}
+
+fn take_in_saved_try(bowl: Bowl) {
+  moves = tries.read(bowl) else return
+  if Attempt.replayed(bowl, moves) is some(attempt) { @set_aside[bowl] = attempt }
+}
+
+// Goes back to the attempt at this bowl, or begins one. If that has no cracks and the shelf has a
+// piece, the piece is shown, and the attempt waits behind it until the player starts over.
+fn put_on_table(bowl: Bowl) {
+  attempt = @set_aside.swap_remove(bowl) else Attempt(bowl)
   @bowl = bowl
   @game = attempt.game
   @history = attempt.history
@@ -67,7 +81,9 @@ pub fn start_crack(aim: Vector) {
 
 // Takes back the last crack, even if it's still running.
 pub fn undo_crack() {
-  if @can_undo { @history.undo(edit @game) }
+  if not @can_undo { return }
+  @history.undo(edit @game)
+  tries.save(@bowl, @game.moves)
 }
 
 // This can be undone too, as far as the last crack that had ended.
@@ -78,6 +94,7 @@ pub fn start_over() {
   @game = Game(@bowl.design())
   @on_display = none
   @firing += 1
+  tries.save(@bowl, [])
 }
 
 pub fn advance(seconds: F64, steering: Steering) {
@@ -85,7 +102,8 @@ pub fn advance(seconds: F64, steering: Steering) {
   (steps_before, alone_before) = (@game.glaze.steps.size, @alone_count)
   ending = @game.run(seconds, steering)
   make_sounds(steps_before, alone_before, ending)
-  if Piece.of(@bowl, @game) is some(piece) { finish(piece) }
+  if ending is none { return }
+  if Piece.of(@bowl, @game) is some(piece) { finish(piece) } else { tries.save(@bowl, @game.moves) }
 }
 
 fn make_sounds(steps_before: Int, alone_before: Int, ending: Ending?) {
@@ -101,5 +119,8 @@ fn finish(piece: Piece) {
   @on_display = piece
   @history.clear()
   sound.finish()
+
+  // The try goes first, which makes room for the piece.
+  tries.save(@bowl, [])
   @saved.change(it => it.keep(piece))
 }

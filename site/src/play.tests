@@ -1,5 +1,7 @@
 import test_tabs
-import ./helpers { advice, crack, finish_first_bowl, go_to, open_game, saved_piece, saved_shelf, tally, title }
+import ./helpers {
+  advice, crack, finish_first_bowl, go_to, open_game, saved_piece, saved_shelf, tally, title,
+}
 
 with test_tabs
 
