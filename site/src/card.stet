@@ -3,6 +3,7 @@ import icons { Icon }
 import ./commands
 import ./play
 import ./souvenir
+import ./tries
 import ./words
 
 pub view Card() {
@@ -13,6 +14,9 @@ pub view Card() {
   }
 
   <section class="card-of-bowl">
+    if words.save_warning(tries.unsaved) is some(warning) {
+      <p class="alert danger" role="alert">{warning}</p>
+    }
     <h2>{play.bowl.title}</h2>
     <p class="note">{play.bowl.note()}</p>
     <dl class="tally">

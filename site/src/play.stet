@@ -40,6 +40,7 @@ tested claim @game.design == @bowl.design()
 tested claim if @on_display is some(piece) { piece.bowl == @bowl }
 
 task pick_up_where_left {
+  tries.drop_unreadable()
   take_in_saved_try(@last_chosen.value)
   put_on_table(@last_chosen.value)
   next = @shelf.first_unfinished() else Bowl.first_frost
@@ -52,14 +53,19 @@ pub fn choose(bowl: Bowl) {
     @set_aside[@bowl] = Attempt { game: @game, history: @history }
   }
 
-  if not @set_aside.has(bowl) { take_in_saved_try(bowl) }
+  if bowl != @bowl { take_in_saved_try(bowl) }
   put_on_table(bowl)
   @last_chosen.set(bowl)
 }
 
+// If the saved try isn't the one that's waiting here, then it's from before a reload, or another
+// tab has saved it since. But if this tab couldn't save, what's there may be older than its own.
 fn take_in_saved_try(bowl: Bowl) {
+  if tries.unsaved.has(bowl) { return }
   moves = tries.read(bowl) else return
-  if Attempt.replayed(bowl, moves) is some(attempt) { @set_aside[bowl] = attempt }
+  if @set_aside.get(bowl) is some(waiting) and waiting.game.moves == moves { return }
+  attempt = Attempt.replayed(bowl, moves) else return tries.drop(bowl)
+  @set_aside[bowl] = attempt
 }
 
 // Goes back to the attempt at this bowl, or begins one. If that has no cracks and the shelf has a

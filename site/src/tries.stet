@@ -9,13 +9,31 @@ import ./rules/move { Move }
 data Try { moves: List<Move> }
 Try is Bytes
 
+// The bowls whose latest save failed.
+pub var unsaved = Set<Bowl>()
+
 fn key_of(bowl: Bowl) -> Text { "try/{bowl.name}" }
 
+// A try that has ended is saved with no moves, so that other tabs can tell it from one that's lost.
 pub fn save(bowl: Bowl, moves: [Move]) {
-  _ = Storage.set(:local, key_of(bowl), codec.base64(bytes.encode(Try { moves })))
+  text = codec.base64(bytes.encode(Try { moves }))
+  if Storage.set(:local, key_of(bowl), text) {
+    @unsaved.swap_remove(bowl)
+  } else {
+    @unsaved.add(bowl)
+  }
 }
 
 pub fn read(bowl: Bowl) -> List<Move>? {
   text = try Storage.get(:local, key_of(bowl))
   bytes.try_decode<Try>(try codec.from_base64(text))?.moves
+}
+
+pub fn drop(bowl: Bowl) { _ = Storage.set(:local, key_of(bowl), none) }
+
+// These could otherwise take up the room that a piece needs.
+pub fn drop_unreadable() {
+  for bowl in Bowl.all {
+    if Storage.get(:local, key_of(bowl)) is not none and read(bowl) is none { drop(bowl) }
+  }
 }

@@ -1,7 +1,11 @@
 // Half-finished bowls through a reload.
-import test_tabs { wait }
+import test_tabs { BrowserTab, becomes_true, css, wait }
+import ./rules/game { Game }
+import ./rules/move { Leg }
+import ./rules/vector { Vector, xy }
 import ./helpers {
-  advice, captions, crack, finish_first_bowl, go_to, is_running, open_game, press, tally, title,
+  advice, captions, crack, finish_first_bowl, go_to, is_running, open_game, press, saved_piece,
+  saved_shelf, tally, title,
 }
 
 with test_tabs
@@ -64,4 +68,135 @@ test "a new try at a bowl that's on the shelf is saved too, and leaves its piece
   tab.reload()
   expect title(tab) == "First Frost" and tally(tab) == ["1 of 3", "1 (2 is flawless)"]
   expect captions(tab)[0] == "flawless" and tab.stored(:local, "shelf") == shelf
+}
+
+fn cracks(tab: BrowserTab) -> Text { tally(tab)[1].cut(' ').0 }
+
+fn cracks_on(tab: BrowserTab, bowl: Bowl) -> Text {
+  go_to(tab, bowl)
+  cracks(tab)
+}
+
+test "two tabs on different bowls lose nothing, and a damaged try costs no other" {
+  set_time_limit(120s)
+  (one, other) = (open_game(), open_game())
+  go_to(other, :rapids)
+
+  // Both cracks run at once.
+  press(one, -70.0, 0.0)
+  crack(other, -70.0, 0.0)
+  expect becomes_true(30s, () => not is_running(one))
+  third = open_game()
+  expect cracks_on(third, :first_frost) == "1" and cracks_on(third, :rapids) == "1"
+
+  third.store(:local, "try/rapids", "damaged")
+  fourth = open_game()
+  expect cracks_on(fourth, :rapids) == "0" and cracks_on(fourth, :first_frost) == "1"
+
+  // The tab that made it still has it.
+  go_to(other, :four_winds)
+  expect cracks_on(other, :rapids) == "1"
+}
+
+test "on the same bowl the later save wins, but never changes the try on a table" {
+  set_time_limit(120s)
+  one = open_game()
+  crack(one, -70.0, 0.0)
+  other = open_game()
+  crack(other, -36.0, 8.0)
+  expect cracks(one) == "1" and cracks_on(one, :first_frost) == "1"
+
+  // Leaving a bowl saves nothing, even in the middle of a crack.
+  press(one, 0.0, 8.0)
+  go_to(one, :rapids)
+  expect cracks_on(one, :first_frost) == "2"
+
+  one.click("Start over")
+  expect cracks(other) == "2"
+  other.reload()
+  expect title(other) == "First Frost" and cracks(other) == "0"
+}
+
+test "a try that another tab has finished doesn't come back" {
+  set_time_limit(120s)
+  one = open_game()
+  crack(one, -70.0, 0.0)
+  other = open_game()
+  go_to(one, :rapids)
+  crack(other, 0.0, 8.0)
+  go_to(one, :first_frost)
+  expect advice(one).starts_with("Flawless!")
+}
+
+fn text_of(moves: [Move]) -> Text { codec.base64(bytes.encode(Try { moves })) }
+
+fn unsteered(bowl: Bowl, aims: [Vector]) -> List<Move> {
+  var game = Game(bowl.design())
+  for aim in aims {
+    expect game.start(aim) and game.run(60.0, :straight) is not none
+  }
+
+  game.moves
+}
+
+fn damaged_tries() -> List<Text> {
+  finishing = unsteered(:first_frost, [xy(-70.0, 0.0), xy(0.0, 8.0)])
+  first = finishing[0]
+  endless = Leg { steering: :along(0.0 / 0.0), strides: 1 << 50 }
+  [
+    "",
+    `{"moves": 7}`,
+    text_of([first]).first_bytes(20),
+    text_of([first, Move { aim: first.aim }]),
+    text_of([Move { ..first, legs: [endless] }]),
+    text_of(finishing),
+    text_of(finishing + [first]),
+  ]
+}
+
+test "a damaged try is dropped, and costs no other try and no piece" {
+  set_time_limit(120s)
+  tab = open_game()
+  shelf = saved_shelf([saved_piece(:first_frost, 3)])
+  tab.store(:local, "shelf", shelf)
+  tab.store(:local, "try/rapids", text_of(unsteered(:rapids, [xy(-70.0, 0.0)])))
+  for damaged in damaged_tries() {
+    tab.store(:local, "try/first_frost", damaged)
+    tab.reload()
+    go_to(tab, :first_frost)
+    expect advice(tab).starts_with("Finished in 3 cracks")
+    expect tab.stored(:local, "try/first_frost") is none and tab.stored(:local, "shelf") == shelf
+  }
+
+  expect cracks_on(tab, :rapids) == "1"
+}
+
+test "a try that can't be read gives up its room, even if its bowl is never chosen" {
+  tab = open_game()
+  tab.store(:local, "try/nautilus", "damaged")
+  tab.reload()
+  expect tab.stored(:local, "try/nautilus") is none
+}
+
+fn warnings(tab: BrowserTab) -> List<Text> { tab.texts(css(".card-of-bowl .alert")) }
+
+test "if a try can't be saved, the page says so until it is, and play goes on" {
+  set_time_limit(120s)
+  tab = open_game()
+  crack(tab, -70.0, 0.0)
+  expect warnings(tab) == []
+  tab.set_storage_full(true)
+  crack(tab, -36.0, 8.0)
+  warning = "This browser couldn't save First Frost. You can play on, but a reload may lose cracks."
+  expect warnings(tab) == [warning]
+
+  // The older try that did get saved doesn't take this one's place.
+  go_to(tab, :rapids)
+  expect warnings(tab) == [warning] and cracks_on(tab, :first_frost) == "2"
+
+  tab.set_storage_full(false)
+  crack(tab, 37.0, 8.0)
+  expect warnings(tab) == []
+  tab.reload()
+  expect cracks(tab) == "3"
 }

@@ -1,4 +1,5 @@
 // What the page says about a game.
+import ./bowls { Bowl }
 import ./collection { Piece }
 import ./rules/game { End, Game }
 
@@ -33,4 +34,10 @@ pub fn verdict(piece: Piece) -> Text {
 
   fewest = piece.bowl.design().fewest_cracks()
   "Finished in {piece.crack_count()} cracks, and stained with gold. It can be done in {fewest}."
+}
+
+pub fn save_warning(unsaved: Set<Bowl>) -> Text? {
+  if unsaved.is_empty() { return none }
+  titles = Bowl.all.filter(bowl => unsaved.has(bowl)).map(bowl => bowl.title).join(" or ")
+  "This browser couldn't save {titles}. You can play on, but a reload may lose cracks."
 }
