@@ -1,6 +1,7 @@
+import random
 import test_tabs { BrowserTab, TestColor, becomes_true, css, open_blank_tab, wait }
 import ./bowls { Bowl }
-import ./rules/vector { Vector }
+import ./rules/vector { Vector, polar }
 
 pub const canvas = css("#bowl")
 
@@ -84,3 +85,7 @@ pub fn saved_piece(bowl: Bowl, crack_count: Size) -> Text {
 }
 
 pub fn saved_shelf(pieces: [Text]) -> Text { `{"pieces":[` + pieces.join(",") + `]}` }
+
+pub fn anywhere(edit rng: random.Rng) -> Vector {
+  polar(80.0 * rng.float().sqrt(), 6.283 * rng.float())
+}

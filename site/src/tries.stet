@@ -5,7 +5,7 @@ import codec
 import ./bowls { Bowl }
 import ./rules/move { Move }
 
-// This is saved as bytes, since JSON would take three times the room, which the shelf has to share.
+// This is saved as bytes, since JSON would take twice the room, which the shelf has to share.
 data Try { moves: List<Move> }
 Try is Bytes
 
@@ -14,26 +14,23 @@ pub var unsaved = Set<Bowl>()
 
 fn key_of(bowl: Bowl) -> Text { "try/{bowl.name}" }
 
+fn text_of(moves: [Move]) -> Text { codec.base64(bytes.encode(Try { moves })) }
+
+fn moves_in(text: Str) -> List<Move>? { bytes.try_decode<Try>(try codec.from_base64(text))?.moves }
+
 // A try that has ended is saved with no moves, so that other tabs can tell it from one that's lost.
 pub fn save(bowl: Bowl, moves: [Move]) {
-  text = codec.base64(bytes.encode(Try { moves }))
-  if Storage.set(:local, key_of(bowl), text) {
-    @unsaved.swap_remove(bowl)
-  } else {
-    @unsaved.add(bowl)
-  }
+  is_saved = Storage.set(:local, key_of(bowl), text_of(moves))
+  if is_saved { @unsaved.swap_remove(bowl) } else { @unsaved.add(bowl) }
 }
 
-pub fn read(bowl: Bowl) -> List<Move>? {
-  text = try Storage.get(:local, key_of(bowl))
-  bytes.try_decode<Try>(try codec.from_base64(text))?.moves
-}
+pub fn read(bowl: Bowl) -> List<Move>? { moves_in(try Storage.get(:local, key_of(bowl))) }
 
 pub fn drop(bowl: Bowl) { _ = Storage.set(:local, key_of(bowl), none) }
 
 // These could otherwise take up the room that a piece needs.
 pub fn drop_unreadable() {
   for bowl in Bowl.all {
-    if Storage.get(:local, key_of(bowl)) is not none and read(bowl) is none { drop(bowl) }
+    if Storage.get(:local, key_of(bowl)) is some(text) and moves_in(text) is none { drop(bowl) }
   }
 }

@@ -1,11 +1,13 @@
 // Half-finished bowls through a reload.
+import random
 import test_tabs { BrowserTab, becomes_true, css, wait }
+import ./attempt { Attempt }
 import ./rules/game { Game }
 import ./rules/move { Leg }
 import ./rules/vector { Vector, xy }
 import ./helpers {
-  advice, captions, crack, finish_first_bowl, go_to, is_running, open_game, press, saved_piece,
-  saved_shelf, tally, title,
+  advice, anywhere, brightness, point, start_unsteered, wait_for_ending, captions, crack,
+  finish_first_bowl, go_to, is_running, open_game, press, saved_piece, saved_shelf, tally, title,
 }
 
 with test_tabs
@@ -128,8 +130,6 @@ test "a try that another tab has finished doesn't come back" {
   expect advice(one).starts_with("Flawless!")
 }
 
-fn text_of(moves: [Move]) -> Text { codec.base64(bytes.encode(Try { moves })) }
-
 fn unsteered(bowl: Bowl, aims: [Vector]) -> List<Move> {
   var game = Game(bowl.design())
   for aim in aims {
@@ -199,4 +199,103 @@ test "if a try can't be saved, the page says so until it is, and play goes on" {
   expect warnings(tab) == []
   tab.reload()
   expect cracks(tab) == "3"
+}
+
+fn steer_by_pointer(tab: BrowserTab, aim: Vector, targets: [Vector]) {
+  press(tab, aim.x, aim.y)
+  for target in targets {
+    wait(500ms)
+    point(tab, target.x, target.y)
+  }
+
+  expect becomes_true(30s, () => not is_running(tab))
+}
+
+fn steer_by_keys(tab: BrowserTab, aim: Vector, keys: [Str]) {
+  start_unsteered(tab, aim)
+  for key in keys {
+    wait(400ms)
+    tab.key_down(key)
+    wait(300ms)
+    tab.key_up(key)
+  }
+
+  expect becomes_true(30s, () => not is_running(tab))
+}
+
+fn saved_moves(tab: BrowserTab, bowl: Bowl) -> List<Move> {
+  text = tab.stored(:local, key_of(bowl)) else panic("no try is saved")
+  moves_in(text) else panic("the try can't be read")
+}
+
+// The colors on and beside every line, once they have settled, with the arrow that's on offer.
+fn look(tab: BrowserTab, lines: [List<Vector>]) -> List<Int> {
+  point(tab, 0.0, 89.0)
+  wait(6s)
+  places = lines.flat_map(line => List.filled_by(8, i => line[i * (line.size - 1) / 7]))
+  places.flat_map(
+    it => [brightness(tab, it.x, it.y), brightness(tab, it.x + 3.0, it.y - 3.0)].list()
+  )
+}
+
+test "curved cracks come back as they were, and the next runs as it would have" {
+  set_time_limit(5m)
+  played = open_game(is_calm: true)
+  go_to(played, :night_bloom)
+  steer_by_pointer(played, xy(-70.0, -25.0), [xy(-38.0, -8.0), xy(-10.0, 2.0), xy(40.0, -25.0)])
+  steer_by_keys(played, xy(-40.0, 0.0), ["right", "down"])
+  steer_by_pointer(played, xy(-35.0, -25.0), [xy(-20.0, -40.0), xy(10.0, -45.0)])
+  steer_by_keys(played, xy(0.0, 10.0), ["left", "right"])
+  steer_by_pointer(played, xy(-45.0, 20.0), [xy(-70.0, 35.0), xy(-60.0, 50.0)])
+  moves = saved_moves(played, :night_bloom)
+  expect moves.size == 5 and moves.all(move => move.legs.size > 1)
+  expect moves[1].legs.any(leg => leg.steering is :along(_))
+
+  // This tab has only what was saved, and the first has never been reloaded.
+  reloaded = open_game(is_calm: true)
+  var sixth = List<List<Move>>()
+  for tab in [played, reloaded] {
+    start_unsteered(tab, xy(20.0, 20.0))
+    wait_for_ending(tab)
+    sixth.push(saved_moves(tab, :night_bloom))
+  }
+
+  expect sixth[0] == sixth[1] and sixth[0].size == 6
+  expect tally(reloaded) == tally(played) and advice(reloaded) == advice(played)
+  lines = Attempt.replayed(:night_bloom, sixth[0])?.game.lines() else panic("it can't be replayed")
+  (seen, seen_again) = (look(played, lines), look(reloaded, lines))
+  for i, level in seen { expect (seen_again[i] - level).abs() <= 2 }
+}
+
+// This runs until no branch is left, with new steering for every stride. Of 300 such games on the
+// five busiest bowls, none had more cracks than this one's 61, or a tenth more strides.
+fn longest_try() -> Game {
+  var rng = random.new(7), game = Game(Bowl.sweethearts.design())
+  while game.start(anywhere(edit rng)) {
+    while game.run(0.004, :toward(anywhere(edit rng))) is none {}
+  }
+
+  game
+}
+
+// A site has about 5 MB, which is 2.5 million characters where each takes two bytes.
+test "nine of the longest tries would leave room for nine pieces as long" {
+  game = longest_try()
+  try_size = text_of(game.moves).size
+  piece_size = game.lines().sum(line => line.size) * `{"x":-800,"y":-800},`.size
+  expect moves_in(text_of(game.moves)) == game.moves and 9 * (try_size + piece_size) < 2_500_000
+}
+
+test "after a reload, Undo takes back 60 cracks one at a time, and no more" {
+  set_time_limit(5m)
+  tab = open_game()
+  tab.store(:local, "try/sweethearts", text_of(longest_try().moves))
+  tab.reload()
+  expect cracks_on(tab, :sweethearts) == "61" and advice(tab).starts_with("No line has the tension")
+  for undone in 1..=60 {
+    tab.click("Undo")
+    expect cracks(tab) == "{61 - undone}"
+  }
+
+  expect tab.is_disabled("Undo")
 }

@@ -1,11 +1,8 @@
 import random
 import ../bowls { Bowl }
+import ../helpers { anywhere }
 import ./game { Game }
-import ./vector { polar, xy }
-
-fn anywhere(edit rng: random.Rng) -> Vector {
-  polar(80.0 * rng.float().sqrt(), 6.283 * rng.float())
-}
+import ./vector { xy }
 
 // The frames are of every length, from a fraction of a stride to many.
 fn crack_at_random(edit game: Game, seed: Int) {
