@@ -1,11 +1,12 @@
 // The finished bowl's gold has to be the whole of the cracks that were played, wherever it's shown.
 import json
-import test_tabs { BrowserTab, TestColor, css, wait }
+import test_tabs { BrowserTab, TestColor, becomes_true, css, wait }
 import ./bowls { Bowl }
 import ./collection { Collection }
-import ./helpers { canvas, open_game, start_unsteered, wait_for_ending }
+import ./helpers { canvas, finish_first_bowl, open_game, start_unsteered, wait_for_ending }
+import ./png { Picture, read_png }
 import ./rules/game { Game }
-import ./rules/vector { Vector, xy }
+import ./rules/vector { Vector, polar, xy }
 
 with test_tabs
 
@@ -29,8 +30,8 @@ fn played_lines() -> List<List<Vector>> {
 }
 
 // Places along every crack, from end to end, apart from those that the rim covers.
-fn samples() -> List<Vector> {
-  played_lines().flat_map(line => {
+fn samples(lines: [List<Vector>]) -> List<Vector> {
+  lines.flat_map(line => {
     clear = line.filter(place => place.length() < 77.0)
     List.filled_by(13, i => clear[2 + i * (clear.size - 5) / 12])
   })
@@ -57,7 +58,7 @@ fn is_gilded_at(tab: BrowserTab, target: Str, place: Vector) -> Bool {
 }
 
 fn expect_gold_on_the_cracks(tab: BrowserTab, target: Str) {
-  expect samples().filter(place => not is_gilded_at(tab, target, place)) == []
+  expect samples(played_lines()).filter(place => not is_gilded_at(tab, target, place)) == []
   expect not is_gilded_at(tab, target, xy(-40.0, -20.0))
 }
 
@@ -84,4 +85,41 @@ test "the gold runs the whole length of every crack, on display and on the shelf
   tab.click("First Frost, 3 cracks")
   wait(300ms)
   expect_gold_on_the_cracks(tab, canvas)
+}
+
+// In the downloaded picture, the bowl is nine tenths of its size on display, and 6 higher.
+fn color_in(picture: Picture, place: Vector) -> TestColor {
+  pixel = (on_display(place) * 0.9 + xy(90.0, 84.0)) * (F64(picture.width) / 180.0)
+  picture.color_at(pixel.x.to_int_clamped(), pixel.y.to_int_clamped())
+}
+
+// The backdrop is a warm gray, from #110f0e to #453b33.
+fn is_backdrop(color: TestColor) -> Bool {
+  color.a == 255 and 16 <= color.r <= 70 and 0 <= color.r - color.g <= 11 and color.g >= color.b - 1
+}
+
+test "the downloaded picture has the whole bowl, with backdrop all round and gold on its cracks" {
+  set_time_limit(2m)
+  tab = open_game()
+  finish_first_bowl(tab)
+  tab.click("Save a picture")
+  expect becomes_true(5s, () => tab.downloads().size == 1)
+  picture = read_png(tab.downloads()[0].body)
+  expect picture.width == 1600 and picture.height == 1600
+
+  for along in 0..1600 {
+    for edge in [0, 40, 1559, 1599] {
+      expect is_backdrop(picture.color_at(along, edge))
+      expect is_backdrop(picture.color_at(edge, along))
+    }
+  }
+
+  just_inside_rim = List.filled_by(63, i => polar(77.0, 0.1 * F64(i)))
+  expect just_inside_rim.filter(place => is_backdrop(color_in(picture, place))) == []
+
+  shelf = json.decode<Collection>(tab.stored(:local, "shelf") else "")
+  lines = shelf.piece_of(:first_frost)?.lines() else []
+  expect lines.size == 2
+  expect samples(lines).filter(place => not is_gold(color_in(picture, place))) == []
+  expect not is_gold(color_in(picture, xy(-40.0, -20.0)))
 }

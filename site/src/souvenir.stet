@@ -20,7 +20,7 @@ pub action save(piece: Piece) {
 }
 
 fn paint(pen: Pen, piece: Piece) {
-  // No test can look inside the picture, so this says that it's of the whole piece, fully gilded.
+  // The picture is of the whole piece, fully gilded.
   claim paint_showpiece called
   claim before paint_showpiece(_, bowl, lines, showing) {
     bowl == piece.bowl and showing.gilded == 1.0 and identical(lines, piece.lines()[..])
