@@ -12,6 +12,8 @@ import ./stage { Stage }
 // The glaze takes its caller's word for a crack's bearing, so only the tip may move a crack on.
 claim never uses Glaze.advance except [Tip.creep]
 
+with sound.Speaker = sound.WebAudio {}
+
 view Page() {
   <main
     class="dark studio"

@@ -52,15 +52,31 @@ fn ring(pitch: F64, volume: F64, seconds: F64, delay: F64 = 0.0) {
 }
 
 fn tone(pitch: F64, volume: F64, seconds: F64, delay: F64 = 0.0) {
-  context = @audio else return
-  if not @is_on or context.state != :running { return }
-  start = context.current_time + delay
-  source = OscillatorNode(context, frequency: pitch)
-  envelope = GainNode(context, gain: 0)
-  envelope.gain.set_value_at_time(volume, start)
-  envelope.gain.exponential_ramp_to_value_at_time(0.0005, start + seconds)
-  source.connect(envelope)
-  envelope.connect(context.destination)
-  source.start(start)
-  source.stop(start + seconds)
+  if not @is_on or not Speaker.is_awake() { return }
+  Speaker.play(pitch, volume, seconds, delay)
+}
+
+// A test can't hear the browser, so it listens here.
+pub port Speaker {
+  is_awake() -> Bool
+  play(pitch: F64, volume: F64, seconds: F64, delay: F64)
+}
+
+pub data WebAudio {}
+
+pub WebAudio is Speaker {
+  fn is_awake(self) -> Bool { sound.audio is some(context) and context.state == :running }
+
+  fn play(self, pitch: F64, volume: F64, seconds: F64, delay: F64) {
+    context = sound.audio else return
+    start = context.current_time + delay
+    source = OscillatorNode(context, frequency: pitch)
+    envelope = GainNode(context, gain: 0)
+    envelope.gain.set_value_at_time(volume, start)
+    envelope.gain.exponential_ramp_to_value_at_time(0.0005, start + seconds)
+    source.connect(envelope)
+    envelope.connect(context.destination)
+    source.start(start)
+    source.stop(start + seconds)
+  }
 }
