@@ -20,13 +20,19 @@ fn moves_in(text: Str) -> List<Move>? { bytes.try_decode<Try>(try codec.from_bas
 
 // A try that has ended is saved with no moves, so that other tabs can tell it from one that's lost.
 pub fn save(bowl: Bowl, moves: [Move]) {
+  claim before Storage.set(_, key, _) { key == "try/{bowl.name}" }
+
   is_saved = Storage.set(:local, key_of(bowl), text_of(moves))
   if is_saved { @unsaved.swap_remove(bowl) } else { @unsaved.add(bowl) }
 }
 
 pub fn read(bowl: Bowl) -> List<Move>? { moves_in(try Storage.get(:local, key_of(bowl))) }
 
-pub fn drop(bowl: Bowl) { _ = Storage.set(:local, key_of(bowl), none) }
+pub fn drop(bowl: Bowl) {
+  claim before Storage.set(_, key, _) { key == "try/{bowl.name}" }
+
+  _ = Storage.set(:local, key_of(bowl), none)
+}
 
 // These could otherwise take up the room that a piece needs.
 pub fn drop_unreadable() {
