@@ -10,20 +10,6 @@ stained gold, and the bowl goes on your shelf. There are nine bowls.
 
 It's written in Stet, whose pages are experimental. It has been tried only in Chromium.
 
-## Questions for the owner
-
-The brief doesn't settle these, and each of the first three can cost a player something that they made.
-
-1. **Should a half-finished bowl outlast a reload?** Today it's lost, with no warning. The page could
-   ask before it's closed, or save each crack's steering and play it again.
-2. **Should the shelf keep more than one piece of a bowl?** Today a piece is replaced by a later one
-   that took as few cracks, and a worse one is gone once the player leaves it. Either can be saved as
-   a picture first. A tie could keep the older piece instead, or the shelf could keep them all.
-3. **Should there be a Redo?** Today a crack that's undone can only be steered again.
-4. **Must every ending allow a branch?** Today there's none if no line has the tension for one, which
-   can happen after one short crack in slack glaze. The player has to undo, or start over. The rim
-   could be offered again instead.
-
 ## How to play
 
 - **Press** to start a crack at the arrow, and **lead the tip** with the pointer or a finger. With a
@@ -54,6 +40,9 @@ glaze is the cells. What's proved is proved about that lattice, whatever the pla
 | Every crack that has taken a step has a line to draw, with a point for each point that it reached, in order. Listing those lines can't panic. | `Game.lines` |
 | A game gives a piece for the shelf exactly when it's finished. The piece has every point of every line, to a tenth of a cell. The downloaded picture's painter is given all of them. | `Piece.of`, `Piece.lines`, souvenir.stet |
 | Adding a piece to the shelf keeps the better of the two for that bowl, and leaves the others alone. | `Collection.keep` |
+| Reading a saved shelf gives exactly those of its pieces that have at least their bowl's flawless number of cracks. | `Collection.read` |
+| A saved try that comes back is on its own bowl, has a crack for each saved move, and is neither running nor finished. So it gives no piece. | `Attempt.replayed` |
+| Saving or dropping a try writes to no key but that bowl's own, so it never overwrites the shelf or another try. | tries.stet |
 
 Where those proofs stop:
 
@@ -62,6 +51,7 @@ Where those proofs stop:
 - They take `bearing_of`, which rounds a heading to one of eight bearings, as it is. They do the same
   with `Game.mark_at`, which says where a point is drawn. Tests check both.
 - They'd all hold if a crack released no tension, or if no start were ever offered. Tests check both.
+- They'd hold too if every saved try were dropped, or came back with other lines. Tests check both.
 - A crack's first step is certain because each start is tried out before it's offered.
 - Nothing is proved about play.stet, which holds the page's state, or about what's painted.
 
@@ -78,36 +68,74 @@ These are only tested:
   and none may free a flower.
 - Every bowl can be finished flawlessly. The tests replay a solution to each.
 - **The gold runs the whole length of every crack.** It's read back from what's saved, from the bowl
-  on display, and from the shelf.
-- **Undo, Start over and changing bowls.** Random sessions are compared with a plain model. Start over
-  is tried on every bowl, and Undo to its 60th step. After each event in a page test, two `tested
-  claim`s check that the game and the piece on display belong to the chosen bowl.
+  on display, from the shelf, and from the downloaded picture, which has to hold the whole bowl.
+- **A saved try comes back exactly.** Random games on every bowl are replayed from their moves, and
+  have to equal the ones that were played, also a crack later. Page tests cover when a try is saved,
+  several tabs, damaged tries and a full store.
+- Tries leave room for the shelf. The longest of 300 random tries takes about 210,000 characters, and
+  nine of those fit in a browser beside nine pieces.
+- With the sound off, no new tone is played.
+- **Undo, Start over, changing bowls and reloading.** Random sessions are compared with a plain model.
+  Start over is tried on every bowl, and Undo to its 60th step. After each event in a page test, two
+  `tested claim`s check that the game and the piece on display belong to the chosen bowl.
 - The rest of the page: the pointer, touch and keys, the figures, saving, two tabs at once, the help in
   small windows, and the canvas's colors at chosen points.
 
-Indexes and sums that the compiler couldn't prove safe are checked as the page runs. No test listens
-to the sound, or looks inside the downloaded picture.
+Indexes and sums that the compiler couldn't prove safe are checked as the page runs. No test hears
+what a tone sounds like.
 
 ## What the brief left open
 
 - Paint holds no tension, so a crack stalls at a flower and never cuts one in two.
 - There's no limit on cracks, apart from the tension. The page says when no branch is left, but a bowl
-  may have become impossible before that.
+  may have become impossible before that. Only the first crack starts at the rim, so where no line has
+  the tension for a branch, the player undoes or starts over.
 - A branch leaves its line squarely. It's offered only where it has the tension to run four cells or
   to reach the rim, and leads into glaze that flowers still share. None starts right at a junction,
   where it would look like a crossing.
-- Finished bowls are saved in the browser. A half-finished one waits while you look at others, but is
-  lost on a reload. Undo goes back 60 steps, and stops once the bowl is finished. Starting over is one
-  step, and changing bowls costs none.
+- A half-finished bowl waits while you look at others. Undo goes back 60 steps, and stops once the bowl
+  is finished. Starting over is one step, and changing bowls costs none. There's no Redo.
+- The shelf keeps one piece of each bowl: the one with the fewest cracks, and the newer in a tie.
 - A saved piece with fewer cracks than its bowl's flawless number counts as no piece. Nothing else
   about a piece is checked.
 - Choosing a bowl that's on the shelf shows the finished piece, unless a new try at it has cracks.
   Start over puts the piece back, and Undo then has that try's steps again.
+- Switching the sound off stops new tones. A chime that's already under way plays out.
+
+## What's saved
+
+The browser keeps the shelf, each bowl's unfinished try, the last bowl that was chosen, and the sound's
+switch. These always hold:
+
+- A reload never costs a crack that's on an unfinished bowl and has ended, unless the page said that it
+  couldn't save, or another tab saved that bowl later.
+- A bowl that comes back plays on just as it would have without the reload.
+- No unfinished try, even a damaged one, costs a piece on the shelf.
+
+And in detail:
+
+- A try is saved whenever a crack ends, and after Undo or Start over. A running crack is left out.
+  Finishing a bowl ends its try. A new try at a bowl that's on the shelf leaves that piece alone.
+- The page opens on the bowl that was last chosen in any tab, if its try has cracks, and otherwise on
+  the first that's unfinished. The bowl that it opens on counts as chosen.
+- After a reload, Undo takes back up to 60 of the try's cracks, but can't take back a Start over.
+- On the same bowl, the later save wins. Another tab never changes the try on your table, but if you
+  leave that bowl and come back, you get the later save, as you would after a reload.
+- A try that can't be read is dropped. So is one whose cracks don't end when they did, or that would
+  finish its bowl.
+- If a try can't be saved, the card says so until that bowl's next save works, and play goes on.
+- A browser that's killed outright can lose its last minute of saves.
 
 ## The code
 
 In site/src, rules/ is the game, with no vars or views, and bowls.stet has the nine designs. paint/
 draws on the canvas. play.stet has the state, hand.stet the input, and stage.stet the frame loop.
 
+A try is saved as its moves (rules/move.stet, tries.stet), and is played again to bring it back
+(attempt.stet). So a change to how cracks move, or to a bowl's design, will drop or alter the tries that
+players have saved.
+
 It uses Stet's look, icons, dialog, shortcuts and extra/undo. The held arrow keys are handled by hand,
-since widgets/shortcuts hears only presses.
+since widgets/shortcuts hears only presses. A failed save is shown by the look's alert and not by a
+toast, since it has to stay for just as long as it's true. Tries use `Storage` and not storage.records,
+which saves a moment later, and asks before a reload until it has.
