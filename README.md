@@ -72,8 +72,8 @@ These are only tested:
 - **A saved try comes back exactly.** Random games on every bowl are replayed from their moves, and
   have to equal the ones that were played, also a crack later. Page tests cover when a try is saved,
   several tabs, damaged tries and a full store.
-- Tries leave room for the shelf. The longest of 300 random tries takes about 210,000 characters, and
-  nine of those fit in a browser beside nine pieces.
+- Tries leave room for the shelf. One of 61 cracks, which is about as long as any that was found, takes
+  206,000 characters, and nine of those fit in a browser beside nine pieces.
 - With the sound off, no new tone is played.
 - **Undo, Start over, changing bowls and reloading.** Random sessions are compared with a plain model.
   Start over is tried on every bowl, and Undo to its 60th step. After each event in a page test, two
