@@ -2,7 +2,7 @@
 
 A game in a web page. A bowl comes out of the kiln, and its glaze tightens as it cools. You steer the
 tip of a crack through it until every painted flower has an island of its own. Then the cracks are
-stained gold, and the bowl goes on your shelf. There are nine bowls.
+stained gold, and the bowl goes on your shelf. There are nine bowls, and a kiln that fires more.
 
     stet run --watch    # serves it at http://127.0.0.1:8080
     stet test           # needs Node 22.15 or later, and Chromium
@@ -14,11 +14,28 @@ It's written in Stet, whose pages are experimental. It has been tried only in Ch
 
 - **Press** to start a crack at the arrow, and **lead the tip** with the pointer or a finger. With a
   keyboard, the arrow keys aim and steer, and Space starts.
-- Deep color is tight, and the tip races through it. Pale glaze is slack, and the tip stalls there.
+- Deep color is tight, and the tip races through it. In pale glaze it crawls. **Dotted glaze**, inside
+  a red outline, stalls any crack.
 - A crack drains the glaze beside it. What's left runs along the fine strokes, so a later crack can't
   run beside an old one, and is bent to meet it squarely.
 - A bowl is *flawless* if every crack made a new island for a flower. Z undoes a crack, R starts
   over, N goes to the next bowl, M switches the sound, and ? shows the help.
+- **Show me**, or S, plays a flawless way from bare glaze. Back or Escape returns to your own try.
+- **New bowl**, or K, opens the kiln. Pick Easy (4 to 6 flowers), Medium (7 to 9) or Hard (10 to 13),
+  and a number from 1 to 999999, or leave that blank. The address then ends like `#hard-417`, and
+  whoever opens it gets the same bowl.
+- A kiln bowl joins the **kiln shelf** when its first crack ends, and stays until you give it away.
+  With twelve there, the kiln asks which to give away before it fires another.
+
+## The kiln
+
+These always hold:
+
+- Every bowl that the kiln gives can be finished flawlessly with the ordinary controls, and Show me
+  plays such a way, by the same rules as the player's cracks.
+- The same grade and number always give the same bowl, whatever has been played or saved.
+- Firing and watching never cost a piece, an ended crack or its Undo step, unless that bowl is given
+  away. Watching never earns a piece.
 
 ## The rules that it keeps
 
