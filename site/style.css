@@ -105,8 +105,10 @@ h2 { margin: 0; font: 400 1.5rem/1.2 var(--font-heading); }
 .help dl { display: grid; grid-template-columns: repeat(auto-fill, minmax(13rem, 1fr)); gap: 0 2rem; }
 .help .keys { color: var(--faded); }
 .legend { margin: 1rem 0; }
-.legend canvas { display: block; width: 100%; height: 0.9rem; border-radius: 1rem; }
-.legend figcaption { display: flex; justify-content: space-between; margin-top: 0.2rem; font-size: 0.8rem; color: var(--faded); }
+.legend canvas { display: block; width: 100%; border-radius: 1rem; }
+.legend figcaption { display: flex; gap: 0 0.8rem; margin-top: 0.2rem; font-size: 0.8rem; color: var(--faded); }
+.legend span:first-child { min-width: 23%; }
+.legend span:last-child { margin-left: auto; }
 
 @media (hover: none) {
   .help .keys, .help dl { display: none; }

@@ -149,7 +149,7 @@ test "a crack waits while the help is open" {
   press(tab, -70.0, 0.0)
   tab.click("How to play")
   wait(8s)
-  expect tab.is_visible("Slack: it stalls") and tally(tab)[0] == "0 of 3"
+  expect tab.is_visible("Dotted: it stalls") and tally(tab)[0] == "0 of 3"
   tab.click("Back to the bowl")
   wait_for_ending(tab)
   expect tally(tab)[0] == "1 of 3"

@@ -4,8 +4,10 @@ import widgets/dialog
 import widgets/shortcuts
 import ./commands
 import ./paint/colors { palette_of }
+import ./paint/stalls { paint_stalling_sample }
 import ./paint/stress { color_for }
 import ./play
+import ./rules/tension { toughness }
 
 pub view Help(on.close) {
   <dialog.Dialog class="help" aria-label="How to play" on.close={on.close()}>
@@ -21,11 +23,15 @@ pub view Help(on.close) {
       </li>
       <li>
         <strong>"It feeds on tension."</strong>
-        " It races through deep color, and stalls in pale glaze or at a flower."
+        " It races through deep color, and crawls through pale."
+      </li>
+      <li>
+        <strong>"It stalls in dotted glaze,"</strong>
+        " which has a red outline, and at a flower."
       </li>
       <li>
         <strong>"It drains the glaze beside it."</strong>
-        " What's left runs along the fine strokes, so a later crack is bent to meet it squarely."
+        " What's left runs along the fine strokes, so a later crack is bent to meet it squarely, and may stall if it runs across them."
       </li>
       <li>
         <strong>"It never crosses a line."</strong>
@@ -42,8 +48,12 @@ pub view Help(on.close) {
 // The colors of this bowl's glaze, from no tension to the most.
 view Legend() {
   <figure class="legend">
-    <canvas width="256" height="1" on.mount={paint_legend(element)}></canvas>
-    <figcaption><span>"Slack: it stalls"</span><span>"Tight: it races"</span></figcaption>
+    <canvas width="1024" height="40" on.mount={paint_legend(element)}></canvas>
+    <figcaption>
+      <span>"Dotted: it stalls"</span>
+      <span>"Pale: it crawls"</span>
+      <span>"Deep: it races"</span>
+    </figcaption>
   </figure>
 }
 
@@ -51,6 +61,10 @@ fn paint_legend(canvas: HTMLCanvasElement) {
   pen = canvas.get_context("2d") else return
   for level in 0..256 {
     pen.fill_style = color_for(F64(level), palette_of(play.bowl.finish)).css()
-    pen.fill_rect(level, 0, 1, 1)
+    pen.fill_rect(4 * level, 0, 4, 40)
   }
+
+  // A cell of the bowl is as wide as two levels here.
+  pen.scale(8, 8)
+  paint_stalling_sample(pen, F64(toughness) / 2.0, 5.0)
 }

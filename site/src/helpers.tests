@@ -6,7 +6,11 @@ import ./rules/vector { Vector, polar }
 pub const canvas = css("#bowl")
 
 // A small window and a low frame rate keep the painting cheap.
-pub fn open_game(is_calm: Bool = false, has_touch: Bool = false, browser: Str = "tab") -> BrowserTab {
+pub fn open_game(
+  is_calm: Bool = false,
+  has_touch: Bool = false,
+  browser: Str = "tab",
+) -> BrowserTab {
   tab = open_blank_tab(browser: browser)
   tab.resize(900, 500)
   tab.set_reduced_motion(is_calm)

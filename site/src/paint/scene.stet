@@ -11,6 +11,7 @@ import ./cracks
 import ./drawing { Pen, circle, ease }
 import ./flowers { paint_flower }
 import ./showpiece { Showing, paint_showpiece }
+import ./stalls { paint_stalling_glaze }
 import ./stress { Wash, paint_grain, paint_halo, paint_wash }
 
 const cooling_seconds = 1.6
@@ -81,6 +82,7 @@ pub fn Scene.paint_play(self, pen: Pen, game: Game) {
   pen.save()
   body.clip_to_glaze(pen, overhead)
   paint_wash(pen, @wash, palette)
+  paint_stalling_glaze(pen, game.glaze.tension)
   for flower in game.design.flowers { paint_halo(pen, flower, palette) }
   body.paint_texture(pen, overhead)
   paint_grain(pen, game.glaze.tension, palette)

@@ -2,7 +2,7 @@
 import browser
 import ../rules/design { Flower }
 import ../rules/lattice { bowl_radius, middle, node_count, node_near, side }
-import ../rules/tension { Tension, bearing_of, toughness }
+import ../rules/tension { Tension, toughness }
 import ../rules/vector { Vector, polar, xy }
 import ./colors { Color, Palette }
 import ./drawing { Pen, circle, ease, stroke }
@@ -64,7 +64,8 @@ pub fn paint_halo(pen: Pen, flower: Flower, palette: Palette) {
 
 const grain_spacing = 3.6
 
-// A stroke is drawn wherever a crack would be turned, and could still run that way.
+// A stroke is drawn wherever a crack could still run, but would be turned, or would stall if it ran
+// across the grain.
 pub fn paint_grain(pen: Pen, tension: Tension, palette: Palette) {
   pen.begin_path()
   for row in -26..=26 {
@@ -73,8 +74,9 @@ pub fn paint_grain(pen: Pen, tension: Tension, palette: Palette) {
       if place.length() > F64(bowl_radius) { continue }
       node = node_near(place)
       grain = tension.grain(node)
-      if grain.strength < 0.07 or tension.at(node, bearing_of(grain.angle)) < toughness { continue }
-      half = polar(min(0.2 + 2.2 * grain.strength, 1.2), grain.angle)
+      (least, most) = tension.extremes(node)
+      if most < toughness or (grain.strength < 0.07 and least >= toughness) { continue }
+      half = polar(min(0.2 + 2.2 * max(grain.strength, 0.07), 1.2), grain.angle)
       pen.move_to(place.x - half.x, place.y - half.y)
       pen.line_to(place.x + half.x, place.y + half.y)
     }

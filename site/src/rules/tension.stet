@@ -51,6 +51,28 @@ pub fn Tension.average(self, node: Node) -> F64 {
   F64(total) / F64(bearing_count)
 }
 
+// Whether a crack would stall here, whichever way it came.
+pub fn Tension.stalls_every_crack(self, node: Node) -> Bool {
+  claim result == every bearing in 0..bearing_count { @at(node, bearing) < toughness }
+
+  for bearing in 0..bearing_count {
+    if @at(node, bearing) >= toughness { return false }
+  }
+
+  true
+}
+
+// The tension on the node's slackest bearing, and on its tightest.
+pub fn Tension.extremes(self, node: Node) -> (u8, u8) {
+  var least = @at(node, 0), most = @at(node, 0)
+  for bearing in 1..bearing_count {
+    least = min(least, @at(node, bearing))
+    most = max(most, @at(node, bearing))
+  }
+
+  (least, most)
+}
+
 // The line along which a crack runs most easily, and how much more easily, from 0 to about 1.
 pub data Grain { angle: F64, strength: F64 }
 
