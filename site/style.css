@@ -93,10 +93,25 @@ h2 { margin: 0; font: 400 1.5rem/1.2 var(--font-heading); }
 
 .shelf button:hover { background: #ffffff0d; }
 .shelf button[aria-current="true"] { background: #ffffff14; box-shadow: inset 0 0 0 1px #e6bf6a80; }
-.shelf canvas { width: 100%; opacity: 0.5; transition: opacity 150ms; }
-.shelf :is(.finished, :hover, [aria-current="true"]) > canvas { opacity: 1; }
+.shelf canvas { grid-area: 1 / 1; width: 100%; opacity: 0.5; transition: opacity 150ms; }
+.shelf :is(.finished, :hover, [aria-current="true"], :has(> .begun)) > canvas { opacity: 1; }
 .shelf button.finished { color: var(--ink); }
 .shelf button.flawless { color: var(--gold); }
+
+/* This is a tag on the bowl's foot, so that the shelf doesn't move when it comes and goes. */
+.shelf .begun {
+  grid-area: 1 / 1;
+  z-index: 1;
+  place-self: end center;
+  margin-inline: -0.3rem;
+  padding: 0 0.2rem;
+  font-size: 0.6rem;
+  line-height: 1.4;
+  white-space: nowrap;
+  color: #1c1816;
+  background: var(--ink);
+  border-radius: 0.2rem;
+}
 
 .help { width: min(36rem, 100vw - 2rem); max-width: none; font-size: 0.95rem; }
 .help h2 { margin-bottom: 0.9rem; color: var(--gold); outline: none; }

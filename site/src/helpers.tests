@@ -40,7 +40,23 @@ pub fn go_to(tab: BrowserTab, bowl: Bowl) {
 }
 
 pub fn title(tab: BrowserTab) -> Text { tab.texts(css("h2")).join("") }
-pub fn captions(tab: BrowserTab) -> List<Text> { tab.texts(css(".shelf li")) }
+pub fn captions(tab: BrowserTab) -> List<Text> { tab.texts(css(".shelf .caption")) }
+
+// The titles of the bowls that are marked as half finished, each with its number of cracks.
+pub fn half_finished(tab: BrowserTab) -> List<Text> {
+  var found = List<Text>()
+  for shelf in [".shelf"] {
+    for place in 1..=tab.count(css("{shelf} li")) {
+      item = "{shelf} li:nth-child({place})"
+      if tab.texts(css("{item} .begun")) != ["half finished"] { continue }
+      hint = tab.attribute(css("{item} .plain"), "title") else ""
+      found.push(hint.replace(", half finished with", ":"))
+    }
+  }
+
+  found
+}
+
 pub fn tally(tab: BrowserTab) -> List<Text> { tab.texts(css(".tally dd")) }
 pub fn is_running(tab: BrowserTab) -> Bool { advice(tab).starts_with("Lead") }
 

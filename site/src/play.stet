@@ -41,6 +41,7 @@ tested claim if @on_display is some(piece) { piece.bowl == @bowl }
 
 task pick_up_where_left {
   tries.drop_unreadable()
+  tries.count_cracks()
   take_in_saved_try(@last_chosen.value)
   put_on_table(@last_chosen.value)
   next = @shelf.first_unfinished() else Bowl.first_frost

@@ -7,6 +7,7 @@ import ./paint/camera { Camera, display_tilt }
 import ./paint/drawing { wipe }
 import ./paint/showpiece { Showing, paint_showpiece }
 import ./play
+import ./tries
 
 pub view Shelf() {
   <nav class="shelf" aria-label="Bowls">
@@ -20,13 +21,20 @@ pub view Shelf() {
 }
 
 view Place(bowl: Bowl, piece: Piece?) {
+  live cracks = tries.crack_count(bowl)
+  live progress = if @cracks == 0 {
+    ""
+  } else {
+    ", half finished with {@cracks.with_noun("crack", "cracks")}"
+  }
+
   <button
     class="plain"
     class.finished={piece is not none}
     class.flawless={piece?.is_flawless() else false}
-    aria-label="{bowl.title}, {caption(bowl, piece)}"
+    aria-label="{bowl.title}, {caption(bowl, piece)}{@progress}"
     aria-current={bowl == play.bowl}
-    title={bowl.title}
+    title="{bowl.title}{@progress}"
     on.click={commands.go_to(bowl)}
   >
     <canvas
@@ -35,7 +43,8 @@ view Place(bowl: Bowl, piece: Piece?) {
       key={piece}
       on.mount={paint_small(element, bowl, piece)}
     ></canvas>
-    <span>{caption(bowl, piece)}</span>
+    if @cracks > 0 { <span class="begun">"half finished"</span> }
+    <span class="caption">{caption(bowl, piece)}</span>
   </button>
 }
 

@@ -2,7 +2,7 @@ import test_tabs { BrowserTab, becomes_true, css, wait }
 import ./bowls { Bowl }
 import ./helpers {
   advice, canvas, captions, crack, finish_first_bowl, has_gold_near, is_running, open_game, press,
-  tally, title, go_to, saved_piece, saved_shelf,
+  tally, title, go_to, half_finished, saved_piece, saved_shelf,
 }
 
 with test_tabs
@@ -78,7 +78,7 @@ test "a bowl that's left half done is waiting, without the crack that was runnin
   press(tab, 0.0, 8.0)
   tab.click("Rapids, 6 flowers")
   expect tally(tab) == ["0 of 6", "0 (5 is flawless)"] and tab.is_disabled("Undo")
-  tab.click("First Frost, 3 flowers")
+  tab.click("First Frost, 3 flowers, half finished with 1 crack")
   expect tally(tab) == ["1 of 3", "1 (2 is flawless)"] and not is_running(tab)
   tab.click("Undo")
   expect tally(tab)[0] == "0 of 3"
@@ -177,4 +177,39 @@ test "a damaged piece that turns up during play costs neither that finish nor an
   crack(tab, 0.0, 8.0)
   tab.reload()
   expect captions(tab)[0] == "flawless" and captions(tab)[4] == "6 cracks"
+}
+
+test "a bowl is marked as half finished for as long as its try has a crack that has ended" {
+  set_time_limit(120s)
+  tab = open_game()
+  press(tab, -70.0, 0.0)
+  expect half_finished(tab) == []
+  expect becomes_true(30s, () => not is_running(tab))
+  expect half_finished(tab) == ["First Frost: 1 crack"]
+  tab.press("z")
+  expect half_finished(tab) == []
+  finish_first_bowl(tab)
+  expect half_finished(tab) == []
+
+  // A new try at a finished bowl is marked too.
+  tab.press("r")
+  crack(tab, -70.0, 0.0)
+  crack(tab, -36.0, 8.0)
+  go_to(tab, :rapids)
+  tab.reload()
+  expect half_finished(tab) == ["First Frost: 2 cracks"] and captions(tab)[0] == "flawless"
+}
+
+test "the marks follow other tabs, damage, and a try that couldn't be saved" {
+  set_time_limit(120s)
+  (one, other) = (open_game(), open_game())
+  go_to(other, :rapids)
+  crack(other, -70.0, 0.0)
+  expect half_finished(one) == ["Rapids: 1 crack"]
+
+  one.set_storage_full(true)
+  crack(one, -70.0, 0.0)
+  one.set_storage_full(false)
+  one.store(:local, "try/rapids", "damaged")
+  expect half_finished(one) == ["First Frost: 1 crack"]
 }
