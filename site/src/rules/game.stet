@@ -26,7 +26,7 @@ pub type Game {
   pub readonly tip: Tip? = none,
   passes: Passes = Map(),
   junctions: List<Vector> = [],
-  starts: List<Tip> = [],
+  pub readonly starts: List<Tip> = [],
   spare_seconds: F64 = 0.0,
 }
   claim @hearts == @design.flowers.map(flower => flower.heart())

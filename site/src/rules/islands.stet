@@ -72,6 +72,11 @@ pub fn survey(steps: [Step], flowers: [Cell]) -> Survey {
   Survey { is_alone, is_shared }
 }
 
+// For each cell, whether it's on the same island as this one.
+pub fn island_around(steps: [Step], start: Cell) -> List<Bool> {
+  island_of(openings_of(steps), start, steps)
+}
+
 // For each cell, whether it opens onto the cell to its west, and onto the one to its north.
 data Openings { west: List<Bool>, north: List<Bool> }
 

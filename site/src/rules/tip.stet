@@ -217,6 +217,28 @@ pub fn Tip.mark(self) -> Vector {
   center + xy((@place.x - center.x).clamp(-0.49, 0.49), (@place.y - center.y).clamp(-0.49, 0.49))
 }
 
+// Roughly where a new crack would go, and the least tension that it would have to spare.
+pub data Sketch { places: List<Vector>, spare: Int }
+
+// This is far cheaper than running the crack, since it goes a cell at a time, doesn't waver and
+// releases nothing. It's none if the crack would stall, or wander.
+pub fn Tip.sketch(self, glaze: Glaze, steering: Steering) -> Sketch? {
+  var tip = copy self, sketch = Sketch { places: [], spare: 255 }
+  for cells in 0..2 * side {
+    is_clear = F64(cells) >= straight_run
+    if is_clear { tip.heading += tip.steer(steering) + tip.bend(glaze) }
+    tip.course += polar(1.0, tip.heading)
+    tip.node = node_near(tip.course)
+    spare = Int(glaze.tension.at(tip.node, bearing_of(tip.heading))) - toughness
+    if spare < 0 { return none }
+    sketch.spare = min(sketch.spare, spare)
+    sketch.places.push(tip.course)
+    if is_clear and (glaze.is_cracked(tip.node) or not is_on_bowl(tip.node)) { return sketch }
+  }
+
+  none
+}
+
 fn Tip.steer(self, steering: Steering) -> F64 {
   turn = match steering {
     :toward(target) if @is_led_by(target) => @turn_to(target)

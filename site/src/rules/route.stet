@@ -1,0 +1,112 @@
+// Looks for a flawless way. It sketches many cracks roughly, and runs the most promising by the
+// real rules. It favors those with room to spare, so that an unsteady hand can follow them.
+import random
+import ./design { Design, Flower }
+import ./game { Game }
+import ./islands { island_around }
+import ./lattice { bowl_radius, cell_at }
+import ./tip { Sketch, Tip }
+import ./vector { Vector, polar, xy }
+import ./way { Stroke, after_stroke, is_flawless }
+
+const sketches_a_crack = 700
+const trials_a_crack = 4
+
+// In radians, to either side of the way that a crack sets off.
+const widest_lead = 0.8
+
+// A sketch has to keep this many cells from a flower's edge, and have this much tension to spare.
+const least_room = 2.4
+const least_spare = 3
+
+// More than this is no better.
+const ample_room = 6.0
+const ample_spare = 25
+
+// Flowers that still share an island, and for each cell, whether it's part of that.
+data Island { flowers: List<Flower>, has_cell: List<Bool> }
+
+data Plan { stroke: Stroke, merit: F64 }
+
+// It never goes back on a crack, so none doesn't mean that there's no way.
+pub fn find_way(design: Design, edit dice: random.Rng) -> List<Stroke>? {
+  var game = Game(design), way = List<Stroke>()
+  while crowded_island(game) is some(island) {
+    (stroke, next) = try parting_crack(game, island, edit dice)
+    way.push(stroke)
+    game = next
+  }
+
+  if is_flawless(game) { way } else { none }
+}
+
+fn crowded_island(game: Game) -> Island? {
+  first = try game.is_alone.find(false)
+  has_cell = island_around(game.glaze.steps, game.hearts[first])
+  Island { flowers: game.design.flowers.filter(it => has_cell[it.heart()]), has_cell }
+}
+
+// A crack that leaves some of the island's flowers on each side, and the game that follows it.
+fn parting_crack(game: Game, island: Island, edit dice: random.Rng) -> (Stroke, Game)? {
+  plans = plans_for(game, island, edit dice).sorted_by(plan => -plan.merit)
+  for plan in plans[..min(plans.size, trials_a_crack)] {
+    next = after_stroke(game, plan.stroke)
+    has_cell = island_around(next.glaze.steps, island.flowers[0].heart())
+    if island.flowers.any(it => not has_cell[it.heart()]) { return (plan.stroke, next) }
+  }
+
+  none
+}
+
+fn plans_for(game: Game, island: Island, edit dice: random.Rng) -> List<Plan> {
+  starts = game.starts.filter(start => island.has_cell[cell_at(ahead_of(start))])
+  var plans = List<Plan>()
+  for _ in 0..sketches_a_crack {
+    start = dice.choice(starts) else break
+    turn = widest_lead * (2.0 * dice.float() - 1.0)
+    lead = rounded(start.place + polar(18.0 + 70.0 * dice.float(), start.heading + turn))
+    if lead.length() > F64(bowl_radius) { continue }
+    sketch = start.sketch(game.glaze, :toward(lead)) else continue
+    merit = merit_of(sketch, island.flowers) else continue
+
+    // A hand that's late to a sharp turn would miss it.
+    stroke = Stroke { press: rounded(ahead_of(start)), lead }
+    plans.push(Plan { stroke, merit: merit - 0.6 * turn.abs() })
+  }
+
+  plans
+}
+
+// It's none if the sketch is too close a thing, or has all the flowers on one side.
+fn merit_of(sketch: Sketch, flowers: [Flower]) -> F64? {
+  if sketch.spare < least_spare { return none }
+  var room = ample_room, on_right = 0
+  for flower in flowers {
+    (distance, is_on_right) = as_passed(sketch.places, flower.place)
+    room = min(room, distance - flower.radius)
+    if is_on_right { on_right += 1 }
+  }
+
+  fewer = min(on_right, flowers.size - on_right)
+  if room < least_room or fewer == 0 { return none }
+  spare = F64(min(sketch.spare, ample_spare)) / F64(ample_spare)
+  2.0 * room / ample_room + spare + F64(fewer) / F64(flowers.size)
+}
+
+// How near a path comes to a place, and whether that's then on its right.
+fn as_passed(path: [Vector], place: Vector) -> (F64, Bool) {
+  var nearest = 1, distance = path[1].distance_to(place)
+  for i in 2..path.size {
+    if path[i].distance_to(place) < distance {
+      nearest = i
+      distance = path[i].distance_to(place)
+    }
+  }
+
+  (forward, aside) = (path[nearest] - path[nearest - 1], place - path[nearest])
+  (distance, forward.x * aside.y > forward.y * aside.x)
+}
+
+fn ahead_of(start: Tip) -> Vector { start.place + polar(3.0, start.heading) }
+
+fn rounded(place: Vector) -> Vector { xy(place.x.round(), place.y.round()) }
