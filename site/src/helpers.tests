@@ -1,7 +1,10 @@
 import random
 import test_tabs { BrowserTab, TestColor, becomes_true, css, open_blank_tab, wait }
 import ./bowls { Bowl }
+import ./rules/design { Design }
+import ./rules/game { Game }
 import ./rules/vector { Vector, polar }
+import ./rules/way { Stroke }
 
 pub const canvas = css("#bowl")
 
@@ -108,4 +111,18 @@ pub fn saved_shelf(pieces: [Text]) -> Text { `{"pieces":[` + pieces.join(",") + 
 
 pub fn anywhere(edit rng: random.Rng) -> Vector {
   polar(80.0 * rng.float().sqrt(), 6.283 * rng.float())
+}
+
+// Follows a way as a hand might. It misses each place by up to a cell, and takes up to a quarter of
+// a second to move from the press to the lead.
+pub fn is_finished_by_hand(design: Design, way: [Stroke], seed: Int) -> Bool {
+  var rng = random.new(seed), game = Game(design)
+  for stroke in way {
+    aim = stroke.press + anywhere(edit rng) / 80.0
+    _ = game.start(aim)
+    _ = game.run(0.25 * rng.float(), :toward(aim))
+    _ = game.run(60.0, :toward(stroke.lead + anywhere(edit rng) / 80.0))
+  }
+
+  game.is_alone.all(it => it)
 }

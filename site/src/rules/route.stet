@@ -21,12 +21,17 @@ const least_spare = 3
 
 // More than this is no better.
 const ample_room = 6.0
-const ample_spare = 25
+const ample_spare = 25.0
+
+const slips = [xy(1.5, 1.5), xy(1.5, -1.5), xy(-1.5, 1.5), xy(-1.5, -1.5)]
 
 // Flowers that still share an island, and for each cell, whether it's part of that.
 data Island { flowers: List<Flower>, has_cell: List<Bool> }
 
-data Plan { stroke: Stroke, merit: F64 }
+// Which side of a sketch each flower is on, and how near it comes to the edge of any.
+data Cut { is_on_right: List<Bool>, room: F64 }
+
+data Plan { stroke: Stroke, cut: Cut, merit: F64 }
 
 // It never goes back on a crack, so none doesn't mean that there's no way.
 pub fn find_way(design: Design, edit dice: random.Rng) -> List<Stroke>? {
@@ -48,11 +53,14 @@ fn crowded_island(game: Game) -> Island? {
 
 // A crack that leaves some of the island's flowers on each side, and the game that follows it.
 fn parting_crack(game: Game, island: Island, edit dice: random.Rng) -> (Stroke, Game)? {
-  plans = plans_for(game, island, edit dice).sorted_by(plan => -plan.merit)
-  for plan in plans[..min(plans.size, trials_a_crack)] {
+  var trials = 0
+  for plan in plans_for(game, island, edit dice).sorted_by(plan => -plan.merit) {
+    if not forgives_slips(game, island, plan) { continue }
     next = after_stroke(game, plan.stroke)
     has_cell = island_around(next.glaze.steps, island.flowers[0].heart())
     if island.flowers.any(it => not has_cell[it.heart()]) { return (plan.stroke, next) }
+    trials += 1
+    if trials == trials_a_crack { break }
   }
 
   none
@@ -64,33 +72,45 @@ fn plans_for(game: Game, island: Island, edit dice: random.Rng) -> List<Plan> {
   for _ in 0..sketches_a_crack {
     start = dice.choice(starts) else break
     turn = widest_lead * (2.0 * dice.float() - 1.0)
-    lead = rounded(start.place + polar(18.0 + 70.0 * dice.float(), start.heading + turn))
+    lead = rounded(start.place + polar(22.0 + 70.0 * dice.float(), start.heading + turn))
     if lead.length() > F64(bowl_radius) { continue }
     sketch = start.sketch(game.glaze, :toward(lead)) else continue
-    merit = merit_of(sketch, island.flowers) else continue
+    cut = cut_of(sketch, island.flowers) else continue
+    balance = F64(min(cut.is_on_right.count(it => it), cut.is_on_right.count(it => not it)))
+    if balance == 0.0 { continue }
 
     // A hand that's late to a sharp turn would miss it.
-    stroke = Stroke { press: rounded(ahead_of(start)), lead }
-    plans.push(Plan { stroke, merit: merit - 0.6 * turn.abs() })
+    merit = 2.0 * min(cut.room / ample_room, 1.0)
+      + min(F64(sketch.spare) / ample_spare, 1.0)
+      + balance / F64(island.flowers.size)
+      - turn.abs()
+    plans.push(Plan { stroke: Stroke { press: rounded(ahead_of(start)), lead }, cut, merit })
   }
 
   plans
 }
 
-// It's none if the sketch is too close a thing, or has all the flowers on one side.
-fn merit_of(sketch: Sketch, flowers: [Flower]) -> F64? {
+// Whether the same flowers would be parted by a hand that missed both places a little.
+fn forgives_slips(game: Game, island: Island, plan: Plan) -> Bool {
+  slips.all(slip => {
+    start = game.start_near(plan.stroke.press + slip) else return false
+    sketch = start.sketch(game.glaze, :toward(plan.stroke.lead - slip * 0.5)) else return false
+    cut_of(sketch, island.flowers) is some(cut) and cut.is_on_right == plan.cut.is_on_right
+  })
+}
+
+// It's none if the sketch is too close a thing.
+fn cut_of(sketch: Sketch, flowers: [Flower]) -> Cut? {
   if sketch.spare < least_spare { return none }
-  var room = ample_room, on_right = 0
+  var cut = Cut { is_on_right: [], room: F64.infinity() }
   for flower in flowers {
     (distance, is_on_right) = as_passed(sketch.places, flower.place)
-    room = min(room, distance - flower.radius)
-    if is_on_right { on_right += 1 }
+    if distance - flower.radius < least_room { return none }
+    cut.room = min(cut.room, distance - flower.radius)
+    cut.is_on_right.push(is_on_right)
   }
 
-  fewer = min(on_right, flowers.size - on_right)
-  if room < least_room or fewer == 0 { return none }
-  spare = F64(min(sketch.spare, ample_spare)) / F64(ample_spare)
-  2.0 * room / ample_room + spare + F64(fewer) / F64(flowers.size)
+  cut
 }
 
 // How near a path comes to a place, and whether that's then on its right.

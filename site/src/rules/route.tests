@@ -2,12 +2,20 @@ import ../bowls { Bowl }
 import ./design { Patch }
 import ./way { played }
 
-test "a way that's found finishes its bowl flawlessly" {
+// A search never goes back on a crack, so on a crowded bowl about one in three fails.
+test "most searches find a way, and each that's found finishes its bowl flawlessly" {
+  set_time_limit(2m)
   design = each(Bowl.first_frost, Bowl.courtyard, Bowl.night_bloom).design()
-  var dice = random.new(1)
-  way = find_way(design, edit dice) else panic("none was found")
-  game = played(design, way)
-  expect game.is_alone.all(it => it) and game.lines().size == design.flowers.size - 1
+  ways = [0, 1, 2, 3, 4, 5].filter_map(seed => {
+    var dice = random.new(seed)
+    find_way(design, edit dice)
+  })
+
+  expect ways.size > 3
+  for way in ways {
+    game = played(design, way)
+    expect game.is_alone.all(it => it) and game.lines().size == design.flowers.size - 1
+  }
 }
 
 test "no way is found where slack glaze joins two flowers" {
