@@ -54,6 +54,7 @@ h2 { margin: 0; font: 400 1.5rem/1.2 var(--font-heading); }
 .card-of-bowl { grid-area: card; padding-block: 1rem; border-top: 1px solid var(--line); }
 
 .card-of-bowl .alert { margin: 0 0 0.8rem; }
+.card-of-bowl .row + .row { margin-top: 0.5rem; }
 .note { min-height: 2lh; }
 
 .tally { display: grid; grid-template-columns: 1fr 1fr; margin: 0.5rem 0 0; }

@@ -4,10 +4,25 @@ import ./commands
 import ./play
 import ./souvenir
 import ./tries
+import ./watch
 import ./words
 
 pub view Card() {
-  live advice = if play.on_display is some(piece) {
+  live alone_count = if watch.demo is some(demo) {
+    demo.game.alone_count()
+  } else {
+    play.alone_count
+  }
+
+  live crack_count = if watch.demo is some(demo) {
+    demo.game.glaze.crack_count
+  } else {
+    play.crack_count
+  }
+
+  live advice = if watch.demo is some(demo) {
+    words.commentary(demo)
+  } else if play.on_display is some(piece) {
     words.verdict(piece)
   } else {
     words.advice(play.game)
@@ -22,19 +37,19 @@ pub view Card() {
     <dl class="tally">
       <div>
         <dt>"Flowers on their own"</dt>
-        <dd>"{play.alone_count} " <small>"of {play.game.hearts.size}"</small></dd>
+        <dd>"{@alone_count} " <small>"of {play.game.hearts.size}"</small></dd>
       </div>
       <div>
         <dt>"Cracks"</dt>
         <dd>
-          "{play.crack_count} "
+          "{@crack_count} "
           <small>"({play.game.design.fewest_cracks()} is flawless)"</small>
         </dd>
       </div>
     </dl>
     <p class="advice" role="status">{@advice}</p>
     <div class="row">
-      if play.phase == :finished {
+      if play.phase == :finished and not watch.is_on {
         <button class="primary" on.click={commands.run(:next_bowl)}>
           "Next bowl"<Icon name={icons.arrow_right}/>
         </button>
@@ -46,9 +61,20 @@ pub view Card() {
       <button disabled={not play.can_start_over} on.click={commands.run(:start_over)}>
         <Icon name={icons.flame}/>"Start over"
       </button>
-      if play.on_display is some(piece) {
+      if not watch.is_on and play.on_display is some(piece) {
         <button aria-label="Save a picture" on.click={souvenir.save(piece)}>
           <Icon name={icons.download}/>"Picture"
+        </button>
+      }
+    </div>
+    <div class="row">
+      if watch.is_on {
+        <button class="primary" on.click={commands.run(:back)}>
+          <Icon name={icons.arrow_left}/>"Back"
+        </button>
+      } else {
+        <button disabled={not play.can_watch} on.click={commands.run(:show_me)}>
+          <Icon name={icons.eye}/>"Show me"
         </button>
       }
     </div>

@@ -39,6 +39,10 @@ pub view Help(on.close) {
       </li>
     </ul>
     <Legend/>
+    <p>
+      <strong>"Show me"</strong>
+      " plays a flawless way from bare glaze: press at each dot, and lead to its ring. Your own cracks wait until you go back."
+    </p>
     <p class="keys">"With a keyboard, the arrow keys aim and steer, and Space starts a crack."</p>
     <shortcuts.Sheet commands={commands.listed}/>
     <button class="primary" on.click={on.close()}>"Back to the bowl"</button>

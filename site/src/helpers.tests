@@ -126,3 +126,17 @@ pub fn is_finished_by_hand(design: Design, way: [Stroke], seed: Int) -> Bool {
 
   game.is_alone.all(it => it)
 }
+
+pub fn follow(tab: BrowserTab, way: [Stroke]) {
+  for stroke in way {
+    press(tab, stroke.press.x, stroke.press.y)
+    point(tab, stroke.lead.x, stroke.lead.y)
+    wait_for_ending(tab)
+  }
+}
+
+// All that's saved, apart from which bowl was chosen.
+pub fn saves(tab: BrowserTab) -> List<(Text, Text?)> {
+  keys = tab.stored_keys(:local).filter(key => key != "last_bowl")
+  keys.map(key => (key, tab.stored(:local, key)))
+}

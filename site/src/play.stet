@@ -9,6 +9,7 @@ import ./rules/tip { Steering }
 import ./rules/vector { Vector }
 import ./sound
 import ./tries
+import ./watch
 
 const steps_a_tick = 3
 
@@ -32,12 +33,14 @@ pub var firing = 0
 pub live phase: Phase = if @on_display is none { @game.phase() } else { :finished }
 pub live crack_count = @on_display?.crack_count() else @game.glaze.crack_count
 pub live alone_count = if @on_display is none { @game.alone_count() } else { @game.hearts.size }
-pub live can_undo = @on_display is none and @history.can_undo()
-pub live can_start_over = @crack_count > 0
+pub live can_undo = not watch.is_on and @on_display is none and @history.can_undo()
+pub live can_start_over = not watch.is_on and @crack_count > 0
+pub live can_watch = not watch.is_on and @phase != :running
 
 // Whatever the player has done, the game and the piece on display are those of the chosen bowl.
 tested claim @game.design == @bowl.design()
 tested claim if @on_display is some(piece) { piece.bowl == @bowl }
+tested claim if watch.demo is some(demo) { demo.game.design == @game.design and @phase != :running }
 
 task pick_up_where_left {
   tries.drop_unreadable()
@@ -49,6 +52,7 @@ task pick_up_where_left {
 }
 
 pub fn choose(bowl: Bowl) {
+  watch.stop()
   if @phase == :running { @history.undo(edit @game) }
   if @game.phase() != :finished {
     @set_aside[@bowl] = Attempt { game: @game, history: @history }
@@ -81,7 +85,7 @@ fn put_on_table(bowl: Bowl) {
 }
 
 pub fn start_crack(aim: Vector) {
-  if @phase != :aiming { return }
+  if watch.is_on or @phase != :aiming { return }
   @history.record(@game)
   _ = @game.start(aim)
 }

@@ -7,6 +7,7 @@ import ./paint/scene { Scene }
 import ./play
 import ./rules/game { Phase }
 import ./rules/vector { Vector }
+import ./watch
 
 // Once nothing has changed for this many milliseconds, the picture has settled, and is painted only
 // now and then. That spares the battery while the player thinks.
@@ -14,7 +15,15 @@ const settling_time = 4000.0
 const resting_frame_time = 1000.0
 
 // Everything that the picture depends on, apart from the time.
-data Outlook { firing: Int, phase: Phase, steps: Int, aim: Vector, is_using_keys: Bool, size: Int }
+data Outlook {
+  firing: Int,
+  is_watching: Bool,
+  phase: Phase,
+  steps: Int,
+  aim: Vector,
+  is_using_keys: Bool,
+  size: Int,
+}
 
 fn animate(canvas: HTMLCanvasElement) {
   pen = canvas.get_context("2d") else return
@@ -29,17 +38,32 @@ fn animate(canvas: HTMLCanvasElement) {
     seconds = min(gap, 100.0) / 1000.0
     last_frame = now
     hand.move_aim(seconds)
-    if not commands.shows_help { play.advance(seconds, hand.steering) }
+    if not commands.shows_help {
+      play.advance(seconds, hand.steering)
+      watch.advance(seconds)
+    }
 
-    if outlook.firing != play.firing { scene = new_scene() }
-    if outlook != outlook_now() or gap > 100.0 or scene.is_moving(play.phase) { changed_at = now }
+    if outlook.firing != play.firing or outlook.is_watching != watch.is_on { scene = new_scene() }
+    if outlook != outlook_now() or gap > 100.0 or is_moving(scene) { changed_at = now }
     outlook = outlook_now()
     is_resting = now - changed_at > settling_time
-    if not is_resting { scene.advance(seconds, play.game) }
+    if not is_resting { advance(edit scene, seconds) }
     if not is_resting or now - painted_at > resting_frame_time {
       paint(pen, scene, outlook.size)
       painted_at = now
     }
+  }
+}
+
+fn is_moving(scene: Scene) -> Bool {
+  if watch.demo is some(demo) { demo.stroke() is not none } else { scene.is_moving(play.phase) }
+}
+
+fn advance(edit scene: Scene, seconds: F64) {
+  if watch.demo is some(demo) {
+    scene.advance(seconds, demo.game)
+  } else {
+    scene.advance(seconds, play.game)
   }
 }
 
@@ -50,6 +74,7 @@ fn outlook_now() -> Outlook {
   size = (F64(min(width, height)) * window.device_pixel_ratio).to_int_clamped(300, 1800)
   Outlook {
     firing: play.firing,
+    is_watching: watch.is_on,
     phase: play.phase,
     steps: play.game.glaze.steps.size,
     aim: hand.aim,
@@ -60,7 +85,7 @@ fn outlook_now() -> Outlook {
 
 fn new_scene() -> Scene {
   var scene = Scene(play.bowl, Window.matches_media("(prefers-reduced-motion: reduce)"))
-  if play.on_display is not none { scene.unveil() }
+  if play.on_display is not none and not watch.is_on { scene.unveil() }
   scene
 }
 
@@ -71,7 +96,9 @@ fn paint(pen: Pen, scene: Scene, size: Int) {
   }
 
   wipe(pen)
-  if play.on_display is some(piece) {
+  if watch.demo is some(demo) {
+    scene.paint_demo(pen, demo)
+  } else if play.on_display is some(piece) {
     scene.paint_finished(pen, play.game, piece)
   } else {
     scene.paint_play(pen, play.game)

@@ -1,6 +1,7 @@
 // What the page says about a game.
 import ./bowls { Bowl }
 import ./collection { Piece }
+import ./rules/demo { Demo }
 import ./rules/game { End, Game }
 
 pub fn advice(game: Game) -> Text {
@@ -25,6 +26,15 @@ fn how_it_ended(game: Game, end: End) -> Str {
     :stalled if is_at_flower => "It stalled at a flower, where there's no tension."
     :stalled => "It stalled in slack glaze."
   }
+}
+
+pub fn commentary(demo: Demo) -> Text {
+  if demo.stroke() is none {
+    return "You're watching a flawless way. For each number, press at the dot and lead to the ring."
+  }
+
+  step = if demo.game.phase() == :running { "lead to the ring" } else { "press at the dot" }
+  "You're watching. Crack {demo.game.ends.size + 1} of {demo.way.size}: {step}."
 }
 
 pub fn verdict(piece: Piece) -> Text {

@@ -90,3 +90,25 @@ pub fn paint_cursor(pen: Pen, aim: Vector) {
   stroke(pen, "rgb(30 16 6 / 0.6)", 0.9)
   stroke(pen, "#fffdf4", 0.45)
 }
+
+// A numbered dot shows where to press for a crack, and a numbered ring where to lead it.
+pub fn paint_press(pen: Pen, place: Vector, number: Int) {
+  circle(pen, place, 2.7)
+  fill(pen, ember.css())
+  stroke(pen, "rgb(30 16 6 / 0.75)", 0.35)
+  paint_number(pen, place, number, "#1e1006")
+}
+
+pub fn paint_lead(pen: Pen, place: Vector, number: Int) {
+  circle(pen, place, 3.0)
+  fill(pen, "rgb(30 16 6 / 0.55)")
+  stroke(pen, "#fffdf4", 0.5)
+  paint_number(pen, place, number, "#fffdf4")
+}
+
+fn paint_number(pen: Pen, place: Vector, number: Int, color: Str) {
+  pen.font = "bold 3.4px system-ui, sans-serif"
+  pen.text_align = :center
+  pen.fill_style = color
+  pen.fill_text("{number}", place.x, place.y + 1.2)
+}

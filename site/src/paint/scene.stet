@@ -2,6 +2,7 @@
 import browser
 import ../bowls { Bowl }
 import ../collection { Piece }
+import ../rules/demo { Demo }
 import ../rules/game { Game, Phase }
 import ../rules/vector { Vector }
 import ./body
@@ -120,6 +121,20 @@ pub fn Scene.paint_guides(self, pen: Pen, game: Game, aim: Vector, is_using_keys
   if game.phase() == :running and game.tip is some(tip) {
     if not is_using_keys and tip.is_led_by(aim) { cracks.paint_tether(pen, tip.place, aim) }
     cracks.paint_tip(pen, tip, tip.tightness(game.glaze), @seconds)
+  }
+}
+
+// The marks are for the crack in hand, and then for them all, so that the way can be studied.
+pub fn Scene.paint_demo(self, pen: Pen, demo: Demo) {
+  @paint_play(pen, demo.game)
+  if demo.stroke() is some(stroke) {
+    aim = if demo.game.phase() == :running { stroke.lead } else { stroke.press }
+    @paint_guides(pen, demo.game, aim, false)
+    cracks.paint_press(pen, stroke.press, demo.game.ends.size + 1)
+    cracks.paint_lead(pen, stroke.lead, demo.game.ends.size + 1)
+  } else {
+    for i, stroke in demo.way { cracks.paint_lead(pen, stroke.lead, i + 1) }
+    for i, stroke in demo.way { cracks.paint_press(pen, stroke.press, i + 1) }
   }
 }
 

@@ -1,0 +1,22 @@
+// Show me. It has a game of its own, and this file can't reach the player's, or the shelf.
+import ./rules/demo { Demo }
+import ./rules/design { Design }
+import ./rules/way { Stroke }
+
+pub var demo: Demo? = none
+pub live is_on = @demo is not none
+
+pub fn start(design: Design, way: [Stroke]) {
+  claim never uses Storage
+
+  is_calm = Window.matches_media("(prefers-reduced-motion: reduce)")
+  @demo = if is_calm { Demo.already_over(design, way) } else { Demo(design, way) }
+}
+
+pub fn advance(seconds: F64) {
+  claim never uses Storage
+
+  if edit @demo is some(running) { running.advance(seconds) }
+}
+
+pub fn stop() { @demo = none }

@@ -1,0 +1,122 @@
+import test_tabs { BrowserTab, becomes_true, wait }
+import ./bowls { Bowl }
+import ./helpers {
+  advice, brightness, captions, color, crack, finish_first_bowl, follow, go_to, half_finished,
+  is_running, open_game, press, saves, tally, title,
+}
+import ./rules/vector { Vector }
+import ./ways { way_of }
+
+with test_tabs
+
+fn is_watching(tab: BrowserTab) -> Bool { advice(tab).starts_with("You're watching") }
+
+test "Show me plays on bare glaze, and leaves the player's try as it was" {
+  set_time_limit(2m)
+  tab = open_game()
+  crack(tab, -70.0, 0.0)
+  before = saves(tab)
+  tab.press("s")
+  expect is_watching(tab) and tally(tab) == ["0 of 3", "0 (2 is flawless)"]
+  expect tab.is_disabled("Undo") and tab.is_disabled("Start over")
+  for cracks_ended in ["1 of 3", "3 of 3"] {
+    expect becomes_true(30s, () => tally(tab)[0] == cracks_ended)
+    tab.press("z")
+    tab.press("r")
+    press(tab, 0.0, 8.0)
+  }
+
+  wait(10s)
+  expect is_watching(tab) and tally(tab) == ["3 of 3", "2 (2 is flawless)"]
+  for flower in Bowl.first_frost.design().flowers {
+    heart = color(tab, flower.place.x, flower.place.y)
+    expect heart.r - heart.b > 100
+  }
+
+  tab.press("escape")
+  expect tally(tab) == ["1 of 3", "1 (2 is flawless)"] and not is_watching(tab)
+  expect tab.is_visible("0 of 9 finished") and saves(tab) == before
+
+  tab.click("Show me")
+  wait(5s)
+  tab.reload()
+  expect tally(tab) == ["1 of 3", "1 (2 is flawless)"]
+  tab.click("Undo")
+  expect tally(tab) == ["0 of 3", "0 (2 is flawless)"]
+}
+
+test "Back or choosing a bowl ends it at any time, and costs no step of Undo" {
+  set_time_limit(2m)
+  tab = open_game()
+  crack(tab, -70.0, 0.0)
+  tab.press("r")
+  tab.press("s")
+  wait(3s)
+  expect advice(tab) == "You're watching. Crack 1 of 2: lead to the ring."
+  match each(0..3) {
+    0 => tab.click("Back")
+    1 => go_to(tab, :first_frost)
+    else => {
+      tab.press("n")
+      expect title(tab) == "Four Winds" and not is_watching(tab)
+      go_to(tab, :first_frost)
+    }
+  }
+
+  expect advice(tab).starts_with("Press") and half_finished(tab) == []
+  tab.press("z")
+  expect tally(tab) == ["1 of 3", "1 (2 is flawless)"]
+}
+
+test "it isn't offered while the player's own crack runs" {
+  tab = open_game()
+  press(tab, -70.0, 0.0)
+  tab.press("s")
+  expect is_running(tab) and tab.is_disabled("Show me")
+}
+
+fn is_dot(tab: BrowserTab, place: Vector) -> Bool {
+  seen = color(tab, place.x - 1.9, place.y)
+  seen.r > 240 and seen.r - seen.b > 120
+}
+
+fn is_ring(tab: BrowserTab, place: Vector) -> Bool {
+  brightness(tab, place.x - 3.0, place.y) > brightness(tab, place.x - 2.0, place.y) + 80
+}
+
+test "it marks where to press and lead, one crack at a time" {
+  tab = open_game()
+  tab.resize(1400, 900)
+  way = way_of(:first_frost)
+  tab.press("s")
+  wait(1200ms)
+  expect advice(tab) == "You're watching. Crack 1 of 2: press at the dot."
+  expect is_dot(tab, way[0].press) and is_ring(tab, way[0].lead)
+  expect not is_dot(tab, way[1].press) and not is_ring(tab, way[1].lead)
+}
+
+test "with reduced motion, the lines and all their marks appear at once, even over a piece" {
+  set_time_limit(2m)
+  tab = open_game(is_calm: true)
+  finish_first_bowl(tab)
+  tab.resize(1400, 900)
+  before = saves(tab)
+  tab.press("s")
+  expect advice(tab).starts_with("You're watching a flawless way")
+  wait(200ms)
+  for stroke in way_of(:first_frost) {
+    expect is_dot(tab, stroke.press) and is_ring(tab, stroke.lead)
+  }
+
+  tab.click("Back")
+  expect advice(tab).starts_with("Flawless!") and saves(tab) == before
+}
+
+test "pressing and leading as it does finishes a bowl flawlessly" {
+  set_time_limit(5m)
+  bowl = each(Bowl.first_frost, Bowl.dry_garden)
+  tab = open_game()
+  go_to(tab, bowl)
+  follow(tab, way_of(bowl))
+  expect captions(tab)[Int(bowl)] == "flawless"
+}
