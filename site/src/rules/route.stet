@@ -1,5 +1,6 @@
 // Looks for a flawless way. It sketches many cracks roughly, and runs the most promising by the
 // real rules. It favors those with room to spare, so that an unsteady hand can follow them.
+import math { tau }
 import random
 import ./design { Design, Flower }
 import ./game { Game }
@@ -7,9 +8,9 @@ import ./islands { island_around }
 import ./lattice { bowl_radius, cell_at }
 import ./tip { Sketch, Tip }
 import ./vector { Vector, polar, xy }
-import ./way { Stroke, after_stroke, is_flawless }
+import ./way { Stroke, after_stroke, ample_time, is_flawless }
 
-const sketches_a_crack = 700
+const sketches_a_crack = 900
 const trials_a_crack = 4
 
 // In radians, to either side of the way that a crack sets off.
@@ -17,7 +18,7 @@ const widest_lead = 0.8
 
 // A sketch has to keep this many cells from a flower's edge, and have this much tension to spare.
 const least_room = 2.4
-const least_spare = 3
+const least_spare = 2
 
 // More than this is no better.
 const ample_room = 6.0
@@ -36,8 +37,11 @@ data Plan { stroke: Stroke, cut: Cut, merit: F64 }
 // It never goes back on a crack, so none doesn't mean that there's no way.
 pub fn find_way(design: Design, edit dice: random.Rng) -> List<Stroke>? {
   var game = Game(design), way = List<Stroke>()
+
+  // Slips add up, so the whole way is rehearsed on a second bowl by an unsteady hand.
+  var rehearsal = copy game
   while crowded_island(game) is some(island) {
-    (stroke, next) = try parting_crack(game, island, edit dice)
+    (stroke, next) = try parting_crack(game, edit rehearsal, island, edit dice)
     way.push(stroke)
     game = next
   }
@@ -52,18 +56,43 @@ fn crowded_island(game: Game) -> Island? {
 }
 
 // A crack that leaves some of the island's flowers on each side, and the game that follows it.
-fn parting_crack(game: Game, island: Island, edit dice: random.Rng) -> (Stroke, Game)? {
+fn parting_crack(
+  game: Game,
+  edit rehearsal: Game,
+  island: Island,
+  edit dice: random.Rng,
+) -> (Stroke, Game)? {
   var trials = 0
   for plan in plans_for(game, island, edit dice).sorted_by(plan => -plan.merit) {
     if not forgives_slips(game, island, plan) { continue }
     next = after_stroke(game, plan.stroke)
-    has_cell = island_around(next.glaze.steps, island.flowers[0].heart())
-    if island.flowers.any(it => not has_cell[it.heart()]) { return (plan.stroke, next) }
+    parted = parted_from_first(next, island)
+    if parted.has(true) {
+      rehearsed = after_unsteady_stroke(rehearsal, plan.stroke, edit dice)
+      if parted_from_first(rehearsed, island) == parted {
+        rehearsal = rehearsed
+        return (plan.stroke, next)
+      }
+    }
+
     trials += 1
     if trials == trials_a_crack { break }
   }
 
   none
+}
+
+fn parted_from_first(game: Game, island: Island) -> List<Bool> {
+  has_cell = island_around(game.glaze.steps, island.flowers[0].heart())
+  island.flowers.map(it => not has_cell[it.heart()])
+}
+
+fn after_unsteady_stroke(take game: Game, stroke: Stroke, edit dice: random.Rng) -> Game {
+  slip = polar(0.8, tau * dice.float())
+  _ = game.start(stroke.press + slip)
+  _ = game.run(0.2, :toward(stroke.press + slip))
+  _ = game.run(ample_time, :toward(stroke.lead - slip))
+  game
 }
 
 fn plans_for(game: Game, island: Island, edit dice: random.Rng) -> List<Plan> {
@@ -72,18 +101,20 @@ fn plans_for(game: Game, island: Island, edit dice: random.Rng) -> List<Plan> {
   for _ in 0..sketches_a_crack {
     start = dice.choice(starts) else break
     turn = widest_lead * (2.0 * dice.float() - 1.0)
-    lead = rounded(start.place + polar(22.0 + 70.0 * dice.float(), start.heading + turn))
+    lead = rounded(start.place + polar(22.0 + 130.0 * dice.float().powi(2), start.heading + turn))
     if lead.length() > F64(bowl_radius) { continue }
     sketch = start.sketch(game.glaze, :toward(lead)) else continue
     cut = cut_of(sketch, island.flowers) else continue
     balance = F64(min(cut.is_on_right.count(it => it), cut.is_on_right.count(it => not it)))
     if balance == 0.0 { continue }
 
-    // A hand that's late to a sharp turn would miss it.
+    // A hand that's late to a sharp turn would miss it, and a slip grows once the lead is passed.
+    unled = max(F64(sketch.places.size) / start.place.distance_to(lead) - 1.0, 0.0)
     merit = 2.0 * min(cut.room / ample_room, 1.0)
       + min(F64(sketch.spare) / ample_spare, 1.0)
       + balance / F64(island.flowers.size)
       - turn.abs()
+      - 2.0 * unled
     plans.push(Plan { stroke: Stroke { press: rounded(ahead_of(start)), lead }, cut, merit })
   }
 
@@ -94,6 +125,7 @@ fn plans_for(game: Game, island: Island, edit dice: random.Rng) -> List<Plan> {
 fn forgives_slips(game: Game, island: Island, plan: Plan) -> Bool {
   slips.all(slip => {
     start = game.start_near(plan.stroke.press + slip) else return false
+    if start.place.distance_to(plan.stroke.press) > 6.0 { return false }
     sketch = start.sketch(game.glaze, :toward(plan.stroke.lead - slip * 0.5)) else return false
     cut_of(sketch, island.flowers) is some(cut) and cut.is_on_right == plan.cut.is_on_right
   })
@@ -127,6 +159,6 @@ fn as_passed(path: [Vector], place: Vector) -> (F64, Bool) {
   (distance, forward.x * aside.y > forward.y * aside.x)
 }
 
-fn ahead_of(start: Tip) -> Vector { start.place + polar(3.0, start.heading) }
+fn ahead_of(start: Tip) -> Vector { start.place + polar(3.5, start.heading) }
 
 fn rounded(place: Vector) -> Vector { xy(place.x.round(), place.y.round()) }

@@ -227,11 +227,18 @@ pub fn Tip.sketch(self, glaze: Glaze, steering: Steering) -> Sketch? {
   for cells in 0..2 * side {
     is_clear = F64(cells) >= straight_run
     if is_clear { tip.heading += tip.steer(steering) + tip.bend(glaze) }
-    tip.course += polar(1.0, tip.heading)
+    forward = polar(1.0, tip.heading)
+    tip.course += forward
     tip.node = node_near(tip.course)
-    spare = Int(glaze.tension.at(tip.node, bearing_of(tip.heading))) - toughness
-    if spare < 0 { return none }
-    sketch.spare = min(sketch.spare, spare)
+
+    // The real crack may waver into the glaze on either side.
+    bearing = bearing_of(tip.heading)
+    for aside in [-1.0, 0.0, 1.0] {
+      node = node_near(tip.course + xy(-forward.y, forward.x) * aside)
+      sketch.spare = min(sketch.spare, Int(glaze.tension.at(node, bearing)) - toughness)
+    }
+
+    if sketch.spare < 0 { return none }
     sketch.places.push(tip.course)
     if is_clear and (glaze.is_cracked(tip.node) or not is_on_bowl(tip.node)) { return sketch }
   }

@@ -7,7 +7,7 @@ import ./vector { Vector }
 pub data Stroke { press: Vector, lead: Vector }
 
 // No crack takes this many seconds, even at its slowest.
-const ample_time = 120.0
+pub const ample_time = 120.0
 
 pub fn after_stroke(take game: Game, stroke: Stroke) -> Game {
   _ = game.start(stroke.press)
