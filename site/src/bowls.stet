@@ -1,6 +1,8 @@
-// The nine bowls, from the easiest to the hardest.
+// The nine bowls, from the easiest to the hardest, and those that come from the kiln.
 import json { Json }
 import math { pi, tau }
+import ./kiln/draft { Draft }
+import ./kiln/label { Label }
 import ./rules/design { Design, Flower, Patch }
 import ./rules/vector { polar, xy }
 
@@ -17,19 +19,63 @@ pub type Finish =
 
 pub type Species = blossom | daisy | peony | bellflower
 
-pub table Bowl | title: Str    | finish: Finish | species: Species {
-  first_frost  | "First Frost" | :celadon       | :blossom
-  four_winds   | "Four Winds"  | :cobalt        | :bellflower
-  courtyard    | "Courtyard"   | :oxblood       | :daisy
-  still_pond   | "Still Pond"  | :turquoise     | :peony
-  rapids       | "Rapids"      | :plum          | :blossom
-  sweethearts  | "Sweethearts" | :persimmon     | :bellflower
-  dry_garden   | "Dry Garden"  | :moss          | :daisy
-  nautilus     | "Nautilus"    | :tenmoku       | :peony
-  night_bloom  | "Night Bloom" | :midnight      | :blossom
-}
+pub type Bowl =
+  | first_frost
+  | four_winds
+  | courtyard
+  | still_pond
+  | rapids
+  | sweethearts
+  | dry_garden
+  | nautilus
+  | night_bloom
+  | kiln(Draft)
 
 pub Bowl is Json
+
+pub const nine: List<Bowl> = [
+  :first_frost,
+  :four_winds,
+  :courtyard,
+  :still_pond,
+  :rapids,
+  :sweethearts,
+  :dry_garden,
+  :nautilus,
+  :night_bloom,
+]
+
+// Its name is what it's saved under, so that mustn't change.
+data Particulars { name: Text, title: Text, finish: Finish, species: Species }
+
+fn particulars(name: Str, title: Str, finish: Finish, species: Species) -> Particulars {
+  Particulars { name, title, finish, species }
+}
+
+fn Bowl.particulars(self) -> Particulars {
+  match self {
+    :first_frost => particulars("first_frost", "First Frost", :celadon, :blossom)
+    :four_winds => particulars("four_winds", "Four Winds", :cobalt, :bellflower)
+    :courtyard => particulars("courtyard", "Courtyard", :oxblood, :daisy)
+    :still_pond => particulars("still_pond", "Still Pond", :turquoise, :peony)
+    :rapids => particulars("rapids", "Rapids", :plum, :blossom)
+    :sweethearts => particulars("sweethearts", "Sweethearts", :persimmon, :bellflower)
+    :dry_garden => particulars("dry_garden", "Dry Garden", :moss, :daisy)
+    :nautilus => particulars("nautilus", "Nautilus", :tenmoku, :peony)
+    :night_bloom => particulars("night_bloom", "Night Bloom", :midnight, :blossom)
+    :kiln(it) => particulars(it.label.name(), it.label.title(), it.finish(), it.species())
+  }
+}
+
+pub fn Bowl.name(self) -> Text { @particulars().name }
+pub fn Bowl.title(self) -> Text { @particulars().title }
+pub fn Bowl.finish(self) -> Finish { @particulars().finish }
+pub fn Bowl.species(self) -> Species { @particulars().species }
+
+// It's none for one of the nine.
+pub fn Bowl.label(self) -> Label? {
+  if self is :kiln(draft) { draft.label } else { none }
+}
 
 pub fn Bowl.note(self) -> Str {
   match self {
@@ -42,6 +88,7 @@ pub fn Bowl.note(self) -> Str {
     :dry_garden => "There's little tension to spare. Cross from one dark pool to the next."
     :nautilus => "The flowers crowd inward, and every line starves the next."
     :night_bloom => "Thirteen flowers, and everything that you've learned."
+    :kiln(draft) => draft.note()
   }
 }
 
@@ -85,11 +132,15 @@ pub fn Bowl.design(self) -> Design {
       tension: 140.0,
       patches: [patch(-30.0, -30.0, 40.0, 65.0), patch(35.0, 30.0, 30.0, -75.0)],
     }
+    :kiln(draft) => draft.design()
   }
 }
 
-// The bowl that follows this one. The first follows the last.
-pub fn Bowl.next(self) -> Bowl { Bowl.all[(Int(self) + 1) % Bowl.all.size] }
+// The one of the nine that follows this one of them. The first follows the last.
+pub fn Bowl.next(self) -> Bowl {
+  at = nine.find(self) else panic("a kiln bowl is followed by the next number")
+  nine[(at + 1) % nine.size]
+}
 
 fn flower(x: F64, y: F64, radius: F64) -> Flower { Flower { place: xy(x, y), radius } }
 

@@ -86,11 +86,12 @@ fn solution(bowl: Bowl) -> List<Move> {
       move((-12, 51), (-4, -33), (18, 13)),
       move((51, -35), (2, 24), (-51, -1)),
     ]
+    :kiln(_) => panic("only the nine have recorded solutions")
   }
 }
 
 test "every bowl can be finished in its fewest cracks" {
-  bowl = each(Bowl.all)
+  bowl = each(nine)
   var game = Game(bowl.design())
   for crack in solution(bowl) {
     expect game.start(crack.aim)
@@ -110,7 +111,7 @@ test "a branch can close the narrow gap that a crack left as it skimmed the rim"
 }
 
 test "every flower has room for a crack to pass on each side" {
-  flowers = each(Bowl.all).design().flowers
+  flowers = each(nine).design().flowers
   for i, one in flowers {
     expect one.place.length() + one.radius < 74.0
     for other in flowers[..i] {
@@ -122,7 +123,7 @@ test "every flower has room for a crack to pass on each side" {
 // A crack is proved to need tension, and never to add any. So this is why no flower is ever cut,
 // and why its heart can stand for all of it.
 test "no flower's paint holds any tension, and each has its heart well inside it" {
-  design = each(Bowl.all).design()
+  design = each(nine).design()
   tension = design.cooled()
   for painted in design.flowers {
     expect place_of(painted.heart()).distance_to(painted.place) < painted.radius - 2.0
@@ -136,3 +137,8 @@ test "no flower's paint holds any tension, and each has its heart well inside it
 
 expect Bowl.first_frost.next() == :four_winds and Bowl.night_bloom.next() == :first_frost
 expect Bowl.night_bloom.design().flowers.size == 13
+
+test "each of the nine is saved under the name that it has always had" {
+  bowl = each(nine)
+  expect json.encode(bowl) == json.quote(bowl.name())
+}

@@ -32,7 +32,7 @@ pub view Card() {
     if words.save_warning(tries.unsaved) is some(warning) {
       <p class="alert danger" role="alert">{warning}</p>
     }
-    <h2>{play.bowl.title}</h2>
+    <h2>{play.bowl.title()}</h2>
     <p class="note">{play.bowl.note()}</p>
     <dl class="tally">
       <div>

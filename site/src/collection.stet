@@ -1,6 +1,6 @@
 // The finished bowls that the player keeps, in the form in which they're saved.
 import json { Json }
-import ./bowls { Bowl }
+import ./bowls { Bowl, nine }
 import ./rules/game { Game }
 import ./rules/vector { Vector, xy }
 
@@ -110,10 +110,8 @@ pub fn Collection.keep(edit self, take piece: Piece) {
   if piece.crack_count() <= @pieces[at].crack_count() { @pieces[at] = piece }
 }
 
-pub fn Collection.finished_count(self) -> Int {
-  Bowl.all.count(bowl => @piece_of(bowl) is not none)
-}
+pub fn Collection.finished_count(self) -> Int { nine.count(bowl => @piece_of(bowl) is not none) }
 
 pub fn Collection.first_unfinished(self) -> Bowl? {
-  Bowl.all.first_where(bowl => @piece_of(bowl) is none)
+  nine.first_where(bowl => @piece_of(bowl) is none)
 }

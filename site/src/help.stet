@@ -64,7 +64,7 @@ view Legend() {
 fn paint_legend(canvas: HTMLCanvasElement) {
   pen = canvas.get_context("2d") else return
   for level in 0..256 {
-    pen.fill_style = color_for(F64(level), palette_of(play.bowl.finish)).css()
+    pen.fill_style = color_for(F64(level), palette_of(play.bowl.finish())).css()
     pen.fill_rect(4 * level, 0, 4, 40)
   }
 

@@ -1,6 +1,6 @@
 import random
 import test_tabs { BrowserTab, TestColor, becomes_true, css, open_blank_tab, wait }
-import ./bowls { Bowl }
+import ./bowls { Bowl, nine }
 import ./rules/design { Design }
 import ./rules/game { Game }
 import ./rules/vector { Vector, polar }
@@ -38,8 +38,10 @@ pub fn press(tab: BrowserTab, x: F64, y: F64) {
 
 pub fn advice(tab: BrowserTab) -> Text { tab.texts(css(".advice")).join("") }
 
+pub fn place_on_shelf(bowl: Bowl) -> Int { nine.find(bowl) else panic("it isn't one of the nine") }
+
 pub fn go_to(tab: BrowserTab, bowl: Bowl) {
-  tab.click(css(".shelf li:nth-child({Int(bowl) + 1}) button"))
+  tab.click(css(".shelf li:nth-child({place_on_shelf(bowl) + 1}) button"))
 }
 
 pub fn title(tab: BrowserTab) -> Text { tab.texts(css("h2")).join("") }
@@ -104,7 +106,7 @@ pub fn has_gold_near(tab: BrowserTab, x: F64, y: F64) -> Bool {
 // A piece and a shelf, in the form in which they've always been saved.
 pub fn saved_piece(bowl: Bowl, crack_count: Size) -> Text {
   cracks = List.filled(crack_count, Text(`[{"x":-800,"y":0},{"x":800,"y":0}]`))
-  `{"bowl":"` + bowl.name + `","cracks":[` + cracks.join(",") + `]}`
+  `{"bowl":"` + bowl.name() + `","cracks":[` + cracks.join(",") + `]}`
 }
 
 pub fn saved_shelf(pieces: [Text]) -> Text { `{"pieces":[` + pieces.join(",") + `]}` }

@@ -1,6 +1,8 @@
 import test_tabs
+import ./bowls { nine }
 import ./helpers {
-  advice, crack, finish_first_bowl, go_to, open_game, saved_piece, saved_shelf, tally, title,
+  advice, crack, finish_first_bowl, go_to, open_game, place_on_shelf, saved_piece, saved_shelf,
+  tally, title,
 }
 
 with test_tabs
@@ -12,13 +14,14 @@ fn fresh_tally(flower_count: Int) -> List<Text> {
 const flower_counts = [3, 5, 7, 5, 6, 8, 7, 10, 13]
 
 test "Start over fires the same bowl again, whichever it is" {
-  chosen = each(Bowl.all)
+  chosen = each(nine)
   tab = open_game()
   go_to(tab, chosen)
   crack(tab, -70.0, 0.0)
   expect tally(tab)[1].starts_with("1 (")
   tab.click("Start over")
-  expect title(tab) == chosen.title and tally(tab) == fresh_tally(flower_counts[Int(chosen)])
+  expect title(tab) == chosen.title()
+    and tally(tab) == fresh_tally(flower_counts[place_on_shelf(chosen)])
 }
 
 test "Start over on a bowl from the shelf fires that bowl, and leaves the shelf alone" {

@@ -2,7 +2,7 @@
 // model keeps only the aims of the cracks, and plays them again to see where a bowl stands.
 import random
 import test_tabs { BrowserTab, wait }
-import ./bowls { Bowl }
+import ./bowls { Bowl, nine }
 import ./helpers {
   captions, go_to, is_running, open_game, start_unsteered, tally, title, wait_for_ending,
 }
@@ -61,7 +61,7 @@ fn Model.apply(edit self, move: Move) {
       @attempt = @attempt.reloaded()
       for _, edit attempt in @waiting { attempt = attempt.reloaded() }
       if @attempt.aims.is_empty() {
-        bowl = Bowl.all.first_where(it => not @best.has(it)) else panic("every bowl is finished")
+        bowl = nine.first_where(it => not @best.has(it)) else panic("every bowl is finished")
         @apply(:choose(bowl))
       }
     }
@@ -96,7 +96,7 @@ fn expect_agreement(tab: BrowserTab, model: Model) {
   flowers = game.design.flowers.size
   alone = if model.shown is none { game.is_alone.count(it => it) } else { flowers }
   cracks = model.shown else model.attempt.aims.size
-  expect title(tab) == model.bowl.title
+  expect title(tab) == model.bowl.title()
   expect tally(tab) == ["{alone} of {flowers}", "{cracks} ({flowers - 1} is flawless)"]
   expect tab.is_disabled("Start over") == (cracks == 0)
   expect tab.is_visible("Undo") == (model.shown is none)

@@ -1,6 +1,6 @@
 // The shelf, which shows every bowl and is how one is chosen.
 import browser
-import ./bowls { Bowl }
+import ./bowls { Bowl, nine }
 import ./collection { Piece }
 import ./commands
 import ./paint/camera { Camera, display_tilt }
@@ -11,9 +11,9 @@ import ./tries
 
 pub view Shelf() {
   <nav class="shelf" aria-label="Bowls">
-    <h3>"Your shelf" <span>"{play.shelf.finished_count()} of {Bowl.all.size} finished"</span></h3>
+    <h3>"Your shelf" <span>"{play.shelf.finished_count()} of {nine.size} finished"</span></h3>
     <ul>
-      for bowl in Bowl.all {
+      for bowl in nine key bowl.name() {
         <li><Place bowl={bowl} piece={play.shelf.piece_of(bowl)}/></li>
       }
     </ul>
@@ -32,9 +32,9 @@ view Place(bowl: Bowl, piece: Piece?) {
     class="plain"
     class.finished={piece is not none}
     class.flawless={piece?.is_flawless() else false}
-    aria-label="{bowl.title}, {caption(bowl, piece)}{@progress}"
+    aria-label="{bowl.title()}, {caption(bowl, piece)}{@progress}"
     aria-current={bowl == play.bowl}
-    title="{bowl.title}{@progress}"
+    title="{bowl.title()}{@progress}"
     on.click={commands.go_to(bowl)}
   >
     <canvas

@@ -1,5 +1,5 @@
 import test_tabs { BrowserTab, becomes_true, css, wait }
-import ./bowls { Bowl }
+import ./bowls { Bowl, nine }
 import ./helpers {
   advice, canvas, captions, crack, finish_first_bowl, has_gold_near, is_running, open_game, press,
   tally, title, go_to, half_finished, saved_piece, saved_shelf,
@@ -148,7 +148,7 @@ test "on any shelf, a piece counts exactly when it has at least its bowl's flawl
   var pieces = List<Text>(), expected = List<Text>()
   for i, flowers in [3, 5, 7, 5, 6, 8, 7, 10, 13] {
     count = [0, 1, flowers - 2, flowers - 1, flowers][(i + shift) % 5]
-    pieces.push(saved_piece(Bowl.all[i], count))
+    pieces.push(saved_piece(nine[i], count))
     expected.push(match count - (flowers - 1) {
       0 => "flawless"
       1 => "{count} cracks"
@@ -164,7 +164,7 @@ test "on any shelf, a piece counts exactly when it has at least its bowl's flawl
   expect tab.is_visible("{expected.count(it => not it.ends_with("flowers"))} of 9 finished")
 
   // Every bowl can be played, either at once or by starting over.
-  for bowl in Bowl.all {
+  for bowl in nine {
     go_to(tab, bowl)
     expect advice(tab).starts_with("Press") or tab.is_enabled("Start over")
   }

@@ -16,7 +16,7 @@ pub action save(piece: Piece) {
   pen = canvas.get_context("2d") else return
   paint(pen, piece)
   picture = await canvas.blob("image/png") else return
-  Files.download(File([picture], "{piece.bowl.title}.png", type: "image/png"))
+  Files.download(File([picture], "{piece.bowl.title()}.png", type: "image/png"))
 }
 
 fn paint(pen: Pen, piece: Piece) {
@@ -36,7 +36,7 @@ fn paint(pen: Pen, piece: Piece) {
   pen.fill_style = "#e6bf6a"
   pen.font = "5.5px Palatino, Georgia, serif"
   pen.text_align = :center
-  pen.fill_text("{piece.bowl.title}, in {piece.crack_count()} cracks", 0, 79)
+  pen.fill_text("{piece.bowl.title()}, in {piece.crack_count()} cracks", 0, 79)
 
   pen.translate(0, -6)
   pen.scale(0.9, 0.9)

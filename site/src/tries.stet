@@ -3,7 +3,7 @@
 import bytes { Bytes }
 import codec
 import storage
-import ./bowls { Bowl }
+import ./bowls { Bowl, nine }
 import ./rules/move { Move }
 
 // This is saved as bytes, since JSON would take twice the room, which the shelf has to share.
@@ -30,7 +30,7 @@ pub fn count_cracks() {
   @crack_counts = counts
 }
 
-fn key_of(bowl: Bowl) -> Text { "try/{bowl.name}" }
+fn key_of(bowl: Bowl) -> Text { "try/{bowl.name()}" }
 
 fn text_of(moves: [Move]) -> Text { codec.base64(bytes.encode(Try { moves })) }
 
@@ -40,7 +40,7 @@ fn moves_at(key: Str) -> List<Move>? { moves_in(try Storage.get(:local, key)) }
 
 // A try that has ended is saved with no moves, so that other tabs can tell it from one that's lost.
 pub fn save(bowl: Bowl, moves: [Move]) {
-  claim before Storage.set(_, key, _) { key == "try/{bowl.name}" }
+  claim before Storage.set(_, key, _) { key == "try/{bowl.name()}" }
 
   is_saved = Storage.set(:local, key_of(bowl), text_of(moves))
   if is_saved { @unsaved.swap_remove(bowl) } else { @unsaved.add(bowl) }
@@ -50,7 +50,7 @@ pub fn save(bowl: Bowl, moves: [Move]) {
 pub fn read(bowl: Bowl) -> List<Move>? { moves_at(key_of(bowl)) }
 
 pub fn drop(bowl: Bowl) {
-  claim before Storage.set(_, key, _) { key == "try/{bowl.name}" }
+  claim before Storage.set(_, key, _) { key == "try/{bowl.name()}" }
 
   _ = Storage.set(:local, key_of(bowl), none)
   @crack_counts.swap_remove(key_of(bowl))
@@ -58,7 +58,7 @@ pub fn drop(bowl: Bowl) {
 
 // These could otherwise take up the room that a piece needs.
 pub fn drop_unreadable() {
-  for bowl in Bowl.all {
+  for bowl in nine {
     if Storage.get(:local, key_of(bowl)) is some(text) and moves_in(text) is none { drop(bowl) }
   }
 }

@@ -2,7 +2,7 @@ import test_tabs { BrowserTab, becomes_true, wait }
 import ./bowls { Bowl }
 import ./helpers {
   advice, brightness, captions, color, crack, finish_first_bowl, follow, go_to, half_finished,
-  is_running, open_game, press, saves, tally, title,
+  is_running, open_game, place_on_shelf, press, saves, tally, title,
 }
 import ./rules/vector { Vector }
 import ./ways { way_of }
@@ -118,5 +118,5 @@ test "pressing and leading as it does finishes a bowl flawlessly" {
   tab = open_game()
   go_to(tab, bowl)
   follow(tab, way_of(bowl))
-  expect captions(tab)[Int(bowl)] == "flawless"
+  expect captions(tab)[place_on_shelf(bowl)] == "flawless"
 }

@@ -79,6 +79,7 @@ pub fn way_of(bowl: Bowl) -> List<Stroke> {
       stroke((24, -41), (-57, -38)),
       stroke((-31, -22), (-47, -50)),
     ]
+    :kiln(_) => panic("a kiln bowl's way comes from its firing")
   }
 }
 

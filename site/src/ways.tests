@@ -1,9 +1,10 @@
+import ./bowls { nine }
 import ./helpers { is_finished_by_hand }
 import ./rules/way { played }
 
 test "each of the nine is finished flawlessly by its way, even with an unsteady hand" {
   set_time_limit(2m)
-  bowl = each(Bowl.all)
+  bowl = each(nine)
   (design, way) = (bowl.design(), way_of(bowl))
   game = played(design, way)
   expect game.phase() == :finished and game.lines().size == design.flowers.size - 1

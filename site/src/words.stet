@@ -1,5 +1,5 @@
 // What the page says about a game.
-import ./bowls { Bowl }
+import ./bowls { Bowl, nine }
 import ./collection { Piece }
 import ./rules/demo { Demo }
 import ./rules/game { End, Game }
@@ -48,6 +48,7 @@ pub fn verdict(piece: Piece) -> Text {
 
 pub fn save_warning(unsaved: Set<Bowl>) -> Text? {
   if unsaved.is_empty() { return none }
-  titles = Bowl.all.filter(bowl => unsaved.has(bowl)).map(bowl => bowl.title).join(" or ")
+  in_order = unsaved.map(bowl => bowl).sorted_by(bowl => nine.find(bowl) else nine.size)
+  titles = in_order.map(bowl => bowl.title()).join(" or ")
   "This browser couldn't save {titles}. You can play on, but a reload may lose cracks."
 }

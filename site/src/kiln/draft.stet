@@ -39,6 +39,16 @@ fn Draft.flower_count(self) -> Size {
 
 pub fn Draft.pattern(self) -> Pattern { Pattern.all[pick(@label, 3 * @order, Pattern.all.size)] }
 
+pub fn Draft.note(self) -> Str {
+  match @pattern() {
+    :wreath => "A wreath. Look for a way between its flowers that misses the dots."
+    :spiral => "The flowers wind outward, so no two gaps line up for long."
+    :mirror => "Each side mirrors the other, but the glaze has cooled unevenly."
+    :pinwheel => "The flowers wheel round the middle. The dark pools will hurry you."
+    :meadow => "These grew wild. Find the long lanes first, and branch from them."
+  }
+}
+
 pub fn Draft.search_dice(self) -> random.Rng { dice_for(@label, 3 * @order + 2) }
 
 pub fn Draft.design(self) -> Design {

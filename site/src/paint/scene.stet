@@ -79,7 +79,7 @@ fn Scene.showing(self) -> Showing {
 }
 
 pub fn Scene.paint_play(self, pen: Pen, game: Game) {
-  palette = palette_of(@bowl.finish)
+  palette = palette_of(@bowl.finish())
   pen.save()
   body.clip_to_glaze(pen, overhead)
   paint_wash(pen, @wash, palette)
@@ -89,7 +89,7 @@ pub fn Scene.paint_play(self, pen: Pen, game: Game) {
   paint_grain(pen, game.glaze.tension, palette)
   @paint_heat(pen)
   for i, flower in game.design.flowers {
-    paint_flower(pen, overhead, flower, @bowl.species, palette, ease(@blooms[i], 0.0, 1.0))
+    paint_flower(pen, overhead, flower, @bowl.species(), palette, ease(@blooms[i], 0.0, 1.0))
   }
 
   cracks.paint_cracks(pen, game.lines(), palette)

@@ -21,7 +21,7 @@ pub data Showing {
 }
 
 pub fn paint_showpiece(pen: Pen, bowl: Bowl, lines: [List<Vector>], showing: Showing) {
-  palette = palette_of(bowl.finish)
+  palette = palette_of(bowl.finish())
   camera = showing.camera
   if camera.tilt > 0.0 { body.paint_outside(pen, camera, palette) }
 
@@ -34,7 +34,7 @@ pub fn paint_showpiece(pen: Pen, bowl: Bowl, lines: [List<Vector>], showing: Sho
       pen,
       camera,
       flower,
-      bowl.species,
+      bowl.species(),
       palette,
       if lines.is_empty() { 0.0 } else { 1.0 },
     )

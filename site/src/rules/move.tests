@@ -1,5 +1,5 @@
 import random
-import ../bowls { Bowl }
+import ../bowls { Bowl, nine }
 import ../helpers { anywhere }
 import ./game { Game }
 import ./vector { xy }
@@ -21,7 +21,7 @@ fn crack_at_random(edit game: Game, seed: Int) {
 test "a game's moves give the same game again, which plays on in the same way" {
   set_time_limit(120s)
   seed = each(0..18)
-  design = Bowl.all[seed % 9].design()
+  design = nine[seed % 9].design()
   var played = Game(design), again = Game(design)
   for i in 0..6 { crack_at_random(edit played, 10 * seed + i) }
   for move in played.moves { expect again.replay(move) }
