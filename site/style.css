@@ -47,6 +47,20 @@ h2 { margin: 0; font: 400 1.5rem/1.2 var(--font-heading); }
 
 .stage canvas { display: block; width: 100%; aspect-ratio: 1; touch-action: none; cursor: crosshair; user-select: none; -webkit-tap-highlight-color: transparent; }
 
+/* The old bowl is lost in the kiln's glow while a new one is fired. */
+.stage::after {
+  content: "";
+  position: absolute;
+  inset: 2.5%;
+  border-radius: 50%;
+  background: radial-gradient(closest-side, #ffc460, #ce3e12 80%, #5a1a08);
+  opacity: 0;
+  pointer-events: none;
+  transition: opacity 250ms;
+}
+
+.stage.firing::after { opacity: 1; }
+
 /* The bowl has the focus from the start, but only someone who uses the keys needs to see that. */
 .stage canvas:focus-visible { outline: none; }
 .stage.keyed:has(:focus) { outline: 1px solid var(--faded); outline-offset: -4px; border-radius: 50%; }
@@ -115,7 +129,7 @@ h2 { margin: 0; font: 400 1.5rem/1.2 var(--font-heading); }
 }
 
 .help { width: min(36rem, 100vw - 2rem); max-width: none; font-size: 0.95rem; }
-.help h2 { margin-bottom: 0.9rem; color: var(--gold); outline: none; }
+.help h2, .kiln h2 { margin-bottom: 0.9rem; color: var(--gold); outline: none; }
 .help ul { display: grid; gap: 0.4rem; margin: 0; padding-left: 1.1rem; }
 .help li { margin: 0; }
 .help dl { display: grid; grid-template-columns: repeat(auto-fill, minmax(13rem, 1fr)); gap: 0 2rem; }
@@ -138,7 +152,7 @@ h2 { margin: 0; font: 400 1.5rem/1.2 var(--font-heading); }
 
   .studio > header { padding: 0.9rem 1rem 0; }
   .card-of-bowl { margin-inline: 1rem; padding-top: 0.25rem; border: 0; }
-  .stage { position: static; margin: 0; }
+  .stage { position: relative; top: 0; margin: 0; }
   .shelf { margin-inline: 1rem; }
   .shelf ul { grid-template-columns: repeat(auto-fit, minmax(3.9rem, 1fr)); }
   h1 { font-size: 1.6rem; }

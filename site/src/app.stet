@@ -3,6 +3,8 @@ import ./card { Card }
 import ./commands
 import ./hand
 import ./help { Help }
+import ./kiln_dialog { KilnDialog }
+import ./orders
 import ./rules/glaze { Glaze }
 import ./rules/tip { Tip }
 import ./shelf { Shelf }
@@ -46,9 +48,12 @@ view Page() {
         <Icon name={icons.circle_question_mark}/>
       </button>
     </header>
-    <div class="stage" class.keyed={hand.is_using_keys}><Stage/></div>
+    <div class="stage" class.keyed={hand.is_using_keys} class.firing={orders.in_kiln is not none}><Stage/></div>
     <Card/>
     <Shelf/>
     if commands.shows_help { <Help on.close={commands.close_help()}/> }
+    if commands.shows_kiln {
+      <KilnDialog on.fire={commands.fire(value)} on.close={commands.close_kiln()}/>
+    }
   </main>
 }

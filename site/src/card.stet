@@ -1,6 +1,7 @@
 // The card beside the bowl, with its name, the score and what to do next.
 import icons { Icon }
 import ./commands
+import ./orders
 import ./play
 import ./souvenir
 import ./tries
@@ -20,7 +21,9 @@ pub view Card() {
     play.crack_count
   }
 
-  live advice = if watch.demo is some(demo) {
+  live advice = if orders.in_kiln is some(label) {
+    "Firing {label.title()}…"
+  } else if watch.demo is some(demo) {
     words.commentary(demo)
   } else if play.on_display is some(piece) {
     words.verdict(piece)
@@ -77,6 +80,7 @@ pub view Card() {
           <Icon name={icons.eye}/>"Show me"
         </button>
       }
+      <button on.click={commands.run(:new_bowl)}><Icon name={icons.plus}/>"New bowl"</button>
     </div>
   </section>
 }

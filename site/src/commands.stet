@@ -1,17 +1,19 @@
 // The things that both a button and a key can do.
 import widgets/shortcuts { Command }
 import ./bowls { Bowl }
+import ./kiln/label { Label }
+import ./orders
 import ./play
 import ./sound
 import ./watch
-import ./ways { way_of }
 
-pub type Action = undo | start_over | next_bowl | show_me | back | toggle_sound | help
+pub type Action = undo | start_over | next_bowl | new_bowl | show_me | back | toggle_sound | help
 
 pub const listed: List<Command<Action>> = [
   Command { id: :undo, label: "Undo", keys: "z" },
   Command { id: :start_over, label: "Start over", keys: "r" },
   Command { id: :next_bowl, label: "Next bowl", keys: "n" },
+  Command { id: :new_bowl, label: "New bowl", keys: "k" },
   Command { id: :show_me, label: "Show me", keys: "s" },
   Command { id: :back, label: "Back from Show me", keys: "escape" },
   Command { id: :toggle_sound, label: "Sound on or off", keys: "m" },
@@ -22,6 +24,11 @@ pub const listed: List<Command<Action>> = [
 const all: List<Command<Action>> = listed + [Command { id: :undo, label: "Undo", keys: "mod+z" }]
 
 pub var shows_help = false
+pub var shows_kiln = false
+
+// A running crack waits while the player's attention is elsewhere.
+pub live is_paused = @shows_help or @shows_kiln or orders.in_kiln is not none
+
 var listener = shortcuts.Listener()
 
 pub fn hear(event: KeyEvent) {
@@ -36,18 +43,27 @@ pub fn run(action: Action) {
     :toggle_sound => sound.toggle()
     :show_me => show_me()
     :back => watch.stop()
-    :next_bowl => go_to(play.bowl.next())
+    :new_bowl => @shows_kiln = true
+    :next_bowl => if play.bowl.label() is some(label) { fire(label.next()) } else { go_to(play.bowl.next()) }
   }
 }
 
 fn show_me() {
   if not play.can_watch { return }
-  watch.start(play.game.design, way_of(play.bowl))
+  watch.start(play.game.design, orders.way_of(play.bowl) else return)
   turn_to_bowl()
 }
 
 pub fn go_to(bowl: Bowl) {
+  if bowl.label() is some(label) { return fire(label) }
+  orders.cancel()
   play.choose(bowl)
+  turn_to_bowl()
+}
+
+pub fn fire(label: Label) {
+  close_kiln()
+  orders.request(label)
   turn_to_bowl()
 }
 
@@ -58,3 +74,4 @@ fn turn_to_bowl() {
 }
 
 pub fn close_help() { @shows_help = false }
+pub fn close_kiln() { @shows_kiln = false }

@@ -43,6 +43,10 @@ pub view Help(on.close) {
       <strong>"Show me"</strong>
       " plays a flawless way from bare glaze: press at each dot, and lead to its ring. Your own cracks wait until you go back."
     </p>
+    <p>
+      <strong>"New bowl"</strong>
+      " opens the kiln. The same grade and number always fire the same bowl, so you can send its link to a friend. A kiln bowl joins the kiln shelf with its first crack, and stays until you give it away. There's room for twelve."
+    </p>
     <p class="keys">"With a keyboard, the arrow keys aim and steer, and Space starts a crack."</p>
     <shortcuts.Sheet commands={commands.listed}/>
     <button class="primary" on.click={on.close()}>"Back to the bowl"</button>

@@ -1,6 +1,7 @@
 import random
 import test_tabs { BrowserTab, TestColor, becomes_true, css, open_blank_tab, wait }
 import ./bowls { Bowl, nine }
+import ./kiln/label { Grade }
 import ./rules/design { Design }
 import ./rules/game { Game }
 import ./rules/vector { Vector, polar }
@@ -44,7 +45,7 @@ pub fn go_to(tab: BrowserTab, bowl: Bowl) {
   tab.click(css(".shelf li:nth-child({place_on_shelf(bowl) + 1}) button"))
 }
 
-pub fn title(tab: BrowserTab) -> Text { tab.texts(css("h2")).join("") }
+pub fn title(tab: BrowserTab) -> Text { tab.texts(css(".card-of-bowl h2")).join("") }
 pub fn captions(tab: BrowserTab) -> List<Text> { tab.texts(css(".shelf .caption")) }
 
 // The titles of the bowls that are marked as half finished, each with its number of cracks.
@@ -141,4 +142,21 @@ pub fn follow(tab: BrowserTab, way: [Stroke]) {
 pub fn saves(tab: BrowserTab) -> List<(Text, Text?)> {
   keys = tab.stored_keys(:local).filter(key => key != "last_bowl")
   keys.map(key => (key, tab.stored(:local, key)))
+}
+
+pub fn ask_kiln(tab: BrowserTab, grade: Grade, number: Str) {
+  tab.press("k")
+  tab.click(css(".kiln fieldset label:nth-of-type({Int(grade) + 1})"))
+  tab.type(css("#number"), number)
+  tab.click("Fire")
+}
+
+pub fn wait_for_kiln(tab: BrowserTab) {
+  expect becomes_true(2s, () => not advice(tab).starts_with("Firing"))
+}
+
+pub fn fire_bowl(tab: BrowserTab, grade: Grade, number: Int) {
+  ask_kiln(tab, grade, "{number}")
+  wait_for_kiln(tab)
+  expect title(tab) == "{grade.title} {number}"
 }

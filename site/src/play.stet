@@ -3,6 +3,7 @@ import storage
 import ./attempt { Attempt, new_history }
 import ./bowls { Bowl }
 import ./collection { Collection, Piece }
+import ./orders
 import ./rules/game { Game, Phase }
 import ./rules/glaze { Ending }
 import ./rules/tip { Steering }
@@ -15,6 +16,9 @@ const steps_a_tick = 3
 
 live saved = storage.slot("shelf", Collection {}, from_text: Collection.read)
 pub live shelf = @saved.value
+
+// These are apart from the nine's, which a page from before the kiln can then still read.
+live saved_from_kiln = storage.slot("kiln_pieces", Collection {}, from_text: Collection.read)
 
 live last_chosen = storage.slot("last_bowl", Bowl.first_frost)
 pub var bowl = Bowl.first_frost
@@ -33,9 +37,12 @@ pub var firing = 0
 pub live phase: Phase = if @on_display is none { @game.phase() } else { :finished }
 pub live crack_count = @on_display?.crack_count() else @game.glaze.crack_count
 pub live alone_count = if @on_display is none { @game.alone_count() } else { @game.hearts.size }
-pub live can_undo = not watch.is_on and @on_display is none and @history.can_undo()
-pub live can_start_over = not watch.is_on and @crack_count > 0
-pub live can_watch = not watch.is_on and @phase != :running
+
+// The player's game is left alone while a way is shown, or another bowl is being fired.
+live is_at_hand = not watch.is_on and orders.in_kiln is none
+pub live can_undo = @is_at_hand and @on_display is none and @history.can_undo()
+pub live can_start_over = @is_at_hand and @crack_count > 0
+pub live can_watch = @is_at_hand and @phase != :running
 
 // Whatever the player has done, the game and the piece on display are those of the chosen bowl.
 tested claim @game.design == @bowl.design()
@@ -49,6 +56,10 @@ task pick_up_where_left {
   put_on_table(@last_chosen.value)
   next = @shelf.first_unfinished() else Bowl.first_frost
   if @game.glaze.crack_count == 0 and next != @bowl { choose(next) }
+}
+
+pub fn piece_of(bowl: Bowl) -> Piece? {
+  if bowl is :kiln(_) { @saved_from_kiln.value.piece_of(bowl) } else { @shelf.piece_of(bowl) }
 }
 
 pub fn choose(bowl: Bowl) {
@@ -80,12 +91,12 @@ fn put_on_table(bowl: Bowl) {
   @bowl = bowl
   @game = attempt.game
   @history = attempt.history
-  @on_display = if @game.glaze.crack_count == 0 { @shelf.piece_of(bowl) } else { none }
+  @on_display = if @game.glaze.crack_count == 0 { piece_of(bowl) } else { none }
   @firing += 1
 }
 
 pub fn start_crack(aim: Vector) {
-  if watch.is_on or @phase != :aiming { return }
+  if not @is_at_hand or @phase != :aiming { return }
   @history.record(@game)
   _ = @game.start(aim)
 }
@@ -133,5 +144,9 @@ fn finish(piece: Piece) {
 
   // The try goes first, which makes room for the piece.
   tries.save(@bowl, [])
-  @saved.change(it => it.keep(piece))
+  if @bowl is :kiln(_) {
+    @saved_from_kiln.change(it => it.keep(piece))
+  } else {
+    @saved.change(it => it.keep(piece))
+  }
 }

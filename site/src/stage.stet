@@ -38,7 +38,7 @@ fn animate(canvas: HTMLCanvasElement) {
     seconds = min(gap, 100.0) / 1000.0
     last_frame = now
     hand.move_aim(seconds)
-    if not commands.shows_help {
+    if not commands.is_paused {
       play.advance(seconds, hand.steering)
       watch.advance(seconds)
     }

@@ -1,0 +1,36 @@
+// The bowls that the player asks the kiln for, on their way to the table.
+import worker
+import ./bowls { Bowl }
+import ./kiln/firing { Fired }
+import ./kiln/label { Label }
+import ./play
+import ./rules/way { Stroke }
+import ./ways
+
+var last_asked: Label? = none
+pub live in_kiln: Label? = if fire.running { @last_asked } else { none }
+
+// This is never saved, so nothing that's in the browser can change what a label gives.
+var fired = Map<Label, Fired>()
+
+pub fn request(label: Label) { fire(label) }
+
+pub fn cancel() { fire.stop() }
+
+action fire(label: Label) {
+  restart if running
+
+  @last_asked = label
+  if not @fired.has(label) {
+    // If the worker's script can't be loaded, the page stands still for a moment instead.
+    result = await worker.run(() => firing.fire(label)) else firing.fire(label)
+    @fired[label] = result
+  }
+
+  play.choose(:kiln(@fired[label].draft))
+}
+
+// It's none for a kiln bowl that hasn't been fired since the page opened.
+pub fn way_of(bowl: Bowl) -> List<Stroke>? {
+  if bowl.label() is some(label) { @fired.get(label)?.way } else { ways.way_of(bowl) }
+}
