@@ -19,8 +19,8 @@ body {
 .studio {
   --stage-size: min(100dvh - 1rem, 100vw - 27rem, 68rem);
   display: grid;
-  grid-template: 1fr auto auto auto 1fr / var(--stage-size) 22rem;
-  grid-template-areas: "stage ." "stage title" "stage card" "stage shelf" "stage .";
+  grid-template: 1fr auto auto auto auto 1fr / var(--stage-size) 22rem;
+  grid-template-areas: "stage ." "stage title" "stage card" "stage shelf" "stage kiln" "stage .";
   column-gap: clamp(1rem, 3vw, 4rem);
   justify-content: center;
   min-height: 100dvh;
@@ -89,13 +89,14 @@ h2 { margin: 0; font: 400 1.5rem/1.2 var(--font-heading); }
   border-radius: var(--radius);
 }
 
-.shelf { grid-area: shelf; padding-block: 0.9rem; border-top: 1px solid var(--line); }
-.shelf h3 { display: flex; justify-content: space-between; align-items: baseline; margin: 0 0 0.4rem; font: 400 1.1rem var(--font-heading); }
-.shelf h3 span { font: 0.8rem var(--font-sans); color: var(--faded); }
-.shelf ul { display: grid; grid-template-columns: repeat(5, 1fr); gap: 0.15rem; margin: 0; padding: 0; list-style: none; }
-.shelf li { margin: 0; min-width: 0; }
+.shelf { grid-area: shelf; }
+.ledge { padding-block: 0.9rem; border-top: 1px solid var(--line); }
+.ledge h3 { display: flex; justify-content: space-between; align-items: baseline; margin: 0 0 0.4rem; font: 400 1.1rem var(--font-heading); }
+.ledge h3 span { font: 0.8rem var(--font-sans); color: var(--faded); }
+.ledge ul { display: grid; grid-template-columns: repeat(5, 1fr); gap: 0.15rem; margin: 0; padding: 0; list-style: none; }
+.ledge li { margin: 0; min-width: 0; }
 
-.shelf button {
+.ledge .plain {
   display: grid;
   gap: 0;
   width: 100%;
@@ -106,15 +107,15 @@ h2 { margin: 0; font: 400 1.5rem/1.2 var(--font-heading); }
   border-radius: var(--radius);
 }
 
-.shelf button:hover { background: #ffffff0d; }
-.shelf button[aria-current="true"] { background: #ffffff14; box-shadow: inset 0 0 0 1px #e6bf6a80; }
-.shelf canvas { grid-area: 1 / 1; width: 100%; opacity: 0.5; transition: opacity 150ms; }
-.shelf :is(.finished, :hover, [aria-current="true"], :has(> .begun)) > canvas { opacity: 1; }
-.shelf button.finished { color: var(--ink); }
-.shelf button.flawless { color: var(--gold); }
+.ledge .plain:hover { background: #ffffff0d; }
+.ledge .plain[aria-current="true"] { background: #ffffff14; box-shadow: inset 0 0 0 1px #e6bf6a80; }
+.ledge canvas { grid-area: 1 / 1; width: 100%; opacity: 0.5; transition: opacity 150ms; }
+.ledge :is(.finished, :hover, [aria-current="true"], :has(> .begun)) > canvas { opacity: 1; }
+.ledge .plain.finished { color: var(--ink); }
+.ledge .plain.flawless { color: var(--gold); }
 
 /* This is a tag on the bowl's foot, so that the shelf doesn't move when it comes and goes. */
-.shelf .begun {
+.ledge .begun {
   grid-area: 1 / 1;
   z-index: 1;
   place-self: end center;
@@ -127,6 +128,15 @@ h2 { margin: 0; font: 400 1.5rem/1.2 var(--font-heading); }
   background: var(--ink);
   border-radius: 0.2rem;
 }
+
+.kiln-shelf { grid-area: kiln; }
+.kiln-shelf ul { grid-template-columns: repeat(4, 1fr); }
+.kiln-shelf p { margin: 0; font-size: 0.8rem; color: var(--faded); }
+.kiln-shelf canvas { max-width: 4rem; justify-self: center; }
+.kiln-shelf .name { font-size: 0.68rem; color: var(--ink); overflow-wrap: anywhere; }
+
+/* An empty place has the ring that a bowl's foot would leave. */
+.kiln-shelf .vacant { place-self: center; width: 55%; height: 1rem; margin: 0.45rem; border: 1px dashed #ffffff30; border-radius: 50%; }
 
 .help { width: min(36rem, 100vw - 2rem); max-width: none; font-size: 0.95rem; }
 .help h2, .kiln h2 { margin-bottom: 0.9rem; color: var(--gold); outline: none; }
@@ -146,14 +156,14 @@ h2 { margin: 0; font: 400 1.5rem/1.2 var(--font-heading); }
 
 @media (max-width: 52rem) and (orientation: portrait), (max-width: 38rem) {
   .studio {
-    grid-template: auto auto auto 1fr / minmax(0, min(100vw, 66dvh));
-    grid-template-areas: "title" "stage" "card" "shelf";
+    grid-template: auto auto auto auto 1fr / minmax(0, min(100vw, 66dvh));
+    grid-template-areas: "title" "stage" "card" "shelf" "kiln";
   }
 
   .studio > header { padding: 0.9rem 1rem 0; }
   .card-of-bowl { margin-inline: 1rem; padding-top: 0.25rem; border: 0; }
   .stage { position: relative; top: 0; margin: 0; }
-  .shelf { margin-inline: 1rem; }
+  .ledge { margin-inline: 1rem; }
   .shelf ul { grid-template-columns: repeat(auto-fit, minmax(3.9rem, 1fr)); }
   h1 { font-size: 1.6rem; }
 }

@@ -7,7 +7,7 @@ import ./kiln_dialog { KilnDialog }
 import ./orders
 import ./rules/glaze { Glaze }
 import ./rules/tip { Tip }
-import ./shelf { Shelf }
+import ./shelf { KilnShelf, Shelf }
 import ./sound
 import ./stage { Stage }
 
@@ -51,6 +51,7 @@ view Page() {
     <div class="stage" class.keyed={hand.is_using_keys} class.firing={orders.in_kiln is not none}><Stage/></div>
     <Card/>
     <Shelf/>
+    <KilnShelf/>
     if commands.shows_help { <Help on.close={commands.close_help()}/> }
     if commands.shows_kiln {
       <KilnDialog on.fire={commands.fire(value)} on.close={commands.close_kiln()}/>

@@ -1,7 +1,8 @@
 import random
 import test_tabs { BrowserTab, TestColor, becomes_true, css, open_blank_tab, wait }
 import ./bowls { Bowl, nine }
-import ./kiln/label { Grade }
+import ./kiln/firing
+import ./kiln/label { Grade, Label }
 import ./rules/design { Design }
 import ./rules/game { Game }
 import ./rules/vector { Vector, polar }
@@ -51,7 +52,7 @@ pub fn captions(tab: BrowserTab) -> List<Text> { tab.texts(css(".shelf .caption"
 // The titles of the bowls that are marked as half finished, each with its number of cracks.
 pub fn half_finished(tab: BrowserTab) -> List<Text> {
   var found = List<Text>()
-  for shelf in [".shelf"] {
+  for shelf in [".shelf", ".kiln-shelf"] {
     for place in 1..=tab.count(css("{shelf} li")) {
       item = "{shelf} li:nth-child({place})"
       if tab.texts(css("{item} .begun")) != ["half finished"] { continue }
@@ -159,4 +160,11 @@ pub fn fire_bowl(tab: BrowserTab, grade: Grade, number: Int) {
   ask_kiln(tab, grade, "{number}")
   wait_for_kiln(tab)
   expect title(tab) == "{grade.title} {number}"
+}
+
+pub fn kiln_bowls(tab: BrowserTab) -> List<Text> { tab.texts(css(".kiln-shelf .name")) }
+pub fn kiln_captions(tab: BrowserTab) -> List<Text> { tab.texts(css(".kiln-shelf .caption")) }
+
+pub fn way_for(name: Str) -> List<Stroke> {
+  firing.fire(Label.from_name(name) else panic("that's no label")).way
 }

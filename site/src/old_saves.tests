@@ -1,6 +1,6 @@
 // What the page saved before it had a kiln, once First Frost was finished and Rapids had one crack.
-import test_tabs { wait }
-import ./helpers { advice, brightness, captions, crack, go_to, open_game, tally, title }
+import test_tabs { css, wait }
+import ./helpers { advice, brightness, captions, crack, go_to, kiln_bowls, open_game, tally, title }
 
 with test_tabs
 
@@ -59,6 +59,7 @@ test "what was saved before the kiln still opens" {
   tab.reload()
   expect title(tab) == "Rapids" and tally(tab) == ["0 of 6", "1 (5 is flawless)"]
   expect advice(tab) == advice(played) and captions(tab)[0] == "flawless"
+  expect kiln_bowls(tab) == [] and tab.count(css(".kiln-shelf .vacant")) == 12
 
   wait(6s)
   for x in [-76.0, -60.0, -45.0] {

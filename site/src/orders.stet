@@ -30,6 +30,14 @@ action fire(label: Label) {
   play.choose(:kiln(@fired[label].draft))
 }
 
+// The page may open on a kiln bowl that was saved. Only firing it again gives its way, and shows
+// that it's the bowl that its label gives.
+task fire_what_was_saved {
+  run while not fire.running and way_of(play.bowl) is none
+
+  if play.bowl.label() is some(label) { fire(label) }
+}
+
 // It's none for a kiln bowl that hasn't been fired since the page opened.
 pub fn way_of(bowl: Bowl) -> List<Stroke>? {
   if bowl.label() is some(label) { @fired.get(label)?.way } else { ways.way_of(bowl) }

@@ -1,15 +1,11 @@
-import test_tabs { BrowserTab, becomes_true, css, wait }
+import test_tabs { becomes_true, css, wait }
 import ./helpers {
   advice, ask_kiln, crack, fire_bowl, follow, go_to, is_running, open_game, press, saves, tally,
-  title, wait_for_ending, wait_for_kiln,
+  title, wait_for_ending, wait_for_kiln, way_for,
 }
-import ./kiln/label { Grade, Number }
+import ./kiln/label { Grade }
 
 with test_tabs
-
-fn way_for(grade: Grade, number: Number) -> List<Stroke> {
-  firing.fire(Label { grade, number }).way
-}
 
 test "the kiln says that it's firing, and then puts the bowl on the table" {
   tab = open_game()
@@ -91,7 +87,7 @@ test "Show me finishes a kiln bowl, and so does a pointer that follows it" {
   (grade, number) = each((Grade.easy, 30), (Grade.hard, 999_999))
   tab = open_game(is_calm: true)
   fire_bowl(tab, grade, number)
-  way = way_for(grade, Number.of(number) else panic("it's in range"))
+  way = way_for("{grade.name}-{number}")
   finished = ["{way.size + 1} of {way.size + 1}", "{way.size} ({way.size} is flawless)"]
   tab.press("s")
   expect tally(tab) == finished and tab.stored(:local, "kiln_pieces") is none

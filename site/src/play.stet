@@ -1,11 +1,13 @@
 // The bowl on the table, the shelf of finished ones, and everything that changes them.
 import storage
 import ./attempt { Attempt, new_history }
-import ./bowls { Bowl }
+import ./bowls { Bowl, nine }
 import ./collection { Collection, Piece }
+import ./kiln_shelf
 import ./orders
 import ./rules/game { Game, Phase }
 import ./rules/glaze { Ending }
+import ./rules/move { Move }
 import ./rules/tip { Steering }
 import ./rules/vector { Vector }
 import ./sound
@@ -16,9 +18,6 @@ const steps_a_tick = 3
 
 live saved = storage.slot("shelf", Collection {}, from_text: Collection.read)
 pub live shelf = @saved.value
-
-// These are apart from the nine's, which a page from before the kiln can then still read.
-live saved_from_kiln = storage.slot("kiln_pieces", Collection {}, from_text: Collection.read)
 
 live last_chosen = storage.slot("last_bowl", Bowl.first_frost)
 pub var bowl = Bowl.first_frost
@@ -50,16 +49,17 @@ tested claim if @on_display is some(piece) { piece.bowl == @bowl }
 tested claim if watch.demo is some(demo) { demo.game.design == @game.design and @phase != :running }
 
 task pick_up_where_left {
-  tries.drop_unreadable()
+  kept = nine + kiln_shelf.bowls
+  tries.drop_unreadable(kept)
   tries.count_cracks()
-  take_in_saved_try(@last_chosen.value)
+  if kept.has(@last_chosen.value) { take_in_saved_try(@last_chosen.value) }
   put_on_table(@last_chosen.value)
   next = @shelf.first_unfinished() else Bowl.first_frost
   if @game.glaze.crack_count == 0 and next != @bowl { choose(next) }
 }
 
 pub fn piece_of(bowl: Bowl) -> Piece? {
-  if bowl is :kiln(_) { @saved_from_kiln.value.piece_of(bowl) } else { @shelf.piece_of(bowl) }
+  if bowl is :kiln(_) { kiln_shelf.piece_of(bowl) } else { @shelf.piece_of(bowl) }
 }
 
 pub fn choose(bowl: Bowl) {
@@ -105,7 +105,7 @@ pub fn start_crack(aim: Vector) {
 pub fn undo_crack() {
   if not @can_undo { return }
   @history.undo(edit @game)
-  tries.save(@bowl, @game.moves)
+  save_try(@game.moves)
 }
 
 // This can be undone too, as far as the last crack that had ended.
@@ -116,7 +116,7 @@ pub fn start_over() {
   @game = Game(@bowl.design())
   @on_display = none
   @firing += 1
-  tries.save(@bowl, [])
+  save_try([])
 }
 
 pub fn advance(seconds: F64, steering: Steering) {
@@ -125,7 +125,17 @@ pub fn advance(seconds: F64, steering: Steering) {
   ending = @game.run(seconds, steering)
   make_sounds(steps_before, alone_before, ending)
   if ending is none { return }
-  if Piece.of(@bowl, @game) is some(piece) { finish(piece) } else { tries.save(@bowl, @game.moves) }
+  if Piece.of(@bowl, @game) is some(piece) { finish(piece) } else { save_try(@game.moves) }
+}
+
+// A kiln bowl joins its shelf with the first crack that ends, and until then has nothing to save.
+fn save_try(moves: [Move]) {
+  if @bowl is :kiln(draft) {
+    if moves.is_empty() and not kiln_shelf.has(draft.label) { return tries.drop(@bowl) }
+    kiln_shelf.join(draft)
+  }
+
+  tries.save(@bowl, moves)
 }
 
 fn make_sounds(steps_before: Int, alone_before: Int, ending: Ending?) {
@@ -143,9 +153,9 @@ fn finish(piece: Piece) {
   sound.finish()
 
   // The try goes first, which makes room for the piece.
-  tries.save(@bowl, [])
-  if @bowl is :kiln(_) {
-    @saved_from_kiln.change(it => it.keep(piece))
+  save_try([])
+  if @bowl is :kiln(draft) {
+    kiln_shelf.keep(draft, piece)
   } else {
     @saved.change(it => it.keep(piece))
   }

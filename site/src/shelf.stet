@@ -3,6 +3,7 @@ import browser
 import ./bowls { Bowl, nine }
 import ./collection { Piece }
 import ./commands
+import ./kiln_shelf { place_count }
 import ./paint/camera { Camera, display_tilt }
 import ./paint/drawing { wipe }
 import ./paint/showpiece { Showing, paint_showpiece }
@@ -10,11 +11,26 @@ import ./play
 import ./tries
 
 pub view Shelf() {
-  <nav class="shelf" aria-label="Bowls">
+  <nav class="ledge shelf" aria-label="Bowls">
     <h3>"Your shelf" <span>"{play.shelf.finished_count()} of {nine.size} finished"</span></h3>
     <ul>
       for bowl in nine key bowl.name() {
         <li><Place bowl={bowl} piece={play.shelf.piece_of(bowl)}/></li>
+      }
+    </ul>
+  </nav>
+}
+
+pub view KilnShelf() {
+  <nav class="ledge kiln-shelf" aria-label="Kiln bowls">
+    <h3>"Kiln shelf" <span>"{kiln_shelf.bowls.size} of {place_count} places"</span></h3>
+    if kiln_shelf.bowls.is_empty() { <p>"A new bowl joins this shelf with its first crack."</p> }
+    <ul>
+      for bowl in kiln_shelf.bowls key bowl.name() {
+        <li><Place bowl={bowl} piece={kiln_shelf.piece_of(bowl)}/></li>
+      }
+      for _ in kiln_shelf.bowls.size..place_count {
+        <li class="vacant" aria-hidden="true"></li>
       }
     </ul>
   </nav>
@@ -44,6 +60,7 @@ view Place(bowl: Bowl, piece: Piece?) {
       on.mount={paint_small(element, bowl, piece)}
     ></canvas>
     if @cracks > 0 { <span class="begun">"half finished"</span> }
+    if bowl is :kiln(_) { <span class="name">{bowl.title()}</span> }
     <span class="caption">{caption(bowl, piece)}</span>
   </button>
 }

@@ -3,7 +3,7 @@
 import bytes { Bytes }
 import codec
 import storage
-import ./bowls { Bowl, nine }
+import ./bowls { Bowl }
 import ./rules/move { Move }
 
 // This is saved as bytes, since JSON would take twice the room, which the shelf has to share.
@@ -53,12 +53,13 @@ pub fn drop(bowl: Bowl) {
   claim before Storage.set(_, key, _) { key == "try/{bowl.name()}" }
 
   _ = Storage.set(:local, key_of(bowl), none)
+  @unsaved.swap_remove(bowl)
   @crack_counts.swap_remove(key_of(bowl))
 }
 
 // These could otherwise take up the room that a piece needs.
-pub fn drop_unreadable() {
-  for bowl in nine {
+pub fn drop_unreadable(bowls: [Bowl]) {
+  for bowl in bowls {
     if Storage.get(:local, key_of(bowl)) is some(text) and moves_in(text) is none { drop(bowl) }
   }
 }

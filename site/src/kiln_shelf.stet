@@ -1,0 +1,63 @@
+// Which kiln bowls the player keeps, and their pieces. Each has a key of its own, so that two tabs
+// can't drop each other's. The key says which bowl it is, and its value only where that stands in
+// the order, so damage can't take a bowl off the shelf.
+import storage
+import ./bowls { Bowl }
+import ./collection { Collection, Piece }
+import ./kiln/draft { Draft }
+import ./kiln/label { Label }
+
+pub const place_count = 12
+
+// These are apart from the nine's, which a page from before the kiln can then still read.
+live pieces = storage.slot("kiln_pieces", Collection {}, from_text: Collection.read)
+
+// A bowl that joined later has a higher rank.
+data Entry { draft: Draft, rank: Int }
+
+var saved = read_entries()
+var unsaved: List<Entry> = []
+live other_tabs = storage.watch("kiln/", on.outside_change: @saved = read_entries())
+
+// They're newest first. A piece keeps its bowl here even if that has lost its key.
+pub live bowls: List<Bowl> = {
+  entries = (@saved + @unsaved).sorted_by(entry => -entry.rank)
+  var found = Map<Label, Bowl>()
+  for bowl in entries.map(it => Bowl.kiln(it.draft)) + @pieces.value.pieces.map(it => it.bowl) {
+    if bowl.label() is some(label) { _ = found.get_or_insert(label, bowl) }
+  }
+
+  found.values()
+}
+
+pub fn has(label: Label) -> Bool { @bowls.any(bowl => bowl.label() == label) }
+
+pub fn piece_of(bowl: Bowl) -> Piece? { @pieces.value.piece_of(bowl) }
+
+// A bowl that's already here keeps its place.
+pub fn join(draft: Draft) {
+  @saved = read_entries()
+  if @saved.any(entry => entry.draft == draft) { return }
+  newest = (@saved + @unsaved).map(entry => entry.rank).max() else 0
+  entry = @unsaved.first_where(it => it.draft == draft) else Entry { draft, rank: newest + 1 }
+  @unsaved.retain(it => it.draft != draft)
+  is_saved = Storage.set(:local, key_of(draft), "{entry.rank}")
+  if is_saved { @saved.push(entry) } else { @unsaved.push(entry) }
+}
+
+pub fn keep(draft: Draft, piece: Piece) {
+  join(draft)
+  @pieces.change(it => it.keep(piece))
+}
+
+fn key_of(draft: Draft) -> Text { "kiln/{draft.label.name()}/{draft.order}" }
+
+fn read_entries() -> List<Entry> { Storage.keys(:local).filter_map(key => entry_at(key)) }
+
+fn entry_at(key: Str) -> Entry? {
+  (name, order) = (try key.strip_prefix("kiln/")).cut('/')
+  draft = Draft { label: try Label.from_name(name), order: try Size.of(try order?.to_int()) }
+
+  // One whose rank is damaged counts as the oldest.
+  Entry { draft, rank: Storage.get(:local, key)?.parse_digits_max(10, 1 << 40) else 0 }
+}

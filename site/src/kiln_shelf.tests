@@ -1,0 +1,116 @@
+import test_tabs { BrowserTab, becomes_true, css, wait }
+import ./helpers {
+  advice, crack, fire_bowl, follow, go_to, half_finished, is_running, kiln_bowls, kiln_captions,
+  open_game, press, saves, tally, title, wait_for_kiln, way_for,
+}
+
+with test_tabs
+
+fn cracks(tab: BrowserTab) -> Text { tally(tab)[1].cut(' ').0 }
+
+fn cracks_on(tab: BrowserTab, bowl_title: Str) -> Text {
+  tab.click(css(".kiln-shelf .name", text: bowl_title))
+  wait_for_kiln(tab)
+  expect title(tab) == bowl_title
+  cracks(tab)
+}
+
+test "a bowl joins the shelf when its first crack ends, and stays when that's undone" {
+  set_time_limit(2m)
+  tab = open_game()
+  fire_bowl(tab, :easy, 7)
+  press(tab, -70.0, 0.0)
+  tab.press("z")
+  expect kiln_bowls(tab) == [] and saves(tab) == []
+  crack(tab, -70.0, 0.0)
+  fire_bowl(tab, :medium, 2)
+  expect kiln_bowls(tab) == ["Easy 7"]
+  crack(tab, -70.0, 0.0)
+  expect cracks_on(tab, "Easy 7") == "1"
+  tab.press("z")
+  tab.reload()
+  expect kiln_bowls(tab) == ["Medium 2", "Easy 7"] and half_finished(tab) == ["Medium 2: 1 crack"]
+  expect tab.count(css(".kiln-shelf .vacant")) == 10
+}
+
+test "the page opens on a kiln bowl that was last chosen and has cracks, and can show its way" {
+  set_time_limit(2m)
+  tab = open_game()
+  fire_bowl(tab, :easy, 7)
+  crack(tab, -70.0, 0.0)
+  other = open_game()
+  wait_for_kiln(other)
+  expect title(other) == "Easy 7" and cracks(other) == "1"
+  other.press("s")
+  expect advice(other).starts_with("You're watching")
+
+  fire_bowl(tab, :easy, 8)
+  expect title(open_game()) == "First Frost"
+}
+
+test "the shelf keeps a kiln bowl's best piece, beside a new try at it" {
+  set_time_limit(3m)
+  tab = open_game()
+  fire_bowl(tab, :easy, 7)
+  follow(tab, way_for("easy-7"))
+  expect kiln_captions(tab) == ["flawless"] and tab.stored(:local, "shelf") is none
+  tab.press("r")
+  crack(tab, -70.0, 0.0)
+  other = open_game()
+  expect kiln_captions(other) == ["flawless"] and half_finished(other) == ["Easy 7: 1 crack"]
+}
+
+test "two tabs lose neither's bowl, and a damaged try costs no other" {
+  set_time_limit(3m)
+  (one, other) = (open_game(), open_game())
+  fire_bowl(one, :easy, 1)
+  fire_bowl(other, :hard, 2)
+
+  // Both cracks run at once.
+  press(one, -70.0, 0.0)
+  crack(other, -70.0, 0.0)
+  expect becomes_true(30s, () => not is_running(one))
+  third = open_game()
+  for tab in [one, other, third] {
+    expect half_finished(tab).sorted() == ["Easy 1: 1 crack", "Hard 2: 1 crack"]
+  }
+
+  expect cracks_on(third, "Hard 2") == "1" and cracks_on(third, "Easy 1") == "1"
+  third.store(:local, "try/easy-1", "damaged")
+  fourth = open_game()
+  expect cracks_on(fourth, "Hard 2") == "1" and cracks_on(fourth, "Easy 1") == "0"
+  crack(fourth, -70.0, 0.0)
+  expect cracks(fourth) == "1"
+}
+
+test "no other damage takes a bowl off the shelf, costs its try, or changes which bowl it is" {
+  set_time_limit(3m)
+  tab = open_game()
+  fire_bowl(tab, :easy, 7)
+  crack(tab, -70.0, 0.0)
+  (played, keys) = (tally(tab), tab.stored_keys(:local).filter(key => not key.starts_with("try/")))
+  tab.store(:local, "kiln/nonsense", "1")
+  forged = `{"kiln":{"label":{"grade":"easy","number":7},"order":9}}`
+  expect tab.stored(:local, "last_bowl")?.starts_with(forged.cut('9').0) == true
+  for damaged in ["", "-9223372036854775808", "9223372036854775807", forged] {
+    for key in keys + ["kiln_pieces"] { tab.store(:local, key, damaged) }
+    other = open_game()
+    expect kiln_bowls(other) == ["Easy 7"] and cracks_on(other, "Easy 7") == "1"
+    expect tally(other) == played
+    other.close()
+  }
+}
+
+test "if nothing can be saved, the bowl is on this tab's shelf, and is saved once it can be" {
+  set_time_limit(2m)
+  tab = open_game()
+  fire_bowl(tab, :easy, 7)
+  tab.set_storage_full(true)
+  follow(tab, way_for("easy-7")[..1])
+  expect tab.texts(css(".card-of-bowl .alert"))[0].starts_with("This browser couldn't save Easy 7.")
+  go_to(tab, :rapids)
+  expect cracks_on(tab, "Easy 7") == "1"
+  tab.set_storage_full(false)
+  follow(tab, way_for("easy-7")[1..2])
+  expect half_finished(open_game()) == ["Easy 7: 2 cracks"]
+}
