@@ -90,7 +90,7 @@ h2 { margin: 0; font: 400 1.5rem/1.2 var(--font-heading); }
 }
 
 .shelf { grid-area: shelf; }
-.ledge { padding-block: 0.9rem; border-top: 1px solid var(--line); }
+nav.ledge { padding-block: 0.9rem; border-top: 1px solid var(--line); }
 .ledge h3 { display: flex; justify-content: space-between; align-items: baseline; margin: 0 0 0.4rem; font: 400 1.1rem var(--font-heading); }
 .ledge h3 span { font: 0.8rem var(--font-sans); color: var(--faded); }
 .ledge ul { display: grid; grid-template-columns: repeat(5, 1fr); gap: 0.15rem; margin: 0; padding: 0; list-style: none; }
@@ -117,7 +117,7 @@ h2 { margin: 0; font: 400 1.5rem/1.2 var(--font-heading); }
 /* This is a tag on the bowl's foot, so that the shelf doesn't move when it comes and goes. */
 .ledge .begun {
   grid-area: 1 / 1;
-  z-index: 1;
+  position: relative;
   place-self: end center;
   margin-inline: -0.3rem;
   padding: 0 0.2rem;
@@ -129,17 +129,20 @@ h2 { margin: 0; font: 400 1.5rem/1.2 var(--font-heading); }
   border-radius: 0.2rem;
 }
 
-.kiln-shelf { grid-area: kiln; }
-.kiln-shelf ul { grid-template-columns: repeat(4, 1fr); }
+.kiln-shelf { grid-area: kiln; outline: none; }
+.kiln-shelf li { display: grid; grid-template-rows: 1fr auto; justify-items: center; }
+.kiln-shelf .plain { align-content: start; }
+.kiln-shelf .link { padding-block: 0.25rem; font-size: 0.7rem; color: var(--faded); }
+:is(.kiln-shelf, .making-room) ul { grid-template-columns: repeat(4, 1fr); }
 .kiln-shelf p { margin: 0; font-size: 0.8rem; color: var(--faded); }
-.kiln-shelf canvas { max-width: 4rem; justify-self: center; }
-.kiln-shelf .name { font-size: 0.68rem; color: var(--ink); overflow-wrap: anywhere; }
+:is(.kiln-shelf, .making-room) canvas { max-width: 4rem; justify-self: center; }
+.ledge .name { font-size: 0.68rem; color: var(--ink); overflow-wrap: anywhere; }
 
 /* An empty place has the ring that a bowl's foot would leave. */
 .kiln-shelf .vacant { place-self: center; width: 55%; height: 1rem; margin: 0.45rem; border: 1px dashed #ffffff30; border-radius: 50%; }
 
 .help { width: min(36rem, 100vw - 2rem); max-width: none; font-size: 0.95rem; }
-.help h2, .kiln h2 { margin-bottom: 0.9rem; color: var(--gold); outline: none; }
+:is(.help, .kiln, .making-room) h2 { margin-bottom: 0.9rem; color: var(--gold); outline: none; }
 .help ul { display: grid; gap: 0.4rem; margin: 0; padding-left: 1.1rem; }
 .help li { margin: 0; }
 .help dl { display: grid; grid-template-columns: repeat(auto-fill, minmax(13rem, 1fr)); gap: 0 2rem; }
@@ -163,7 +166,7 @@ h2 { margin: 0; font: 400 1.5rem/1.2 var(--font-heading); }
   .studio > header { padding: 0.9rem 1rem 0; }
   .card-of-bowl { margin-inline: 1rem; padding-top: 0.25rem; border: 0; }
   .stage { position: relative; top: 0; margin: 0; }
-  .ledge { margin-inline: 1rem; }
+  nav.ledge { margin-inline: 1rem; }
   .shelf ul { grid-template-columns: repeat(auto-fit, minmax(3.9rem, 1fr)); }
   h1 { font-size: 1.6rem; }
 }

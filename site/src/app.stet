@@ -1,4 +1,5 @@
 import icons { Icon }
+import widgets/dialog
 import ./card { Card }
 import ./commands
 import ./hand
@@ -7,7 +8,7 @@ import ./kiln_dialog { KilnDialog }
 import ./orders
 import ./rules/glaze { Glaze }
 import ./rules/tip { Tip }
-import ./shelf { KilnShelf, Shelf }
+import ./shelf { KilnShelf, RoomDialog, Shelf }
 import ./sound
 import ./stage { Stage }
 
@@ -48,7 +49,9 @@ view Page() {
         <Icon name={icons.circle_question_mark}/>
       </button>
     </header>
-    <div class="stage" class.keyed={hand.is_using_keys} class.firing={orders.in_kiln is not none}><Stage/></div>
+    <div class="stage" class.keyed={hand.is_using_keys} class.firing={orders.in_kiln is not none}>
+      <Stage/>
+    </div>
     <Card/>
     <Shelf/>
     <KilnShelf/>
@@ -56,5 +59,13 @@ view Page() {
     if commands.shows_kiln {
       <KilnDialog on.fire={commands.fire(value)} on.close={commands.close_kiln()}/>
     }
+    if orders.waiting_for_room is some(wanted) {
+      <RoomDialog
+        wanted={wanted}
+        on.give_away={commands.make_room(value)}
+        on.close={orders.cancel()}
+      />
+    }
+    <dialog.ConfirmDialog/>
   </main>
 }

@@ -1,6 +1,7 @@
 // The finished bowls that the player keeps, in the form in which they're saved.
 import json { Json }
 import ./bowls { Bowl, nine }
+import ./kiln/label { Label }
 import ./rules/game { Game }
 import ./rules/vector { Vector, xy }
 
@@ -108,6 +109,14 @@ pub fn Collection.keep(edit self, take piece: Piece) {
   }
 
   if piece.crack_count() <= @pieces[at].crack_count() { @pieces[at] = piece }
+}
+
+pub fn Collection.give_away(edit self, label: Label) {
+  claim every piece: Piece {
+    @pieces.has(piece) == ((old @pieces).has(piece) and piece.bowl.label() != label)
+  }
+
+  @pieces.retain(piece => piece.bowl.label() != label)
 }
 
 pub fn Collection.finished_count(self) -> Int { nine.count(bowl => @piece_of(bowl) is not none) }

@@ -1,4 +1,5 @@
 // The things that both a button and a key can do.
+import widgets/dialog
 import widgets/shortcuts { Command }
 import ./bowls { Bowl }
 import ./kiln/label { Label }
@@ -27,7 +28,7 @@ pub var shows_help = false
 pub var shows_kiln = false
 
 // A running crack waits while the player's attention is elsewhere.
-pub live is_paused = @shows_help or @shows_kiln or orders.in_kiln is not none
+pub live is_paused = @shows_help or @shows_kiln or ask_to_give_away.running or orders.is_pending
 
 var listener = shortcuts.Listener()
 
@@ -44,7 +45,11 @@ pub fn run(action: Action) {
     :show_me => show_me()
     :back => watch.stop()
     :new_bowl => @shows_kiln = true
-    :next_bowl => if play.bowl.label() is some(label) { fire(label.next()) } else { go_to(play.bowl.next()) }
+    :next_bowl => if play.bowl.label() is some(label) {
+      fire(label.next())
+    } else {
+      go_to(play.bowl.next())
+    }
   }
 }
 
@@ -65,6 +70,24 @@ pub fn fire(label: Label) {
   close_kiln()
   orders.request(label)
   turn_to_bowl()
+}
+
+pub fn make_room(unwanted: Bowl) {
+  orders.make_room(unwanted)
+  turn_to_bowl()
+}
+
+pub action ask_to_give_away(bowl: Bowl) {
+  skip if running
+
+  is_sure = await dialog.confirm(
+    "Give away {bowl.title()}?",
+    detail: "Its piece and its cracks will be gone. You can always fire the same bowl again.",
+    accept: "Give away",
+    is_destructive: true,
+  )
+
+  if is_sure { play.give_away(bowl) }
 }
 
 // On a phone, the shelf is a long way below the bowl.

@@ -29,7 +29,12 @@ pub view KilnDialog(on.fire: Label, on.close) {
         <legend>"Grade"</legend>
         for choice in Grade.all {
           <label>
-            <input type="radio" name="grade" checked={@grade == choice} on.change={@grade = choice}/>
+            <input
+              type="radio"
+              name="grade"
+              checked={@grade == choice}
+              on.change={@grade = choice}
+            />
             "{choice.title} ({choice.fewest_flowers} to {choice.most_flowers} flowers)"
           </label>
         }

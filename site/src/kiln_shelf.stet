@@ -32,6 +32,8 @@ pub live bowls: List<Bowl> = {
 
 pub fn has(label: Label) -> Bool { @bowls.any(bowl => bowl.label() == label) }
 
+pub fn is_too_full_for(label: Label) -> Bool { @bowls.size >= place_count and not has(label) }
+
 pub fn piece_of(bowl: Bowl) -> Piece? { @pieces.value.piece_of(bowl) }
 
 // A bowl that's already here keeps its place.
@@ -48,6 +50,16 @@ pub fn join(draft: Draft) {
 pub fn keep(draft: Draft, piece: Piece) {
   join(draft)
   @pieces.change(it => it.keep(piece))
+}
+
+pub fn remove(label: Label) {
+  @pieces.change(it => it.give_away(label))
+  for entry in read_entries() {
+    if entry.draft.label == label { _ = Storage.set(:local, key_of(entry.draft), none) }
+  }
+
+  @unsaved.retain(entry => entry.draft.label != label)
+  @saved = read_entries()
 }
 
 fn key_of(draft: Draft) -> Text { "kiln/{draft.label.name()}/{draft.order}" }

@@ -1,7 +1,7 @@
 import test_tabs { BrowserTab, becomes_true, css, wait }
 import ./helpers {
-  advice, crack, fire_bowl, follow, go_to, half_finished, is_running, kiln_bowls, kiln_captions,
-  open_game, press, saves, tally, title, wait_for_kiln, way_for,
+  advice, ask_kiln, crack, fire_bowl, follow, go_to, half_finished, is_running, kiln_bowls,
+  kiln_captions, open_game, press, saves, tally, title, wait_for_kiln, way_for,
 }
 
 with test_tabs
@@ -113,4 +113,111 @@ test "if nothing can be saved, the bowl is on this tab's shelf, and is saved onc
   tab.set_storage_full(false)
   follow(tab, way_for("easy-7")[1..2])
   expect half_finished(open_game()) == ["Easy 7: 2 cracks"]
+}
+
+fn give_away(tab: BrowserTab, bowl_title: Str) {
+  tab.click("Give away {bowl_title}")
+  tab.click(css("dialog .danger"))
+}
+
+test "Give away asks first, and then removes only that bowl's piece and try" {
+  set_time_limit(3m)
+  tab = open_game()
+  fire_bowl(tab, :easy, 70)
+  crack(tab, -70.0, 0.0)
+  without_it = saves(tab)
+  fire_bowl(tab, :easy, 7)
+  follow(tab, way_for("easy-7"))
+  tab.press("r")
+  crack(tab, -70.0, 0.0)
+  with_it = saves(tab)
+  tab.click("Give away Easy 7")
+  expect tab.is_visible("Give away Easy 7?")
+  tab.click("Cancel")
+  expect saves(tab) == with_it and cracks(tab) == "1"
+
+  // It stays on the table, uncracked, and Undo can't bring its try back.
+  give_away(tab, "Easy 7")
+  expect title(tab) == "Easy 7" and cracks(tab) == "0" and tab.is_disabled("Undo")
+  expect advice(tab).starts_with("Press") and kiln_bowls(tab) == ["Easy 70"]
+  expect saves(tab).filter(it => it.0 != "kiln_pieces") == without_it
+  expect tab.stored(:local, "kiln_pieces") == `{"pieces":[]}`
+
+  // The one that isn't on the table goes too, with the try that was waiting.
+  crack(tab, -70.0, 0.0)
+  give_away(tab, "Easy 70")
+  expect cracks(tab) == "1" and kiln_bowls(tab) == ["Easy 7"]
+  fire_bowl(tab, :easy, 70)
+  expect cracks(tab) == "0" and tab.is_disabled("Undo")
+}
+
+test "a bowl that another tab gives away is gone here too, unless it's on the table" {
+  set_time_limit(3m)
+  one = open_game()
+  for number in [1, 2] {
+    fire_bowl(one, :easy, number)
+    follow(one, way_for("easy-{number}")[..1])
+  }
+
+  other = open_game()
+  give_away(other, "Easy 1")
+  give_away(other, "Easy 2")
+  expect kiln_bowls(one) == [] and cracks(one) == "1"
+  follow(one, way_for("easy-2")[1..2])
+  expect half_finished(other) == ["Easy 2: 2 cracks"]
+  fire_bowl(one, :easy, 1)
+  expect cracks(one) == "0"
+}
+
+fn easy_titles(newest: Int, oldest: Int) -> List<Text> {
+  List.filled_by(newest - oldest + 1, i => "Easy {newest - i}")
+}
+
+fn is_asking(tab: BrowserTab) -> Bool { tab.is_visible("Which will you give away?") }
+
+fn make_room(tab: BrowserTab, bowl_title: Str) {
+  tab.click(css(".making-room .name", text: bowl_title))
+  tab.click(css(".making-room .danger", text: "Give away {bowl_title}"))
+  wait_for_kiln(tab)
+}
+
+test "with twelve on the shelf, firing another first asks which to give away" {
+  set_time_limit(10m)
+  tab = open_game()
+  for number in 1..=12 {
+    fire_bowl(tab, :easy, number)
+    crack(tab, -70.0, 0.0)
+  }
+
+  fire_bowl(tab, :easy, 5)
+  expect cracks(tab) == "1" and kiln_bowls(tab) == easy_titles(12, 1)
+  before = saves(tab)
+  ask_kiln(tab, :easy, "13")
+  expect is_asking(tab) and tab.is_disabled(css(".making-room .danger"))
+  tab.click(css(".making-room .name", text: "Easy 5"))
+  tab.click("Cancel")
+  wait(1s)
+  expect title(tab) == "Easy 5" and cracks(tab) == "1" and saves(tab) == before
+
+  ask_kiln(tab, :easy, "13")
+  make_room(tab, "Easy 1")
+  expect title(tab) == "Easy 13" and kiln_bowls(tab) == easy_titles(12, 2)
+  crack(tab, -70.0, 0.0)
+  expect kiln_bowls(tab) == easy_titles(13, 2)
+  tab.press("n")
+  expect is_asking(tab)
+}
+
+test "two tabs may overfill the shelf, and nothing is dropped" {
+  set_time_limit(3m)
+  (one, other) = (open_game(), open_game())
+  for number in 1..=11 { one.store(:local, "kiln/easy-{number}/0", "{number}") }
+  fire_bowl(one, :easy, 12)
+  fire_bowl(other, :easy, 13)
+  crack(one, -70.0, 0.0)
+  crack(other, -70.0, 0.0)
+  expect kiln_bowls(one) == easy_titles(13, 1) and kiln_bowls(open_game()) == easy_titles(13, 1)
+  ask_kiln(one, :easy, "14")
+  make_room(one, "Easy 2")
+  expect title(one) == "Easy 14" and kiln_bowls(other).size == 12
 }

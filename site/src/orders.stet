@@ -3,6 +3,7 @@ import worker
 import ./bowls { Bowl }
 import ./kiln/firing { Fired }
 import ./kiln/label { Label }
+import ./kiln_shelf
 import ./play
 import ./rules/way { Stroke }
 import ./ways
@@ -13,9 +14,25 @@ pub live in_kiln: Label? = if fire.running { @last_asked } else { none }
 // This is never saved, so nothing that's in the browser can change what a label gives.
 var fired = Map<Label, Fired>()
 
-pub fn request(label: Label) { fire(label) }
+// This isn't fired until the player has given another bowl away.
+pub var waiting_for_room: Label? = none
+pub live is_pending = fire.running or @waiting_for_room is not none
 
-pub fn cancel() { fire.stop() }
+pub fn request(label: Label) {
+  cancel()
+  if kiln_shelf.is_too_full_for(label) { @waiting_for_room = label } else { fire(label) }
+}
+
+pub fn make_room(unwanted: Bowl) {
+  label = @waiting_for_room.take() else return
+  play.give_away(unwanted)
+  fire(label)
+}
+
+pub fn cancel() {
+  fire.stop()
+  @waiting_for_room = none
+}
 
 action fire(label: Label) {
   restart if running

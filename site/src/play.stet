@@ -78,6 +78,9 @@ pub fn choose(bowl: Bowl) {
 // tab has saved it since. But if this tab couldn't save, what's there may be older than its own.
 fn take_in_saved_try(bowl: Bowl) {
   if tries.unsaved.has(bowl) { return }
+
+  // Another tab may have given it away.
+  if bowl.label() is some(label) and not kiln_shelf.has(label) { @set_aside.swap_remove(bowl) }
   moves = tries.read(bowl) else return
   if @set_aside.get(bowl) is some(waiting) and waiting.game.moves == moves { return }
   attempt = Attempt.replayed(bowl, moves) else return tries.drop(bowl)
@@ -93,6 +96,14 @@ fn put_on_table(bowl: Bowl) {
   @history = attempt.history
   @on_display = if @game.glaze.crack_count == 0 { piece_of(bowl) } else { none }
   @firing += 1
+}
+
+pub fn give_away(bowl: Bowl) {
+  label = bowl.label() else panic("only a kiln bowl can be given away")
+  tries.drop(bowl)
+  kiln_shelf.remove(label)
+  @set_aside.retain((waiting, _) => waiting.label() != label)
+  if @bowl.label() == label { put_on_table(@bowl) }
 }
 
 pub fn start_crack(aim: Vector) {

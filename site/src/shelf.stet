@@ -1,8 +1,10 @@
 // The shelf, which shows every bowl and is how one is chosen.
 import browser
+import widgets/dialog
 import ./bowls { Bowl, nine }
 import ./collection { Piece }
 import ./commands
+import ./kiln/label { Label }
 import ./kiln_shelf { place_count }
 import ./paint/camera { Camera, display_tilt }
 import ./paint/drawing { wipe }
@@ -15,19 +17,28 @@ pub view Shelf() {
     <h3>"Your shelf" <span>"{play.shelf.finished_count()} of {nine.size} finished"</span></h3>
     <ul>
       for bowl in nine key bowl.name() {
-        <li><Place bowl={bowl} piece={play.shelf.piece_of(bowl)}/></li>
+        <li><Place bowl={bowl} is_current={bowl == play.bowl} on.pick={commands.go_to(bowl)}/></li>
       }
     </ul>
   </nav>
 }
 
 pub view KilnShelf() {
-  <nav class="ledge kiln-shelf" aria-label="Kiln bowls">
+  <nav class="ledge kiln-shelf" aria-label="Kiln bowls" tabindex="-1">
     <h3>"Kiln shelf" <span>"{kiln_shelf.bowls.size} of {place_count} places"</span></h3>
     if kiln_shelf.bowls.is_empty() { <p>"A new bowl joins this shelf with its first crack."</p> }
     <ul>
       for bowl in kiln_shelf.bowls key bowl.name() {
-        <li><Place bowl={bowl} piece={kiln_shelf.piece_of(bowl)}/></li>
+        <li>
+          <Place bowl={bowl} is_current={bowl == play.bowl} on.pick={commands.go_to(bowl)}/>
+          <button
+            class="link"
+            aria-label="Give away {bowl.title()}"
+            on.click={commands.ask_to_give_away(bowl)}
+          >
+            "Give away"
+          </button>
+        </li>
       }
       for _ in kiln_shelf.bowls.size..place_count {
         <li class="vacant" aria-hidden="true"></li>
@@ -36,7 +47,39 @@ pub view KilnShelf() {
   </nav>
 }
 
-view Place(bowl: Bowl, piece: Piece?) {
+// Picking a bowl and giving it away are two presses, so that a stray one costs nothing.
+pub view RoomDialog(wanted: Label, on.give_away: Bowl, on.close) {
+  var picked: Bowl? = none
+
+  <dialog.AlertDialog
+    class="ledge making-room"
+    aria-label="Which to give away"
+    on.close={on.close()}
+  >
+    <h2 tabindex="-1" autofocus>"Which will you give away?"</h2>
+    <p>
+      "The kiln shelf is full. To fire {wanted.title()}, pick a bowl to give away, with its piece and its cracks."
+    </p>
+    <ul>
+      for bowl in kiln_shelf.bowls key bowl.name() {
+        <li><Place bowl={bowl} is_current={@picked == bowl} on.pick={@picked = bowl}/></li>
+      }
+    </ul>
+    <footer>
+      <button on.click={on.close()}>"Cancel"</button>
+      <button
+        class="danger"
+        disabled={@picked is none}
+        on.click={on.give_away(@picked else return)}
+      >
+        if @picked is some(bowl) { "Give away {bowl.title()}" } else { "Give away" }
+      </button>
+    </footer>
+  </dialog.AlertDialog>
+}
+
+view Place(bowl: Bowl, is_current: Bool, on.pick) {
+  live piece = play.piece_of(bowl)
   live cracks = tries.crack_count(bowl)
   live progress = if @cracks == 0 {
     ""
@@ -46,22 +89,22 @@ view Place(bowl: Bowl, piece: Piece?) {
 
   <button
     class="plain"
-    class.finished={piece is not none}
-    class.flawless={piece?.is_flawless() else false}
-    aria-label="{bowl.title()}, {caption(bowl, piece)}{@progress}"
-    aria-current={bowl == play.bowl}
+    class.finished={@piece is not none}
+    class.flawless={@piece?.is_flawless() else false}
+    aria-label="{bowl.title()}, {caption(bowl, @piece)}{@progress}"
+    aria-current={is_current}
     title="{bowl.title()}{@progress}"
-    on.click={commands.go_to(bowl)}
+    on.click={on.pick()}
   >
     <canvas
       width="160"
       height="160"
-      key={piece}
-      on.mount={paint_small(element, bowl, piece)}
+      key={@piece}
+      on.mount={paint_small(element, bowl, @piece)}
     ></canvas>
     if @cracks > 0 { <span class="begun">"half finished"</span> }
     if bowl is :kiln(_) { <span class="name">{bowl.title()}</span> }
-    <span class="caption">{caption(bowl, piece)}</span>
+    <span class="caption">{caption(bowl, @piece)}</span>
   </button>
 }
 
