@@ -1,5 +1,6 @@
 import icons { Icon }
 import widgets/dialog
+import widgets/toasts
 import ./card { Card }
 import ./commands
 import ./hand
@@ -67,5 +68,6 @@ view Page() {
       />
     }
     <dialog.ConfirmDialog/>
+    <toasts.ToastList/>
   </main>
 }

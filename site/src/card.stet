@@ -1,6 +1,7 @@
 // The card beside the bowl, with its name, the score and what to do next.
 import icons { Icon }
 import ./commands
+import ./link
 import ./orders
 import ./play
 import ./souvenir
@@ -81,6 +82,9 @@ pub view Card() {
         </button>
       }
       <button on.click={commands.run(:new_bowl)}><Icon name={icons.plus}/>"New bowl"</button>
+      if play.bowl is :kiln(_) {
+        <button on.click={link.copy_link()}><Icon name={icons.link}/>"Copy link"</button>
+      }
     </div>
   </section>
 }

@@ -15,13 +15,14 @@ pub fn open_game(
   is_calm: Bool = false,
   has_touch: Bool = false,
   browser: Str = "tab",
+  address: Str = "/",
 ) -> BrowserTab {
   tab = open_blank_tab(browser: browser)
   tab.resize(900, 500)
   tab.set_reduced_motion(is_calm)
   if has_touch { tab.add_touch_screen() }
   tab.set_frame_rate(10)
-  tab.visit("/")
+  tab.visit(address)
   tab
 }
 

@@ -199,6 +199,20 @@ test "with twelve on the shelf, firing another first asks which to give away" {
   wait(1s)
   expect title(tab) == "Easy 5" and cracks(tab) == "1" and saves(tab) == before
 
+  // A link asks too, whether it's changed to or opened.
+  tab.visit("/#easy-13")
+  other = open_game(address: "/#easy-13")
+  for asking in [tab, other] {
+    expect is_asking(asking)
+    asking.press("escape")
+    wait(1s)
+    expect title(asking) == "Easy 5" and asking.address() == "/#easy-5" and cracks(asking) == "1"
+    expect kiln_bowls(asking) == easy_titles(12, 1) and saves(asking) == before
+  }
+
+  other.press("s")
+  expect advice(other).starts_with("You're watching")
+  other.close()
   ask_kiln(tab, :easy, "13")
   make_room(tab, "Easy 1")
   expect title(tab) == "Easy 13" and kiln_bowls(tab) == easy_titles(12, 2)
