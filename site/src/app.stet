@@ -6,7 +6,9 @@ import ./commands
 import ./hand
 import ./help { Help }
 import ./kiln_dialog { KilnDialog }
+import ./kiln_shelf
 import ./orders
+import ./play
 import ./rules/glaze { Glaze }
 import ./rules/tip { Tip }
 import ./shelf { KilnShelf, RoomDialog, Shelf }
@@ -15,6 +17,10 @@ import ./stage { Stage }
 
 // The glaze takes its caller's word for a crack's bearing, so only the tip may move a crack on.
 claim never uses Glaze.advance except [Tip.creep]
+
+// A bowl leaves the kiln shelf only when the player has been asked, in one of these two ways.
+claim never uses kiln_shelf.remove except [play.give_away]
+claim never uses play.give_away except [commands.ask_to_give_away, commands.make_room]
 
 with sound.Speaker = sound.WebAudio {}
 

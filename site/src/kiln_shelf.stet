@@ -38,6 +38,10 @@ pub fn piece_of(bowl: Bowl) -> Piece? { @pieces.value.piece_of(bowl) }
 
 // A bowl that's already here keeps its place.
 pub fn join(draft: Draft) {
+  claim before Storage.set(_, key, value) {
+    key == "kiln/{draft.label.name()}/{draft.order}" and value is not none
+  }
+
   @saved = read_entries()
   if @saved.any(entry => entry.draft == draft) { return }
   newest = (@saved + @unsaved).map(entry => entry.rank).max() else 0

@@ -53,5 +53,4 @@ pub fn save_warning(unsaved: Set<Bowl>) -> Text? {
   "This browser couldn't save {titles}. You can play on, but a reload may lose cracks."
 }
 
-pub const bad_link =
-  "That address names no bowl. A link ends like #hard-417: easy, medium or hard, and a number from 1 to 999999."
+pub const bad_link = "That address names no bowl. A link ends like #hard-417: easy, medium or hard, and a number from 1 to 999999."

@@ -1,7 +1,6 @@
 import ../helpers { is_finished_by_hand }
 import ../rules/game { Game }
 import ../rules/lattice { node_count, node_near, place_of }
-import ./label { Grade }
 
 fn fire_sample(grade: Grade) -> List<Fired> {
   List.filled_by(31, i => fire(Label { grade, number: if i == 0 { 999_999 } else { i } }))

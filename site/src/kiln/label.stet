@@ -32,3 +32,5 @@ pub fn Label.next(self) -> Label {
 
   Label { grade: @grade, number: @number % last_number + 1 }
 }
+
+pub proof fn name_reads_back(label: Label) { claim Label.from_name(label.name()) == label }

@@ -8,7 +8,7 @@ import ./islands { island_around }
 import ./lattice { bowl_radius, cell_at }
 import ./tip { Sketch, Tip }
 import ./vector { Vector, polar, xy }
-import ./way { Stroke, after_stroke, ample_time, is_flawless }
+import ./way { Stroke, after_stroke, ample_time, is_flawless_way, outcome }
 
 const sketches_a_crack = 900
 const trials_a_crack = 4
@@ -36,17 +36,22 @@ data Plan { stroke: Stroke, cut: Cut, merit: F64 }
 
 // It never goes back on a crack, so none doesn't mean that there's no way.
 pub fn find_way(design: Design, edit dice: random.Rng) -> List<Stroke>? {
+  claim if result is some(way) { is_flawless_way(design, way) }
+
   var game = Game(design), way = List<Stroke>()
 
   // Slips add up, so the whole way is rehearsed on a second bowl by an unsteady hand.
   var rehearsal = copy game
   while crowded_island(game) is some(island) {
+    invariant identical(some(game), outcome(design, way))
+
     (stroke, next) = try parting_crack(game, edit rehearsal, island, edit dice)
     way.push(stroke)
     game = next
   }
 
-  if is_flawless(game) { way } else { none }
+  is_flawless = game.phase() == :finished and game.glaze.crack_count == design.fewest_cracks()
+  if is_flawless { way } else { none }
 }
 
 fn crowded_island(game: Game) -> Island? {
@@ -62,6 +67,8 @@ fn parting_crack(
   island: Island,
   edit dice: random.Rng,
 ) -> (Stroke, Game)? {
+  claim if result is some(found) { identical(found.1, after_stroke(game, found.0)) }
+
   var trials = 0
   for plan in plans_for(game, island, edit dice).sorted_by(plan => -plan.merit) {
     if not forgives_slips(game, island, plan) { continue }

@@ -15,12 +15,31 @@ pub fn after_stroke(take game: Game, stroke: Stroke) -> Game {
   game
 }
 
-pub fn played(design: Design, way: [Stroke]) -> Game {
-  var game = Game(design)
-  for stroke in way { game = after_stroke(game, stroke) }
-  game
+// The game that these strokes make of bare glaze.
+pub spec fn outcome(design: Design, way: [Stroke]) -> Game? {
+  last = way.last() else return bare_if_it_returns(design)
+  after_if_it_returns(try outcome(design, way[..way.size - 1]), last)
 }
 
-pub fn is_flawless(game: Game) -> Bool {
-  game.phase() == :finished and game.glaze.crack_count == game.design.fewest_cracks()
+// To a proof, these are none where the rules would panic, which it needn't then rule out.
+fn bare_if_it_returns(design: Design) -> Game? { Game(design) }
+fn after_if_it_returns(game: Game, stroke: Stroke) -> Game? { after_stroke(game, stroke) }
+
+// Whether they finish the bowl, with one crack fewer than it has flowers.
+pub spec fn is_flawless_way(design: Design, way: [Stroke]) -> Bool {
+  game = outcome(design, way) else return false
+  game.phase() == :finished and game.glaze.crack_count == design.flowers.size - 1
+}
+
+pub fn played(design: Design, way: [Stroke]) -> Game {
+  claim identical(some(result), outcome(design, way))
+
+  var game = Game(design)
+  for i, stroke in way {
+    invariant identical(some(game), outcome(design, way[..i]))
+
+    game = after_stroke(game, stroke)
+  }
+
+  game
 }
