@@ -4,11 +4,11 @@ import browser
 import ../rules/lattice { Node, is_on_bowl, node_count, place_of, side }
 import ../rules/tension { Tension, toughness }
 import ../rules/vector { Vector, xy }
-import ./drawing { Pen, stroke, trace_line }
+import ./drawing { Pen, fill, stroke, trace_line }
 
 const ink = "rgb(150 44 26 / 0.75)"
 const dot_spacing = 2
-const dot_width = 0.55
+const dot_width = 0.5
 const outline_width = 0.3
 
 pub fn paint_stalling_glaze(pen: Pen, tension: Tension) {
@@ -21,7 +21,7 @@ pub fn paint_stalling_glaze(pen: Pen, tension: Tension) {
     }
   }
 
-  stroke(pen, ink, dot_width)
+  fill(pen, ink)
   pen.begin_path()
   for node in 0..node_count - side - 1 {
     (here, below) = (stalls[node], node + side)
@@ -35,7 +35,6 @@ pub fn paint_stalling_glaze(pen: Pen, tension: Tension) {
 
 // The same marks on a strip, for the help.
 pub fn paint_stalling_sample(pen: Pen, width: F64, height: F64) {
-  pen.line_cap = :round
   pen.begin_path()
   for row in 0..height.to_int_clamped(0, side) by dot_spacing {
     for column in indent_of(row)..width.to_int_clamped(0, side) by dot_spacing {
@@ -43,7 +42,7 @@ pub fn paint_stalling_sample(pen: Pen, width: F64, height: F64) {
     }
   }
 
-  stroke(pen, ink, dot_width)
+  fill(pen, ink)
   pen.begin_path()
   trace_line(pen, [xy(width, 0.0), xy(width, height)])
   stroke(pen, ink, outline_width)
@@ -51,9 +50,9 @@ pub fn paint_stalling_sample(pen: Pen, width: F64, height: F64) {
 
 fn indent_of(row: Int) -> Int { row / dot_spacing % 2 }
 
+// It's too small for its corners to show, and a square is quicker to paint.
 fn trace_dot(pen: Pen, place: Vector) {
-  pen.move_to(place.x, place.y)
-  pen.line_to(place.x + 0.01, place.y)
+  pen.rect(place.x - dot_width / 2.0, place.y - dot_width / 2.0, dot_width, dot_width)
 }
 
 // The places on a cell's edges where the tension becomes just enough for a crack.
