@@ -1,4 +1,5 @@
 import icons { Icon }
+import site
 import widgets/dialog
 import widgets/toasts
 import ./card { Card }
@@ -14,6 +15,9 @@ import ./rules/tip { Tip }
 import ./shelf { KilnShelf, RoomDialog, Shelf }
 import ./sound
 import ./stage { Stage }
+
+// Firing takes a third of the time as Wasm, and gives the same bowls.
+const config = site.Config { wasm: ["site/src/kiln/firing"] }
 
 // The glaze takes its caller's word for a crack's bearing, so only the tip may move a crack on.
 claim never uses Glaze.advance except [Tip.creep]

@@ -1,12 +1,14 @@
 // The things that both a button and a key can do.
 import widgets/dialog
 import widgets/shortcuts { Command }
+import widgets/toasts
 import ./bowls { Bowl }
 import ./kiln/label { Label }
 import ./orders
 import ./play
 import ./sound
 import ./watch
+import ./words
 
 pub type Action = undo | start_over | next_bowl | new_bowl | show_me | back | toggle_sound | help
 
@@ -55,7 +57,8 @@ pub fn run(action: Action) {
 
 fn show_me() {
   if not play.can_watch { return }
-  watch.start(play.game.design, orders.way_of(play.bowl) else return)
+  way = orders.way_of(play.bowl) else return toasts.show(words.kiln_failure, kind: :error)
+  watch.start(play.game.design, way)
   turn_to_bowl()
 }
 

@@ -1,5 +1,6 @@
 // The bowls that the player asks the kiln for, on their way to the table.
 import worker
+import widgets/toasts
 import ./bowls { Bowl }
 import ./kiln/firing { Fired }
 import ./kiln/label { Label }
@@ -7,12 +8,16 @@ import ./kiln_shelf
 import ./play
 import ./rules/way { Stroke }
 import ./ways
+import ./words
 
 var last_asked: Label? = none
 pub live in_kiln: Label? = if fire.running { @last_asked } else { none }
 
 // This is never saved, so nothing that's in the browser can change what a label gives.
 var fired = Map<Label, Fired>()
+
+// This is set until a firing succeeds or is called off, so that a failure isn't tried for ever.
+var has_failed = false
 
 // This isn't fired until the player has given another bowl away.
 pub var waiting_for_room: Label? = none
@@ -31,6 +36,7 @@ pub fn make_room(unwanted: Bowl) {
 
 pub fn cancel() {
   fire.stop()
+  @has_failed = false
   @waiting_for_room = none
 }
 
@@ -39,8 +45,10 @@ action fire(label: Label) {
 
   @last_asked = label
   if not @fired.has(label) {
-    // If the worker's script can't be loaded, the page stands still for a moment instead.
-    result = await worker.run(() => firing.fire(label)) else firing.fire(label)
+    @has_failed = true
+    result = await worker.run(() => firing.fire(label))
+      else return toasts.show(words.kiln_failure, kind: :error, duration: 15s)
+    @has_failed = false
     @fired[label] = result
   }
 
@@ -50,7 +58,7 @@ action fire(label: Label) {
 // The page may open on a kiln bowl that was saved. Only firing it again gives its way, and shows
 // that it's the bowl that its label gives.
 task fire_what_was_saved {
-  run while not fire.running and way_of(play.bowl) is none
+  run while not fire.running and not @has_failed and way_of(play.bowl) is none
 
   if play.bowl.label() is some(label) { fire(label) }
 }

@@ -54,3 +54,5 @@ pub fn save_warning(unsaved: Set<Bowl>) -> Text? {
 }
 
 pub const bad_link = "That address names no bowl. A link ends like #hard-417: easy, medium or hard, and a number from 1 to 999999."
+
+pub const kiln_failure = "The kiln couldn't be loaded. Check your connection, and fire it again."

@@ -7,7 +7,7 @@ import ./label { Grade, Label }
 
 pub data Fired { draft: Draft, way: List<Stroke> }
 
-pub fn fire(label: Label) -> Fired {
+export fn fire(label: Label) -> Fired {
   claim result.draft.label == label
   claim is_flawless_way(result.draft.design(), result.way)
   claim label.grade.fewest_flowers <= result.draft.design().flowers.size <= label.grade.most_flowers
