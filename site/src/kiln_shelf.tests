@@ -235,3 +235,16 @@ test "two tabs may overfill the shelf, and nothing is dropped" {
   make_room(one, "Easy 2")
   expect title(one) == "Easy 14" and kiln_bowls(other).size == 12
 }
+
+test "a bowl can be given away while nothing more can be saved, or while it's being watched" {
+  set_time_limit(3m)
+  tab = open_game()
+  fire_bowl(tab, :easy, 7)
+  follow(tab, way_for("easy-7"))
+  tab.press("s")
+  tab.set_storage_full(true)
+  give_away(tab, "Easy 7")
+  expect kiln_bowls(tab) == [] and advice(tab).starts_with("You're watching")
+  tab.click("Back")
+  expect title(tab) == "Easy 7" and cracks(tab) == "0"
+}

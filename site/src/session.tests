@@ -4,7 +4,7 @@ import random
 import test_tabs { BrowserTab, wait }
 import ./bowls { Bowl, nine }
 import ./helpers {
-  captions, go_to, is_running, open_game, start_unsteered, tally, title, wait_for_ending,
+  captions, fire_bowl, go_to, is_running, open_game, start_unsteered, tally, title, wait_for_ending,
 }
 import ./rules/game { Game }
 import ./rules/vector { Vector, xy }
@@ -176,4 +176,27 @@ test "the sessions finish a bowl, look at it again, and come back to a half-fini
   expect reloads.any(model => model.attempt.aims.size > 1)
   expect reloads.any(model => not model.attempt.aims.is_empty() and model.best.has(model.bowl))
   expect reloads.any(model => model.waiting.any((_, attempt) => not attempt.aims.is_empty()))
+}
+
+test "watching and firing between the moves cost no piece, crack or step of Undo" {
+  set_time_limit(5m)
+  tab = open_game()
+  var rng = random.new(each(30, 241)), model = Model {}
+  for turn in 0..20 {
+    move = random_move(edit rng, model)
+    model.apply(move)
+    make_move(tab, move)
+    if turn % 2 == 0 {
+      tab.press("s")
+      wait(1600ms)
+      for key in ["z", "r", "space", "escape"] { tab.press(key) }
+    } else {
+      // The model knows only that the player looked at another bowl, and came back.
+      fire_bowl(tab, :easy, turn)
+      go_to(tab, model.bowl)
+      model.apply(:choose(model.bowl))
+    }
+
+    expect_agreement(tab, model)
+  }
 }

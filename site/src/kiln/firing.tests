@@ -72,7 +72,32 @@ test "every bowl has its grade's flowers, room, a flawless way and a look of its
   expect Set.of(drafts.map(it => it.species())).size == 4
   expect Set.of(drafts.map(it => it.finish())).size >= 8
 
-  // Each draft takes about a quarter of a second, and nearly every way forgives a real hand.
+  // Each draft takes up to a tenth of a second, and nearly every way forgives a real hand.
   expect drafts.all(it => it.order < 6)
   expect sample.count(it => is_finished_by_hand(it.draft.design(), it.way, 99)) >= 29
+}
+
+// Every bit of a bowl's flowers, glaze and way counts toward this.
+fn fingerprint(fired: Fired) -> u64 {
+  design = fired.draft.design()
+  numbers = [design.tension, F64(Int(fired.draft.finish())), F64(Int(fired.draft.species()))].list()
+    + design.flowers.flat_map(it => [it.place.x, it.place.y, it.radius].list())
+    + design.patches.flat_map(it => [it.place.x, it.place.y, it.radius, it.change].list())
+    + fired.way.flat_map(it => [it.press.x, it.press.y, it.lead.x, it.lead.y].list())
+  var print = u64(0)
+  for number in numbers { print = print *% 1_000_003 +% number.bits() }
+  print % 1_000_000_007
+}
+
+// If this fails, then the links that people have sent now give other bowls. `--js` and `--wasm` run
+// it with the page's own arithmetic.
+test "a grade and a number give the bowl that they have always given" {
+  set_time_limit(10m)
+  expect Grade.all.map(grade => fire_sample(grade).sum(it => Int(fingerprint(it))))
+    == [13_246_377_629, 14_714_508_260, 16_010_809_389]
+}
+
+test "any draft that damage could name has a design, with its grade's flowers" (draft: Draft) {
+  grade = draft.label.grade
+  expect grade.fewest_flowers <= draft.design().flowers.size <= grade.most_flowers
 }
