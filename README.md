@@ -37,6 +37,30 @@ These always hold:
 - Firing and watching never cost a piece, an ended crack or its Undo step, unless that bowl is given
   away. Watching never earns a piece.
 
+The kiln drafts a bowl from the grade and number, with its flowers in one of five patterns, slack pools
+in the widest gaps between them and tight pools in the narrowest. It looks for a flawless way by playing
+the bowl, and goes on to the next draft if it finds none. Of 10,000 bowls, none took more than nine
+drafts, and that one arrived in about 0.6 s on the machine that this was written on.
+
+**Other browsers.** A bowl depends on floating-point arithmetic. The page does its own sines and angles,
+and takes only IEEE 754's exactly rounded operations from the browser, so every browser should give the
+same bowl. That has been tried on 93 bowls, as native code and as V8's JavaScript and Wasm, but not in
+Firefox or Safari. A browser that rounded differently could give another bowl for the same link.
+
+Where the ticket left it open:
+
+- While the kiln fires or a question is open, a running crack waits. It's dropped when the new bowl
+  arrives, as it is when any bowl is chosen. Choosing another bowl calls off a firing.
+- A link's number may have leading zeros, and its grade is in lower case. After a bad link or Cancel,
+  the address names the bowl on the table again. Changing bowls adds nothing to the browser's history.
+- Giving a bowl away can't be undone. A bowl keeps its place on the shelf when it's played again.
+- An overfilled shelf asks for one bowl at each firing, so it shrinks only by Give away.
+- If another tab gives away the bowl on your table, you keep your try until you leave it, and it
+  rejoins the shelf if you save a crack.
+- While you watch, the card's figures are Show me's, and its cracks are silent. Its marks stay on the
+  bowl at the end, numbered in order.
+- The kiln is downloaded when it's first needed. If that fails, the page says so.
+
 ## The rules that it keeps
 
 The rules see the bowl as a lattice 160 cells across. Cracks run along the cells' edges, and the
@@ -60,6 +84,11 @@ glaze is the cells. What's proved is proved about that lattice, whatever the pla
 | Reading a saved shelf gives exactly those of its pieces that have at least their bowl's flawless number of cracks. | `Collection.read` |
 | A saved try that comes back is on its own bowl, has a crack for each saved move, and is neither running nor finished. So it gives no piece. | `Attempt.replayed` |
 | Saving or dropping a try writes to no key but that bowl's own, so it never overwrites the shelf or another try. | tries.stet |
+| A bowl that the kiln gives has the grade and number that were asked for, and its grade's number of flowers. They're more than 6 apart, and none reaches 74 from the center. | `fire` |
+| It comes with a way, which is a press and a place to lead to for each crack. Played on bare glaze by the player's own rules, that finishes it with one crack fewer than it has flowers. | `fire`, `find_way` |
+| The name that's written in a link reads back as the same grade and number. Next bowl's number is one more, and 1 after 999999. | `Label` |
+| Starting or running Show me never reads or writes anything that's saved. | watch.stet |
+| Joining the kiln shelf writes only that bowl's key, and removes none. Giving a bowl away takes its piece from the kiln's pieces, and no other. Only Give away and the full shelf's question call for that. | `kiln_shelf.join`, `Collection.give_away`, app.stet |
 
 Where those proofs stop:
 
@@ -70,6 +99,8 @@ Where those proofs stop:
 - They'd all hold if a crack released no tension, or if no start were ever offered. Tests check both.
 - They'd hold too if every saved try were dropped, or came back with other lines. Tests check both.
 - A crack's first step is certain because each start is tried out before it's offered.
+- The kiln's rules hold because it checks them on every firing, and passes over a draft that fails. That
+  it ever finds a bowl, and how soon, are only tested. So is that Show me plays the way that was found.
 - Nothing is proved about play.stet, which holds the page's state, or about what's painted.
 
 These are only tested:
@@ -77,24 +108,34 @@ These are only tested:
 - **The smooth lines on the screen agree with the lattice.** Random games are checked by plain
   geometry. Their lines never cross, never go as much as a cell into a flower, part just the flowers
   that the game says they do, and end as the page says they did.
-- No flower of the nine bowls holds any tension. That's tried at every point, so no flower is ever cut.
+- No flower holds any tension, so none is ever cut. That's tried at every point of the nine, and of 93
+  kiln bowls.
 - How the tip moves: how fast it goes for a given tension, its steering, how much tension it releases,
   and its bend toward an older crack. These have tests of their own, apart from the recorded solutions.
 - Listing the junctions, which of the possible branches are worth offering, and noticing that none is
   left. In random games, every branch that's withheld, apart from those at a junction, is run anyway,
   and none may free a flower.
-- Every bowl can be finished flawlessly. The tests replay a solution to each.
+- Each of the nine can be finished flawlessly. The tests replay Show me's way, and another.
+- **A real hand can follow Show me.** The tests miss each place by up to a cell, and are up to a quarter
+  of a second late. That still finishes the nine, and about 98 in 100 Hard bowls.
+- **The same grade and number give the same bowl.** The compiler lets the kiln see nothing else, and 93
+  bowls are pinned to the bit. Those are also checked for variety, and for patches that lie on the route.
+- The kiln's dialog, links, the kiln shelf through reloads, other tabs and damage, and that the page
+  asks before it gives a bowl away. Random sessions with watching and firing between their moves still
+  have to agree with the plain model.
+- The dots are on glaze that stalls every crack, and not on the palest that doesn't.
 - **The gold runs the whole length of every crack.** It's read back from what's saved, from the bowl
   on display, from the shelf, and from the downloaded picture, which has to hold the whole bowl.
 - **A saved try comes back exactly.** Random games on every bowl are replayed from their moves, and
   have to equal the ones that were played, also a crack later. Page tests cover when a try is saved,
   several tabs, damaged tries and a full store.
 - Tries leave room for the shelf. One of 61 cracks, which is about as long as any that was found, takes
-  206,000 characters, and nine of those fit in a browser beside nine pieces.
+  206,000 characters, and nine of those fit in a browser beside nine pieces. With a full kiln shelf,
+  21 that long might not, and the page would then say that it couldn't save.
 - With the sound off, no new tone is played.
 - **Undo, Start over, changing bowls and reloading.** Random sessions are compared with a plain model.
-  Start over is tried on every bowl, and Undo to its 60th step. After each event in a page test, two
-  `tested claim`s check that the game and the piece on display belong to the chosen bowl.
+  Start over is tried on every bowl, and Undo to its 60th step. After each event in a page test, three
+  `tested claim`s check that the game, the piece on display and Show me belong to the chosen bowl.
 - The rest of the page: the pointer, touch and keys, the figures, saving, two tabs at once, the help in
   small windows, and the canvas's colors at chosen points.
 
@@ -104,6 +145,9 @@ what a tone sounds like.
 ## What the brief left open
 
 - Paint holds no tension, so a crack stalls at a flower and never cuts one in two.
+- Glaze is dotted where it stalls a crack from every direction. Where only some directions would stall,
+  it has fine strokes along its grain.
+- A bowl is marked as half finished while its saved try has a crack, even if it also has a piece.
 - There's no limit on cracks, apart from the tension. The page says when no branch is left, but a bowl
   may have become impossible before that. Only the first crack starts at the rim, so where no line has
   the tension for a branch, the player undoes or starts over.
@@ -121,7 +165,7 @@ what a tone sounds like.
 
 ## What's saved
 
-The browser keeps the shelf, each bowl's unfinished try, the last bowl that was chosen, and the sound's
+The browser keeps both shelves, each bowl's unfinished try, the last bowl that was chosen, and the sound's
 switch. These always hold:
 
 - A reload never costs a crack that's on an unfinished bowl and has ended, unless the page said that it
@@ -134,25 +178,32 @@ And in detail:
 - A try is saved whenever a crack ends, and after Undo or Start over. A running crack is left out.
   Finishing a bowl ends its try. A new try at a bowl that's on the shelf leaves that piece alone.
 - The page opens on the bowl that was last chosen in any tab, if its try has cracks, and otherwise on
-  the first that's unfinished. The bowl that it opens on counts as chosen.
+  the first of the nine that's unfinished. A link wins over both. The bowl that it opens on counts as
+  chosen.
 - After a reload, Undo takes back up to 60 of the try's cracks, but can't take back a Start over.
 - On the same bowl, the later save wins. Another tab never changes the try on your table, but if you
   leave that bowl and come back, you get the later save, as you would after a reload.
 - A try that can't be read is dropped. So is one whose cracks don't end when they did, or that would
   finish its bowl.
 - If a try can't be saved, the card says so until that bowl's next save works, and play goes on.
+- Saved text that's damaged can cost a kiln bowl its try, its piece or its place in the order, but it
+  stays on the shelf.
 - A browser that's killed outright can lose its last minute of saves.
 
 ## The code
 
 In site/src, rules/ is the game, with no vars or views, and bowls.stet has the nine designs. paint/
 draws on the canvas. play.stet has the state, hand.stet the input, and stage.stet the frame loop.
+kiln/ makes new bowls, and runs as Wasm in a worker. rules/route.stet is its search, and ways.stet has
+the ways for the nine. orders.stet, link.stet, kiln_shelf.stet and watch.stet hold the kiln's and Show
+me's state.
 
 A try is saved as its moves (rules/move.stet, tries.stet), and is played again to bring it back
 (attempt.stet). So a change to how cracks move, or to a bowl's design, will drop or alter the tries that
-players have saved.
+players have saved. A change to how cracks move, to kiln/ or to the search may also change which bowl a
+link gives, and a test fails if it does so for any of the 93.
 
-It uses Stet's look, icons, dialog, shortcuts and extra/undo. The held arrow keys are handled by hand,
-since widgets/shortcuts hears only presses. A failed save is shown by the look's alert and not by a
-toast, since it has to stay for just as long as it's true. Tries use `Storage` and not storage.records,
-which saves a moment later, and asks before a reload until it has.
+It uses Stet's look, icons, dialog, toasts, shortcuts and extra/undo. The held arrow keys are handled by
+hand, since widgets/shortcuts hears only presses. A failed save is shown by the look's alert and not by
+a toast, since it has to stay for just as long as it's true. Tries use `Storage` and not
+storage.records, which saves a moment later, and asks before a reload until it has.
