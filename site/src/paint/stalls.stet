@@ -26,7 +26,9 @@ pub fn paint_stalling_glaze(pen: Pen, tension: Tension) {
   for node in 0..node_count - side - 1 {
     (here, below) = (stalls[node], node + side)
     if stalls[node + 1] != here or stalls[below] != here or stalls[below + 1] != here {
-      if is_on_bowl(node) or is_on_bowl(below + 1) { trace_line(pen, outline_in_cell(tension, node)) }
+      if is_on_bowl(node) or is_on_bowl(below + 1) {
+        trace_line(pen, outline_in_cell(tension, node))
+      }
     }
   }
 
