@@ -51,7 +51,7 @@ h2 { margin: 0; font: 400 1.5rem/1.2 var(--font-heading); }
 .stage::after {
   content: "";
   position: absolute;
-  inset: 2.5%;
+  inset: 5%;
   border-radius: 50%;
   background: radial-gradient(closest-side, #ffc460, #ce3e12 80%, #5a1a08);
   opacity: 0;

@@ -90,7 +90,7 @@ test "it marks where to press and lead, one crack at a time" {
   way = way_of(:first_frost)
   tab.press("s")
   wait(1200ms)
-  expect advice(tab) == "You're watching. Crack 1 of 2: press at the dot."
+  expect advice(tab) == "You're watching. Crack 1 of 2: press at the gold number."
   expect is_dot(tab, way[0].press) and is_ring(tab, way[0].lead)
   expect not is_dot(tab, way[1].press) and not is_ring(tab, way[1].lead)
 }

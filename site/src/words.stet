@@ -30,10 +30,10 @@ fn how_it_ended(game: Game, end: End) -> Str {
 
 pub fn commentary(demo: Demo) -> Text {
   if demo.stroke() is none {
-    return "You're watching a flawless way. For each number, press at the dot and lead to the ring."
+    return "You're watching a flawless way. Press at each gold number, and lead to its ring."
   }
 
-  step = if demo.game.phase() == :running { "lead to the ring" } else { "press at the dot" }
+  step = if demo.game.phase() == :running { "lead to the ring" } else { "press at the gold number" }
   "You're watching. Crack {demo.game.ends.size + 1} of {demo.way.size}: {step}."
 }
 
