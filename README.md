@@ -21,6 +21,8 @@ It's written in Stet, whose pages are experimental. It has been tried only in Ch
 - A bowl is *flawless* if every crack made a new island for a flower. Z undoes a crack, R starts
   over, N goes to the next bowl, M switches the sound, and ? shows the help.
 - **Show me**, or S, plays a flawless way from bare glaze. Back or Escape returns to your own try.
+- **Take over**, or T, ends the watching, and the cracks that Show me has ended become your try. It's
+  offered once the first has ended.
 - **New bowl**, or K, opens the kiln. Pick Easy (4 to 6 flowers), Medium (7 to 9) or Hard (10 to 13),
   and a number from 1 to 999999, or leave that blank. The address then ends like `#hard-417`, and
   whoever opens it gets the same bowl.
@@ -60,6 +62,28 @@ Where the ticket left it open:
 - While you watch, the card's figures are Show me's, and its cracks are silent. Its marks stay on the
   bowl at the end, numbered in order.
 - The kiln is downloaded when it's first needed. If that fails, the page says so.
+
+## Taking over
+
+These always hold:
+
+- The cracks that you take over are exactly as they were shown, and the bowl plays on just as if you had
+  made them, also after a reload. They count, are saved and are undone like your own, and the bowl can
+  still be flawless.
+- A crack that's still running is left out, and so is the one that finishes the bowl.
+
+**A question for the owner.** The ticket has every ended crack stay. Once Show me has played to its end,
+that would finish the bowl, and watching never earns a piece. So Take over then leaves the last crack to
+you, and the card says so. Should it be withdrawn there instead? With reduced motion, Show me is at its
+end from the start, so those players could then never take over.
+
+Where the ticket left it open:
+
+- If you had cracks of your own, taking over first starts over, as one step of Undo. So Undo goes back
+  through Show me's cracks to bare glaze, and then to your own try. As with Start over, that step doesn't
+  outlast a reload.
+- On a bowl that's on the shelf, it begins a new try, and leaves the piece alone.
+- It isn't offered while the kiln fires.
 
 ## The rules that it keeps
 
