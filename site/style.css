@@ -28,7 +28,7 @@ body {
   background: none;
 }
 
-.studio > header { grid-area: title; display: flex; gap: 0.2rem; align-items: center; padding-block: 0.5rem 1rem; }
+.studio > header { grid-area: title; display: flex; gap: 0.2rem; align-items: center; padding-block: 1.25rem 1rem; }
 .studio > header > div { flex: 1; }
 .studio > header button:not(:hover) { color: var(--faded); background: none; }
 h1 { margin: 0; font: 400 2.1rem/1.1 var(--font-heading); color: var(--gold); }

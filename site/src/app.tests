@@ -181,6 +181,12 @@ test "the page fits a phone, with the bowl and Undo on the first screen" {
   expect not tab.overflows_horizontally(css("html")) and undo.y + undo.height <= 700.0
 }
 
+test "the heading has room above it in a window of 1280 by 800" {
+  tab = open_game()
+  tab.resize(1280, 800)
+  expect tab.bounding_box(css("h1")).y >= 16.0
+}
+
 test "no run of clicks and keys breaks the page" {
   set_time_limit(120s)
   tab = open_game()
