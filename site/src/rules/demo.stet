@@ -1,6 +1,7 @@
 // A way being played out on bare glaze, for someone to watch.
 import ./design { Design }
 import ./game { Game }
+import ./move { Move }
 import ./way { Stroke, played }
 
 // There's this long to see where to press, before each crack starts.
@@ -30,4 +31,19 @@ pub fn Demo.advance(edit self, seconds: F64) {
   if @seconds_aimed < aiming_seconds { return }
   @seconds_aimed = 0.0
   _ = @game.start(stroke.press)
+}
+
+// The cracks that a player may take over. One that's running is left out, and so is the one that
+// finishes the bowl, since watching never earns a piece.
+pub fn Demo.moves_on_offer(self) -> List<Move> {
+  spec shown = @game.moves
+  claim if @game.phase() is :aiming | :spent {
+    identical(result, shown)
+  } else {
+    shown.is_empty() or identical(result[..], shown[..shown.size - 1])
+  }
+
+  var moves = @game.moves
+  if @game.phase() is :running | :finished { _ = moves.pop() }
+  moves
 }
