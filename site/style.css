@@ -69,6 +69,7 @@ h2 { margin: 0; font: 400 1.5rem/1.2 var(--font-heading); }
 
 .card-of-bowl .alert { margin: 0 0 0.8rem; }
 .card-of-bowl .row + .row { margin-top: 0.5rem; }
+.card-of-bowl .hint { margin: 0.6rem 0 0; font-size: 0.8rem; color: var(--faded); }
 .note { min-height: 2lh; }
 
 .tally { display: grid; grid-template-columns: 1fr 1fr; margin: 0.5rem 0 0; }

@@ -65,7 +65,11 @@ pub view Card() {
       <button disabled={not play.can_start_over} on.click={commands.run(:start_over)}>
         <Icon name={icons.flame}/>"Start over"
       </button>
-      if not watch.is_on and play.on_display is some(piece) {
+      if watch.is_on {
+        <button disabled={not play.can_take_over} on.click={commands.run(:take_over)}>
+          <Icon name={icons.hand}/>"Take over"
+        </button>
+      } else if play.on_display is some(piece) {
         <button aria-label="Save a picture" on.click={souvenir.save(piece)}>
           <Icon name={icons.download}/>"Picture"
         </button>
@@ -86,5 +90,8 @@ pub view Card() {
         <button on.click={link.copy_link()}><Icon name={icons.link}/>"Copy link"</button>
       }
     </div>
+    if watch.demo is some(demo) and demo.stroke() is none {
+      <p class="hint">"If you take over now, the last crack is left to you."</p>
+    }
   </section>
 }

@@ -10,7 +10,7 @@ import ./sound
 import ./watch
 import ./words
 
-pub type Action = undo | start_over | next_bowl | new_bowl | show_me | back | toggle_sound | help
+pub type Action = undo | start_over | next_bowl | new_bowl | show_me | take_over | back | toggle_sound | help
 
 pub const listed: List<Command<Action>> = [
   Command { id: :undo, label: "Undo", keys: "z" },
@@ -18,6 +18,7 @@ pub const listed: List<Command<Action>> = [
   Command { id: :next_bowl, label: "Next bowl", keys: "n" },
   Command { id: :new_bowl, label: "New bowl", keys: "k" },
   Command { id: :show_me, label: "Show me", keys: "s" },
+  Command { id: :take_over, label: "Take over from Show me", keys: "t" },
   Command { id: :back, label: "Back from Show me", keys: "escape" },
   Command { id: :toggle_sound, label: "Sound on or off", keys: "m" },
   Command { id: :help, label: "How to play", keys: "?" },
@@ -45,6 +46,7 @@ pub fn run(action: Action) {
     :help => @shows_help = true
     :toggle_sound => sound.toggle()
     :show_me => show_me()
+    :take_over => take_over()
     :back => watch.stop()
     :new_bowl => @shows_kiln = true
     :next_bowl => if play.bowl.label() is some(label) {
@@ -59,6 +61,12 @@ fn show_me() {
   if not play.can_watch { return }
   way = orders.way_of(play.bowl) else return toasts.show(words.kiln_failure, kind: :error)
   watch.start(play.game.design, way)
+  turn_to_bowl()
+}
+
+fn take_over() {
+  if not play.can_take_over { return }
+  play.take_over()
   turn_to_bowl()
 }
 

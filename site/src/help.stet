@@ -44,6 +44,10 @@ pub view Help(on.close) {
       " plays a flawless way from bare glaze: press at each gold number, and lead to its ring. Your own cracks wait until you go back."
     </p>
     <p>
+      <strong>"Take over"</strong>
+      " makes the cracks that Show me has ended your own, and you carry on from there. They replace your try, which Undo can bring back until you reload. The crack that finishes the bowl is always left to you."
+    </p>
+    <p>
       <strong>"New bowl"</strong>
       " opens the kiln. The same grade and number always fire the same bowl, so you can send its link to a friend. A kiln bowl joins the kiln shelf with its first crack, and stays until you give it away. There's room for twelve."
     </p>

@@ -67,6 +67,7 @@ pub fn half_finished(tab: BrowserTab) -> List<Text> {
 
 pub fn tally(tab: BrowserTab) -> List<Text> { tab.texts(css(".tally dd")) }
 pub fn is_running(tab: BrowserTab) -> Bool { advice(tab).starts_with("Lead") }
+pub fn is_watching(tab: BrowserTab) -> Bool { advice(tab).starts_with("You're watching") }
 
 pub fn wait_for_ending(tab: BrowserTab) {
   expect is_running(tab)
@@ -92,6 +93,16 @@ pub fn color(tab: BrowserTab, x: F64, y: F64) -> TestColor {
 pub fn brightness(tab: BrowserTab, x: F64, y: F64) -> Int {
   TestColor { r, g, b, .. } = color(tab, x, y)
   (r + g + b) / 3
+}
+
+// These look for Show me's marks.
+pub fn is_dot(tab: BrowserTab, place: Vector) -> Bool {
+  seen = color(tab, place.x - 1.9, place.y)
+  seen.r > 240 and seen.r - seen.b > 120
+}
+
+pub fn is_ring(tab: BrowserTab, place: Vector) -> Bool {
+  brightness(tab, place.x - 3.0, place.y) > brightness(tab, place.x - 2.0, place.y) + 80
 }
 
 pub fn finish_first_bowl(tab: BrowserTab) {

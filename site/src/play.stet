@@ -42,6 +42,7 @@ live is_at_hand = not watch.is_on and orders.in_kiln is none
 pub live can_undo = @is_at_hand and @on_display is none and @history.can_undo()
 pub live can_start_over = @is_at_hand and @crack_count > 0
 pub live can_watch = @is_at_hand and @phase != :running
+pub live can_take_over = orders.in_kiln is none and not watch.moves_on_offer.is_empty()
 
 // Whatever the player has done, the game and the piece on display are those of the chosen bowl.
 tested claim @game.design == @bowl.design()
@@ -128,6 +129,21 @@ pub fn start_over() {
   @on_display = none
   @firing += 1
   save_try([])
+}
+
+// This is like starting over and then making Show me's cracks, so Undo leads back to the old try.
+pub fn take_over() {
+  claim never uses Collection.keep
+
+  if not @can_take_over { return }
+  if @phase != :finished and @crack_count > 0 { @history.record(@game) }
+  attempt = Attempt.replayed(@bowl, watch.moves_on_offer, history: @history)
+    else panic("Show me's cracks can be made again")
+  watch.stop()
+  @game = attempt.game
+  @history = attempt.history
+  @on_display = none
+  save_try(@game.moves)
 }
 
 pub fn advance(seconds: F64, steering: Steering) {

@@ -1,10 +1,12 @@
 // Show me. It has a game of its own, and this file can't reach the player's, or the shelf.
 import ./rules/demo { Demo }
 import ./rules/design { Design }
+import ./rules/move { Move }
 import ./rules/way { Stroke }
 
 pub var demo: Demo? = none
 pub live is_on = @demo is not none
+pub live moves_on_offer: List<Move> = @demo?.moves_on_offer() else []
 
 pub fn start(design: Design, way: [Stroke]) {
   claim never uses Storage

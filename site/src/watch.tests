@@ -1,15 +1,12 @@
-import test_tabs { BrowserTab, becomes_true, wait }
+import test_tabs { becomes_true, wait }
 import ./bowls { Bowl }
 import ./helpers {
-  advice, brightness, captions, color, crack, finish_first_bowl, follow, go_to, half_finished,
-  is_running, open_game, place_on_shelf, press, saves, tally, title,
+  advice, captions, color, crack, finish_first_bowl, follow, go_to, half_finished, is_dot, is_ring,
+  is_running, is_watching, open_game, place_on_shelf, press, saves, tally, title,
 }
-import ./rules/vector { Vector }
 import ./ways { way_of }
 
 with test_tabs
-
-fn is_watching(tab: BrowserTab) -> Bool { advice(tab).starts_with("You're watching") }
 
 test "Show me plays on bare glaze, and leaves the player's try as it was" {
   set_time_limit(2m)
@@ -73,15 +70,6 @@ test "it isn't offered while the player's own crack runs" {
   press(tab, -70.0, 0.0)
   tab.press("s")
   expect is_running(tab) and tab.is_disabled("Show me")
-}
-
-fn is_dot(tab: BrowserTab, place: Vector) -> Bool {
-  seen = color(tab, place.x - 1.9, place.y)
-  seen.r > 240 and seen.r - seen.b > 120
-}
-
-fn is_ring(tab: BrowserTab, place: Vector) -> Bool {
-  brightness(tab, place.x - 3.0, place.y) > brightness(tab, place.x - 2.0, place.y) + 80
 }
 
 test "it marks where to press and lead, one crack at a time" {
