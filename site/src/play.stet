@@ -139,7 +139,7 @@ pub fn take_over() {
   if @phase != :finished and @crack_count > 0 { @history.record(@game) }
   attempt = Attempt.replayed(@bowl, watch.moves_on_offer, history: @history)
     else panic("Show me's cracks can be made again")
-  watch.stop()
+  watch.hand_over()
   @game = attempt.game
   @history = attempt.history
   @on_display = none

@@ -17,6 +17,7 @@ const resting_frame_time = 1000.0
 // Everything that the picture depends on, apart from the time.
 data Outlook {
   firing: Int,
+  cuts: Int,
   is_watching: Bool,
   phase: Phase,
   steps: Int,
@@ -43,7 +44,7 @@ fn animate(canvas: HTMLCanvasElement) {
       watch.advance(seconds)
     }
 
-    if outlook.firing != play.firing or outlook.is_watching != watch.is_on { scene = new_scene() }
+    if outlook.firing != play.firing or outlook.cuts != watch.cuts { scene = new_scene() }
     if outlook != outlook_now() or gap > 100.0 or is_moving(scene) { changed_at = now }
     outlook = outlook_now()
     is_resting = now - changed_at > settling_time
@@ -74,6 +75,7 @@ fn outlook_now() -> Outlook {
   size = (F64(min(width, height)) * window.device_pixel_ratio).to_int_clamped(300, 1800)
   Outlook {
     firing: play.firing,
+    cuts: watch.cuts,
     is_watching: watch.is_on,
     phase: play.phase,
     steps: play.game.glaze.steps.size,

@@ -2,8 +2,9 @@
 import test_tabs { BrowserTab, becomes_true, css, wait }
 import ./bowls { Bowl }
 import ./helpers {
-  advice, brightness, canvas, captions, fire_bowl, follow, go_to, half_finished, is_dot, is_ring,
-  is_running, is_watching, kiln_captions, open_game, pixel, saves, tally, title, wait_for_kiln,
+  advice, brightness, canvas, captions, color, fire_bowl, follow, go_to, half_finished, is_dot,
+  is_ring, is_running, is_watching, kiln_captions, open_game, pixel, saves, tally, title,
+  wait_for_kiln,
 }
 import ./rules/vector { Vector, polar, xy }
 import ./rules/way { Stroke, played }
@@ -156,4 +157,23 @@ test "after a click on Take over, Space starts the next crack" {
   tab.click("Take over")
   tab.press("space")
   expect is_running(tab) and tally(tab)[1] == "2 (2 is flawless)"
+}
+
+fn is_glowing(tab: BrowserTab) -> Bool {
+  glaze = color(tab, -40.0, -40.0)
+  glaze.r > glaze.g
+}
+
+test "the bowl isn't fired again under the player's hand, as it is for Show me and Back" {
+  set_time_limit(2m)
+  tab = open_game(is_calm: true)
+  for (key, glows) in [
+    ("s", true), ("escape", true), ("escape", false), ("s", true), ("t", false),
+  ] {
+    wait(2s)
+    expect not is_glowing(tab)
+    tab.press(key)
+    wait(200ms)
+    expect is_glowing(tab) == glows
+  }
 }

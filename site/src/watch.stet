@@ -8,11 +8,15 @@ pub var demo: Demo? = none
 pub live is_on = @demo is not none
 pub live moves_on_offer: List<Move> = @demo?.moves_on_offer() else []
 
+// This changes whenever the picture cuts between the player's game and Show me's.
+pub var cuts = 0
+
 pub fn start(design: Design, way: [Stroke]) {
   claim never uses Storage
 
   is_calm = Window.matches_media("(prefers-reduced-motion: reduce)")
   @demo = if is_calm { Demo.already_over(design, way) } else { Demo(design, way) }
+  @cuts += 1
 }
 
 pub fn advance(seconds: F64) {
@@ -21,4 +25,10 @@ pub fn advance(seconds: F64) {
   if edit @demo is some(running) { running.advance(seconds) }
 }
 
-pub fn stop() { @demo = none }
+pub fn stop() {
+  if @is_on { @cuts += 1 }
+  @demo = none
+}
+
+// The player carries on with the bowl that's in the picture, so there's no cut.
+pub fn hand_over() { @demo = none }
