@@ -2,9 +2,9 @@
 import test_tabs { BrowserTab, becomes_true, css, wait }
 import ./bowls { Bowl }
 import ./helpers {
-  advice, brightness, canvas, captions, color, fire_bowl, follow, go_to, half_finished, is_dot,
-  is_ring, is_running, is_watching, kiln_captions, open_game, pixel, saves, tally, title,
-  wait_for_kiln,
+  advice, ask_kiln, brightness, canvas, captions, color, crack, finish_first_bowl, fire_bowl,
+  follow, go_to, half_finished, is_dot, is_ring, is_running, is_watching, kiln_captions, open_game,
+  pixel, saves, tally, title, wait_for_kiln,
 }
 import ./rules/vector { Vector, polar, xy }
 import ./rules/way { Stroke, played }
@@ -176,4 +176,96 @@ test "the bowl isn't fired again under the player's hand, as it is for Show me a
     wait(200ms)
     expect is_glowing(tab) == glows
   }
+}
+
+const last_crack_hint = "If you take over now, the last crack is left to you."
+
+test "once Show me has finished the bowl, its last crack is left out, so watching earns no piece" {
+  set_time_limit(2m)
+  tab = open_game(is_calm: each(false, true))
+  expect not tab.is_visible(last_crack_hint)
+  tab.press("s")
+  expect becomes_true(60s, () => tally(tab)[0] == "3 of 3")
+  expect tab.is_visible(last_crack_hint)
+  tab.press("t")
+  tab.press("t")
+  wait(1s)
+  expect tally(tab) == ["1 of 3", "1 (2 is flawless)"] and not tab.is_visible(last_crack_hint)
+  expect tab.is_visible("0 of 9 finished") and tab.stored(:local, "shelf") is none
+  tab.reload()
+  follow(tab, way_of(:first_frost)[1..])
+  expect captions(tab)[0] == "flawless"
+}
+
+test "Undo leads back through bare glaze to the player's own try, with all its steps" {
+  set_time_limit(2m)
+  tab = open_game(is_calm: true)
+  crack(tab, -70.0, 0.0)
+  crack(tab, -36.0, 8.0)
+  own = saves(tab)
+  tab.press("s")
+  tab.press("t")
+  expect half_finished(tab) == ["First Frost: 1 crack"]
+  for count in [0, 2, 1, 0] {
+    tab.click("Undo")
+    expect tally(tab)[1] == "{count} (2 is flawless)" and (saves(tab) == own) == (count == 2)
+  }
+
+  expect tab.is_disabled("Undo")
+}
+
+test "over a piece, whether it's new or from the shelf, it begins a try and leaves the piece" {
+  set_time_limit(2m)
+  tab = open_game(is_calm: true)
+  finish_first_bowl(tab)
+  shelf = tab.stored(:local, "shelf")
+  if each(false, true) { go_to(tab, :first_frost) }
+  tab.press("s")
+  tab.press("t")
+  expect tally(tab) == ["1 of 3", "1 (2 is flawless)"]
+  expect half_finished(tab) == ["First Frost: 1 crack"]
+  tab.click("Undo")
+  expect tally(tab)[1] == "0 (2 is flawless)" and tab.is_disabled("Undo")
+  expect captions(tab)[0] == "flawless" and tab.stored(:local, "shelf") == shelf
+}
+
+test "it isn't offered while another bowl is being fired" {
+  tab = open_game(is_calm: true)
+  tab.press("s")
+  ask_kiln(tab, :easy, "7")
+  expect advice(tab) == "Firing Easy 7…" and tab.is_disabled("Take over")
+  tab.press("t")
+  wait_for_kiln(tab)
+  expect title(tab) == "Easy 7" and saves(tab) == []
+}
+
+test "if the cracks can't be saved, the card says so, and play goes on" {
+  tab = open_game(is_calm: true)
+  tab.set_storage_full(true)
+  tab.press("s")
+  tab.press("t")
+  expect tab.has_text(css(".card-of-bowl .alert"), "This browser couldn't save First Frost.")
+  go_to(tab, :rapids)
+  go_to(tab, :first_frost)
+  expect tally(tab) == ["1 of 3", "1 (2 is flawless)"]
+}
+
+test "it's a save like any other to a tab that's playing the same bowl" {
+  set_time_limit(2m)
+  (one, other) = (open_game(), open_game())
+  for tab in [one, other] { go_to(tab, :four_winds) }
+  one.press("s")
+  crack(other, -70.0, 0.0)
+  watch_until_running(one, 3)
+  one.press("t")
+  expect tally(other)[1] == "1 (4 is flawless)" and half_finished(other) == ["Four Winds: 2 cracks"]
+  other.reload()
+  expect tally(other) == tally(one) and advice(other) == advice(one)
+}
+
+test "the help covers it" {
+  tab = open_game()
+  tab.press("?")
+  expect tab.texts(css(".help p strong")).has("Take over")
+  expect tab.has_text(css(".help dl"), "Take over from Show me")
 }
