@@ -1,19 +1,25 @@
-// Plays the page at random beside a plain model of Undo, Start over, reloads and the shelf. The
-// model keeps only the aims of the cracks, and plays them again to see where a bowl stands.
+// Plays the page at random beside a plain model of Undo, Start over, Take over, reloads and the
+// shelf. The model keeps only the aims of the cracks, and plays them again to see where a bowl
+// stands.
 import random
-import test_tabs { BrowserTab, wait }
+import test_tabs { BrowserTab, becomes_true, wait }
 import ./bowls { Bowl, nine }
 import ./helpers {
-  captions, fire_bowl, go_to, is_running, open_game, start_unsteered, tally, title, wait_for_ending,
+  advice, captions, fire_bowl, go_to, is_running, open_game, start_unsteered, tally, title,
+  wait_for_ending,
 }
 import ./rules/game { Game }
+import ./rules/tip { Steering }
 import ./rules/vector { Vector, xy }
+import ./ways { way_of }
 
 with test_tabs
 
-type Move = crack(Vector) | undo | start_over | choose(Bowl) | reload
+type Move = crack(Vector) | undo | start_over | choose(Bowl) | reload | take_over(cracks: Size)
 
-data Attempt { aims: List<Vector> = [], earlier: List<List<Vector>> = [] }
+data Aim { place: Vector, steering: Steering = :straight }
+
+data Attempt { aims: List<Aim> = [], earlier: List<List<Aim>> = [] }
 
 fn Attempt.is_all_in_undo(self) -> Bool { @aims.is_empty() and not @earlier.is_empty() }
 
@@ -34,7 +40,7 @@ data Model {
 fn Model.replay(self) -> Game {
   var game = Game(@bowl.design())
   for aim in @attempt.aims {
-    if game.start(aim) { _ = game.run(60.0, :straight) }
+    if game.start(aim.place) { _ = game.run(60.0, aim.steering) }
   }
 
   game
@@ -42,7 +48,7 @@ fn Model.replay(self) -> Game {
 
 fn Model.apply(edit self, move: Move) {
   match move {
-    :crack(aim) => if @shown is none { @crack(aim) }
+    :crack(aim) => if @shown is none { @crack(Aim { place: aim }) }
     :undo => if @shown is none and @attempt.earlier.pop() is some(aims) { @attempt.aims = aims }
     :start_over => {
       if not @attempt.aims.is_empty() { @attempt.earlier.push(@attempt.aims) }
@@ -56,6 +62,13 @@ fn Model.apply(edit self, move: Move) {
       @attempt = @waiting.swap_remove(bowl) else Attempt {}
       @shown = if @attempt.aims.is_empty() { @best.get(bowl) } else { none }
     }
+    :take_over(cracks) => {
+      // It's just as if the player had made them.
+      @apply(:start_over)
+      for stroke in way_of(@bowl)[..cracks] {
+        @crack(Aim { place: stroke.press, steering: :toward(stroke.lead) })
+      }
+    }
     :reload => {
       // A reload never costs the player a crack. Undo then has a step for each, and no others.
       @attempt = @attempt.reloaded()
@@ -68,7 +81,7 @@ fn Model.apply(edit self, move: Move) {
   }
 }
 
-fn Model.crack(edit self, aim: Vector) {
+fn Model.crack(edit self, aim: Aim) {
   @attempt.earlier.push(@attempt.aims)
   @attempt.aims.push(aim)
   if @replay().is_alone.has(false) { return }
@@ -88,6 +101,11 @@ fn make_move(tab: BrowserTab, move: Move) {
     :start_over => tab.press("r")
     :choose(bowl) => go_to(tab, bowl)
     :reload => tab.reload()
+    :take_over(cracks) => {
+      tab.press("s")
+      expect becomes_true(60s, () => advice(tab).contains("Crack {cracks + 1} of"))
+      tab.press("t")
+    }
   }
 }
 
@@ -197,6 +215,30 @@ test "watching and firing between the moves cost no piece, crack or step of Undo
       model.apply(:choose(model.bowl))
     }
 
+    expect_agreement(tab, model)
+  }
+}
+
+test "cracks that are taken over between the moves are like the player's own" {
+  set_time_limit(5m)
+  tab = open_game()
+  var rng = random.new(each(30, 241)), model = Model {}
+  for turn in 0..24 {
+    move = if turn % 4 == 2 {
+      Move.take_over(1 + rng.below(way_of(model.bowl).size - 1))
+    } else {
+      random_move(edit rng, model)
+    }
+
+    model.apply(move)
+    make_move(tab, move)
+    expect_agreement(tab, model)
+  }
+
+  // No step of Undo has been lost, or added.
+  while model.shown is none and not model.attempt.earlier.is_empty() {
+    model.apply(:undo)
+    make_move(tab, :undo)
     expect_agreement(tab, model)
   }
 }
