@@ -26,8 +26,8 @@ It's written in Stet, whose pages are experimental. It has been tried only in Ch
 - **New bowl**, or K, opens the kiln. Pick Easy (4 to 6 flowers), Medium (7 to 9) or Hard (10 to 13),
   and a number from 1 to 999999, or leave that blank. The address then ends like `#hard-417`, and
   whoever opens it gets the same bowl.
-- A kiln bowl joins the **kiln shelf** when its first crack ends, and stays until you give it away.
-  With twelve there, the kiln asks which to give away before it fires another.
+- A kiln bowl joins the **kiln shelf** when its first crack ends or is taken over, and stays until you
+  give it away. With twelve there, the kiln asks which to give away before it fires another.
 
 ## The kiln
 
@@ -49,7 +49,7 @@ and takes only IEEE 754's exactly rounded operations from the browser, so every 
 same bowl. That has been tried on 93 bowls, as native code and as V8's JavaScript and Wasm, but not in
 Firefox or Safari. A browser that rounded differently could give another bowl for the same link.
 
-Where the ticket left it open:
+The owner has confirmed these choices:
 
 - While the kiln fires or a question is open, a running crack waits. It's dropped when the new bowl
   arrives, as it is when any bowl is chosen. Choosing another bowl calls off a firing.
@@ -112,6 +112,8 @@ glaze is the cells. What's proved is proved about that lattice, whatever the pla
 | It comes with a way, which is a press and a place to lead to for each crack. Played on bare glaze by the player's own rules, that finishes it with one crack fewer than it has flowers. | `fire`, `find_way` |
 | The name that's written in a link reads back as the same grade and number. Next bowl's number is one more, and 1 after 999999. | `Label` |
 | Starting or running Show me never reads or writes anything that's saved. | watch.stet |
+| The moves that Take over is offered are all of Show me's, in order, apart from a last one that's running or has finished the bowl. | `Demo.moves_on_offer` |
+| Moves that are taken over give a try on that bowl with a crack for each, which is neither running nor finished. Taking over adds no piece to either shelf. | `Attempt.replayed`, `play.take_over` |
 | Joining the kiln shelf writes only that bowl's key, and removes none. Giving a bowl away takes its piece from the kiln's pieces, and no other. Only Give away and the full shelf's question call for that. | `kiln_shelf.join`, `Collection.give_away`, app.stet |
 
 Where those proofs stop:
@@ -125,7 +127,7 @@ Where those proofs stop:
 - A crack's first step is certain because each start is tried out before it's offered.
 - The kiln's rules hold because it checks them on every firing, and passes over a draft that fails. That
   it ever finds a bowl, and how soon, are only tested. So is that Show me plays the way that was found.
-- Nothing is proved about play.stet, which holds the page's state, or about what's painted.
+- Nothing else is proved about play.stet, which holds the page's state, or about what's painted.
 
 These are only tested:
 
@@ -153,6 +155,9 @@ These are only tested:
 - **A saved try comes back exactly.** Random games on every bowl are replayed from their moves, and
   have to equal the ones that were played, also a crack later. Page tests cover when a try is saved,
   several tabs, damaged tries and a full store.
+- **What's taken over is what was shown.** On the nine and three kiln bowls, it's tried whenever a crack
+  starts or ends, and the game and each step of Undo have to equal Show me's. Page tests cover when it's
+  offered and saved, and random sessions with it have to agree with the plain model.
 - Tries leave room for the shelf. One of 61 cracks, which is about as long as any that was found, takes
   206,000 characters, and nine of those fit in a browser beside nine pieces. With a full kiln shelf,
   21 that long might not, and the page would then say that it couldn't save.
@@ -199,8 +204,8 @@ switch. These always hold:
 
 And in detail:
 
-- A try is saved whenever a crack ends, and after Undo or Start over. A running crack is left out.
-  Finishing a bowl ends its try. A new try at a bowl that's on the shelf leaves that piece alone.
+- A try is saved whenever a crack ends, and after Undo, Start over or Take over. A running crack is left
+  out. Finishing a bowl ends its try. A new try at a bowl that's on the shelf leaves that piece alone.
 - The page opens on the bowl that was last chosen in any tab, if its try has cracks, and otherwise on
   the first of the nine that's unfinished. A link wins over both. The bowl that it opens on counts as
   chosen.
@@ -223,9 +228,9 @@ the ways for the nine. orders.stet, link.stet, kiln_shelf.stet and watch.stet ho
 me's state.
 
 A try is saved as its moves (rules/move.stet, tries.stet), and is played again to bring it back
-(attempt.stet). So a change to how cracks move, or to a bowl's design, will drop or alter the tries that
-players have saved. A change to how cracks move, to kiln/ or to the search may also change which bowl a
-link gives, and a test fails if it does so for any of the 93.
+(attempt.stet). Take over plays Show me's moves in the same way. A change to how cracks move, or to a
+bowl's design, will drop or alter the tries that players have saved. A change to how cracks move, to kiln/
+or to the search may also change which bowl a link gives, and a test fails if it does so for any of the 93.
 
 It uses Stet's look, icons, dialog, toasts, shortcuts and extra/undo. The held arrow keys are handled by
 hand, since widgets/shortcuts hears only presses. A failed save is shown by the look's alert and not by
