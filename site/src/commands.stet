@@ -10,7 +10,16 @@ import ./sound
 import ./watch
 import ./words
 
-pub type Action = undo | start_over | next_bowl | new_bowl | show_me | take_over | back | toggle_sound | help
+pub type Action =
+  | undo
+  | start_over
+  | next_bowl
+  | new_bowl
+  | show_me
+  | take_over
+  | back
+  | toggle_sound
+  | help
 
 pub const listed: List<Command<Action>> = [
   Command { id: :undo, label: "Undo", keys: "z" },
