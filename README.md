@@ -88,33 +88,34 @@ Where the ticket left it open:
 ## The rules that it keeps
 
 The rules see the bowl as a lattice 160 cells across. Cracks run along the cells' edges, and the
-glaze is the cells. What's proved is proved about that lattice, whatever the player does.
+glaze is the cells. What's proved is proved about that lattice, whatever the player does. A *move* is
+the record of how one crack was aimed and steered.
 
 | Proved | Where |
 |-|-|
 | A crack is an unbroken chain that never goes on after it steps to a point that any crack has reached, itself included. So it ends when it meets another, and never crosses it. | `Glaze` |
 | A crack takes a step exactly when enough tension remains at the point ahead. It ends only by stalling, or at a crack or the rim. | `Glaze.advance` |
-| The tension that counts for that is on the bearing of the tip's own course. Only the tip can move a crack on. | `Tip.creep`, app.stet |
+| Only the tension in the direction that the tip is heading counts for that. Only the tip can move a crack on. | `Tip.creep`, app.stet |
 | No other tension affects the tip's speed, and more of it never slows the tip. | `speed_is_set_by_own_bearing` |
 | The first crack starts off the edge of the glaze. Each later one starts on a line, and only once the last has ended. | `Glaze.start_crack` |
-| While any start is on offer in an unfinished game, aiming anywhere starts a crack. That crack takes at least one step before it ends. | `Game.start`, `Game` |
-| At every point of the lines that it's given, the search for branches tries one square to each side, unless the point is off the bowl or near one of the junctions that the game has listed. | `branch_starts` |
+| While an unfinished bowl offers any place to start, a crack starts wherever you aim. It takes at least one step before it ends. | `Game.start`, `Game` |
+| The search for branches looks at every point of the lines that it's given, at a right angle to each side. It skips only points that are off the bowl, or near a junction that the game has listed. | `branch_starts` |
 | Starting or running a crack never adds tension anywhere, and leaves the earlier cracks as they were. | `Game.start`, `Game.run` |
 | Between cracks, a flower counts as separated exactly when no unbroken stretch of glaze joins its center to another flower's. The score is the number of those, and the game is finished exactly when that's all of them. | `survey`, `Game`, `Game.alone_count`, `Game.phase` |
-| Glaze counts as shared, and so as worth a branch, exactly when it's joined to a flower that has no island of its own. | `survey` |
+| Glaze counts as shared exactly when it's joined to a flower that has no island of its own. | `survey` |
 | Every crack that has taken a step has a line to draw, with a point for each point that it reached, in order. Listing those lines can't panic. | `Game.lines` |
 | A game gives a piece for the shelf exactly when it's finished. The piece has every point of every line, to a tenth of a cell. The downloaded picture's painter is given all of them. | `Piece.of`, `Piece.lines`, souvenir.stet |
-| Adding a piece to the shelf keeps the better of the two for that bowl, and leaves the others alone. | `Collection.keep` |
-| Reading a saved shelf gives exactly those of its pieces that have at least their bowl's flawless number of cracks. | `Collection.read` |
-| A saved try that comes back is on its own bowl, has a crack for each saved move, and is neither running nor finished. So it gives no piece. | `Attempt.replayed` |
-| Saving or dropping a try writes to no key but that bowl's own, so it never overwrites the shelf or another try. | tries.stet |
-| A bowl that the kiln gives has the grade and number that were asked for, and its grade's number of flowers. They're more than 6 apart, and none reaches 74 from the center. | `fire` |
+| When a piece is added for a bowl that has one, the shelf keeps the one with fewer cracks. Other bowls' pieces are left alone. | `Collection.keep` |
+| If all of a saved shelf can be read, it gives exactly those of its pieces that have at least their bowl's flawless number of cracks. If any piece can't be read, it gives none of them. | `Collection.read` |
+| A try that comes back from a save, or is taken over, is on its own bowl, has a crack for each move, and is neither running nor finished. | `Attempt.replayed` |
+| Saving or dropping a try writes only under that bowl's name, so it never overwrites the shelf. | tries.stet |
+| A bowl that the kiln gives has the grade and number that were asked for, and its grade's number of flowers. Their edges are more than 6 cells apart, and less than 74 from the center. | `fire` |
 | It comes with a way, which is a press and a place to lead to for each crack. Played on bare glaze by the player's own rules, that finishes it with one crack fewer than it has flowers. | `fire`, `find_way` |
 | The name that's written in a link reads back as the same grade and number. Next bowl's number is one more, and 1 after 999999. | `Label` |
-| Starting or running Show me never reads or writes anything that's saved. | watch.stet |
-| The moves that Take over is offered are all of Show me's, in order, apart from a last one that's running or has finished the bowl. | `Demo.moves_on_offer` |
-| Moves that are taken over give a try on that bowl with a crack for each, which is neither running nor finished. Taking over adds no piece to either shelf. | `Attempt.replayed`, `play.take_over` |
-| Joining the kiln shelf writes only that bowl's key, and removes none. Giving a bowl away takes its piece from the kiln's pieces, and no other. Only Give away and the full shelf's question call for that. | `kiln_shelf.join`, `Collection.give_away`, app.stet |
+| Show me's own game never reads or writes anything that's saved. | watch.stet |
+| Show me offers all its moves to Take over, in order, apart from a last one that's running or has finished the bowl. | `Demo.moves_on_offer` |
+| Taking over adds no piece to either shelf. | `play.take_over` |
+| When a bowl joins the kiln shelf, only its own place there is saved, and nothing is erased. Giving a bowl away removes its piece, and no other piece. Only Give away and the full shelf's question can give one away. | `kiln_shelf.join`, `Collection.give_away`, app.stet |
 
 Where those proofs stop:
 
@@ -123,11 +124,15 @@ Where those proofs stop:
 - They take `bearing_of`, which rounds a heading to one of eight bearings, as it is. They do the same
   with `Game.mark_at`, which says where a point is drawn. Tests check both.
 - They'd all hold if a crack released no tension, or if no start were ever offered. Tests check both.
-- They'd hold too if every saved try were dropped, or came back with other lines. Tests check both.
+- A try that comes back or is taken over is checked each time, and refused if it's running or finished.
+  That a good one is never refused, and that it has the same lines as before, are only tested.
 - A crack's first step is certain because each start is tried out before it's offered.
 - The kiln's rules hold because it checks them on every firing, and passes over a draft that fails. That
   it ever finds a bowl, and how soon, are only tested. So is that Show me plays the way that was found.
-- Nothing else is proved about play.stet, which holds the page's state, or about what's painted.
+- They say little about how the page uses these rules, and nothing about what's painted. So it's only
+  tested that a finished piece gets saved, that no two bowls are saved under one name, that pressing
+  Show me leaves your try alone, that Take over uses the moves on offer, and that giving a bowl away
+  removes the right bowl and its try.
 
 These are only tested:
 
@@ -139,8 +144,8 @@ These are only tested:
 - How the tip moves: how fast it goes for a given tension, its steering, how much tension it releases,
   and its bend toward an older crack. These have tests of their own, apart from the recorded solutions.
 - Listing the junctions, which of the possible branches are worth offering, and noticing that none is
-  left. In random games, every branch that's withheld, apart from those at a junction, is run anyway,
-  and none may free a flower.
+  left. In 32 short random games, every branch that's withheld, apart from those at a junction, is run
+  anyway, and none may free a flower.
 - Each of the nine can be finished flawlessly. The tests replay Show me's way, and another.
 - **A real hand can follow Show me.** The tests miss each place by up to a cell, and are up to a quarter
   of a second late. That still finishes the nine, and about 98 in 100 Hard bowls.
@@ -186,8 +191,8 @@ what a tone sounds like.
 - A half-finished bowl waits while you look at others. Undo goes back 60 steps, and stops once the bowl
   is finished. Starting over is one step, and changing bowls costs none. There's no Redo.
 - The shelf keeps one piece of each bowl: the one with the fewest cracks, and the newer in a tie.
-- A saved piece with fewer cracks than its bowl's flawless number counts as no piece. Nothing else
-  about a piece is checked.
+- A saved piece with fewer cracks than its bowl's flawless number counts as no piece. Its lines aren't
+  checked against the flowers.
 - Choosing a bowl that's on the shelf shows the finished piece, unless a new try at it has cracks.
   Start over puts the piece back, and Undo then has that try's steps again.
 - Switching the sound off stops new tones. A chime that's already under way plays out.
