@@ -1,5 +1,69 @@
 # Reviews
 
+## 2027-01-09, a second look, of 347a777
+
+Four bugs. Two lose finished bowls without a warning, but both need the browser's store to have been
+nearly full, and I filled it by hand. The other two are small. I found no panic.
+
+### What I tried
+
+- **The built page in Chromium:** a store that's blocked, nearly full, or full and then freed. Double
+  clicks on the dialogs and on Next bowl, keys inside dialogs, and a key or a finger that's held while
+  one opens. Back and Forward, links beside a saved kiln bowl, odd numbers, and firing again after the
+  kiln failed to load. Twelve window sizes from 280 to 2560 wide with a full kiln shelf, the picture,
+  Copy link, and 377 random steps in two tabs. A try of 47 cracks, steered by a restless pointer, took
+  62,000 characters and reloaded in 0.6 s.
+- **The rules, through tests that I didn't commit:** 34,000 random cracks on the nine, in games led by
+  the pointer or by the keys. None ended on a tiny loop of its own, or stalled in its first three steps.
+  Of 1,780 that met an older crack, 26 were more than 45 degrees from square.
+
+### Bugs
+
+To make a crack below, press at the first place and lead to the second. Show me gives the same ways.
+To fill the store, save the longest text that fits under a spare key of `localStorage`.
+
+1. **Once one failed save has been dismissed, later pieces are lost with no warning.**
+   - Input: fill the store to within 3,000 characters, which is room for a try and not for a piece.
+     Finish First Frost, and dismiss "Your changes couldn't be saved on this device". Go on to Four
+     Winds, finish it, and reload.
+   - Right answer: the page says that Four Winds couldn't be saved. An earlier ticket has "If saving
+     fails, the page says so", and the first notice was about another bowl.
+   - What it did: Four Winds said "Flawless!" and went on the shelf, with no warning anywhere on the
+     page. Its try of three cracks, which had been saved, was erased. After the reload, it had neither
+     a piece nor a try. This goes beyond point 3 of the review below, where the page did warn.
+2. **After a failed save, a tab can stop saving pieces, even when there's room again.**
+   - Input: fill the store, finish First Frost in tab A, and dismiss the notice. Empty the spare key.
+     Finish Four Winds in tab B, and close that. In A, finish Still Pond, and then First Frost again.
+     Reload.
+   - Right answer: three pieces. The store was almost empty for the last three finishes, and README.md
+     says that the browser keeps the shelves. Without tab B, a later finish does save every piece.
+   - What it did: A never showed Four Winds. It showed Still Pond and First Frost as flawless, and by
+     the end had no warning left. After the reload, only Four Winds was there, and Still Pond's saved
+     try was gone too. If the notice isn't dismissed, it stays up, and Still Pond is lost all the same.
+3. **A double click on a dialog's button makes a crack in the bowl behind it.** It can be undone.
+   - Input: in a window of 1280 by 800, open `#easy-7` with reduced motion on, and press S and T. Click
+     its Give away, and double-click Cancel. Then do the same, but double-click Give away.
+   - Right answer: Cancel leaves the 3 cracks as they were. Give away takes the bowl off the shelf and
+     leaves it on the table uncracked, as the kiln's ticket says.
+   - What it did: after Cancel, there was a fourth, wasted crack, which was saved, so the try could no
+     longer be flawless. After Give away, the bowl got a new crack and rejoined the shelf as half
+     finished, also after a reload. The kiln's Cancel and the help's "Back to the bowl" start cracks
+     too. Double taps on Cancel and Give away at 390 by 800 didn't.
+4. **The Give away question's heading runs into the sentence below it.** Both can still be read.
+   - Input: click Give away under any kiln bowl, at 1280 by 800 or 390 by 800.
+   - Right answer: a gap under the heading, as in the other dialogs.
+   - What it did: the sentence starts 8 pixels above the heading's lower edge, and the tail of the "y"
+     in "away" is drawn through its letters.
+
+### For the owner to decide
+
+1. **Making room doesn't save a piece that couldn't be saved.** With a piece of Easy 7 saved and the
+   store nearly full, finish First Frost. Dismiss the notice, and give Easy 7 away. First Frost is still
+   shown as flawless, with no warning, but a reload loses it.
+2. **"No line has the tension left for a useful branch" is now and then untrue.** In 5 of 441 random
+   games that ended so, a branch within three cells of a junction had the tension, and would have freed
+   a flower. README.md withholds those on purpose. Each of the five had 20 cracks or more.
+
 ## 2027-01-09, of ac4170b
 
 One small bug. I found no wrong score, crossing or panic, and no loss of cracks in ordinary play
