@@ -69,6 +69,10 @@ pub fn tally(tab: BrowserTab) -> List<Text> { tab.texts(css(".tally dd")) }
 pub fn is_running(tab: BrowserTab) -> Bool { advice(tab).starts_with("Lead") }
 pub fn is_watching(tab: BrowserTab) -> Bool { advice(tab).starts_with("You're watching") }
 
+pub const question = css("dialog.confirm")
+
+pub fn agree(tab: BrowserTab) { tab.click(css("dialog.confirm .danger")) }
+
 pub fn wait_for_ending(tab: BrowserTab) {
   expect is_running(tab)
   expect becomes_true(30s, () => not is_running(tab))

@@ -2,9 +2,9 @@
 import test_tabs { BrowserTab, becomes_true, css, wait }
 import ./bowls { Bowl }
 import ./helpers {
-  advice, ask_kiln, brightness, canvas, captions, color, crack, finish_first_bowl, fire_bowl,
+  advice, agree, ask_kiln, brightness, canvas, captions, color, crack, finish_first_bowl, fire_bowl,
   follow, go_to, half_finished, is_dot, is_ring, is_running, is_watching, kiln_captions, open_game,
-  pixel, saves, tally, title, wait_for_kiln,
+  pixel, question, saves, tally, title, wait_for_kiln,
 }
 import ./rules/vector { Vector, polar, xy }
 import ./rules/way { Stroke, played }
@@ -195,6 +195,50 @@ test "once Show me has finished the bowl, its last crack is left out, so watchin
   tab.reload()
   follow(tab, way_of(:first_frost)[1..])
   expect captions(tab)[0] == "flawless"
+}
+
+// Plays four cracks of Rapids, and presses T once Show me has ended one.
+fn ask_over_four_cracks(tab: BrowserTab) {
+  go_to(tab, :rapids)
+  follow(tab, way_of(:rapids)[..4])
+  expect tally(tab) == ["4 of 6", "4 (5 is flawless)"]
+  tab.press("s")
+  watch_until_before(tab, 2)
+  tab.press("t")
+  expect tab.has_text(question, "your 4 cracks") and tab.has_text(question, "reload makes it final")
+}
+
+test "over the player's own cracks it asks first, and Escape or Cancel changes nothing" {
+  set_time_limit(3m)
+  tab = open_game()
+  ask_over_four_cracks(tab)
+  before = saves(tab)
+  wait(10s)
+  if each(false, true) { tab.press("escape") } else { tab.click("Cancel") }
+  expect not tab.is_visible(question) and saves(tab) == before
+  expect advice(tab) == "You're watching. Crack 2 of 5: press at the gold number."
+  watch_until_running(tab, 2)
+  tab.reload()
+  expect tally(tab) == ["4 of 6", "4 (5 is flawless)"]
+}
+
+test "Show me waits for the answer, and there's no question where the player has no cracks" {
+  set_time_limit(3m)
+  tab = open_game()
+  ask_over_four_cracks(tab)
+  wait(10s)
+  agree(tab)
+  expect tally(tab) == ["0 of 6", "1 (5 is flawless)"]
+  tab.press("z")
+  expect tally(tab) == ["0 of 6", "0 (5 is flawless)"]
+  tab.press("z")
+  expect tally(tab) == ["4 of 6", "4 (5 is flawless)"]
+
+  go_to(tab, :first_frost)
+  tab.press("s")
+  watch_until_before(tab, 2)
+  tab.press("t")
+  expect not tab.is_visible(question) and tally(tab) == ["1 of 3", "1 (2 is flawless)"]
 }
 
 test "Undo leads back through bare glaze to the player's own try, with all its steps" {
