@@ -74,6 +74,11 @@ fn show_me() {
 }
 
 fn take_over() {
+  // It never replaces a crack of the player's unless they've agreed.
+  claim before play.take_over() {
+    last play.cracks_at_stake() returned 0 or dialog.confirm returned true
+  }
+
   if not play.can_take_over { return }
   play.take_over()
   turn_to_bowl()

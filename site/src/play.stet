@@ -131,6 +131,12 @@ pub fn start_over() {
   save_try([])
 }
 
+// How many of the player's cracks Take over would replace. The saved try may have more than the one
+// on the table, as it does if another tab saved it.
+pub fn cracks_at_stake() -> Int {
+  max(if @phase == :finished { 0 } else { @crack_count }, tries.crack_count(@bowl))
+}
+
 // This is like starting over and then making Show me's cracks, so Undo leads back to the old try.
 pub fn take_over() {
   claim never uses Collection.keep

@@ -5,8 +5,8 @@ import random
 import test_tabs { BrowserTab, becomes_true, wait }
 import ./bowls { Bowl, nine }
 import ./helpers {
-  advice, captions, fire_bowl, go_to, is_running, open_game, start_unsteered, tally, title,
-  wait_for_ending,
+  advice, agree, captions, fire_bowl, go_to, is_running, open_game, question, saves,
+  start_unsteered, tally, title, wait_for_ending,
 }
 import ./rules/game { Game }
 import ./rules/tip { Steering }
@@ -15,7 +15,15 @@ import ./ways { way_of }
 
 with test_tabs
 
-type Move = crack(Vector) | undo | start_over | choose(Bowl) | reload | take_over(cracks: Size)
+type Move =
+  | crack(Vector)
+  | undo
+  | start_over
+  | choose(Bowl)
+  | reload
+
+  // The player is to be asked about this many cracks of their own, or not asked if it's 0.
+  | take_over(cracks: Size, own: Size)
 
 data Aim { place: Vector, steering: Steering = :straight }
 
@@ -62,7 +70,7 @@ fn Model.apply(edit self, move: Move) {
       @attempt = @waiting.swap_remove(bowl) else Attempt {}
       @shown = if @attempt.aims.is_empty() { @best.get(bowl) } else { none }
     }
-    :take_over(cracks) => {
+    :take_over(cracks, _) => {
       // It's just as if the player had made them.
       @apply(:start_over)
       for stroke in way_of(@bowl)[..cracks] {
@@ -101,10 +109,16 @@ fn make_move(tab: BrowserTab, move: Move) {
     :start_over => tab.press("r")
     :choose(bowl) => go_to(tab, bowl)
     :reload => tab.reload()
-    :take_over(cracks) => {
+    :take_over(cracks, own) => {
       tab.press("s")
       expect becomes_true(60s, () => advice(tab).contains("Crack {cracks + 1} of"))
+      before = saves(tab)
       tab.press("t")
+      expect tab.is_visible(question) == (own > 0)
+      if own > 0 {
+        expect tab.has_text(question, "your {own} crack") and saves(tab) == before
+        agree(tab)
+      }
     }
   }
 }
@@ -225,7 +239,7 @@ test "cracks that are taken over between the moves are like the player's own" {
   var rng = random.new(each(30, 241)), model = Model {}
   for turn in 0..24 {
     move = if turn % 4 == 2 {
-      Move.take_over(1 + rng.below(way_of(model.bowl).size - 1))
+      Move.take_over(1 + rng.below(way_of(model.bowl).size - 1), model.attempt.aims.size)
     } else {
       random_move(edit rng, model)
     }
