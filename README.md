@@ -22,7 +22,7 @@ It's written in Stet, whose pages are experimental. It has been tried only in Ch
   over, N goes to the next bowl, M switches the sound, and ? shows the help.
 - **Show me**, or S, plays a flawless way from bare glaze. Back or Escape returns to your own try.
 - **Take over**, or T, ends the watching, and the cracks that Show me has ended become your try. It's
-  offered once the first has ended.
+  offered once the first has ended, and asks before it replaces cracks of your own.
 - **New bowl**, or K, opens the kiln. Pick Easy (4 to 6 flowers), Medium (7 to 9) or Hard (10 to 13),
   and a number from 1 to 999999, or leave that blank. The address then ends like `#hard-417`, and
   whoever opens it gets the same bowl.
@@ -71,19 +71,22 @@ These always hold:
   made them, also after a reload. They count, are saved and are undone like your own, and the bowl can
   still be flawless.
 - A crack that's still running is left out, and so is the one that finishes the bowl.
+- It never replaces a crack of yours unless you've agreed. The question says how many, and that a reload
+  makes it final. Show me waits while it's open, and Cancel or Escape closes only the question.
 
-**A question for the owner.** The ticket has every ended crack stay. Once Show me has played to its end,
-that would finish the bowl, and watching never earns a piece. So Take over then leaves the last crack to
-you, and the card says so. Should it be withdrawn there instead? With reduced motion, Show me is at its
-end from the start, so those players could then never take over.
+The owner has confirmed these choices:
 
-Where the ticket left it open:
+- It stays on offer at the way's end, and leaves the last crack to you. The card says so.
+- On a bowl that's on the shelf, it begins a new try, and leaves the piece alone.
+- It isn't offered while the kiln fires.
 
+Where the tickets left it open:
+
+- It also asks if the cracks are only in the bowl's saved try, as when another tab made them. If that and
+  the try on the table differ, it gives the larger number.
 - If you had cracks of your own, taking over first starts over, as one step of Undo. So Undo goes back
   through Show me's cracks to bare glaze, and then to your own try. As with Start over, that step doesn't
   outlast a reload.
-- On a bowl that's on the shelf, it begins a new try, and leaves the piece alone.
-- It isn't offered while the kiln fires.
 
 ## The rules that it keeps
 
@@ -114,6 +117,7 @@ the record of how one crack was aimed and steered.
 | The name that's written in a link reads back as the same grade and number. Next bowl's number is one more, and 1 after 999999. | `Label` |
 | Show me's own game never reads or writes anything that's saved. | watch.stet |
 | Show me offers all its moves to Take over, in order, apart from a last one that's running or has finished the bowl. | `Demo.moves_on_offer` |
+| Take over goes ahead only once the player has agreed, or it has counted no cracks of theirs to replace. Counting them is only tested. | consent.stet |
 | Taking over adds no piece to either shelf. | `play.take_over` |
 | When a bowl joins the kiln shelf, only its own place there is saved, and nothing is erased. Giving a bowl away removes its piece, and no other piece. Only Give away and the full shelf's question can give one away. | `kiln_shelf.join`, `Collection.give_away`, app.stet |
 

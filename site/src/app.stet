@@ -22,9 +22,6 @@ const config = site.Config { wasm: ["site/src/kiln/firing"] }
 // The glaze takes its caller's word for a crack's bearing, so only the tip may move a crack on.
 claim never uses Glaze.advance except [Tip.creep]
 
-// Only this asks before it replaces the player's cracks.
-claim never uses play.take_over except [commands.take_over]
-
 // A bowl leaves the kiln shelf only when the player has been asked, in one of these two ways.
 claim never uses kiln_shelf.remove except [play.give_away]
 claim never uses play.give_away except [commands.ask_to_give_away, commands.make_room]

@@ -3,6 +3,7 @@ import widgets/dialog
 import widgets/shortcuts { Command }
 import widgets/toasts
 import ./bowls { Bowl }
+import ./consent
 import ./kiln/label { Label }
 import ./orders
 import ./play
@@ -39,8 +40,10 @@ const all: List<Command<Action>> = listed + [Command { id: :undo, label: "Undo",
 pub var shows_help = false
 pub var shows_kiln = false
 
-// A running crack waits while the player's attention is elsewhere.
-pub live is_paused = @shows_help or @shows_kiln or ask_to_give_away.running or orders.is_pending
+live is_asking = take_over.running or ask_to_give_away.running
+
+// A running crack waits while the player's attention is elsewhere, and so does Show me.
+pub live is_paused = @shows_help or @shows_kiln or @is_asking or orders.is_pending
 
 var listener = shortcuts.Listener()
 
@@ -73,14 +76,12 @@ fn show_me() {
   turn_to_bowl()
 }
 
-fn take_over() {
-  // It never replaces a crack of the player's unless they've agreed.
-  claim before play.take_over() {
-    last play.cracks_at_stake() returned 0 or dialog.confirm returned true
-  }
+action take_over() {
+  skip if running
 
   if not play.can_take_over { return }
-  play.take_over()
+  agreed = await consent.to_replace(play.cracks_at_stake, play.bowl) else return
+  play.take_over(agreed)
   turn_to_bowl()
 }
 

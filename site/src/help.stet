@@ -45,7 +45,7 @@ pub view Help(on.close) {
     </p>
     <p>
       <strong>"Take over"</strong>
-      " makes the cracks that Show me has ended your own, and you carry on from there. They replace your try, which Undo can bring back until you reload. The crack that finishes the bowl is always left to you."
+      " makes the cracks that Show me has ended your own, and you carry on from there. If you have cracks of your own, it asks before it replaces them, and Undo can bring them back until you reload. The crack that finishes the bowl is always left to you."
     </p>
     <p>
       <strong>"New bowl"</strong>

@@ -3,6 +3,7 @@ import storage
 import ./attempt { Attempt, new_history }
 import ./bowls { Bowl, nine }
 import ./collection { Collection, Piece }
+import ./consent { Consent }
 import ./kiln_shelf
 import ./orders
 import ./rules/game { Game, Phase }
@@ -43,6 +44,11 @@ pub live can_undo = @is_at_hand and @on_display is none and @history.can_undo()
 pub live can_start_over = @is_at_hand and @crack_count > 0
 pub live can_watch = @is_at_hand and @phase != :running
 pub live can_take_over = orders.in_kiln is none and not watch.moves_on_offer.is_empty()
+
+// How many of the player's cracks Take over would replace. The saved try may have more than the one
+// on the table, as it does if another tab saved it.
+pub live cracks_at_stake =
+  max(if @phase == :finished { 0 } else { @crack_count }, tries.crack_count(@bowl))
 
 // Whatever the player has done, the game and the piece on display are those of the chosen bowl.
 tested claim @game.design == @bowl.design()
@@ -131,14 +137,8 @@ pub fn start_over() {
   save_try([])
 }
 
-// How many of the player's cracks Take over would replace. The saved try may have more than the one
-// on the table, as it does if another tab saved it.
-pub fn cracks_at_stake() -> Int {
-  max(if @phase == :finished { 0 } else { @crack_count }, tries.crack_count(@bowl))
-}
-
 // This is like starting over and then making Show me's cracks, so Undo leads back to the old try.
-pub fn take_over() {
+pub fn take_over(_agreed: Consent) {
   claim never uses Collection.keep
 
   if not @can_take_over { return }

@@ -150,11 +150,15 @@ test "on a phone it can be tapped, and then the whole bowl is in view for a fing
   expect is_running(tab)
 }
 
-test "after a click on Take over, Space starts the next crack" {
+test "after a click on Take over, and any question, Space starts the next crack" {
+  set_time_limit(2m)
   tab = open_game()
+  has_own = each(false, true)
+  if has_own { crack(tab, -70.0, 0.0) }
   tab.click("Show me")
   watch_until_before(tab, 2)
   tab.click("Take over")
+  if has_own { agree(tab) }
   tab.press("space")
   expect is_running(tab) and tally(tab)[1] == "2 (2 is flawless)"
 }
@@ -241,6 +245,19 @@ test "Show me waits for the answer, and there's no question where the player has
   expect not tab.is_visible(question) and tally(tab) == ["1 of 3", "1 (2 is flawless)"]
 }
 
+test "a link that's followed while it asks costs neither bowl a crack" {
+  set_time_limit(2m)
+  tab = open_game(is_calm: true)
+  crack(tab, -70.0, 0.0)
+  before = saves(tab)
+  tab.press("s")
+  tab.press("t")
+  expect tab.is_visible(question)
+  tab.visit("/#easy-7")
+  wait_for_kiln(tab)
+  expect title(tab) == "Easy 7" and not tab.is_visible(question) and saves(tab) == before
+}
+
 test "Undo leads back through bare glaze to the player's own try, with all its steps" {
   set_time_limit(2m)
   tab = open_game(is_calm: true)
@@ -249,6 +266,7 @@ test "Undo leads back through bare glaze to the player's own try, with all its s
   own = saves(tab)
   tab.press("s")
   tab.press("t")
+  agree(tab)
   expect half_finished(tab) == ["First Frost: 1 crack"]
   for count in [0, 2, 1, 0] {
     tab.click("Undo")
@@ -294,7 +312,7 @@ test "if the cracks can't be saved, the card says so, and play goes on" {
   expect tally(tab) == ["1 of 3", "1 (2 is flawless)"]
 }
 
-test "it's a save like any other to a tab that's playing the same bowl" {
+test "it asks before it replaces another tab's cracks, and is then a save like any other" {
   set_time_limit(2m)
   (one, other) = (open_game(), open_game())
   for tab in [one, other] { go_to(tab, :four_winds) }
@@ -302,6 +320,8 @@ test "it's a save like any other to a tab that's playing the same bowl" {
   crack(other, -70.0, 0.0)
   watch_until_running(one, 3)
   one.press("t")
+  expect one.has_text(question, "your 1 crack on Four Winds")
+  agree(one)
   expect tally(other)[1] == "1 (4 is flawless)" and half_finished(other) == ["Four Winds: 2 cracks"]
   other.reload()
   expect tally(other) == tally(one) and advice(other) == advice(one)
