@@ -142,8 +142,9 @@ nav.ledge { padding-block: 0.9rem; border-top: 1px solid var(--line); }
 /* An empty place has the ring that a bowl's foot would leave. */
 .kiln-shelf .vacant { place-self: center; width: 55%; height: 1rem; margin: 0.45rem; border: 1px dashed #ffffff30; border-radius: 50%; }
 
+dialog h2 { margin-bottom: 0.9rem; color: var(--gold); outline: none; }
+
 .help { width: min(36rem, 100vw - 2rem); max-width: none; font-size: 0.95rem; }
-:is(.help, .kiln, .making-room) h2 { margin-bottom: 0.9rem; color: var(--gold); outline: none; }
 .help ul { display: grid; gap: 0.4rem; margin: 0; padding-left: 1.1rem; }
 .help li { margin: 0; }
 .help dl { display: grid; grid-template-columns: repeat(auto-fill, minmax(13rem, 1fr)); gap: 0 2rem; }
