@@ -66,6 +66,7 @@ pub fn half_finished(tab: BrowserTab) -> List<Text> {
 }
 
 pub fn tally(tab: BrowserTab) -> List<Text> { tab.texts(css(".tally dd")) }
+pub fn warnings(tab: BrowserTab) -> List<Text> { tab.texts(css(".card-of-bowl .alert")) }
 pub fn is_running(tab: BrowserTab) -> Bool { advice(tab).starts_with("Lead") }
 pub fn is_watching(tab: BrowserTab) -> Bool { advice(tab).starts_with("You're watching") }
 
@@ -180,6 +181,11 @@ pub fn fire_bowl(tab: BrowserTab, grade: Grade, number: Int) {
 
 pub fn kiln_bowls(tab: BrowserTab) -> List<Text> { tab.texts(css(".kiln-shelf .name")) }
 pub fn kiln_captions(tab: BrowserTab) -> List<Text> { tab.texts(css(".kiln-shelf .caption")) }
+
+pub fn give_away(tab: BrowserTab, bowl_title: Str) {
+  tab.click("Give away {bowl_title}")
+  agree(tab)
+}
 
 pub fn way_for(name: Str) -> List<Stroke> {
   firing.fire(Label.from_name(name) else panic("that's no label")).way

@@ -1,7 +1,7 @@
 import test_tabs { BrowserTab, becomes_true, css, wait }
 import ./helpers {
-  advice, ask_kiln, crack, fire_bowl, follow, go_to, half_finished, is_running, kiln_bowls,
-  kiln_captions, open_game, press, saves, tally, title, wait_for_kiln, way_for,
+  advice, ask_kiln, crack, fire_bowl, follow, give_away, go_to, half_finished, is_running,
+  kiln_bowls, kiln_captions, open_game, press, saves, tally, title, wait_for_kiln, way_for,
 }
 
 with test_tabs
@@ -113,11 +113,6 @@ test "if nothing can be saved, the bowl is on this tab's shelf, and is saved onc
   tab.set_storage_full(false)
   follow(tab, way_for("easy-7")[1..2])
   expect half_finished(open_game()) == ["Easy 7: 2 cracks"]
-}
-
-fn give_away(tab: BrowserTab, bowl_title: Str) {
-  tab.click("Give away {bowl_title}")
-  tab.click(css("dialog .danger"))
 }
 
 test "Give away asks first, and then removes only that bowl's piece and try" {

@@ -8,6 +8,7 @@ import ./rules/vector { Vector, xy }
 import ./helpers {
   advice, anywhere, brightness, point, start_unsteered, wait_for_ending, captions, crack,
   finish_first_bowl, go_to, is_running, open_game, press, saved_piece, saved_shelf, tally, title,
+  warnings,
 }
 
 with test_tabs
@@ -177,8 +178,6 @@ test "a try that can't be read gives up its room, even if its bowl is never chos
   tab.reload()
   expect tab.stored(:local, "try/nautilus") is none
 }
-
-fn warnings(tab: BrowserTab) -> List<Text> { tab.texts(css(".card-of-bowl .alert")) }
 
 test "if a try can't be saved, the page says so until it is, and play goes on" {
   set_time_limit(120s)
