@@ -1,10 +1,14 @@
 // Finished pieces, while the browser is short of room.
+import random
 import test_tabs { BrowserTab, css }
 import ./bowls { Bowl }
+import ./collection { Collection }
 import ./helpers {
-  captions, fire_bowl, follow, give_away, go_to, half_finished, kiln_bowls, kiln_captions,
-  open_game, tally, wait_for_kiln, warnings, way_for,
+  agree, captions, fire_bowl, follow, give_away, go_to, half_finished, kiln_bowls, kiln_captions,
+  open_game, question, tally, wait_for_kiln, warnings, way_for,
 }
+import ./kiln/firing
+import ./kiln/label { Label, Number }
 import ./ways { way_of }
 
 with test_tabs
@@ -91,4 +95,87 @@ test "giving a bowl away makes room for an unsaved piece" {
   expect warnings(tab) == []
   tab.reload()
   expect captions(tab)[0] == "flawless" and kiln_bowls(tab) == []
+}
+
+fn easy(number: Number) -> Bowl { :kiln(firing.fire(Label { grade: :easy, number }).draft) }
+
+fn saved_try(tab: BrowserTab, bowl: Bowl) -> Text? { tab.stored(:local, "try/{bowl.name()}") }
+
+// This takes over all but the last crack, which is quick. Returns the try that was then saved.
+fn finish_quickly(tab: BrowserTab, bowl: Bowl) -> Text? {
+  if bowl.label() is some(label) { fire_bowl(tab, :easy, label.number) } else { go_to(tab, bowl) }
+  for key in ["s", "t"] { tab.press(key) }
+  if tab.is_visible(question) { agree(tab) }
+  before = saved_try(tab, bowl)
+  way = if bowl is :kiln(_) { way_for(bowl.name()) } else { way_of(bowl) }
+  follow(tab, way[way.size - 1..])
+  before
+}
+
+fn is_saved(tab: BrowserTab, bowl: Bowl) -> Bool {
+  text = tab.stored(:local, if bowl is :kiln(_) { "kiln_pieces" } else { "shelf" })
+  Collection.read(text else return false)?.piece_of(bowl) is not none
+}
+
+fn is_shown(tab: BrowserTab, bowl: Bowl) -> Bool {
+  tab.count(css(".finished[aria-label^='{bowl.title()},']")) == 1
+}
+
+type Step = finish(Bowl) | give_away(Bowl) | crack | start_over | switch_room
+
+// The last two bowls are from the kiln.
+fn random_step(edit rng: random.Rng, bowls: [Bowl]) -> Step {
+  match rng.below(12) {
+    0..=5 => :finish(bowls[rng.below(4)])
+    6 | 7 => :give_away(bowls[2 + rng.below(2)])
+    8 => :crack
+    9 => :start_over
+    else => :switch_room
+  }
+}
+
+test "whatever two tabs do, a piece is saved or named, and keeps its try until it's saved" {
+  set_time_limit(10m)
+  bowls = [Bowl.first_frost, Bowl.four_winds, easy(7), easy(8)]
+  tabs = [open_game(is_calm: true), open_game(is_calm: true)]
+  var rng = random.new(each(10, 19)), has_room = false
+  leave_room(tabs[0])
+
+  // Which tab has finished which bowl, and the try that was saved until then.
+  var finished = Map<(Int, Bowl), Text?>()
+  for _ in 0..16 {
+    (at, step) = (rng.below(2), random_step(edit rng, bowls))
+    tab = tabs[at]
+    match step {
+      :finish(bowl) => finished[(at, bowl)] = finish_quickly(tab, bowl)
+      :give_away(bowl) => {
+        if not kiln_bowls(tab).has(bowl.title()) { continue }
+        give_away(tab, bowl.title())
+        finished.retain((key, _) => key.1 != bowl)
+      }
+      :crack => {
+        go_to(tab, :rapids)
+        tab.press("r")
+        follow(tab, way_of(:rapids)[..1])
+      }
+      :start_over => tab.press("r")
+      :switch_room => {
+        if has_room { leave_room(tab) } else { make_ample_room(tab) }
+        has_room = not has_room
+      }
+    }
+
+    if has_room and step is :finish(_) | :give_away(_) | :crack { expect warnings(tab) == [] }
+    for i, seen in tabs {
+      for bowl in bowls {
+        is_named = warnings(seen).join(" ").contains(bowl.title())
+        if finished.get((i, bowl)) is some(before) {
+          expect is_shown(seen, bowl)
+          expect is_saved(seen, bowl) or (is_named and saved_try(seen, bowl) == before)
+        } else {
+          expect is_shown(seen, bowl) == is_saved(seen, bowl) and not is_named
+        }
+      }
+    }
+  }
 }
