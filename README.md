@@ -109,6 +109,7 @@ the record of how one crack was aimed and steered.
 | Every crack that has taken a step has a line to draw, with a point for each point that it reached, in order. Listing those lines can't panic. | `Game.lines` |
 | A game gives a piece for the shelf exactly when it's finished. The piece has every point of every line, to a tenth of a cell. The downloaded picture's painter is given all of them. | `Piece.of`, `Piece.lines`, souvenir.stet |
 | When a piece is added for a bowl that has one, the shelf keeps the one with fewer cracks. Other bowls' pieces are left alone. | `Collection.keep` |
+| Joining the unsaved pieces to the saved ones gives no other piece, and for each of them, one of its bowl with no more cracks. | `Collection.joined_by` |
 | If all of a saved shelf can be read, it gives exactly those of its pieces that have at least their bowl's flawless number of cracks. If any piece can't be read, it gives none of them. | `Collection.read` |
 | A try that comes back from a save, or is taken over, is on its own bowl, has a crack for each move, and is neither running nor finished. | `Attempt.replayed` |
 | Saving or dropping a try writes only under that bowl's name, so it never overwrites the shelf. | tries.stet |
@@ -210,6 +211,8 @@ switch. These always hold:
   couldn't save, or another tab saved that bowl later.
 - A bowl that comes back plays on just as it would have without the reload.
 - No unfinished try, even a damaged one, costs a piece on the shelf.
+- A piece that you've finished and a shelf shows is saved, or else the card says that it isn't, and names
+  its bowl, whichever bowl is on the table.
 
 And in detail:
 
@@ -224,14 +227,23 @@ And in detail:
 - A try that can't be read is dropped. So is one whose cracks don't end when they did, or that would
   finish its bowl.
 - If a try can't be saved, the card says so until that bowl's next save works, and play goes on.
+- A finished bowl's saved try is kept until its piece is saved, so a reload brings back one or the other.
+  A piece that fits only in its own try's room is given that.
+- A tab tries its unsaved pieces again whenever one of your cracks ends there, or you give a bowl away
+  there. They join what other tabs have saved, and in a tie they count as the newer. Giving a bowl away,
+  in any tab, removes its unsaved piece too.
 - Saved text that's damaged can cost a kiln bowl its try, its piece or its place in the order, but it
   stays on the shelf.
 - A browser that's killed outright can lose its last minute of saves.
 
+**A question for the owner.** A bowl has one saved try. While its piece is unsaved, Start over leaves the
+old try there, but a new try takes its place once that has a crack, as it does in another tab. Take over
+asks first. Should the old try win instead, and the new one go unsaved?
+
 ## The code
 
 In site/src, rules/ is the game, with no vars or views, and bowls.stet has the nine designs. paint/
-draws on the canvas. play.stet has the state, hand.stet the input, and stage.stet the frame loop.
+draws on the canvas. play.stet has the state, pieces.stet the finished bowls, hand.stet the input, and stage.stet the frame loop.
 kiln/ makes new bowls, and runs as Wasm in a worker. rules/route.stet is its search, and ways.stet has
 the ways for the nine. orders.stet, link.stet, kiln_shelf.stet and watch.stet hold the kiln's and Show
 me's state.
@@ -244,4 +256,5 @@ or to the search may also change which bowl a link gives, and a test fails if it
 It uses Stet's look, icons, dialog, toasts, shortcuts and extra/undo. The held arrow keys are handled by
 hand, since widgets/shortcuts hears only presses. A failed save is shown by the look's alert and not by
 a toast, since it has to stay for just as long as it's true. Tries use `Storage` and not
-storage.records, which saves a moment later, and asks before a reload until it has.
+storage.records, which saves a moment later, and asks before a reload until it has. Pieces are written
+through storage.slot but read with `Storage`, since a slot that has failed to save stops hearing other tabs.

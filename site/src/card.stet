@@ -3,6 +3,7 @@ import icons { Icon }
 import ./commands
 import ./link
 import ./orders
+import ./pieces
 import ./play
 import ./souvenir
 import ./tries
@@ -33,6 +34,9 @@ pub view Card() {
   }
 
   <section class="card-of-bowl">
+    if words.piece_warning(pieces.unsaved.pieces) is some(warning) {
+      <p class="alert danger" role="alert">{warning}</p>
+    }
     if words.save_warning(tries.unsaved) is some(warning) {
       <p class="alert danger" role="alert">{warning}</p>
     }

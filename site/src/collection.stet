@@ -111,6 +111,30 @@ pub fn Collection.keep(edit self, take piece: Piece) {
   if piece.crack_count() <= @pieces[at].crack_count() { @pieces[at] = piece }
 }
 
+pub fn Collection.joined_by(self, others: Collection) -> Collection {
+  claim every piece in result.pieces { @pieces.has(piece) or others.pieces.has(piece) }
+  claim every piece in @pieces { result.has_as_good_as(piece) }
+  claim every piece in others.pieces { result.has_as_good_as(piece) }
+
+  var joined = copy self
+  for piece in others.pieces { joined.keep(piece) }
+  joined
+}
+
+spec fn Collection.has_as_good_as(self, piece: Piece) -> Bool {
+  any kept in @pieces {
+    kept.bowl == piece.bowl and kept.crack_count() <= piece.crack_count()
+  }
+}
+
+pub fn Collection.without(self, unwanted: [Piece]) -> Collection {
+  claim every piece: Piece {
+    result.pieces.has(piece) == (@pieces.has(piece) and not unwanted.has(piece))
+  }
+
+  Collection { pieces: @pieces.filter(piece => not unwanted.has(piece)) }
+}
+
 pub fn Collection.give_away(edit self, label: Label) {
   claim every piece: Piece {
     @pieces.has(piece) == ((old @pieces).has(piece) and piece.bowl.label() != label)

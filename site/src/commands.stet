@@ -80,7 +80,7 @@ action take_over() {
   skip if running
 
   if not play.can_take_over { return }
-  agreed = await consent.to_replace(play.cracks_at_stake, play.bowl) else return
+  agreed = await consent.to_replace(play.cracks_at_stake(), play.bowl) else return
   play.take_over(agreed)
   turn_to_bowl()
 }

@@ -1,29 +1,28 @@
-// Which kiln bowls the player keeps, and their pieces. Each has a key of its own, so that two tabs
+// Which kiln bowls the player keeps. Each has a key of its own, so that two tabs
 // can't drop each other's. The key says which bowl it is, and its value only where that stands in
 // the order, so damage can't take a bowl off the shelf.
 import storage
+import widgets/toasts
 import ./bowls { Bowl }
-import ./collection { Collection, Piece }
 import ./kiln/draft { Draft }
 import ./kiln/label { Label }
+import ./pieces
+import ./words
 
 pub const place_count = 12
-
-// These are apart from the nine's, which a page from before the kiln can then still read.
-live pieces = storage.slot("kiln_pieces", Collection {}, from_text: Collection.read)
 
 // A bowl that joined later has a higher rank.
 data Entry { draft: Draft, rank: Int }
 
 var saved = read_entries()
 var unsaved: List<Entry> = []
-live other_tabs = storage.watch("kiln/", on.outside_change: @saved = read_entries())
+live other_tabs = storage.watch("kiln/", on.outside_change: hear_other_tab())
 
 // They're newest first. A piece keeps its bowl here even if that has lost its key.
 pub live bowls: List<Bowl> = {
   entries = (@saved + @unsaved).sorted_by(entry => -entry.rank)
   var found = Map<Label, Bowl>()
-  for bowl in entries.map(it => Bowl.kiln(it.draft)) + @pieces.value.pieces.map(it => it.bowl) {
+  for bowl in entries.map(it => Bowl.kiln(it.draft)) + pieces.shown.pieces.map(it => it.bowl) {
     if bowl.label() is some(label) { _ = found.get_or_insert(label, bowl) }
   }
 
@@ -33,8 +32,6 @@ pub live bowls: List<Bowl> = {
 pub fn has(label: Label) -> Bool { @bowls.any(bowl => bowl.label() == label) }
 
 pub fn is_too_full_for(label: Label) -> Bool { @bowls.size >= place_count and not has(label) }
-
-pub fn piece_of(bowl: Bowl) -> Piece? { @pieces.value.piece_of(bowl) }
 
 // A bowl that's already here keeps its place.
 pub fn join(draft: Draft) {
@@ -51,19 +48,29 @@ pub fn join(draft: Draft) {
   if is_saved { @saved.push(entry) } else { @unsaved.push(entry) }
 }
 
-pub fn keep(draft: Draft, piece: Piece) {
-  join(draft)
-  @pieces.change(it => it.keep(piece))
-}
-
 pub fn remove(label: Label) {
-  @pieces.change(it => it.give_away(label))
+  if not pieces.give_away(label) {
+    toasts.show(words.not_given_away, kind: :error, duration: 0s)
+  }
+
   for entry in read_entries() {
     if entry.draft.label == label { _ = Storage.set(:local, key_of(entry.draft), none) }
   }
 
   @unsaved.retain(entry => entry.draft.label != label)
   @saved = read_entries()
+}
+
+// If it has given a bowl away, this tab's unsaved piece goes too.
+fn hear_other_tab() {
+  entries = read_entries()
+  for before in @saved {
+    if not entries.any(entry => entry.draft == before.draft) {
+      pieces.forget_unsaved(before.draft.label)
+    }
+  }
+
+  @saved = entries
 }
 
 fn key_of(draft: Draft) -> Text { "kiln/{draft.label.name()}/{draft.order}" }

@@ -1,11 +1,12 @@
-// The bowl on the table, the shelf of finished ones, and everything that changes them.
+// The bowl on the table, and everything that changes it or the shelves.
 import storage
 import ./attempt { Attempt, new_history }
 import ./bowls { Bowl, nine }
-import ./collection { Collection, Piece }
+import ./collection { Piece }
 import ./consent { Consent }
 import ./kiln_shelf
 import ./orders
+import ./pieces
 import ./rules/game { Game, Phase }
 import ./rules/glaze { Ending }
 import ./rules/move { Move }
@@ -16,9 +17,6 @@ import ./tries
 import ./watch
 
 const steps_a_tick = 3
-
-live saved = storage.slot("shelf", Collection {}, from_text: Collection.read)
-pub live shelf = @saved.value
 
 live last_chosen = storage.slot("last_bowl", Bowl.first_frost)
 pub var bowl = Bowl.first_frost
@@ -45,11 +43,6 @@ pub live can_start_over = @is_at_hand and @crack_count > 0
 pub live can_watch = @is_at_hand and @phase != :running
 pub live can_take_over = orders.in_kiln is none and not watch.moves_on_offer.is_empty()
 
-// How many of the player's cracks Take over would replace. The saved try may have more than the one
-// on the table, as it does if another tab saved it.
-pub live cracks_at_stake =
-  max(if @phase == :finished { 0 } else { @crack_count }, tries.crack_count(@bowl))
-
 // Whatever the player has done, the game and the piece on display are those of the chosen bowl.
 tested claim @game.design == @bowl.design()
 tested claim if @on_display is some(piece) { piece.bowl == @bowl }
@@ -61,12 +54,8 @@ task pick_up_where_left {
   tries.count_cracks()
   if kept.has(@last_chosen.value) { take_in_saved_try(@last_chosen.value) }
   put_on_table(@last_chosen.value)
-  next = @shelf.first_unfinished() else Bowl.first_frost
+  next = pieces.shown.first_unfinished() else Bowl.first_frost
   if @game.glaze.crack_count == 0 and next != @bowl { choose(next) }
-}
-
-pub fn piece_of(bowl: Bowl) -> Piece? {
-  if bowl is :kiln(_) { kiln_shelf.piece_of(bowl) } else { @shelf.piece_of(bowl) }
 }
 
 pub fn choose(bowl: Bowl) {
@@ -101,7 +90,7 @@ fn put_on_table(bowl: Bowl) {
   @bowl = bowl
   @game = attempt.game
   @history = attempt.history
-  @on_display = if @game.glaze.crack_count == 0 { piece_of(bowl) } else { none }
+  @on_display = if @game.glaze.crack_count == 0 { pieces.shown.piece_of(bowl) } else { none }
   @firing += 1
 }
 
@@ -111,6 +100,7 @@ pub fn give_away(bowl: Bowl) {
   kiln_shelf.remove(label)
   @set_aside.retain((waiting, _) => waiting.label() != label)
   if @bowl.label() == label { put_on_table(@bowl) }
+  save_pieces()
 }
 
 pub fn start_crack(aim: Vector) {
@@ -137,9 +127,17 @@ pub fn start_over() {
   save_try([])
 }
 
+// How many of the player's cracks Take over would replace. The saved try may have more than the one
+// on the table, if it's another tab's, or is waiting for its piece to be saved.
+pub fn cracks_at_stake() -> Int {
+  on_table = if @phase == :finished { 0 } else { @crack_count }
+  if tries.unsaved.has(@bowl) { on_table } else { max(on_table, tries.saved_moves(@bowl).size) }
+}
+
 // This is like starting over and then making Show me's cracks, so Undo leads back to the old try.
 pub fn take_over(_agreed: Consent) {
-  claim never uses Collection.keep
+  claim never uses pieces.add
+  claim never uses pieces.save
 
   if not @can_take_over { return }
   if @phase != :finished and @crack_count > 0 { @history.record(@game) }
@@ -158,7 +156,11 @@ pub fn advance(seconds: F64, steering: Steering) {
   ending = @game.run(seconds, steering)
   make_sounds(steps_before, alone_before, ending)
   if ending is none { return }
-  if Piece.of(@bowl, @game) is some(piece) { finish(piece) } else { save_try(@game.moves) }
+  if Piece.of(@bowl, @game) is some(piece) { finish(piece) }
+
+  // Pieces have the first call on any room.
+  save_pieces()
+  if @on_display is none { save_try(@game.moves) }
 }
 
 // A kiln bowl joins its shelf with the first crack that ends, and until then has nothing to save.
@@ -184,12 +186,13 @@ fn finish(piece: Piece) {
   @on_display = piece
   @history.clear()
   sound.finish()
+  tries.finish(@bowl)
+  pieces.add(piece)
+}
 
-  // The try goes first, which makes room for the piece.
-  save_try([])
-  if @bowl is :kiln(draft) {
-    kiln_shelf.keep(draft, piece)
-  } else {
-    @saved.change(it => it.keep(piece))
+fn save_pieces() {
+  for piece in copy pieces.unsaved.pieces {
+    if piece.bowl is :kiln(draft) { kiln_shelf.join(draft) }
+    tries.end_once_saved(piece.bowl, () => pieces.save(piece))
   }
 }

@@ -9,12 +9,13 @@ import ./kiln_shelf { place_count }
 import ./paint/camera { Camera, display_tilt }
 import ./paint/drawing { wipe }
 import ./paint/showpiece { Showing, paint_showpiece }
+import ./pieces
 import ./play
 import ./tries
 
 pub view Shelf() {
   <nav class="ledge shelf" aria-label="Bowls">
-    <h3>"Your shelf" <span>"{play.shelf.finished_count()} of {nine.size} finished"</span></h3>
+    <h3>"Your shelf" <span>"{pieces.shown.finished_count()} of {nine.size} finished"</span></h3>
     <ul>
       for bowl in nine key bowl.name() {
         <li><Place bowl={bowl} is_current={bowl == play.bowl} on.pick={commands.go_to(bowl)}/></li>
@@ -79,7 +80,7 @@ pub view RoomDialog(wanted: Label, on.give_away: Bowl, on.close) {
 }
 
 view Place(bowl: Bowl, is_current: Bool, on.pick) {
-  live piece = play.piece_of(bowl)
+  live piece = pieces.shown.piece_of(bowl)
   live cracks = tries.crack_count(bowl)
   live progress = if @cracks == 0 {
     ""

@@ -222,7 +222,7 @@ fn steer_by_keys(tab: BrowserTab, aim: Vector, keys: [Str]) {
   expect becomes_true(30s, () => not is_running(tab))
 }
 
-fn saved_moves(tab: BrowserTab, bowl: Bowl) -> List<Move> {
+fn moves_saved_by(tab: BrowserTab, bowl: Bowl) -> List<Move> {
   text = tab.stored(:local, key_of(bowl)) else panic("no try is saved")
   moves_in(text) else panic("the try can't be read")
 }
@@ -246,7 +246,7 @@ test "curved cracks come back as they were, and the next runs as it would have" 
   steer_by_pointer(played, xy(-35.0, -25.0), [xy(-20.0, -40.0), xy(10.0, -45.0)])
   steer_by_keys(played, xy(0.0, 10.0), ["left", "right"])
   steer_by_pointer(played, xy(-45.0, 20.0), [xy(-70.0, 35.0), xy(-60.0, 50.0)])
-  moves = saved_moves(played, :night_bloom)
+  moves = moves_saved_by(played, :night_bloom)
   expect moves.size == 5 and moves.all(move => move.legs.size > 1)
   expect moves[1].legs.any(leg => leg.steering is :along(_))
 
@@ -256,7 +256,7 @@ test "curved cracks come back as they were, and the next runs as it would have" 
   for tab in [played, reloaded] {
     start_unsteered(tab, xy(20.0, 20.0))
     wait_for_ending(tab)
-    sixth.push(saved_moves(tab, :night_bloom))
+    sixth.push(moves_saved_by(tab, :night_bloom))
   }
 
   expect sixth[0] == sixth[1] and sixth[0].size == 6

@@ -48,10 +48,26 @@ pub fn verdict(piece: Piece) -> Text {
 
 pub fn save_warning(unsaved: Set<Bowl>) -> Text? {
   if unsaved.is_empty() { return none }
-  in_order = unsaved.map(bowl => bowl).sorted_by(bowl => nine.find(bowl) else nine.size)
-  titles = in_order.map(bowl => bowl.title()).join(" or ")
+  titles = titles_of(unsaved.map(bowl => bowl)).join(" or ")
   "This browser couldn't save {titles}. You can play on, but a reload may lose cracks."
 }
+
+pub fn piece_warning(unsaved: [Piece]) -> Text? {
+  var titles = titles_of(unsaved.map(piece => piece.bowl))
+  last = try titles.pop()
+  if titles.is_empty() {
+    "{last} isn't saved. This browser couldn't save the finished piece, so a reload would lose it."
+  } else {
+    "{titles.join(", ")} and {last} aren't saved. This browser couldn't save the finished pieces, so a reload would lose them."
+  }
+}
+
+fn titles_of(bowls: [Bowl]) -> List<Text> {
+  bowls.sorted_by(bowl => nine.find(bowl) else nine.size).map(bowl => bowl.title())
+}
+
+pub const not_given_away =
+  "This browser couldn't save that change, so a reload may bring the bowl back."
 
 pub const bad_link = "That address names no bowl. A link ends like #hard-417: easy, medium or hard, and a number from 1 to 999999."
 
