@@ -4,8 +4,9 @@ import test_tabs { BrowserTab, css }
 import ./bowls { Bowl }
 import ./collection { Collection }
 import ./helpers {
-  agree, captions, fire_bowl, follow, give_away, go_to, half_finished, kiln_bowls, kiln_captions,
-  open_game, question, tally, wait_for_kiln, warnings, way_for,
+  advice, agree, captions, crack, fire_bowl, follow, give_away, go_to, half_finished, kiln_bowls,
+  kiln_captions, open_game, press, question, saved_piece, saved_shelf, tally, wait_for_kiln,
+  warnings, way_for,
 }
 import ./kiln/firing
 import ./kiln/label { Label, Number }
@@ -16,11 +17,14 @@ with test_tabs
 // Chromium keeps this many characters for a site, counting the keys.
 const quota = 5 * 1024 * 1024
 
+fn room_used(tab: BrowserTab) -> Int {
+  tab.stored_keys(:local).sum(key => key.size + (tab.stored(:local, key)?.size else 0))
+}
+
 // The default is room for a short try, and not for a piece.
 fn leave_room(tab: BrowserTab, characters: Int = 3000) {
   make_ample_room(tab)
-  used = tab.stored_keys(:local).sum(key => key.size + (tab.stored(:local, key)?.size else 0))
-  tab.store(:local, "other", "x".repeat(quota - used - "other".size - characters))
+  tab.store(:local, "other", "x".repeat(quota - room_used(tab) - "other".size - characters))
 }
 
 fn make_ample_room(tab: BrowserTab) { tab.store(:local, "other", none) }
@@ -119,6 +123,112 @@ fn is_saved(tab: BrowserTab, bowl: Bowl) -> Bool {
 
 fn is_shown(tab: BrowserTab, bowl: Bowl) -> Bool {
   tab.count(css(".finished[aria-label^='{bowl.title()},']")) == 1
+}
+
+test "a piece that needs its own try's room is saved, and one that needs more leaves the try" {
+  set_time_limit(3m)
+  bowl = if each(false, true) { easy(7) } else { Bowl.four_winds }
+  roomy = open_game(is_calm: true, browser: "roomy")
+  _ = finish_quickly(roomy, bowl)
+  needed = room_used(roomy)
+  roomy.close()
+
+  // Stet keeps a key of its own, which a test can't see. It takes about half of these 200.
+  for spare in [200, -1] {
+    tab = open_game(is_calm: true, browser: "tight {spare}")
+    leave_room(tab, needed + spare - room_used(tab))
+    before = finish_quickly(tab, bowl)
+    fits = spare > 0
+    expect is_saved(tab, bowl) == fits and warnings(tab).is_empty() == fits
+    expect (before?.size else 0) > 220 and (saved_try(tab, bowl) == before) == not fits
+    tab.close()
+  }
+}
+
+test "an unsaved piece is on display like any other, and its try isn't lost without a question" {
+  set_time_limit(3m)
+  tab = open_game(is_calm: true)
+  leave_room(tab)
+  before = finish_quickly(tab, :four_winds)
+  go_to(tab, :rapids)
+  go_to(tab, :four_winds)
+  expect advice(tab).starts_with("Flawless!") and half_finished(tab) == []
+  tab.press("r")
+  press(tab, -70.0, 0.0)
+  for key in ["z", "s", "t"] { tab.press(key) }
+  expect tab.has_text(question, "your 3 cracks") and saved_try(tab, :four_winds) == before
+}
+
+test "a piece that's saved late leaves a new try alone, whichever tab made that" {
+  set_time_limit(3m)
+  tab = open_game(is_calm: true)
+  leave_room(tab)
+  _ = finish_quickly(tab, :four_winds)
+  maker = if each(false, true) { open_game(is_calm: true) } else { tab }
+  maker.press("r")
+  follow(maker, way_of(:four_winds)[..1])
+  make_ample_room(tab)
+  go_to(tab, :rapids)
+  follow(tab, way_of(:rapids)[..1])
+  expect warnings(tab) == []
+  tab.reload()
+  expect captions(tab)[1] == "flawless"
+  expect half_finished(tab) == ["Four Winds: 1 crack", "Rapids: 1 crack"]
+}
+
+test "a piece that's saved late is kept only if it has no more cracks than another tab's" {
+  set_time_limit(3m)
+  (others, best) = each((2, "flawless"), (4, "3 cracks"))
+  tab = open_game(is_calm: true)
+  leave_room(tab)
+  for (x, y) in [(-70.0, 0.0), (-36.0, 8.0), (0.0, 8.0)] { crack(tab, x, y) }
+  expect warnings(tab) == [frost_warning]
+  make_ample_room(tab)
+  tab.store(:local, "shelf", saved_shelf([saved_piece(:first_frost, others)]))
+  go_to(tab, :rapids)
+  follow(tab, way_of(:rapids)[..1])
+  expect warnings(tab) == []
+  tab.reload()
+  expect captions(tab)[0] == best and half_finished(tab) == ["Rapids: 1 crack"]
+}
+
+test "an unsaved piece that's given away, in either tab, never comes back" {
+  set_time_limit(3m)
+  tab = open_game(is_calm: true)
+  leave_room(tab)
+  _ = finish_quickly(tab, easy(7))
+  give_away(if each(false, true) { open_game(is_calm: true) } else { tab }, "Easy 7")
+  expect warnings(tab) == [] and kiln_bowls(tab) == []
+  make_ample_room(tab)
+  _ = finish_quickly(tab, easy(8))
+  tab.reload()
+  expect kiln_bowls(tab) == ["Easy 8"]
+}
+
+test "if the browser refuses every write, the page says so, and catches up once it can" {
+  set_time_limit(3m)
+  tab = open_game(is_calm: true)
+  _ = finish_quickly(tab, easy(7))
+  tab.set_storage_full(true)
+  give_away(tab, "Easy 7")
+  expect tab.has_text(css(".toast"), "a reload may bring the bowl back")
+  for bowl in [easy(8), Bowl.four_winds, Bowl.first_frost] { _ = finish_quickly(tab, bowl) }
+  expect warnings(tab).map(it => Text(it.cut('.').0))
+    == ["First Frost, Four Winds and Easy 8 aren't saved"]
+  tab.set_storage_full(false)
+  go_to(tab, :rapids)
+  follow(tab, way_of(:rapids)[..1])
+  expect warnings(tab) == []
+  tab.reload()
+  expect tab.is_visible("2 of 9 finished") and half_finished(tab) == ["Rapids: 1 crack"]
+  expect kiln_bowls(tab) == ["Easy 8"] and kiln_captions(tab) == ["flawless"]
+}
+
+test "a shelf that can't be read is put aside before a piece is saved over it" {
+  tab = open_game(is_calm: true)
+  tab.store(:local, "shelf", "damaged")
+  _ = finish_quickly(tab, :first_frost)
+  expect is_saved(tab, :first_frost) and tab.stored(:local, "shelf.unread") == "damaged"
 }
 
 type Step = finish(Bowl) | give_away(Bowl) | crack | start_over | switch_room
