@@ -1,6 +1,6 @@
 // What all the dialogs have in common.
 import test_tabs { BrowserTab, css }
-import ./helpers { ask_kiln, open_game, wait_for_kiln }
+import ./helpers { ask_kiln, is_running, kiln_bowls, open_game, tally, wait_for_kiln }
 
 with test_tabs
 
@@ -38,5 +38,30 @@ test "every dialog's heading stands clear of what's below it" {
       expect below.y - (heading.y + heading.height) >= 4.0
       tab.press("escape")
     }
+  }
+}
+
+test "a double click on a dialog's button makes no crack in the bowl behind it" {
+  set_time_limit(2m)
+  tab = open_game(is_calm: true, address: "/#easy-7")
+  tab.resize(1280, 800)
+  wait_for_kiln(tab)
+  for key in ["s", "t"] { tab.press(key) }
+  for (dialog, button) in [
+    (Dialog.give_away, "Cancel"),
+    (:kiln, "Cancel"),
+    (:help, "Back to the bowl"),
+  ] {
+    open(tab, dialog)
+    tab.double_click(button)
+    expect tally(tab)[1] == "3 (4 is flawless)" and not is_running(tab)
+  }
+
+  open(tab, :give_away)
+  tab.double_click(css("dialog .danger"))
+  for _ in 0..2 {
+    expect tally(tab)[1] == "0 (4 is flawless)" and kiln_bowls(tab) == []
+    tab.reload()
+    wait_for_kiln(tab)
   }
 }
