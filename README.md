@@ -200,6 +200,8 @@ what a tone sounds like.
   checked against the flowers.
 - Choosing a bowl that's on the shelf shows the finished piece, unless a new try at it has cracks.
   Start over puts the piece back, and Undo then has that try's steps again.
+- A double click on a dialog's button does just what one click does. The browser says what a double click
+  is. For a finger or a pen, it's a second tap within half a second and 30 pixels.
 - Switching the sound off stops new tones. A chime that's already under way plays out.
 
 ## What's saved

@@ -4,6 +4,7 @@ import widgets/dialog
 import widgets/toasts
 import ./card { Card }
 import ./commands
+import ./double_click
 import ./hand
 import ./help { Help }
 import ./kiln_dialog { KilnDialog }
@@ -36,6 +37,7 @@ view Page() {
       commands.hear(event)
     }
     on.keyup={hand.release_key(event)}
+    on.mousedown={double_click.hear(event)}
   >
     <header>
       <div>

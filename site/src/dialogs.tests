@@ -138,6 +138,14 @@ test "with a mouse or a finger, two quick presses on any dialog's button do just
   for i, single in seen[0] { expect seen[1][i] == single }
 }
 
+test "a double click on Fire leaves a refused number ready to be typed again" {
+  tab = open_game()
+  tab.press("k")
+  tab.type(css("#number"), "0")
+  tab.double_click("Fire")
+  expect tab.is_visible(css(".kiln .alert")) and tab.is_focused(css("#number"))
+}
+
 test "a separate press starts a crack at once, whether it's elsewhere or a moment later" {
   set_time_limit(2m)
   tab = open_on_easy_7()

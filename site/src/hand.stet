@@ -1,4 +1,5 @@
 // What the player's hand is doing, and how that aims and steers a crack.
+import ./double_click
 import ./paint/drawing { half_view }
 import ./play
 import ./rules/lattice { bowl_radius }
@@ -11,6 +12,9 @@ pub var aim = xy(-62.0, 0.0)
 
 // While a finger or a button is down, other pointers are ignored.
 var held_pointer: Int? = none
+
+// Just after a dialog, a mouse's press waits for its mousedown, which comes next and has its count.
+var awaits_count = false
 
 var held_keys = Set<Text>()
 pub var is_using_keys = false
@@ -30,10 +34,21 @@ pub live steering: Steering = if not @is_using_keys {
 
 pub fn press(event: PointerEvent) {
   if event.button != 0 or @held_pointer is not none { return }
+  is_mouse = not event.touch and not event.pen
+  if not is_mouse and double_click.is_second_tap(event) { return event.prevent_default() }
   @held_pointer = event.id
   follow(event)
   if not event.touch { sound.wake() }
+  @awaits_count = is_mouse and double_click.may_follow
+  if not @awaits_count { start_at_pointer() }
+}
 
+pub fn count_press(event: PointerEvent) {
+  if @awaits_count and not double_click.is_second_click(event) { start_at_pointer() }
+  @awaits_count = false
+}
+
+fn start_at_pointer() {
   // The canvas is square, and its corners aren't part of the bowl.
   if @aim.length() < half_view { play.start_crack(@aim) }
 }

@@ -119,6 +119,7 @@ pub view Stage() {
     on.keydown.space.prevent={hand.start_by_key(event)}
     on.keydown.enter={hand.start_by_key(event)}
     on.pointerdown={hand.press(event)}
+    on.mousedown={hand.count_press(event)}
     on.pointermove={hand.follow(event)}
     on.pointerup={hand.lift(event)}
     on.pointercancel={hand.lose(event)}
