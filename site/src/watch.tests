@@ -1,9 +1,12 @@
-import test_tabs { becomes_true, wait }
+import test_tabs { BrowserTab, becomes_true, wait }
 import ./bowls { Bowl }
 import ./helpers {
   advice, captions, color, crack, finish_first_bowl, follow, go_to, half_finished, is_dot, is_ring,
-  is_running, is_watching, open_game, place_on_shelf, press, saves, tally, title,
+  is_running, is_watching, open_game, place_on_shelf, press, saves, tally, title, wait_for_kiln,
+  way_for,
 }
+import ./paint/marks { Mark, marks_for }
+import ./rules/vector { polar, xy }
 import ./ways { way_of }
 
 with test_tabs
@@ -98,6 +101,35 @@ test "with reduced motion, the lines and all their marks appear at once, even ov
 
   tab.click("Back")
   expect advice(tab).starts_with("Flawless!") and saves(tab) == before
+}
+
+// Whether the gold dot or the white ring shows all round a mark's number.
+fn is_whole(tab: BrowserTab, mark: Mark) -> Bool {
+  [0.9, 2.24, 4.04, 5.38].all(angle => {
+    at = mark.number_at + polar(if mark.kind == :press { 2.1 } else { 3.0 }, angle)
+    seen = color(tab, at.x, at.y)
+    seen.r > 225 and (seen.r - seen.b > 120) == (mark.kind == :press)
+  })
+}
+
+test "at the way's end, no mark hides another, and the places are where they were" {
+  set_time_limit(3m)
+  (name, crowded) = each(
+    ("hard-41", [("press 6", xy(13.0, 4.0)), ("lead 5", xy(14.0, 4.0))]),
+    ("medium-121", [("lead 1", xy(14.0, -17.0)), ("lead 4", xy(15.0, -17.0))]),
+  )
+
+  marks = marks_for(way_for(name))
+  expect marks.size == if name == "hard-41" { 20 } else { 16 }
+  expect crowded.all(it => marks.any(mark => ("{mark.kind.name} {mark.number}", mark.place) == it))
+  tab = open_game(is_calm: true, address: "/#{name}")
+  wait_for_kiln(tab)
+  tab.press("s")
+  for (width, pixel_ratio) in [(1280, 1.0), (390, 2.0)] {
+    tab.resize(width, 800, pixel_ratio: pixel_ratio)
+    wait(200ms)
+    expect marks.filter(mark => not is_whole(tab, mark)) == []
+  }
 }
 
 test "pressing and leading as it does finishes a bowl flawlessly" {

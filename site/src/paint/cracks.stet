@@ -6,6 +6,7 @@ import ../rules/tip { Tip }
 import ../rules/vector { Vector, polar }
 import ./colors { Palette, hex }
 import ./drawing { Pen, circle, fill, scatter, stroke, trace_line }
+import ./marks { Mark }
 
 const ember = hex(0xffc861)
 
@@ -92,14 +93,23 @@ pub fn paint_cursor(pen: Pen, aim: Vector) {
 }
 
 // A numbered dot shows where to press for a crack, and a numbered ring where to lead it.
-pub fn paint_press(pen: Pen, place: Vector, number: Int) {
+pub fn paint_marks(pen: Pen, marks: [Mark]) {
+  for mark in marks {
+    match mark.kind {
+      :press => paint_press(pen, mark.number_at, mark.number)
+      :lead => paint_lead(pen, mark.number_at, mark.number)
+    }
+  }
+}
+
+fn paint_press(pen: Pen, place: Vector, number: Int) {
   circle(pen, place, 2.7)
   fill(pen, ember.css())
   stroke(pen, "rgb(30 16 6 / 0.75)", 0.35)
   paint_number(pen, place, number, "#1e1006")
 }
 
-pub fn paint_lead(pen: Pen, place: Vector, number: Int) {
+fn paint_lead(pen: Pen, place: Vector, number: Int) {
   circle(pen, place, 3.0)
   fill(pen, "rgb(30 16 6 / 0.55)")
   stroke(pen, "#fffdf4", 0.5)

@@ -11,6 +11,7 @@ import ./colors { palette_of }
 import ./cracks
 import ./drawing { Pen, circle, ease }
 import ./flowers { paint_flower }
+import ./marks { marks_for }
 import ./showpiece { Showing, paint_showpiece }
 import ./stalls { paint_stalling_glaze }
 import ./stress { Wash, paint_grain, paint_halo, paint_wash }
@@ -130,11 +131,9 @@ pub fn Scene.paint_demo(self, pen: Pen, demo: Demo) {
   if demo.stroke() is some(stroke) {
     aim = if demo.game.phase() == :running { stroke.lead } else { stroke.press }
     @paint_guides(pen, demo.game, aim, false)
-    cracks.paint_press(pen, stroke.press, demo.game.ends.size + 1)
-    cracks.paint_lead(pen, stroke.lead, demo.game.ends.size + 1)
+    cracks.paint_marks(pen, marks_for([stroke], first_number: demo.game.ends.size + 1))
   } else {
-    for i, stroke in demo.way { cracks.paint_lead(pen, stroke.lead, i + 1) }
-    for i, stroke in demo.way { cracks.paint_press(pen, stroke.press, i + 1) }
+    cracks.paint_marks(pen, marks_for(demo.way))
   }
 }
 
