@@ -20,7 +20,8 @@ It's written in Stet, whose pages are experimental. It has been tried only in Ch
   run beside an old one, and is bent to meet it squarely.
 - A bowl is *flawless* if every crack made a new island for a flower. Z undoes a crack, R starts
   over, N goes to the next bowl, M switches the sound, and ? shows the help.
-- **Show me**, or S, plays a flawless way from bare glaze. Back or Escape returns to your own try.
+- **Show me**, or S, plays a flawless way from bare glaze. Back or Escape returns to your own try. Where
+  its marks crowd, a number stands aside, with a line to a small dot or ring on its place.
 - **Take over**, or T, ends the watching, and the cracks that Show me has ended become your try. It's
   offered once the first has ended, and asks before it replaces cracks of your own.
 - **New bowl**, or K, opens the kiln. Pick Easy (4 to 6 flowers), Medium (7 to 9) or Hard (10 to 13),
@@ -117,6 +118,7 @@ the record of how one crack was aimed and steered.
 | It comes with a way, which is a press and a place to lead to for each crack. Played on bare glaze by the player's own rules, that finishes it with one crack fewer than it has flowers. | `fire`, `find_way` |
 | The name that's written in a link reads back as the same grade and number. Next bowl's number is one more, and 1 after 999999. | `Label` |
 | Show me's own game never reads or writes anything that's saved. | watch.stet |
+| Show me's marks are laid out with one on each press and each lead. No number touches another, or covers another mark's place. | `marks_for` |
 | Show me offers all its moves to Take over, in order, apart from a last one that's running or has finished the bowl. | `Demo.moves_on_offer` |
 | Take over goes ahead only once the player has agreed, or it has counted no cracks of theirs to replace. Counting them is only tested. | consent.stet |
 | Taking over adds no piece to either shelf. | `play.take_over` |
@@ -134,6 +136,8 @@ Where those proofs stop:
 - A crack's first step is certain because each start is tried out before it's offered.
 - The kiln's rules hold because it checks them on every firing, and passes over a draft that fails. That
   it ever finds a bowl, and how soon, are only tested. So is that Show me plays the way that was found.
+- A number's spot is checked each time that one is picked. That there's always such a spot, on the canvas,
+  and that each mark has the right number and kind, are only tested.
 - They say little about how the page uses these rules, and nothing about what's painted. So it's only
   tested that a finished piece gets saved, that no two bowls are saved under one name, that pressing
   Show me leaves your try alone, that Take over uses the moves on offer, and that giving a bowl away
@@ -167,7 +171,11 @@ These are only tested:
   several tabs, damaged tries and a full store.
 - **What's taken over is what was shown.** On the nine and three kiln bowls, it's tried whenever a crack
   starts or ends, and the game and each step of Undo have to equal Show me's. Page tests cover when it's
-  offered and saved, and random sessions with it have to agree with the plain model.
+  offered, asks and is saved, and random sessions with it have to agree with the plain model.
+- **A piece is saved, or the card names it and its try is kept.** Two tabs play at random in Chromium's
+  real quota, while room comes and goes. Other tests cover a piece that needs its try's room, a new try,
+  another tab's better piece, and a browser that refuses every write.
+- Two quick presses on each button that closes a dialog do what one does, with a mouse or a finger.
 - Tries leave room for the shelf. One of 61 cracks, which is about as long as any that was found, takes
   206,000 characters, and nine of those fit in a browser beside nine pieces. With a full kiln shelf,
   21 that long might not, and the page would then say that it couldn't save.

@@ -3,6 +3,7 @@ import icons { Icon }
 import ./commands
 import ./link
 import ./orders
+import ./paint/marks { marks_for }
 import ./pieces
 import ./play
 import ./souvenir
@@ -95,6 +96,9 @@ pub view Card() {
       }
     </div>
     if watch.demo is some(demo) and demo.stroke() is none {
+      if marks_for(demo.way).any(mark => mark.stands_aside()) {
+        <p class="hint">"Where a number stands aside, its place is at the end of its line."</p>
+      }
       <p class="hint">"If you take over now, the last crack is left to you."</p>
     }
   </section>

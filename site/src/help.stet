@@ -41,7 +41,7 @@ pub view Help(on.close) {
     <Legend/>
     <p>
       <strong>"Show me"</strong>
-      " plays a flawless way from bare glaze: press at each gold number, and lead to its ring. Your own cracks wait until you go back."
+      " plays a flawless way from bare glaze: press at each gold number, and lead to its ring. A crowded number stands aside, with a line to its place. Your own cracks wait until you go back."
     </p>
     <p>
       <strong>"Take over"</strong>

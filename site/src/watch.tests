@@ -1,9 +1,9 @@
 import test_tabs { BrowserTab, becomes_true, wait }
 import ./bowls { Bowl }
 import ./helpers {
-  advice, captions, color, crack, finish_first_bowl, follow, go_to, half_finished, is_dot, is_ring,
-  is_running, is_watching, open_game, place_on_shelf, press, saves, tally, title, wait_for_kiln,
-  way_for,
+  advice, brightness, captions, color, crack, finish_first_bowl, follow, go_to, half_finished,
+  is_dot, is_ring, is_running, is_watching, open_game, place_on_shelf, press, saves, tally, title,
+  wait_for_kiln, way_for,
 }
 import ./paint/marks { Mark, marks_for }
 import ./rules/vector { polar, xy }
@@ -112,6 +112,17 @@ fn is_whole(tab: BrowserTab, mark: Mark) -> Bool {
   })
 }
 
+// Whether a small dot or ring is on its place, with a line from there to its number.
+fn is_pinned(tab: BrowserTab, mark: Mark) -> Bool {
+  pin = mark.place + xy(0.0, if mark.kind == :press { 0.0 } else { -0.95 })
+  [pin, (mark.place + mark.number_at) / 2.0].all(at => {
+    seen = color(tab, at.x, at.y)
+    seen.r > 190 and (seen.r - seen.b > 100) == (mark.kind == :press)
+  }) and brightness(tab, mark.place.x, mark.place.y + 1.25) < 150
+}
+
+const aside_hint = "Where a number stands aside, its place is at the end of its line."
+
 test "at the way's end, no mark hides another, and the places are where they were" {
   set_time_limit(3m)
   (name, crowded) = each(
@@ -129,7 +140,13 @@ test "at the way's end, no mark hides another, and the places are where they wer
     tab.resize(width, 800, pixel_ratio: pixel_ratio)
     wait(200ms)
     expect marks.filter(mark => not is_whole(tab, mark)) == []
+    expect marks.filter(mark => mark.stands_aside() and not is_pinned(tab, mark)) == []
   }
+
+  expect tab.is_visible(aside_hint)
+  go_to(tab, :first_frost)
+  tab.press("s")
+  expect not tab.is_visible(aside_hint)
 }
 
 test "pressing and leading as it does finishes a bowl flawlessly" {

@@ -23,7 +23,7 @@ fn expect_readable(way: [Stroke]) {
     expect max(mark.number_at.x.abs(), mark.number_at.y.abs()) + mark.kind.radius <= 90.0
 
     // A number stands aside only in a crowd, and then far enough for its place to be seen.
-    if mark.number_at != mark.place {
+    if mark.stands_aside() {
       expect others.any(other => mark.place.distance_to(other.place) < 6.5)
       expect mark.number_at.distance_to(mark.place) >= 7.0
     }
