@@ -1,6 +1,6 @@
-// Which kiln bowls the player keeps. Each has a key of its own, so that two tabs
-// can't drop each other's. The key says which bowl it is, and its value only where that stands in
-// the order, so damage can't take a bowl off the shelf.
+// Which kiln bowls the player keeps. Each has a key of its own, so that two tabs can't drop each
+// other's. The key says which bowl it is, and its value only where that stands in the order, so
+// damage can't take a bowl off the shelf.
 import storage
 import widgets/toasts
 import ./bowls { Bowl }

@@ -1,5 +1,4 @@
-// Both shelves' pieces: those that the browser has saved, and those that this tab couldn't save
-// yet.
+// Both shelves' pieces: those that the browser has saved, and those that this tab has yet to save.
 import storage
 import ./bowls { Bowl }
 import ./collection { Collection, Piece }
@@ -28,9 +27,8 @@ pub var unsaved = Collection {}
 // These were given away while the browser refused every write. They go with the shelf's next save.
 var given_away: List<Piece> = []
 
-pub live shown = Collection { pieces: @saved[:nine].pieces + @saved[:kiln].pieces }.without(
-  @given_away
-).joined_by(@unsaved)
+live all_saved = Collection { pieces: @saved[:nine].pieces + @saved[:kiln].pieces }
+pub live shown = @all_saved.without(@given_away).joined_by(@unsaved)
 
 pub fn add(piece: Piece) { @unsaved.keep(piece) }
 

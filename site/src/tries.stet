@@ -48,7 +48,7 @@ fn moves_at(key: Str) -> List<Move>? { moves_in(try Storage.get(:local, key)) }
 
 pub fn saved_moves(bowl: Bowl) -> List<Move> { moves_at(key_of(bowl)) else [] }
 
-// This is false once a new try has been saved in its place, by any tab.
+// Whether the saved try is still one that this tab finished, and not a new one from any tab.
 fn is_finished(bowl: Bowl) -> Bool {
   @finished.get(bowl) is some(moves) and moves == saved_moves(bowl)
 }

@@ -103,8 +103,8 @@ pub fn paint_marks(pen: Pen, marks: [Mark]) {
   }
 }
 
-// Each has a small dot or ring on its place, and a line to its number. The dot fits inside the ring,
-// and all the dark edges go underneath, so that two on one spot both show.
+// Each has a small dot or ring on its place, and a line to its number. The dot fits inside the
+// ring, and all the dark edges go underneath, so that two on one spot both show.
 fn paint_pins(pen: Pen, marks: [Mark]) {
   for mark in marks {
     trace_leader(pen, mark)
