@@ -238,7 +238,8 @@ And in detail:
   finish its bowl.
 - If a try can't be saved, the card says so until that bowl's next save works, and play goes on.
 - A finished bowl's saved try is kept until its piece is saved, so a reload brings back one or the other.
-  A piece that fits only in its own try's room is given that.
+  Meanwhile the tab that finished it shows the piece, and doesn't mark it as half finished. A piece that
+  fits only in its own try's room is given that.
 - A tab tries its unsaved pieces again whenever one of your cracks ends there, or you give a bowl away
   there. They join what other tabs have saved, and in a tie they count as the newer. Giving a bowl away,
   in any tab, removes its unsaved piece too.
@@ -253,10 +254,10 @@ asks first. Should the old try win instead, and the new one go unsaved?
 ## The code
 
 In site/src, rules/ is the game, with no vars or views, and bowls.stet has the nine designs. paint/
-draws on the canvas. play.stet has the state, pieces.stet the finished bowls, hand.stet the input, and stage.stet the frame loop.
-kiln/ makes new bowls, and runs as Wasm in a worker. rules/route.stet is its search, and ways.stet has
-the ways for the nine. orders.stet, link.stet, kiln_shelf.stet and watch.stet hold the kiln's and Show
-me's state.
+draws on the canvas. play.stet has the state, pieces.stet the finished bowls, hand.stet the input, and
+stage.stet the frame loop. kiln/ makes new bowls, and runs as Wasm in a worker. rules/route.stet is its
+search, and ways.stet has the ways for the nine. orders.stet, link.stet, kiln_shelf.stet and watch.stet
+hold the kiln's and Show me's state.
 
 A try is saved as its moves (rules/move.stet, tries.stet), and is played again to bring it back
 (attempt.stet). Take over plays Show me's moves in the same way. A change to how cracks move, or to a
@@ -264,7 +265,7 @@ bowl's design, will drop or alter the tries that players have saved. A change to
 or to the search may also change which bowl a link gives, and a test fails if it does so for any of the 93.
 
 It uses Stet's look, icons, dialog, toasts, shortcuts and extra/undo. The held arrow keys are handled by
-hand, since widgets/shortcuts hears only presses. A failed save is shown by the look's alert and not by
-a toast, since it has to stay for just as long as it's true. Tries use `Storage` and not
+hand, since widgets/shortcuts hears only presses. An unsaved try or piece is shown by the look's alert and
+not by a toast, since that has to stay for just as long as it's true. Tries use `Storage` and not
 storage.records, which saves a moment later, and asks before a reload until it has. Pieces are written
 through storage.slot but read with `Storage`, since a slot that has failed to save stops hearing other tabs.
