@@ -240,6 +240,8 @@ And in detail:
 - A finished bowl's saved try is kept until its piece is saved, so a reload brings back one or the other.
   Meanwhile the tab that finished it shows the piece, and doesn't mark it as half finished. A piece that
   fits only in its own try's room is given that.
+- A bowl has one saved try. While its piece is unsaved, Start over leaves the old try saved, and a new try
+  replaces it once that has a crack.
 - A tab tries its unsaved pieces again whenever one of your cracks ends there, or you give a bowl away
   there. They join what other tabs have saved, and in a tie they count as the newer. Giving a bowl away,
   in any tab, removes its unsaved piece too.
@@ -247,9 +249,15 @@ And in detail:
   stays on the shelf.
 - A browser that's killed outright can lose its last minute of saves.
 
-**A question for the owner.** A bowl has one saved try. While its piece is unsaved, Start over leaves the
-old try there, but a new try takes its place once that has a crack, as it does in another tab. Take over
-asks first. Should the old try win instead, and the new one go unsaved?
+## Known limits
+
+- A second tab's Undo can save an empty try. If a tab with no cracks starts one and takes it back, that
+  replaces another tab's saved try at the same bowl, with no warning.
+- A bowl that's given away to make room stays gone if the kiln then can't load. Until it does load, the
+  other bowls on the kiln shelf can't be opened either.
+- Holding Z goes on undoing, and each step is saved.
+- "No line has the tension left" overlooks branches at a junction, so now and then it's untrue.
+- One piece that can't be read empties its whole shelf, with no warning.
 
 ## The code
 
