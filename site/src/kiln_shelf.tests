@@ -1,7 +1,8 @@
 import test_tabs { BrowserTab, becomes_true, css, wait }
 import ./helpers {
   advice, ask_kiln, crack, fire_bowl, follow, give_away, go_to, half_finished, is_running,
-  kiln_bowls, kiln_captions, open_game, press, saves, tally, title, wait_for_kiln, way_for,
+  kiln_bowls, kiln_captions, open_game, point, press, question, saves, tally, title,
+  wait_for_ending, wait_for_kiln, way_for,
 }
 
 with test_tabs
@@ -144,6 +145,24 @@ test "Give away asks first, and then removes only that bowl's piece and try" {
   expect cracks(tab) == "1" and kiln_bowls(tab) == ["Easy 7"]
   fire_bowl(tab, :easy, 70)
   expect cracks(tab) == "0" and tab.is_disabled("Undo")
+}
+
+test "a crack waits while Give away asks, and runs on after Escape" {
+  set_time_limit(2m)
+  tab = open_game()
+  fire_bowl(tab, :easy, 7)
+  way = way_for("easy-7")
+  follow(tab, way[..1])
+  press(tab, way[1].press.x, way[1].press.y)
+  point(tab, way[1].lead.x, way[1].lead.y)
+  wait(200ms)
+  tab.click("Give away Easy 7")
+  wait(20s)
+  expect tab.is_visible(question) and is_running(tab)
+  tab.press("escape")
+  wait_for_ending(tab)
+  expect tally(tab) == ["1 of 5", "2 (4 is flawless)"]
+  expect kiln_bowls(tab) == ["Easy 7"] and half_finished(tab) == ["Easy 7: 2 cracks"]
 }
 
 test "a bowl that another tab gives away is gone here too, unless it's on the table" {

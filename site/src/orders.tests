@@ -61,6 +61,21 @@ test "a bad number is refused in words, and changes nothing" {
   expect tally(tab)[0] == "0 of 3"
 }
 
+test "the kiln remembers its grade until a reload, and never its number" {
+  tab = open_game(is_calm: true)
+  fire_bowl(tab, :hard, 41)
+  for expected in ["Hard 5", "Easy 5"] {
+    tab.press("k")
+    expect tab.value(css("#number")) == ""
+    tab.type(css("#number"), "5")
+    tab.press("enter")
+    wait_for_kiln(tab)
+    expect title(tab) == expected
+    tab.reload()
+    wait_for_kiln(tab)
+  }
+}
+
 test "a crack waits while the kiln is open" {
   tab = open_game()
   press(tab, -70.0, 0.0)

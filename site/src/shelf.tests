@@ -2,8 +2,9 @@ import test_tabs { BrowserTab, becomes_true, css, wait }
 import ./bowls { Bowl, nine }
 import ./helpers {
   advice, canvas, captions, crack, finish_first_bowl, has_gold_near, is_running, open_game, press,
-  tally, title, go_to, half_finished, saved_piece, saved_shelf,
+  tally, title, go_to, half_finished, saved_piece, saved_shelf, follow,
 }
+import ./ways { way_of }
 
 with test_tabs
 
@@ -70,6 +71,31 @@ test "Next bowl goes on to a fresh one" {
   tab.click("Next bowl")
   expect title(tab) == "Four Winds" and tally(tab) == ["0 of 5", "0 (4 is flawless)"]
   expect tab.is_disabled("Undo")
+}
+
+test "once all nine are finished, the page opens on the first one's piece" {
+  set_time_limit(5m)
+  tab = open_game(is_calm: true)
+  for bowl in nine {
+    go_to(tab, bowl)
+    for key in ["s", "t"] { tab.press(key) }
+    way = way_of(bowl)
+    follow(tab, way[way.size - 1..])
+  }
+
+  tab.reload()
+  expect title(tab) == "First Frost" and advice(tab).starts_with("Flawless!")
+  expect tab.is_visible("9 of 9 finished")
+}
+
+test "the first bowl follows the last, and Ctrl+Z undoes a crack as Z does" {
+  tab = open_game(is_calm: true)
+  go_to(tab, :night_bloom)
+  tab.press("n")
+  follow(tab, way_of(:first_frost)[..1])
+  expect title(tab) == "First Frost" and tally(tab) == ["1 of 3", "1 (2 is flawless)"]
+  tab.press("ctrl+z")
+  expect tally(tab) == ["0 of 3", "0 (2 is flawless)"]
 }
 
 test "a bowl that's left half done is waiting, without the crack that was running" {

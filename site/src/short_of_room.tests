@@ -5,7 +5,7 @@ import ./bowls { Bowl }
 import ./collection { Collection }
 import ./helpers {
   advice, agree, captions, crack, fire_bowl, follow, give_away, go_to, half_finished, kiln_bowls,
-  kiln_captions, open_game, press, question, saved_piece, saved_shelf, tally, wait_for_kiln,
+  kiln_captions, open_game, press, question, saved_piece, saved_shelf, tally, title, wait_for_kiln,
   warnings, way_for,
 }
 import ./kiln/firing
@@ -157,6 +157,20 @@ test "an unsaved piece is on display like any other, and its try isn't lost with
   press(tab, -70.0, 0.0)
   for key in ["z", "s", "t"] { tab.press(key) }
   expect tab.has_text(question, "your 3 cracks") and saved_try(tab, :four_winds) == before
+}
+
+test "Start over leaves an unsaved piece's try, until a new try has a crack" {
+  set_time_limit(3m)
+  (new_cracks, alone, cracks) = each((0, "3 of 5", 3), (1, "1 of 5", 1))
+  tab = open_game(is_calm: true)
+  leave_room(tab)
+  finish(tab, :four_winds)
+  tab.press("r")
+  follow(tab, way_of(:four_winds)[..new_cracks])
+  expect warnings(tab) == [frost_warning.replace("First Frost", "Four Winds")]
+  tab.reload()
+  expect title(tab) == "Four Winds" and captions(tab)[1] == "5 flowers"
+  expect tally(tab) == [alone, "{cracks} (4 is flawless)"]
 }
 
 test "a piece that's saved late leaves a new try alone, whichever tab made that" {

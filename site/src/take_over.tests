@@ -327,6 +327,24 @@ test "it asks before it replaces another tab's cracks, and is then a save like a
   expect tally(other) == tally(one) and advice(other) == advice(one)
 }
 
+test "the question counts the cracks on the table or in the saved try, whichever has more" {
+  set_time_limit(3m)
+  one = open_game(is_calm: true)
+  go_to(one, :rapids)
+  follow(one, way_of(:rapids)[..3])
+  other = open_game(is_calm: true)
+  expect title(other) == "Rapids" and tally(other) == tally(one)
+  other.press("r")
+  for key in ["s", "t"] { one.press(key) }
+  expect one.has_text(question, "your 3 cracks")
+  for _ in 0..2 { one.press("escape") }
+  expect tally(one) == ["3 of 6", "3 (5 is flawless)"]
+
+  follow(other, way_of(:rapids)[..4])
+  for key in ["s", "t"] { one.press(key) }
+  expect one.has_text(question, "your 4 cracks")
+}
+
 test "the help covers it" {
   tab = open_game()
   tab.press("?")

@@ -8,8 +8,9 @@ import ./rules/vector { Vector, xy }
 import ./helpers {
   advice, anywhere, brightness, point, start_unsteered, wait_for_ending, captions, crack,
   finish_first_bowl, go_to, is_running, open_game, press, saved_piece, saved_shelf, tally, title,
-  warnings,
+  warnings, follow,
 }
+import ./ways { way_of }
 
 with test_tabs
 
@@ -198,6 +199,25 @@ test "if a try can't be saved, the page says so until it is, and play goes on" {
   expect warnings(tab) == []
   tab.reload()
   expect cracks(tab) == "3"
+}
+
+test "the card names each bowl whose try couldn't be saved, until that bowl's next save works" {
+  set_time_limit(120s)
+  tab = open_game(is_calm: true)
+  tab.set_storage_full(true)
+  for bowl in [Bowl.rapids, Bowl.first_frost] {
+    go_to(tab, bowl)
+    follow(tab, way_of(bowl)[..1])
+  }
+
+  warning = "This browser couldn't save First Frost or Rapids. You can play on, but a reload may lose cracks."
+  expect warnings(tab) == [warning]
+  tab.set_storage_full(false)
+  go_to(tab, :rapids)
+  follow(tab, way_of(:rapids)[1..2])
+  expect warnings(tab) == [warning.replace(" or Rapids", "")]
+  tab.reload()
+  expect cracks_on(tab, :rapids) == "2" and cracks_on(tab, :first_frost) == "0"
 }
 
 fn steer_by_pointer(tab: BrowserTab, aim: Vector, targets: [Vector]) {

@@ -75,6 +75,20 @@ test "it isn't offered while the player's own crack runs" {
   expect is_running(tab) and tab.is_disabled("Show me")
 }
 
+test "it waits while the help is open, and Escape then closes only the help" {
+  set_time_limit(2m)
+  tab = open_game()
+  leading = "You're watching. Crack 1 of 2: lead to the ring."
+  tab.press("s")
+  expect becomes_true(5s, () => advice(tab) == leading)
+  tab.press("?")
+  wait(20s)
+  expect tab.is_visible("Back to the bowl")
+  tab.press("escape")
+  expect not tab.is_visible("Back to the bowl") and advice(tab) == leading
+  expect becomes_true(30s, () => tally(tab)[0] == "3 of 3")
+}
+
 test "it marks where to press and lead, one crack at a time" {
   tab = open_game()
   tab.resize(1400, 900)
