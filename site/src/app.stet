@@ -10,6 +10,7 @@ import ./help { Help }
 import ./kiln_dialog { KilnDialog }
 import ./kiln_shelf
 import ./orders
+import ./pieces
 import ./play
 import ./rules/glaze { Glaze }
 import ./rules/tip { Tip }
@@ -25,6 +26,7 @@ claim never uses Glaze.advance except [Tip.creep]
 
 // A bowl leaves the kiln shelf only when the player has been asked, in one of these two ways.
 claim never uses kiln_shelf.remove except [play.give_away]
+claim never uses pieces.give_away except [play.give_away]
 claim never uses play.give_away except [commands.ask_to_give_away, commands.make_room]
 
 with sound.Speaker = sound.WebAudio {}

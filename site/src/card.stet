@@ -38,7 +38,7 @@ pub view Card() {
     if words.piece_warning(pieces.unsaved.pieces) is some(warning) {
       <p class="alert danger" role="alert">{warning}</p>
     }
-    if words.save_warning(tries.unsaved) is some(warning) {
+    if words.save_warning(tries.refused) is some(warning) {
       <p class="alert danger" role="alert">{warning}</p>
     }
     <h2>{play.bowl.title()}</h2>

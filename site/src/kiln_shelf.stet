@@ -2,12 +2,10 @@
 // other's. The key says which bowl it is, and its value only where that stands in the order, so
 // damage can't take a bowl off the shelf.
 import storage
-import widgets/toasts
 import ./bowls { Bowl }
 import ./kiln/draft { Draft }
 import ./kiln/label { Label }
 import ./pieces
-import ./words
 
 pub const place_count = 12
 
@@ -15,12 +13,14 @@ pub const place_count = 12
 data Entry { draft: Draft, rank: Int }
 
 var saved = read_entries()
-var unsaved: List<Entry> = []
+
+// The browser refused these, so they're on the shelf in this tab alone.
+var only_here: List<Entry> = []
 live other_tabs = storage.watch("kiln/", on.outside_change: hear_other_tab())
 
 // They're newest first. A piece keeps its bowl here even if that has lost its key.
 pub live bowls: List<Bowl> = {
-  entries = (@saved + @unsaved).sorted_by(entry => -entry.rank)
+  entries = (@saved + @only_here).sorted_by(entry => -entry.rank)
   var found = Map<Label, Bowl>()
   for bowl in entries.map(it => Bowl.kiln(it.draft)) + pieces.shown.pieces.map(it => it.bowl) {
     if bowl.label() is some(label) { _ = found.get_or_insert(label, bowl) }
@@ -41,23 +41,19 @@ pub fn join(draft: Draft) {
 
   @saved = read_entries()
   if @saved.any(entry => entry.draft == draft) { return }
-  newest = (@saved + @unsaved).map(entry => entry.rank).max() else 0
-  entry = @unsaved.first_where(it => it.draft == draft) else Entry { draft, rank: newest + 1 }
-  @unsaved.retain(it => it.draft != draft)
+  newest = (@saved + @only_here).map(entry => entry.rank).max() else 0
+  entry = @only_here.first_where(it => it.draft == draft) else Entry { draft, rank: newest + 1 }
+  @only_here.retain(it => it.draft != draft)
   is_saved = Storage.set(:local, key_of(draft), "{entry.rank}")
-  if is_saved { @saved.push(entry) } else { @unsaved.push(entry) }
+  if is_saved { @saved.push(entry) } else { @only_here.push(entry) }
 }
 
 pub fn remove(label: Label) {
-  if not pieces.give_away(label) {
-    toasts.show(words.not_given_away, kind: :error, duration: 0s)
-  }
-
   for entry in read_entries() {
     if entry.draft.label == label { _ = Storage.set(:local, key_of(entry.draft), none) }
   }
 
-  @unsaved.retain(entry => entry.draft.label != label)
+  @only_here.retain(entry => entry.draft.label != label)
   @saved = read_entries()
 }
 

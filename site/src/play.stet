@@ -1,4 +1,4 @@
-// The bowl on the table, and everything that changes it or the shelves.
+// The bowl on the table, and everything that changes it.
 import storage
 import ./attempt { Attempt, new_history }
 import ./bowls { Bowl, nine }
@@ -12,6 +12,7 @@ import ./rules/glaze { Ending }
 import ./rules/move { Move }
 import ./rules/tip { Steering }
 import ./rules/vector { Vector }
+import ./saving
 import ./sound
 import ./tries
 import ./watch
@@ -71,13 +72,19 @@ pub fn choose(bowl: Bowl) {
 }
 
 // If the saved try isn't the one that's waiting here, then it's from before a reload, or another
-// tab has saved it since. But if this tab couldn't save, what's there may be older than its own.
+// tab has saved it since.
 fn take_in_saved_try(bowl: Bowl) {
-  if tries.unsaved.has(bowl) { return }
+  saved = tries.look_up(bowl)
+  if saved is :outdated { return }
 
   // Another tab may have given it away.
   if bowl.label() is some(label) and not kiln_shelf.has(label) { @set_aside.swap_remove(bowl) }
-  moves = tries.read(bowl) else return
+  moves: List<Move> = match saved {
+    :current(latest) => latest
+    :fallback(_) => []
+    :outdated | :missing => return
+  }
+
   if @set_aside.get(bowl) is some(waiting) and waiting.game.moves == moves { return }
   attempt = Attempt.replayed(bowl, moves) else return tries.drop(bowl)
   @set_aside[bowl] = attempt
@@ -95,12 +102,10 @@ fn put_on_table(bowl: Bowl) {
 }
 
 pub fn give_away(bowl: Bowl) {
-  label = bowl.label() else panic("only a kiln bowl can be given away")
-  tries.drop(bowl)
-  kiln_shelf.remove(label)
-  @set_aside.retain((waiting, _) => waiting.label() != label)
-  if @bowl.label() == label { put_on_table(@bowl) }
-  save_pieces()
+  :kiln(draft) = bowl else panic("only a kiln bowl can be given away")
+  saving.give_away(draft)
+  @set_aside.retain((waiting, _) => waiting.label() != draft.label)
+  if @bowl.label() == draft.label { put_on_table(@bowl) }
 }
 
 pub fn start_crack(aim: Vector) {
@@ -113,7 +118,7 @@ pub fn start_crack(aim: Vector) {
 pub fn undo_crack() {
   if not @can_undo { return }
   @history.undo(edit @game)
-  save_try(@game.moves)
+  saving.save_try(@bowl, @game.moves)
 }
 
 // This can be undone too, as far as the last crack that had ended.
@@ -124,14 +129,17 @@ pub fn start_over() {
   @game = Game(@bowl.design())
   @on_display = none
   @firing += 1
-  save_try([])
+  saving.save_try(@bowl, [])
 }
 
 // How many of the player's cracks Take over would replace. The saved try may have more than the one
-// on the table, if it's another tab's, or is waiting for its piece to be saved.
+// on the table, if it's another tab's or a fallback.
 pub fn cracks_at_stake() -> Int {
   on_table = if @phase == :finished { 0 } else { @crack_count }
-  if tries.unsaved.has(@bowl) { on_table } else { max(on_table, tries.saved_moves(@bowl).size) }
+  match tries.look_up(@bowl) {
+    :current(moves) | :fallback(moves) => max(on_table, moves.size)
+    :outdated | :missing => on_table
+  }
 }
 
 // This is like starting over and then making Show me's cracks, so Undo leads back to the old try.
@@ -147,7 +155,7 @@ pub fn take_over(_agreed: Consent) {
   @game = attempt.game
   @history = attempt.history
   @on_display = none
-  save_try(@game.moves)
+  saving.save_try(@bowl, @game.moves)
 }
 
 pub fn advance(seconds: F64, steering: Steering) {
@@ -156,21 +164,11 @@ pub fn advance(seconds: F64, steering: Steering) {
   ending = @game.run(seconds, steering)
   make_sounds(steps_before, alone_before, ending)
   if ending is none { return }
-  if Piece.of(@bowl, @game) is some(piece) { finish(piece) }
-
-  // Pieces have the first call on any room.
-  save_pieces()
-  if @on_display is none { save_try(@game.moves) }
-}
-
-// A kiln bowl joins its shelf with the first crack that ends, and until then has nothing to save.
-fn save_try(moves: [Move]) {
-  if @bowl is :kiln(draft) {
-    if moves.is_empty() and not kiln_shelf.has(draft.label) { return tries.drop(@bowl) }
-    kiln_shelf.join(draft)
+  if Piece.of(@bowl, @game) is some(piece) {
+    finish(piece)
+  } else {
+    saving.end_crack(@bowl, @game.moves)
   }
-
-  tries.save(@bowl, moves)
 }
 
 fn make_sounds(steps_before: Int, alone_before: Int, ending: Ending?) {
@@ -186,13 +184,5 @@ fn finish(piece: Piece) {
   @on_display = piece
   @history.clear()
   sound.finish()
-  tries.finish(@bowl)
-  pieces.add(piece)
-}
-
-fn save_pieces() {
-  for piece in copy pieces.unsaved.pieces {
-    if piece.bowl is :kiln(draft) { kiln_shelf.join(draft) }
-    tries.end_once_saved(piece.bowl, () => pieces.save(piece))
-  }
+  saving.finish(piece)
 }

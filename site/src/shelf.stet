@@ -81,7 +81,7 @@ pub view RoomDialog(wanted: Label, on.give_away: Bowl, on.close) {
 
 view Place(bowl: Bowl, is_current: Bool, on.pick) {
   live piece = pieces.shown.piece_of(bowl)
-  live cracks = tries.crack_count(bowl)
+  live cracks = tries.cracks_to_resume(bowl)
   live progress = if @cracks == 0 {
     ""
   } else {

@@ -1,5 +1,5 @@
 // The moves of each bowl's unfinished try, as they're saved in the browser. Each bowl has a key of
-// its own, so that saving or losing one never touches another.
+// its own, so that saving or losing one never touches another. saving.stet says when they're saved.
 import bytes { Bytes }
 import codec
 import storage
@@ -10,102 +10,72 @@ import ./rules/move { Move }
 data Try { moves: List<Move> }
 Try is Bytes
 
+// What the browser's copy of a bowl's try is to this tab.
+pub type Saved =
+  // It's the latest from any tab. A try that has ended has no moves, unlike one that's missing.
+  | current(List<Move>)
+
+  // This tab has finished the bowl since, so the try is only for a reload that loses the piece.
+  | fallback(List<Move>)
+
+  // This tab has a newer try, which the browser refused.
+  | outdated
+  | missing
+
 // The bowls whose latest save failed.
-pub var unsaved = Set<Bowl>()
+pub var refused = Set<Bowl>()
 
-// The try that was saved when a bowl was finished stays saved until its piece is, so that a reload
-// can't lose both. To this tab, it has already ended.
-var finished = Map<Bowl, List<Move>>()
+// What was saved when each of these bowls was finished. It's a fallback until any tab replaces it.
+var fallbacks = Map<Bowl, List<Move>>()
 
-// How many cracks each try has, by its key.
+// How many cracks each half-finished bowl has, by its key, so that drawing a shelf reads nothing.
 var crack_counts = Map<Text, Int>()
 live other_tabs = storage.watch("try/", on.outside_change: count_cracks())
 
-pub fn crack_count(bowl: Bowl) -> Int { @crack_counts.get(key_of(bowl)) else 0 }
+pub fn look_up(bowl: Bowl) -> Saved {
+  if @refused.has(bowl) { return :outdated }
+  if fallback_of(bowl) is some(moves) { return :fallback(moves) }
+  :current(moves_at(key_of(bowl)) else return :missing)
+}
 
-// Where this tab couldn't save, its own try is newer than the one that's there.
+// The cracks that the player would find on this bowl, which the shelf marks it with.
+pub fn cracks_to_resume(bowl: Bowl) -> Int { @crack_counts.get(key_of(bowl)) else 0 }
+
 pub fn count_cracks() {
   var counts = Map<Text, Int>()
   for key in Storage.keys(:local) {
     if key.starts_with("try/") and moves_at(key) is some(moves) { counts[key] = moves.size }
   }
 
-  for bowl, _ in @finished {
-    if is_finished(bowl) { counts.swap_remove(key_of(bowl)) }
+  for bowl, _ in @fallbacks {
+    if fallback_of(bowl) is not none { counts.swap_remove(key_of(bowl)) }
   }
 
-  for bowl in @unsaved { counts[key_of(bowl)] = crack_count(bowl) }
+  for bowl in @refused { counts[key_of(bowl)] = cracks_to_resume(bowl) }
   @crack_counts = counts
 }
 
-fn key_of(bowl: Bowl) -> Text { "try/{bowl.name()}" }
-
-fn text_of(moves: [Move]) -> Text { codec.base64(bytes.encode(Try { moves })) }
-
-fn moves_in(text: Str) -> List<Move>? { bytes.try_decode<Try>(try codec.from_base64(text))?.moves }
-
-fn moves_at(key: Str) -> List<Move>? { moves_in(try Storage.get(:local, key)) }
-
-pub fn saved_moves(bowl: Bowl) -> List<Move> { moves_at(key_of(bowl)) else [] }
-
-// Whether the saved try is still one that this tab finished, and not a new one from any tab.
-fn is_finished(bowl: Bowl) -> Bool {
-  @finished.get(bowl) is some(moves) and moves == saved_moves(bowl)
-}
-
-fn write(bowl: Bowl, moves: [Move]) -> Bool {
-  claim before Storage.set(_, key, _) { key == "try/{bowl.name()}" }
-
-  Storage.set(:local, key_of(bowl), text_of(moves))
-}
-
-// A try that has ended is saved with no moves, so that other tabs can tell it from one that's lost.
+// Only a try that has a crack replaces a fallback.
 pub fn save(bowl: Bowl, moves: [Move]) {
   claim before Storage.set(_, key, _) { key == "try/{bowl.name()}" }
 
   @crack_counts[key_of(bowl)] = moves.size
-  if moves.is_empty() and is_finished(bowl) {
-    @unsaved.swap_remove(bowl)
+  if moves.is_empty() and fallback_of(bowl) is not none {
+    @refused.swap_remove(bowl)
   } else if write(bowl, moves) {
-    @unsaved.swap_remove(bowl)
-    @finished.swap_remove(bowl)
+    @refused.swap_remove(bowl)
+    @fallbacks.swap_remove(bowl)
   } else {
-    @unsaved.add(bowl)
+    @refused.add(bowl)
   }
-}
-
-pub fn finish(bowl: Bowl) {
-  @finished[bowl] = saved_moves(bowl)
-  save(bowl, [])
-}
-
-// Ends a finished try if its piece can be saved. A piece that doesn't fit is lent the try's room.
-pub fn end_once_saved(bowl: Bowl, save_piece: fn() -> Bool) {
-  moves = if is_finished(bowl) { saved_moves(bowl) } else { [] }
-  if save_piece() {
-    if not moves.is_empty() and not write(bowl, []) { @unsaved.add(bowl) }
-  } else {
-    if moves.is_empty() or not write(bowl, []) { return }
-    if not save_piece() {
-      // It had this room a moment ago, and the card already warns of this bowl.
-      _ = write(bowl, moves)
-      return
-    }
-  }
-
-  @finished.swap_remove(bowl)
-}
-
-pub fn read(bowl: Bowl) -> List<Move>? {
-  if is_finished(bowl) { [] } else { moves_at(key_of(bowl)) }
 }
 
 pub fn drop(bowl: Bowl) {
   claim before Storage.set(_, key, _) { key == "try/{bowl.name()}" }
 
   _ = Storage.set(:local, key_of(bowl), none)
-  @unsaved.swap_remove(bowl)
-  @finished.swap_remove(bowl)
+  @refused.swap_remove(bowl)
+  @fallbacks.swap_remove(bowl)
   @crack_counts.swap_remove(key_of(bowl))
 }
 
@@ -115,3 +85,47 @@ pub fn drop_unreadable(bowls: [Bowl]) {
     if Storage.get(:local, key_of(bowl)) is some(text) and moves_in(text) is none { drop(bowl) }
   }
 }
+
+// Ends the try for this tab, and leaves it in the browser.
+pub fn keep_as_fallback(bowl: Bowl) {
+  @fallbacks[bowl] = moves_at(key_of(bowl)) else []
+  @refused.swap_remove(bowl)
+  @crack_counts.swap_remove(key_of(bowl))
+}
+
+// Ends it in the browser too, unless a new try has taken its place.
+pub fn end_fallback(bowl: Bowl) {
+  if has_cracks_to_fall_back_on(bowl) and not write(bowl, []) { @refused.add(bowl) }
+  @fallbacks.swap_remove(bowl)
+}
+
+// Takes a fallback out of the browser until it's restored or ended. Returns whether that made room.
+pub fn lend_room(bowl: Bowl) -> Bool { has_cracks_to_fall_back_on(bowl) and write(bowl, []) }
+
+pub fn restore_fallback(bowl: Bowl) {
+  // It had this room a moment ago, and the card already warns of this bowl.
+  if @fallbacks.get(bowl) is some(moves) { _ = write(bowl, moves) }
+}
+
+fn has_cracks_to_fall_back_on(bowl: Bowl) -> Bool {
+  fallback_of(bowl) is some(moves) and not moves.is_empty()
+}
+
+fn fallback_of(bowl: Bowl) -> List<Move>? {
+  moves = try @fallbacks.get(bowl)
+  if moves == (moves_at(key_of(bowl)) else []) { moves } else { none }
+}
+
+fn write(bowl: Bowl, moves: [Move]) -> Bool {
+  claim before Storage.set(_, key, _) { key == "try/{bowl.name()}" }
+
+  Storage.set(:local, key_of(bowl), text_of(moves))
+}
+
+fn key_of(bowl: Bowl) -> Text { "try/{bowl.name()}" }
+
+fn text_of(moves: [Move]) -> Text { codec.base64(bytes.encode(Try { moves })) }
+
+fn moves_in(text: Str) -> List<Move>? { bytes.try_decode<Try>(try codec.from_base64(text))?.moves }
+
+fn moves_at(key: Str) -> List<Move>? { moves_in(try Storage.get(:local, key)) }

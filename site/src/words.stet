@@ -46,9 +46,9 @@ pub fn verdict(piece: Piece) -> Text {
   "Finished in {piece.crack_count()} cracks, and stained with gold. It can be done in {fewest}."
 }
 
-pub fn save_warning(unsaved: Set<Bowl>) -> Text? {
-  if unsaved.is_empty() { return none }
-  titles = titles_of(unsaved.map(bowl => bowl)).join(" or ")
+pub fn save_warning(refused: Set<Bowl>) -> Text? {
+  if refused.is_empty() { return none }
+  titles = titles_of(refused.map(bowl => bowl)).join(" or ")
   "This browser couldn't save {titles}. You can play on, but a reload may lose cracks."
 }
 
