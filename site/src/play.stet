@@ -13,6 +13,7 @@ import ./rules/move { Move }
 import ./rules/tip { Steering }
 import ./rules/vector { Vector }
 import ./saving
+import ./scenes
 import ./sound
 import ./tries
 import ./watch
@@ -30,12 +31,8 @@ var set_aside = Map<Bowl, Attempt>()
 // The finished bowl that's on display in place of the game, if any.
 pub var on_display: Piece? = none
 
-// This changes whenever a different bowl is put on the table, or the same one is fired again.
-pub var firing = 0
-
 pub live phase: Phase = if @on_display is none { @game.phase() } else { :finished }
-pub live crack_count = @on_display?.crack_count() else @game.glaze.crack_count
-pub live alone_count = if @on_display is none { @game.alone_count() } else { @game.hearts.size }
+live crack_count = @on_display?.crack_count() else @game.glaze.crack_count
 
 // The player's game is left alone while a way is shown, or another bowl is being fired.
 live is_at_hand = not watch.is_on and orders.in_kiln is none
@@ -98,7 +95,7 @@ fn put_on_table(bowl: Bowl) {
   @game = attempt.game
   @history = attempt.history
   @on_display = if @game.glaze.crack_count == 0 { pieces.shown.piece_of(bowl) } else { none }
-  @firing += 1
+  scenes.begin_fresh()
 }
 
 pub fn give_away(bowl: Bowl) {
@@ -128,7 +125,7 @@ pub fn start_over() {
   if @phase != :finished { @history.record(@game) }
   @game = Game(@bowl.design())
   @on_display = none
-  @firing += 1
+  scenes.begin_fresh()
   saving.save_try(@bowl, [])
 }
 
@@ -160,7 +157,7 @@ pub fn take_over(_agreed: Consent) {
 
 pub fn advance(seconds: F64, steering: Steering) {
   if @phase != :running { return }
-  (steps_before, alone_before) = (@game.glaze.steps.size, @alone_count)
+  (steps_before, alone_before) = (@game.glaze.steps.size, @game.alone_count())
   ending = @game.run(seconds, steering)
   make_sounds(steps_before, alone_before, ending)
   if ending is none { return }

@@ -2,11 +2,13 @@
 import browser
 import ./commands
 import ./hand
+import ./on_view { Subject }
 import ./paint/drawing { Pen, wipe }
 import ./paint/scene { Scene }
 import ./play
 import ./rules/game { Phase }
 import ./rules/vector { Vector }
+import ./scenes
 import ./watch
 
 // Once nothing has changed for this many milliseconds, the picture has settled, and is painted only
@@ -16,8 +18,7 @@ const resting_frame_time = 1000.0
 
 // Everything that the picture depends on, apart from the time.
 data Outlook {
-  firing: Int,
-  cuts: Int,
+  scene_number: Int,
   is_watching: Bool,
   phase: Phase,
   steps: Int,
@@ -26,11 +27,14 @@ data Outlook {
   size: Int,
 }
 
+// What's kept from one frame to the next.
+data Picture { scene: Scene, outlook: Outlook, changed_at: F64, painted_at: F64 }
+
 fn animate(canvas: HTMLCanvasElement) {
   pen = canvas.get_context("2d") else return
-  var scene = new_scene(), outlook = outlook_now()
+  (scene, outlook) = on_view.lend(subject => (new_scene(subject), outlook_on(subject)))
   var last_frame = await Window.next_frame()
-  var changed_at = last_frame, painted_at = last_frame
+  var picture = Picture { scene, outlook, changed_at: last_frame, painted_at: last_frame }
   loop {
     now = await Window.next_frame()
 
@@ -44,39 +48,36 @@ fn animate(canvas: HTMLCanvasElement) {
       watch.advance(seconds)
     }
 
-    if outlook.firing != play.firing or outlook.cuts != watch.cuts { scene = new_scene() }
-    if outlook != outlook_now() or gap > 100.0 or is_moving(scene) { changed_at = now }
-    outlook = outlook_now()
-    is_resting = now - changed_at > settling_time
-    if not is_resting { advance(edit scene, seconds) }
-    if not is_resting or now - painted_at > resting_frame_time {
-      paint(pen, scene, outlook.size)
-      painted_at = now
-    }
+    if gap > 100.0 { picture.changed_at = now }
+    on_view.lend(subject => picture.show(pen, subject, now, seconds))
   }
 }
 
-fn is_moving(scene: Scene) -> Bool {
-  if watch.demo is some(demo) { demo.stroke() is not none } else { scene.is_moving(play.phase) }
-}
-
-fn advance(edit scene: Scene, seconds: F64) {
-  if watch.demo is some(demo) {
-    scene.advance(seconds, demo.game)
-  } else {
-    scene.advance(seconds, play.game)
+fn Picture.show(edit self, pen: Pen, subject: Subject, now: F64, seconds: F64) {
+  outlook = outlook_on(subject)
+  if outlook.scene_number != @outlook.scene_number { @scene = new_scene(subject) }
+  if outlook != @outlook or is_moving(@scene, subject) { @changed_at = now }
+  @outlook = outlook
+  is_resting = now - @changed_at > settling_time
+  if not is_resting { @scene.advance(seconds, subject.game()) }
+  if not is_resting or now - @painted_at > resting_frame_time {
+    paint(pen, @scene, subject, outlook.size)
+    @painted_at = now
   }
 }
 
-fn outlook_now() -> Outlook {
+fn is_moving(scene: Scene, subject: Subject) -> Bool {
+  if subject is :demo(demo) { demo.stroke() is not none } else { scene.is_moving(play.phase) }
+}
+
+fn outlook_on(subject: Subject) -> Outlook {
   // The canvas is never wider or taller than the window, so this gives it all the pixels it can
   // use.
   (width, height) = Window.size()
   size = (F64(min(width, height)) * window.device_pixel_ratio).to_int_clamped(300, 1800)
   Outlook {
-    firing: play.firing,
-    cuts: watch.cuts,
-    is_watching: watch.is_on,
+    scene_number: scenes.number,
+    is_watching: subject is :demo(_),
     phase: play.phase,
     steps: play.game.glaze.steps.size,
     aim: hand.aim,
@@ -85,26 +86,26 @@ fn outlook_now() -> Outlook {
   }
 }
 
-fn new_scene() -> Scene {
+fn new_scene(subject: Subject) -> Scene {
   var scene = Scene(play.bowl, Window.matches_media("(prefers-reduced-motion: reduce)"))
-  if play.on_display is not none and not watch.is_on { scene.unveil() }
+  if subject is :piece(_, _) { scene.unveil() }
   scene
 }
 
-fn paint(pen: Pen, scene: Scene, size: Int) {
+fn paint(pen: Pen, scene: Scene, subject: Subject, size: Int) {
   if pen.canvas.width != size {
     pen.canvas.width = size
     pen.canvas.height = size
   }
 
   wipe(pen)
-  if watch.demo is some(demo) {
-    scene.paint_demo(pen, demo)
-  } else if play.on_display is some(piece) {
-    scene.paint_finished(pen, play.game, piece)
-  } else {
-    scene.paint_play(pen, play.game)
-    scene.paint_guides(pen, play.game, hand.aim, hand.is_using_keys)
+  match subject {
+    :demo(demo) => scene.paint_demo(pen, demo)
+    :piece(piece, game) => scene.paint_finished(pen, game, piece)
+    :own_try(game) => {
+      scene.paint_play(pen, game)
+      scene.paint_guides(pen, game, hand.aim, hand.is_using_keys)
+    }
   }
 }
 

@@ -3,20 +3,18 @@ import ./rules/demo { Demo }
 import ./rules/design { Design }
 import ./rules/move { Move }
 import ./rules/way { Stroke }
+import ./scenes
 
 pub var demo: Demo? = none
 pub live is_on = @demo is not none
 pub live moves_on_offer: List<Move> = @demo?.moves_on_offer() else []
-
-// This changes whenever the picture cuts between the player's game and Show me's.
-pub var cuts = 0
 
 pub fn start(design: Design, way: [Stroke]) {
   claim never uses Storage
 
   is_calm = Window.matches_media("(prefers-reduced-motion: reduce)")
   @demo = if is_calm { Demo.already_over(design, way) } else { Demo(design, way) }
-  @cuts += 1
+  scenes.begin_fresh()
 }
 
 pub fn advance(seconds: F64) {
@@ -26,9 +24,9 @@ pub fn advance(seconds: F64) {
 }
 
 pub fn stop() {
-  if @is_on { @cuts += 1 }
+  if @is_on { scenes.begin_fresh() }
   @demo = none
 }
 
-// The player carries on with the bowl that's in the picture, so there's no cut.
+// The player carries on with the bowl that's in the picture, so the scene goes on.
 pub fn hand_over() { @demo = none }

@@ -1,6 +1,8 @@
 // What the page says about a game.
 import ./bowls { Bowl, nine }
 import ./collection { Piece }
+import ./kiln/label { Label }
+import ./paint/marks { marks_for }
 import ./rules/demo { Demo }
 import ./rules/game { End, Game }
 
@@ -36,6 +38,20 @@ pub fn commentary(demo: Demo) -> Text {
   step = if demo.game.phase() == :running { "lead to the ring" } else { "press at the gold number" }
   "You're watching. Crack {demo.game.ends.size + 1} of {demo.way.size}: {step}."
 }
+
+// These are for the way's end, when all of its marks are on the bowl.
+pub fn hints(demo: Demo) -> List<Text> {
+  if demo.stroke() is not none { return [] }
+  var found = List<Text>()
+  if marks_for(demo.way).any(mark => mark.stands_aside()) {
+    found.push("Where a number stands aside, its place is at the end of its line.")
+  }
+
+  found.push("If you take over now, the last crack is left to you.")
+  found
+}
+
+pub fn firing(label: Label) -> Text { "Firing {label.title()}…" }
 
 pub fn verdict(piece: Piece) -> Text {
   if piece.is_flawless() {
