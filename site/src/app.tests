@@ -1,8 +1,10 @@
 import test_tabs { css, wait }
 import ./helpers {
-  advice, brightness, canvas, color, crack, finish_first_bowl, has_gold_near, is_running, open_game,
-  pixel, point, press, tally, wait_for_ending,
+  advice, brightness, canvas, color, crack, finish_first_bowl, finish_with_a_wasted_crack,
+  has_gold_near, is_running, last_branch, open_game, pixel, point, press, tally, wait_for_ending,
+  west,
 }
+import ./rules/vector { xy }
 
 with test_tabs
 
@@ -16,18 +18,18 @@ test "the page opens on the first bowl, and waits for the player" {
 
 test "a crack and a branch finish the first bowl" {
   tab = open_game()
-  crack(tab, -70.0, 0.0)
+  crack(tab, west)
   expect tally(tab) == ["1 of 3", "1 (2 is flawless)"]
   expect advice(tab) == "It reached the rim. Press beside a line to branch."
-  crack(tab, 0.0, 8.0)
+  crack(tab, last_branch)
   expect tally(tab) == ["3 of 3", "2 (2 is flawless)"]
   expect advice(tab).starts_with("Flawless!")
 }
 
 test "the crack follows the pointer, and stalls if it's led into a flower" {
   tab = open_game()
-  press(tab, -70.0, 0.0)
-  point(tab, 2.0, -40.0)
+  press(tab, west)
+  point(tab, xy(2.0, -40.0))
   wait_for_ending(tab)
   expect advice(tab).starts_with("It stalled at a flower")
   expect tally(tab) == ["0 of 3", "1 (2 is flawless)"]
@@ -35,18 +37,18 @@ test "the crack follows the pointer, and stalls if it's led into a flower" {
 
 test "pressing again while a crack runs doesn't start another" {
   tab = open_game()
-  press(tab, -70.0, 0.0)
+  press(tab, west)
   wait(1s)
-  crack(tab, 70.0, 0.0)
+  crack(tab, xy(70.0, 0.0))
   expect tally(tab) == ["1 of 3", "1 (2 is flawless)"]
 }
 
 test "a right click, or a click off the bowl, starts nothing" {
   tab = open_game()
   tab.right_click(canvas)
-  press(tab, -85.0, -85.0)
+  press(tab, xy(-85.0, -85.0))
   expect not is_running(tab)
-  press(tab, -70.0, 0.0)
+  press(tab, west)
   expect is_running(tab)
 }
 
@@ -57,7 +59,7 @@ test "the picture shows tight glaze deep, released glaze pale, and the crack whe
   far_off = brightness(tab, 0.0, 50.0)
   expect brightness(tab, 25.0, -5.0) < fresh - 20
 
-  crack(tab, -70.0, 0.0)
+  crack(tab, west)
   wait(2s)
   expect brightness(tab, -20.0, -4.0) > fresh + 40
   expect (brightness(tab, 0.0, 50.0) - far_off).abs() <= 2
@@ -66,7 +68,7 @@ test "the picture shows tight glaze deep, released glaze pale, and the crack whe
 
 test "a crack is drawn all the way across" {
   tab = open_game()
-  crack(tab, -70.0, 0.0)
+  crack(tab, west)
   wait(2s)
   for x in -75..=75 by 25 {
     column = List.filled_by(21, i => brightness(tab, F64(x), 0.2 * F64(i - 10)))
@@ -76,7 +78,7 @@ test "a crack is drawn all the way across" {
 
 test "only a flower that has its own island takes its color" {
   tab = open_game()
-  crack(tab, -70.0, 0.0)
+  crack(tab, west)
   wait(1s)
   (freed, waiting) = (color(tab, 2.0, -40.0), color(tab, -36.0, 32.0))
   expect freed.r - freed.b > 100 and waiting.r - waiting.b < 20
@@ -87,7 +89,7 @@ test "Undo takes back a crack, with its island and the tension that it released"
   wait(3s)
   fresh = brightness(tab, -20.0, -4.0)
   expect tab.is_disabled("Undo") and tab.is_disabled("Start over")
-  crack(tab, -70.0, 0.0)
+  crack(tab, west)
   tab.click("Undo")
   wait(2s)
   expect tally(tab) == ["0 of 3", "0 (2 is flawless)"] and tab.is_disabled("Undo")
@@ -96,8 +98,8 @@ test "Undo takes back a crack, with its island and the tension that it released"
 
 test "Undo stops a running crack, and leaves the one before it" {
   tab = open_game()
-  crack(tab, -70.0, 0.0)
-  press(tab, 0.0, 8.0)
+  crack(tab, west)
+  press(tab, last_branch)
   wait(1s)
   tab.press("z")
   wait(5s)
@@ -106,8 +108,8 @@ test "Undo stops a running crack, and leaves the one before it" {
 
 test "starting over can be undone, and doesn't bring back a crack that was running" {
   tab = open_game()
-  crack(tab, -70.0, 0.0)
-  press(tab, 0.0, 8.0)
+  crack(tab, west)
+  press(tab, last_branch)
   tab.click("Start over")
   expect tally(tab) == ["0 of 3", "0 (2 is flawless)"]
   tab.press("r")
@@ -117,9 +119,7 @@ test "starting over can be undone, and doesn't bring back a crack that was runni
 
 test "a wasted crack is counted in the verdict" {
   tab = open_game()
-  crack(tab, -70.0, 0.0)
-  crack(tab, -36.0, 8.0)
-  crack(tab, 0.0, 8.0)
+  finish_with_a_wasted_crack(tab)
   expect advice(tab) == "Finished in 3 cracks, and stained with gold. It can be done in 2."
 }
 
@@ -146,7 +146,7 @@ test "the sound can be switched off, and stays off" {
 
 test "a crack waits while the help is open" {
   tab = open_game()
-  press(tab, -70.0, 0.0)
+  press(tab, west)
   tab.click("How to play")
   wait(8s)
   expect tab.is_visible("Dotted: it stalls") and tally(tab)[0] == "0 of 3"
@@ -157,7 +157,7 @@ test "a crack waits while the help is open" {
 
 test "the picture answers at once after a long think" {
   tab = open_game()
-  crack(tab, -70.0, 0.0)
+  crack(tab, west)
   wait(10s)
   released = brightness(tab, -20.0, -4.0)
   tab.press("z")
@@ -169,7 +169,7 @@ test "the arrow shows where a crack would start, and follows the pointer round t
   tab = open_game()
   wait(6s)
   expect has_gold_near(tab, -75.0, 0.0) and not has_gold_near(tab, 75.0, 0.0)
-  point(tab, 50.0, 0.0)
+  point(tab, xy(50.0, 0.0))
   wait(200ms)
   expect has_gold_near(tab, 75.0, 0.0) and not has_gold_near(tab, -75.0, 0.0)
 }
@@ -195,7 +195,7 @@ test "no run of clicks and keys breaks the page" {
 
 test "the strokes beside a crack are square to it" {
   tab = open_game()
-  crack(tab, -70.0, 0.0)
+  crack(tab, west)
   wait(2s)
   tab.resize(1400, 900)
   wait(200ms)
@@ -208,8 +208,8 @@ test "the strokes beside a crack are square to it" {
 
 test "a red ring marks where a crack stalled" {
   tab = open_game()
-  crack(tab, 0.0, -70.0)
-  point(tab, 20.0, -70.0)
+  crack(tab, xy(0.0, -70.0))
+  point(tab, xy(20.0, -70.0))
   wait(1s)
   across = List.filled_by(20, i => color(tab, 0.3 * F64(i - 10), -55.0))
   expect across.any(it => it.r - it.g > 60)

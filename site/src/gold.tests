@@ -3,31 +3,25 @@ import json
 import test_tabs { BrowserTab, TestColor, becomes_true, css, wait }
 import ./bowls { Bowl }
 import ./collection { Collection }
-import ./helpers { canvas, finish_first_bowl, open_game, start_unsteered, wait_for_ending }
+import ./helpers {
+  canvas, finish_first_bowl, open_game, start_unsteered, unsteered_game, wait_for_ending,
+  wasteful_aims,
+}
 import ./png { Picture, read_png }
 import ./rules/game { Game }
 import ./rules/vector { Vector, polar, xy }
 
 with test_tabs
 
-// The second of these is wasted, since it stalls at a flower.
-const aims = [xy(-70.0, 0.0), xy(-36.0, 8.0), xy(0.0, 8.0)]
-
-fn play(tab: BrowserTab) {
-  for aim in aims {
+// Nothing steers these, so they run just as they do in `played_lines`.
+fn finish_unsteered(tab: BrowserTab) {
+  for aim in wasteful_aims {
     start_unsteered(tab, aim)
     wait_for_ending(tab)
   }
 }
 
-fn played_lines() -> List<List<Vector>> {
-  var game = Game(Bowl.first_frost.design())
-  for aim in aims {
-    expect game.start(aim) and game.run(60.0, :straight) is not none
-  }
-
-  game.lines()
-}
+fn played_lines() -> List<List<Vector>> { unsteered_game(:first_frost, wasteful_aims).lines() }
 
 // Places along every crack, from end to end, apart from those that the rim covers.
 fn samples(lines: [List<Vector>]) -> List<Vector> {
@@ -64,7 +58,7 @@ fn expect_gold_on_the_cracks(tab: BrowserTab, target: Str) {
 
 test "every point of every crack is saved" {
   tab = open_game()
-  play(tab)
+  finish_unsteered(tab)
   shelf = json.decode<Collection>(tab.stored(:local, "shelf") else "")
   saved = shelf.piece_of(:first_frost)?.lines() else []
   lines = played_lines()
@@ -76,7 +70,7 @@ test "every point of every crack is saved" {
 
 test "the gold runs the whole length of every crack, on display and on the shelf" {
   tab = open_game(is_calm: true)
-  play(tab)
+  finish_unsteered(tab)
   wait(2s)
   expect_gold_on_the_cracks(tab, canvas)
   expect_gold_on_the_cracks(tab, css(".shelf li:first-child canvas"))

@@ -1,5 +1,8 @@
 import test_tabs { BrowserTab, css, wait }
-import ./helpers { advice, canvas, crack, is_running, open_game, pixel, tally, wait_for_ending }
+import ./helpers {
+  advice, canvas, crack, is_running, last_branch, open_game, pixel, tally, wait_for_ending,
+  wasted_branch, west,
+}
 
 with test_tabs
 
@@ -49,8 +52,8 @@ test "a key that's held when the player leaves the window is let go" {
 
 test "after a button is clicked, an arrow key hands Space back to the bowl" {
   tab = open_game()
-  crack(tab, -70.0, 0.0)
-  crack(tab, -36.0, 8.0)
+  crack(tab, west)
+  crack(tab, wasted_branch)
   tab.click("Undo")
   tab.press("right")
   tab.press("space")
@@ -59,13 +62,13 @@ test "after a button is clicked, an arrow key hands Space back to the bowl" {
 
 test "a second finger doesn't take the crack from the first, and a canceled touch lets go" {
   tab = open_game(has_touch: true)
-  tab.finger_down(canvas, pixel(tab, -70.0), pixel(tab, 0.0))
+  tab.finger_down(canvas, pixel(tab, west.x), pixel(tab, west.y))
   tab.finger_down(canvas, pixel(tab, 0.0), pixel(tab, -40.0), finger: 2)
   tab.finger_move(canvas, pixel(tab, 2.0), pixel(tab, -40.0), finger: 2)
   wait_for_ending(tab)
   expect tally(tab)[0] == "1 of 3"
 
   tab.cancel_touch()
-  tab.finger_down(canvas, pixel(tab, 0.0), pixel(tab, 8.0))
+  tab.finger_down(canvas, pixel(tab, last_branch.x), pixel(tab, last_branch.y))
   expect is_running(tab)
 }

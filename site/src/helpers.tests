@@ -5,10 +5,18 @@ import ./kiln/firing
 import ./kiln/label { Grade, Label }
 import ./rules/design { Design }
 import ./rules/game { Game }
-import ./rules/vector { Vector, polar }
+import ./rules/vector { Vector, polar, xy }
 import ./rules/way { Stroke }
 
 pub const canvas = css("#bowl")
+
+// A press here starts a first crack at the rim, which runs east across the middle of the bowl.
+pub const west = xy(-70.0, 0.0)
+
+// After that crack on First Frost, one of these stalls at a flower, and the other finishes it.
+pub const wasted_branch = xy(-36.0, 8.0)
+pub const last_branch = xy(0.0, 8.0)
+pub const wasteful_aims = [west, wasted_branch, last_branch]
 
 // A small window and a low frame rate keep the painting cheap.
 pub fn open_game(
@@ -31,10 +39,12 @@ pub fn pixel(tab: BrowserTab, coordinate: F64) -> F64 {
   (coordinate + 90.0) / 180.0 * tab.bounding_box(canvas).width
 }
 
-pub fn point(tab: BrowserTab, x: F64, y: F64) { tab.point_at(canvas, pixel(tab, x), pixel(tab, y)) }
+pub fn point(tab: BrowserTab, place: Vector) {
+  tab.point_at(canvas, pixel(tab, place.x), pixel(tab, place.y))
+}
 
-pub fn press(tab: BrowserTab, x: F64, y: F64) {
-  point(tab, x, y)
+pub fn press(tab: BrowserTab, place: Vector) {
+  point(tab, place)
   tab.pointer_down()
   tab.pointer_up()
 }
@@ -80,15 +90,24 @@ pub fn wait_for_ending(tab: BrowserTab) {
 }
 
 // Starts a crack, and leaves it to run straight.
-pub fn crack(tab: BrowserTab, x: F64, y: F64) {
-  press(tab, x, y)
+pub fn crack(tab: BrowserTab, aim: Vector) {
+  press(tab, aim)
   wait_for_ending(tab)
 }
 
 // Space leaves a crack unsteered, so it runs just as `Game.run` would run it straight.
 pub fn start_unsteered(tab: BrowserTab, aim: Vector) {
-  point(tab, aim.x, aim.y)
+  point(tab, aim)
   tab.press_in(canvas, "space")
+}
+
+pub fn unsteered_game(bowl: Bowl, aims: [Vector]) -> Game {
+  var game = Game(bowl.design())
+  for aim in aims {
+    expect game.start(aim) and game.run(60.0, :straight) is not none
+  }
+
+  game
 }
 
 pub fn color(tab: BrowserTab, x: F64, y: F64) -> TestColor {
@@ -111,8 +130,12 @@ pub fn is_ring(tab: BrowserTab, place: Vector) -> Bool {
 }
 
 pub fn finish_first_bowl(tab: BrowserTab) {
-  crack(tab, -70.0, 0.0)
-  crack(tab, 0.0, 8.0)
+  crack(tab, west)
+  crack(tab, last_branch)
+}
+
+pub fn finish_with_a_wasted_crack(tab: BrowserTab) {
+  for aim in wasteful_aims { crack(tab, aim) }
 }
 
 // Whether there's gold anywhere on a short upright line through this place.
@@ -150,8 +173,8 @@ pub fn is_finished_by_hand(design: Design, way: [Stroke], seed: Int) -> Bool {
 
 pub fn follow(tab: BrowserTab, way: [Stroke]) {
   for stroke in way {
-    press(tab, stroke.press.x, stroke.press.y)
-    point(tab, stroke.lead.x, stroke.lead.y)
+    press(tab, stroke.press)
+    point(tab, stroke.lead)
     wait_for_ending(tab)
   }
 }

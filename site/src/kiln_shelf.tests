@@ -2,7 +2,7 @@ import test_tabs { BrowserTab, becomes_true, css, wait }
 import ./helpers {
   advice, ask_kiln, crack, fire_bowl, follow, give_away, go_to, half_finished, is_running,
   kiln_bowls, kiln_captions, open_game, point, press, question, saves, tally, title,
-  wait_for_ending, wait_for_kiln, way_for,
+  wait_for_ending, wait_for_kiln, way_for, west,
 }
 
 with test_tabs
@@ -20,13 +20,13 @@ test "a bowl joins the shelf when its first crack ends, and stays when that's un
   set_time_limit(2m)
   tab = open_game()
   fire_bowl(tab, :easy, 7)
-  press(tab, -70.0, 0.0)
+  press(tab, west)
   tab.press("z")
   expect kiln_bowls(tab) == [] and saves(tab) == []
-  crack(tab, -70.0, 0.0)
+  crack(tab, west)
   fire_bowl(tab, :medium, 2)
   expect kiln_bowls(tab) == ["Easy 7"]
-  crack(tab, -70.0, 0.0)
+  crack(tab, west)
   expect cracks_on(tab, "Easy 7") == "1"
   tab.press("z")
   tab.reload()
@@ -38,7 +38,7 @@ test "the page opens on a kiln bowl that was last chosen and has cracks, and can
   set_time_limit(2m)
   tab = open_game()
   fire_bowl(tab, :easy, 7)
-  crack(tab, -70.0, 0.0)
+  crack(tab, west)
   other = open_game()
   wait_for_kiln(other)
   expect title(other) == "Easy 7" and cracks(other) == "1"
@@ -56,7 +56,7 @@ test "the shelf keeps a kiln bowl's best piece, beside a new try at it" {
   follow(tab, way_for("easy-7"))
   expect kiln_captions(tab) == ["flawless"] and tab.stored(:local, "shelf") is none
   tab.press("r")
-  crack(tab, -70.0, 0.0)
+  crack(tab, west)
   other = open_game()
   expect kiln_captions(other) == ["flawless"] and half_finished(other) == ["Easy 7: 1 crack"]
 }
@@ -68,8 +68,8 @@ test "two tabs lose neither's bowl, and a damaged try costs no other" {
   fire_bowl(other, :hard, 2)
 
   // Both cracks run at once.
-  press(one, -70.0, 0.0)
-  crack(other, -70.0, 0.0)
+  press(one, west)
+  crack(other, west)
   expect becomes_true(30s, () => not is_running(one))
   third = open_game()
   for tab in [one, other, third] {
@@ -80,7 +80,7 @@ test "two tabs lose neither's bowl, and a damaged try costs no other" {
   third.store(:local, "try/easy-1", "damaged")
   fourth = open_game()
   expect cracks_on(fourth, "Hard 2") == "1" and cracks_on(fourth, "Easy 1") == "0"
-  crack(fourth, -70.0, 0.0)
+  crack(fourth, west)
   expect cracks(fourth) == "1"
 }
 
@@ -88,7 +88,7 @@ test "no other damage takes a bowl off the shelf, costs its try, or changes whic
   set_time_limit(3m)
   tab = open_game()
   fire_bowl(tab, :easy, 7)
-  crack(tab, -70.0, 0.0)
+  crack(tab, west)
   (played, keys) = (tally(tab), tab.stored_keys(:local).filter(key => not key.starts_with("try/")))
   tab.store(:local, "kiln/nonsense", "1")
   forged = `{"kiln":{"label":{"grade":"easy","number":7},"order":9}}`
@@ -120,12 +120,12 @@ test "Give away asks first, and then removes only that bowl's piece and try" {
   set_time_limit(3m)
   tab = open_game()
   fire_bowl(tab, :easy, 70)
-  crack(tab, -70.0, 0.0)
+  crack(tab, west)
   without_it = saves(tab)
   fire_bowl(tab, :easy, 7)
   follow(tab, way_for("easy-7"))
   tab.press("r")
-  crack(tab, -70.0, 0.0)
+  crack(tab, west)
   with_it = saves(tab)
   tab.click("Give away Easy 7")
   expect tab.is_visible("Give away Easy 7?")
@@ -140,7 +140,7 @@ test "Give away asks first, and then removes only that bowl's piece and try" {
   expect tab.stored(:local, "kiln_pieces") == `{"pieces":[]}`
 
   // The one that isn't on the table goes too, with the try that was waiting.
-  crack(tab, -70.0, 0.0)
+  crack(tab, west)
   give_away(tab, "Easy 70")
   expect cracks(tab) == "1" and kiln_bowls(tab) == ["Easy 7"]
   fire_bowl(tab, :easy, 70)
@@ -153,8 +153,8 @@ test "a crack waits while Give away asks, and runs on after Escape" {
   fire_bowl(tab, :easy, 7)
   way = way_for("easy-7")
   follow(tab, way[..1])
-  press(tab, way[1].press.x, way[1].press.y)
-  point(tab, way[1].lead.x, way[1].lead.y)
+  press(tab, way[1].press)
+  point(tab, way[1].lead)
   wait(200ms)
   tab.click("Give away Easy 7")
   wait(20s)
@@ -200,7 +200,7 @@ test "with twelve on the shelf, firing another first asks which to give away" {
   tab = open_game()
   for number in 1..=12 {
     fire_bowl(tab, :easy, number)
-    crack(tab, -70.0, 0.0)
+    crack(tab, west)
   }
 
   fire_bowl(tab, :easy, 5)
@@ -230,7 +230,7 @@ test "with twelve on the shelf, firing another first asks which to give away" {
   ask_kiln(tab, :easy, "13")
   make_room(tab, "Easy 1")
   expect title(tab) == "Easy 13" and kiln_bowls(tab) == easy_titles(12, 2)
-  crack(tab, -70.0, 0.0)
+  crack(tab, west)
   expect kiln_bowls(tab) == easy_titles(13, 2)
   tab.press("n")
   expect is_asking(tab)
@@ -242,8 +242,8 @@ test "two tabs may overfill the shelf, and nothing is dropped" {
   for number in 1..=11 { one.store(:local, "kiln/easy-{number}/0", "{number}") }
   fire_bowl(one, :easy, 12)
   fire_bowl(other, :easy, 13)
-  crack(one, -70.0, 0.0)
-  crack(other, -70.0, 0.0)
+  crack(one, west)
+  crack(other, west)
   expect kiln_bowls(one) == easy_titles(13, 1) and kiln_bowls(open_game()) == easy_titles(13, 1)
   ask_kiln(one, :easy, "14")
   make_room(one, "Easy 2")

@@ -1,7 +1,7 @@
 import test_tabs { BrowserTab, TestColor, becomes_true, css, wait }
 import ./helpers {
   advice, color, crack, fire_bowl, follow, go_to, half_finished, has_gold_near, kiln_captions,
-  open_game, tally, title, wait_for_kiln, way_for,
+  open_game, tally, title, wait_for_kiln, way_for, west,
 }
 import ./kiln/firing { fire }
 import ./paint/camera { Camera, display_tilt }
@@ -24,7 +24,7 @@ fn differences(one: [TestColor], other: [TestColor]) -> Int {
 test "a link gives a browser with nothing saved the same bowl" {
   set_time_limit(3m)
   tab = open_game()
-  crack(tab, -70.0, 0.0)
+  crack(tab, west)
   fire_bowl(tab, :easy, 417)
   easy = look(tab)
   fire_bowl(tab, :hard, 418)
@@ -47,7 +47,7 @@ test "a bad address is refused in words, and the page opens as usual" {
   set_time_limit(2m)
   tab = open_game()
   go_to(tab, :rapids)
-  crack(tab, -70.0, 0.0)
+  crack(tab, west)
   for ending in ["#hard-0", "#huge-5", "#%E0%A4%A"] {
     other = open_game(address: "/{ending}")
     expect other.is_visible(words.bad_link) and other.address() == "/"
@@ -82,9 +82,9 @@ test "a link wins over the last bowl that was chosen, and comes with its try" {
   set_time_limit(5m)
   tab = open_game(is_calm: true)
   fire_bowl(tab, :easy, 7)
-  crack(tab, -70.0, 0.0)
+  crack(tab, west)
   go_to(tab, :rapids)
-  crack(tab, -70.0, 0.0)
+  crack(tab, west)
   tab.reload()
   expect title(tab) == "Rapids" and tab.address() == "/"
   expect half_finished(tab) == ["Rapids: 1 crack", "Easy 7: 1 crack"]

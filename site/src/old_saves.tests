@@ -2,7 +2,7 @@
 import test_tabs { css, wait }
 import ./helpers {
   advice, brightness, captions, crack, fire_bowl, follow, go_to, half_finished, kiln_bowls,
-  kiln_captions, open_game, tally, title, wait_for_kiln, way_for,
+  kiln_captions, open_game, tally, title, wait_for_kiln, way_for, west,
 }
 
 with test_tabs
@@ -53,7 +53,7 @@ test "what was saved before the kiln still opens" {
   set_time_limit(2m)
   played = open_game()
   go_to(played, :rapids)
-  crack(played, -70.0, 0.0)
+  crack(played, west)
 
   tab = open_game(browser: "old")
   tab.store(:local, "shelf", old_shelf(`"first_frost"`, frost_cracks))

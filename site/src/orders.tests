@@ -1,7 +1,7 @@
 import test_tabs { becomes_true, css, wait }
 import ./helpers {
   advice, ask_kiln, crack, fire_bowl, follow, go_to, is_running, open_game, press, saves, tally,
-  title, wait_for_ending, wait_for_kiln, way_for,
+  title, wait_for_ending, wait_for_kiln, way_for, west,
 }
 import ./kiln/label { Grade }
 
@@ -27,7 +27,7 @@ test "the kiln says that it's firing, and then puts the bowl on the table" {
 test "a bad number is refused in words, and changes nothing" {
   set_time_limit(2m)
   tab = open_game()
-  crack(tab, -70.0, 0.0)
+  crack(tab, west)
   before = saves(tab)
   tab.press("k")
   expect tab.value(css("#number")) == ""
@@ -78,7 +78,7 @@ test "the kiln remembers its grade until a reload, and never its number" {
 
 test "a crack waits while the kiln is open" {
   tab = open_game()
-  press(tab, -70.0, 0.0)
+  press(tab, west)
   tab.press("k")
   wait(10s)
   tab.press("escape")
@@ -88,7 +88,7 @@ test "a crack waits while the kiln is open" {
 
 test "keys do nothing to the old bowl during a firing, and choosing another calls it off" {
   tab = open_game()
-  crack(tab, -70.0, 0.0)
+  crack(tab, west)
   ask_kiln(tab, :easy, "3")
   for key in ["z", "r", "s", "space"] { tab.press(key) }
   expect advice(tab) == "Firing Easy 3…"

@@ -2,8 +2,9 @@ import test_tabs
 import ./bowls { nine }
 import ./helpers {
   advice, crack, finish_first_bowl, go_to, open_game, place_on_shelf, saved_piece, saved_shelf,
-  tally, title,
+  tally, title, west,
 }
+import ./rules/vector { xy }
 
 with test_tabs
 
@@ -17,7 +18,7 @@ test "Start over fires the same bowl again, whichever it is" {
   chosen = each(nine)
   tab = open_game()
   go_to(tab, chosen)
-  crack(tab, -70.0, 0.0)
+  crack(tab, west)
   expect tally(tab)[1].starts_with("1 (")
   tab.click("Start over")
   expect title(tab) == chosen.title()
@@ -37,7 +38,7 @@ test "Start over on a bowl from the shelf fires that bowl, and leaves the shelf 
 
 test "Start over can still be undone after a look at another bowl" {
   tab = open_game()
-  crack(tab, -70.0, 0.0)
+  crack(tab, west)
   tab.click("Start over")
   go_to(tab, :rapids)
   go_to(tab, :first_frost)
@@ -50,7 +51,7 @@ test "Start over can still be undone after a look at the same bowl's finished pi
   tab = open_game()
   finish_first_bowl(tab)
   tab.click("Start over")
-  crack(tab, -70.0, 0.0)
+  crack(tab, west)
   tab.click("Start over")
   go_to(tab, :first_frost)
   expect advice(tab).starts_with("Flawless!")
@@ -64,10 +65,10 @@ test "Undo goes back 60 steps, and no further" {
   tab = open_game()
 
   // That's 61 steps. Each crack soon stalls at a flower.
-  crack(tab, -55.0, 55.0)
+  crack(tab, xy(-55.0, 55.0))
   for _ in 0..30 {
     tab.click("Start over")
-    crack(tab, -55.0, 55.0)
+    crack(tab, xy(-55.0, 55.0))
   }
 
   for undone in 1..=60 {

@@ -5,8 +5,8 @@ import random
 import test_tabs { BrowserTab, becomes_true, wait }
 import ./bowls { Bowl, nine }
 import ./helpers {
-  advice, agree, captions, fire_bowl, go_to, is_running, open_game, question, saves,
-  start_unsteered, tally, title, wait_for_ending,
+  advice, agree, captions, fire_bowl, go_to, is_running, last_branch, open_game, question, saves,
+  start_unsteered, tally, title, wait_for_ending, wasted_branch, west,
 }
 import ./rules/game { Game }
 import ./rules/tip { Steering }
@@ -146,8 +146,8 @@ fn expect_agreement(tab: BrowserTab, model: Model) {
 // The aims are those that finish the first bowl, with now and then a wasted one.
 fn random_move(edit rng: random.Rng, model: Model) -> Move {
   match rng.below(16) {
-    0..=6 if model.attempt.aims.is_empty() => :crack(xy(-70.0, 0.0))
-    0..=6 => :crack(if rng.below(3) == 0 { xy(-36.0, 8.0) } else { xy(0.0, 8.0) })
+    0..=6 if model.attempt.aims.is_empty() => :crack(west)
+    0..=6 => :crack(if rng.below(3) == 0 { wasted_branch } else { last_branch })
     7..=9 => :undo
     10 | 11 => :start_over
     12 | 13 => :choose(:first_frost)
@@ -179,7 +179,7 @@ test "the page agrees with a plain model of a player's session" {
   tab = open_game()
   for turn in session(each(seeds)) {
     if turn.interrupts {
-      start_unsteered(tab, xy(0.0, 8.0))
+      start_unsteered(tab, last_branch)
       wait(200ms)
     }
 

@@ -1,18 +1,13 @@
 import test_tabs { BrowserTab, becomes_true, css, wait }
 import ./bowls { Bowl, nine }
 import ./helpers {
-  advice, canvas, captions, crack, finish_first_bowl, has_gold_near, is_running, open_game, press,
-  tally, title, go_to, half_finished, saved_piece, saved_shelf, follow,
+  advice, canvas, captions, crack, finish_first_bowl, finish_with_a_wasted_crack, follow, go_to,
+  half_finished, has_gold_near, is_running, last_branch, open_game, press, saved_piece, saved_shelf,
+  tally, title, wasted_branch, west,
 }
 import ./ways { way_of }
 
 with test_tabs
-
-fn finish_with_a_wasted_crack(tab: BrowserTab) {
-  crack(tab, -70.0, 0.0)
-  crack(tab, -36.0, 8.0)
-  crack(tab, 0.0, 8.0)
-}
 
 test "an empty shelf lists every bowl, and any can be chosen" {
   tab = open_game()
@@ -32,7 +27,7 @@ test "a finished bowl is still on the shelf after a reload, and can be looked at
   tab.click("First Frost, flawless")
   wait(300ms)
   expect tally(tab) == ["3 of 3", "2 (2 is flawless)"] and has_gold_near(tab, -40.0, -4.75)
-  press(tab, -70.0, 0.0)
+  press(tab, west)
   expect advice(tab).starts_with("Flawless!")
 }
 
@@ -53,14 +48,14 @@ test "the shelf keeps the best of several tries" {
 test "two tabs share the shelf, and neither loses the other's better bowl" {
   set_time_limit(120s)
   (one, other) = (open_game(), open_game())
-  crack(one, -70.0, 0.0)
-  crack(other, -70.0, 0.0)
-  crack(other, -36.0, 8.0)
+  crack(one, west)
+  crack(other, west)
+  crack(other, wasted_branch)
 
   // Both last cracks run at once, and the flawless bowl is finished first.
-  press(one, 0.0, 8.0)
+  press(one, last_branch)
   wait(300ms)
-  crack(other, 0.0, 8.0)
+  crack(other, last_branch)
   expect advice(one).starts_with("Flawless!") and advice(other).starts_with("Finished in 3 cracks")
   expect captions(one)[0] == "flawless" and captions(other)[0] == "flawless"
 }
@@ -100,8 +95,8 @@ test "the first bowl follows the last, and Ctrl+Z undoes a crack as Z does" {
 
 test "a bowl that's left half done is waiting, without the crack that was running" {
   tab = open_game()
-  crack(tab, -70.0, 0.0)
-  press(tab, 0.0, 8.0)
+  crack(tab, west)
+  press(tab, last_branch)
   tab.click("Rapids, 6 flowers")
   expect tally(tab) == ["0 of 6", "0 (5 is flawless)"] and tab.is_disabled("Undo")
   tab.click("First Frost, 3 flowers, half finished with 1 crack")
@@ -198,9 +193,9 @@ test "on any shelf, a piece counts exactly when it has at least its bowl's flawl
 
 test "a damaged piece that turns up during play costs neither that finish nor another piece" {
   tab = open_game()
-  crack(tab, -70.0, 0.0)
+  crack(tab, west)
   tab.store(:local, "shelf", saved_shelf([saved_piece(:first_frost, 1), saved_piece(:rapids, 6)]))
-  crack(tab, 0.0, 8.0)
+  crack(tab, last_branch)
   tab.reload()
   expect captions(tab)[0] == "flawless" and captions(tab)[4] == "6 cracks"
 }
@@ -208,7 +203,7 @@ test "a damaged piece that turns up during play costs neither that finish nor an
 test "a bowl is marked as half finished for as long as its try has a crack that has ended" {
   set_time_limit(120s)
   tab = open_game()
-  press(tab, -70.0, 0.0)
+  press(tab, west)
   expect half_finished(tab) == []
   expect becomes_true(30s, () => not is_running(tab))
   expect half_finished(tab) == ["First Frost: 1 crack"]
@@ -219,8 +214,8 @@ test "a bowl is marked as half finished for as long as its try has a crack that 
 
   // A new try at a finished bowl is marked too.
   tab.press("r")
-  crack(tab, -70.0, 0.0)
-  crack(tab, -36.0, 8.0)
+  crack(tab, west)
+  crack(tab, wasted_branch)
   go_to(tab, :rapids)
   tab.reload()
   expect half_finished(tab) == ["First Frost: 2 cracks"] and captions(tab)[0] == "flawless"
@@ -230,11 +225,11 @@ test "the marks follow other tabs, damage, and a try that couldn't be saved" {
   set_time_limit(120s)
   (one, other) = (open_game(), open_game())
   go_to(other, :rapids)
-  crack(other, -70.0, 0.0)
+  crack(other, west)
   expect half_finished(one) == ["Rapids: 1 crack"]
 
   one.set_storage_full(true)
-  crack(one, -70.0, 0.0)
+  crack(one, west)
   one.set_storage_full(false)
   one.store(:local, "try/rapids", "damaged")
   expect half_finished(one) == ["First Frost: 1 crack"]

@@ -4,9 +4,9 @@ import test_tabs { BrowserTab, css }
 import ./bowls { Bowl }
 import ./collection { Collection }
 import ./helpers {
-  advice, agree, captions, crack, fire_bowl, follow, give_away, go_to, half_finished, kiln_bowls,
-  kiln_captions, open_game, press, question, saved_piece, saved_shelf, tally, title, wait_for_kiln,
-  warnings, way_for,
+  advice, agree, captions, crack, finish_with_a_wasted_crack, fire_bowl, follow, give_away, go_to,
+  half_finished, kiln_bowls, kiln_captions, open_game, press, question, saved_piece, saved_shelf,
+  tally, title, wait_for_kiln, warnings, way_for, west,
 }
 import ./kiln/firing
 import ./kiln/label { Label, Number }
@@ -154,7 +154,7 @@ test "an unsaved piece is on display like any other, and its try isn't lost with
   go_to(tab, :four_winds)
   expect advice(tab).starts_with("Flawless!") and half_finished(tab) == []
   tab.press("r")
-  press(tab, -70.0, 0.0)
+  press(tab, west)
   for key in ["z", "s", "t"] { tab.press(key) }
   expect tab.has_text(question, "your 3 cracks") and saved_try(tab, :four_winds) == before
 }
@@ -195,7 +195,7 @@ test "a piece that's saved late is kept only if it has no more cracks than anoth
   (others, best) = each((2, "flawless"), (4, "3 cracks"))
   tab = open_game(is_calm: true)
   leave_room(tab)
-  for (x, y) in [(-70.0, 0.0), (-36.0, 8.0), (0.0, 8.0)] { crack(tab, x, y) }
+  finish_with_a_wasted_crack(tab)
   expect warnings(tab) == [frost_warning]
   make_ample_room(tab)
   tab.store(:local, "shelf", saved_shelf([saved_piece(:first_frost, others)]))

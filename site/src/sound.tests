@@ -1,5 +1,5 @@
 import test_tabs { wait }
-import ./helpers { advice, crack, open_game }
+import ./helpers { advice, crack, last_branch, open_game, west }
 
 data Listener {}
 
@@ -12,16 +12,16 @@ with test_tabs, Speaker = Listener {}
 
 test "with the sound off, no tone starts for a crack, a flower or the finish" {
   tab = open_game()
-  crack(tab, -70.0, 0.0)
+  crack(tab, west)
   tones = Speaker.play.calls.size
   expect tones > 0
   tab.press("m")
-  crack(tab, 0.0, 8.0)
+  crack(tab, last_branch)
   wait(4s)
   expect advice(tab).starts_with("Flawless!") and Speaker.play.calls.size == tones
 
   tab.press("m")
   tab.click("Start over")
-  crack(tab, -70.0, 0.0)
+  crack(tab, west)
   expect Speaker.play.calls.size > tones
 }

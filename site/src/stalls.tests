@@ -1,7 +1,7 @@
 // The dots have to be on the glaze that stalls a crack, and on no other.
 import test_tabs { BrowserTab, TestColor, css, wait }
 import ./bowls { Bowl }
-import ./helpers { color, go_to, open_game, point, start_unsteered, wait_for_ending }
+import ./helpers { color, go_to, open_game, point, start_unsteered, wait_for_ending, west }
 import ./rules/game { Game }
 import ./rules/lattice { node_near }
 import ./rules/vector { Vector, xy }
@@ -39,7 +39,7 @@ fn samples(game: Game, stalls: Bool) -> List<Vector> {
 }
 
 fn expect_dots(tab: BrowserTab, dotted: [Vector], plain: [Vector]) {
-  point(tab, 89.0, 0.0)
+  point(tab, xy(89.0, 0.0))
   wait(2s)
   expect not dotted.is_empty()
   expect dotted[..min(dotted.size, 12)].filter(place => not has_dot(tab, place)) == []
@@ -62,9 +62,9 @@ test "the dots spread to glaze that a crack has drained" {
   go_to(tab, :dry_garden)
   fresh = Game(Bowl.dry_garden.design())
   var game = copy fresh
-  start_unsteered(tab, xy(-70.0, 0.0))
+  start_unsteered(tab, west)
   wait_for_ending(tab)
-  expect game.start(xy(-70.0, 0.0)) and game.run(60.0, :straight) is not none
+  expect game.start(west) and game.run(60.0, :straight) is not none
   tab.resize(1400, 900)
   drained = samples(game, true).filter(place => not stalls_at(fresh, place))
   expect_dots(tab, drained, samples(game, false))

@@ -4,7 +4,7 @@ import ./bowls { Bowl }
 import ./helpers {
   advice, agree, ask_kiln, brightness, canvas, captions, color, crack, finish_first_bowl, fire_bowl,
   follow, go_to, half_finished, is_dot, is_ring, is_running, is_watching, kiln_captions, open_game,
-  pixel, question, saves, tally, title, wait_for_kiln,
+  pixel, question, saves, tally, title, wait_for_kiln, wasted_branch, west,
 }
 import ./rules/vector { Vector, polar, xy }
 import ./rules/way { Stroke, played }
@@ -154,7 +154,7 @@ test "after a click on Take over, and any question, Space starts the next crack"
   set_time_limit(2m)
   tab = open_game()
   has_own = each(false, true)
-  if has_own { crack(tab, -70.0, 0.0) }
+  if has_own { crack(tab, west) }
   tab.click("Show me")
   watch_until_before(tab, 2)
   tab.click("Take over")
@@ -248,7 +248,7 @@ test "Show me waits for the answer, and there's no question where the player has
 test "a link that's followed while it asks costs neither bowl a crack" {
   set_time_limit(2m)
   tab = open_game(is_calm: true)
-  crack(tab, -70.0, 0.0)
+  crack(tab, west)
   before = saves(tab)
   tab.press("s")
   tab.press("t")
@@ -261,8 +261,8 @@ test "a link that's followed while it asks costs neither bowl a crack" {
 test "Undo leads back through bare glaze to the player's own try, with all its steps" {
   set_time_limit(2m)
   tab = open_game(is_calm: true)
-  crack(tab, -70.0, 0.0)
-  crack(tab, -36.0, 8.0)
+  crack(tab, west)
+  crack(tab, wasted_branch)
   own = saves(tab)
   tab.press("s")
   tab.press("t")
@@ -317,7 +317,7 @@ test "it asks before it replaces another tab's cracks, and is then a save like a
   (one, other) = (open_game(), open_game())
   for tab in [one, other] { go_to(tab, :four_winds) }
   one.press("s")
-  crack(other, -70.0, 0.0)
+  crack(other, west)
   watch_until_running(one, 3)
   one.press("t")
   expect one.has_text(question, "your 1 crack on Four Winds")

@@ -6,9 +6,9 @@ import ./rules/game { Game }
 import ./rules/move { Leg }
 import ./rules/vector { Vector, xy }
 import ./helpers {
-  advice, anywhere, brightness, point, start_unsteered, wait_for_ending, captions, crack,
-  finish_first_bowl, go_to, is_running, open_game, press, saved_piece, saved_shelf, tally, title,
-  warnings, follow,
+  advice, anywhere, brightness, captions, crack, finish_first_bowl, follow, go_to, is_running,
+  last_branch, open_game, point, press, saved_piece, saved_shelf, start_unsteered, tally, title,
+  unsteered_game, wait_for_ending, warnings, wasted_branch, west,
 }
 import ./ways { way_of }
 
@@ -17,15 +17,15 @@ with test_tabs
 test "a half-finished bowl outlasts a reload, until it's finished" {
   set_time_limit(120s)
   tab = open_game()
-  crack(tab, -70.0, 0.0)
-  crack(tab, -36.0, 8.0)
+  crack(tab, west)
+  crack(tab, wasted_branch)
   tab.reload()
   expect tally(tab) == ["1 of 3", "2 (2 is flawless)"]
   expect advice(tab).starts_with("It stalled at a flower")
   tab.click("Undo")
   expect tally(tab) == ["1 of 3", "1 (2 is flawless)"]
   tab.reload()
-  crack(tab, 0.0, 8.0)
+  crack(tab, last_branch)
   expect advice(tab).starts_with("Flawless!")
   tab.reload()
   expect title(tab) == "Four Winds" and captions(tab)[0] == "flawless"
@@ -36,15 +36,15 @@ test "a half-finished bowl outlasts a reload, until it's finished" {
 test "each bowl keeps its own try, and the page opens on the last that was chosen" {
   set_time_limit(120s)
   tab = open_game()
-  crack(tab, -70.0, 0.0)
+  crack(tab, west)
   go_to(tab, :rapids)
-  crack(tab, -70.0, 0.0)
+  crack(tab, west)
   tab.reload()
   expect title(tab) == "Rapids" and tally(tab) == ["0 of 6", "1 (5 is flawless)"]
   go_to(tab, :first_frost)
   expect tally(tab) == ["1 of 3", "1 (2 is flawless)"]
 
-  press(tab, 0.0, 8.0)
+  press(tab, last_branch)
   wait(500ms)
   expect is_running(tab)
   tab.reload()
@@ -56,7 +56,7 @@ test "each bowl keeps its own try, and the page opens on the last that was chose
 
 test "if the last bowl has no cracks, the page opens on the first that's unfinished" {
   tab = open_game()
-  crack(tab, -70.0, 0.0)
+  crack(tab, west)
   go_to(tab, :rapids)
   tab.reload()
   expect title(tab) == "First Frost" and tally(tab) == ["1 of 3", "1 (2 is flawless)"]
@@ -68,7 +68,7 @@ test "a new try at a bowl that's on the shelf is saved too, and leaves its piece
   finish_first_bowl(tab)
   shelf = tab.stored(:local, "shelf")
   tab.click("Start over")
-  crack(tab, -70.0, 0.0)
+  crack(tab, west)
   tab.reload()
   expect title(tab) == "First Frost" and tally(tab) == ["1 of 3", "1 (2 is flawless)"]
   expect captions(tab)[0] == "flawless" and tab.stored(:local, "shelf") == shelf
@@ -87,8 +87,8 @@ test "two tabs on different bowls lose nothing, and a damaged try costs no other
   go_to(other, :rapids)
 
   // Both cracks run at once.
-  press(one, -70.0, 0.0)
-  crack(other, -70.0, 0.0)
+  press(one, west)
+  crack(other, west)
   expect becomes_true(30s, () => not is_running(one))
   third = open_game()
   expect cracks_on(third, :first_frost) == "1" and cracks_on(third, :rapids) == "1"
@@ -105,13 +105,13 @@ test "two tabs on different bowls lose nothing, and a damaged try costs no other
 test "on the same bowl the later save wins, but never changes the try on a table" {
   set_time_limit(120s)
   one = open_game()
-  crack(one, -70.0, 0.0)
+  crack(one, west)
   other = open_game()
-  crack(other, -36.0, 8.0)
+  crack(other, wasted_branch)
   expect cracks(one) == "1" and cracks_on(one, :first_frost) == "1"
 
   // Leaving a bowl saves nothing, even in the middle of a crack.
-  press(one, 0.0, 8.0)
+  press(one, last_branch)
   go_to(one, :rapids)
   expect cracks_on(one, :first_frost) == "2"
 
@@ -124,25 +124,16 @@ test "on the same bowl the later save wins, but never changes the try on a table
 test "a try that another tab has finished doesn't come back" {
   set_time_limit(120s)
   one = open_game()
-  crack(one, -70.0, 0.0)
+  crack(one, west)
   other = open_game()
   go_to(one, :rapids)
-  crack(other, 0.0, 8.0)
+  crack(other, last_branch)
   go_to(one, :first_frost)
   expect advice(one).starts_with("Flawless!")
 }
 
-fn unsteered(bowl: Bowl, aims: [Vector]) -> List<Move> {
-  var game = Game(bowl.design())
-  for aim in aims {
-    expect game.start(aim) and game.run(60.0, :straight) is not none
-  }
-
-  game.moves
-}
-
 fn damaged_tries() -> List<Text> {
-  finishing = unsteered(:first_frost, [xy(-70.0, 0.0), xy(0.0, 8.0)])
+  finishing = unsteered_game(:first_frost, [west, last_branch]).moves
   first = finishing[0]
   endless = Leg { steering: :along(0.0 / 0.0), strides: 1 << 50 }
   [
@@ -161,7 +152,7 @@ test "a damaged try is dropped, and costs no other try and no piece" {
   tab = open_game()
   shelf = saved_shelf([saved_piece(:first_frost, 3)])
   tab.store(:local, "shelf", shelf)
-  tab.store(:local, "try/rapids", text_of(unsteered(:rapids, [xy(-70.0, 0.0)])))
+  tab.store(:local, "try/rapids", text_of(unsteered_game(:rapids, [west]).moves))
   for damaged in damaged_tries() {
     tab.store(:local, "try/first_frost", damaged)
     tab.reload()
@@ -183,10 +174,10 @@ test "a try that can't be read gives up its room, even if its bowl is never chos
 test "if a try can't be saved, the page says so until it is, and play goes on" {
   set_time_limit(120s)
   tab = open_game()
-  crack(tab, -70.0, 0.0)
+  crack(tab, west)
   expect warnings(tab) == []
   tab.set_storage_full(true)
-  crack(tab, -36.0, 8.0)
+  crack(tab, wasted_branch)
   warning = "This browser couldn't save First Frost. You can play on, but a reload may lose cracks."
   expect warnings(tab) == [warning]
 
@@ -195,7 +186,7 @@ test "if a try can't be saved, the page says so until it is, and play goes on" {
   expect warnings(tab) == [warning] and cracks_on(tab, :first_frost) == "2"
 
   tab.set_storage_full(false)
-  crack(tab, 37.0, 8.0)
+  crack(tab, xy(37.0, 8.0))
   expect warnings(tab) == []
   tab.reload()
   expect cracks(tab) == "3"
@@ -221,10 +212,10 @@ test "the card names each bowl whose try couldn't be saved, until that bowl's ne
 }
 
 fn steer_by_pointer(tab: BrowserTab, aim: Vector, targets: [Vector]) {
-  press(tab, aim.x, aim.y)
+  press(tab, aim)
   for target in targets {
     wait(500ms)
-    point(tab, target.x, target.y)
+    point(tab, target)
   }
 
   expect becomes_true(30s, () => not is_running(tab))
@@ -249,7 +240,7 @@ fn moves_saved_by(tab: BrowserTab, bowl: Bowl) -> List<Move> {
 
 // The colors on and beside every line, once they have settled, with the arrow that's on offer.
 fn look(tab: BrowserTab, lines: [List<Vector>]) -> List<Int> {
-  point(tab, 0.0, 89.0)
+  point(tab, xy(0.0, 89.0))
   wait(6s)
   places = lines.flat_map(line => List.filled_by(8, i => line[i * (line.size - 1) / 7]))
   places.flat_map(

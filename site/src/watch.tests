@@ -2,8 +2,8 @@ import test_tabs { BrowserTab, becomes_true, wait }
 import ./bowls { Bowl }
 import ./helpers {
   advice, brightness, captions, color, crack, finish_first_bowl, follow, go_to, half_finished,
-  is_dot, is_ring, is_running, is_watching, open_game, place_on_shelf, press, saves, tally, title,
-  wait_for_kiln, way_for,
+  is_dot, is_ring, is_running, is_watching, last_branch, open_game, place_on_shelf, press, saves,
+  tally, title, wait_for_kiln, way_for, west,
 }
 import ./paint/marks { Mark, marks_for }
 import ./rules/vector { polar, xy }
@@ -14,7 +14,7 @@ with test_tabs
 test "Show me plays on bare glaze, and leaves the player's try as it was" {
   set_time_limit(2m)
   tab = open_game()
-  crack(tab, -70.0, 0.0)
+  crack(tab, west)
   before = saves(tab)
   tab.press("s")
   expect is_watching(tab) and tally(tab) == ["0 of 3", "0 (2 is flawless)"]
@@ -23,7 +23,7 @@ test "Show me plays on bare glaze, and leaves the player's try as it was" {
     expect becomes_true(30s, () => tally(tab)[0] == cracks_ended)
     tab.press("z")
     tab.press("r")
-    press(tab, 0.0, 8.0)
+    press(tab, last_branch)
   }
 
   wait(10s)
@@ -48,7 +48,7 @@ test "Show me plays on bare glaze, and leaves the player's try as it was" {
 test "Back or choosing a bowl ends it at any time, and costs no step of Undo" {
   set_time_limit(2m)
   tab = open_game()
-  crack(tab, -70.0, 0.0)
+  crack(tab, west)
   tab.press("r")
   tab.press("s")
   wait(3s)
@@ -70,7 +70,7 @@ test "Back or choosing a bowl ends it at any time, and costs no step of Undo" {
 
 test "it isn't offered while the player's own crack runs" {
   tab = open_game()
-  press(tab, -70.0, 0.0)
+  press(tab, west)
   tab.press("s")
   expect is_running(tab) and tab.is_disabled("Show me")
 }

@@ -1,10 +1,9 @@
+import ./helpers { west }
 import ./rules/design { Design, Flower, Patch }
 import ./rules/vector { Vector, xy }
 
 const flowers: List<Flower> =
   [xy(0.0, -40.0), xy(-55.0, 35.0), xy(55.0, 35.0)].map(place => Flower { place, radius: 8.0 })
-
-const west = xy(-70.0, 0.0)
 
 fn after_a_crack(take design: Design) -> Game {
   var game = Game(design)

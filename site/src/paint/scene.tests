@@ -1,4 +1,4 @@
-import ../rules/vector { xy }
+import ../helpers { west }
 
 test "the gold starts from nothing, has run all the way in four seconds, and stays" {
   scene = Scene(:first_frost, false)
@@ -9,7 +9,7 @@ test "the gold starts from nothing, has run all the way in four seconds, and sta
 test "the time since a crack's ending starts afresh, even if no frame saw it run" {
   var scene = Scene(:first_frost, false), game = Game(Bowl.first_frost.design())
   scene.advance(9.0, game)
-  expect game.start(xy(-70.0, 0.0)) and game.run(60.0, :straight) is not none
+  expect game.start(west) and game.run(60.0, :straight) is not none
   scene.advance(0.1, game)
   scene.advance(0.1, game)
   expect scene.seconds_since_ending == 0.1

@@ -1,11 +1,11 @@
 import random
+import ../helpers { west }
 import ./design { Flower, Patch }
 import ./vector { xy }
 
 fn flower(x: F64, y: F64) -> Flower { Flower { place: xy(x, y), radius: 9.0 } }
 
 const three = Design { flowers: [flower(0.0, -40.0), flower(-35.0, 35.0), flower(35.0, 35.0)] }
-const west = xy(-70.0, 0.0)
 
 fn crack(edit game: Game, aim: Vector) -> Ending? {
   expect game.start(aim)

@@ -1,6 +1,6 @@
 import random
 import ../bowls { Bowl, nine }
-import ../helpers { anywhere }
+import ../helpers { anywhere, west }
 import ./game { Game }
 import ./vector { xy }
 
@@ -39,7 +39,7 @@ fn replays(move: Move) -> Bool {
 
 test "a move is refused unless its crack ends on its last stride" {
   var game = Game(Bowl.first_frost.design())
-  expect game.start(xy(-70.0, 0.0)) and game.run(60.0, :straight) == :met_rim
+  expect game.start(west) and game.run(60.0, :straight) == :met_rim
   [move] = game.moves else panic("one crack is one move")
   [leg] = move.legs else panic("its steering never changed")
   expect replays(move)
@@ -51,7 +51,7 @@ test "a move is refused unless its crack ends on its last stride" {
 test "no number in a move makes it panic, or run for ever" {
   odd = each(0.0 / 0.0, 1.0 / 0.0, -1.0e308, 1.0e17, 5.0e-324)
   steering = each(Steering.straight, Steering.along(odd), Steering.toward(xy(odd, odd)))
-  for aim in [xy(-70.0, 0.0), xy(odd, odd)] {
+  for aim in [west, xy(odd, odd)] {
     expect not replays(Move { aim, legs: [Leg { steering, strides: 1 << 50 }] })
   }
 }

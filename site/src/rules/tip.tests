@@ -16,35 +16,35 @@ fn run(edit glaze: Glaze, from: Vector, heading: F64, steering: Steering = :stra
 
 fn even_glaze(stored: u8 = 170) -> Glaze { Glaze(Tension(_ => stored)) }
 
-const west = xy(-80.0, 0.0)
+const west_edge = xy(-80.0, 0.0)
 
 test "a crack that's left alone runs straight across fresh glaze" {
   var glaze = even_glaze()
-  crossing = run(edit glaze, west, 0.0)
+  crossing = run(edit glaze, west_edge, 0.0)
   expect crossing.ending == :met_rim and crossing.tip.place.distance_to(xy(79.5, 0.0)) < 0.5
 }
 
 test "a crack speeds through tight glaze, and crawls through slack glaze" {
   var tight = even_glaze(255), slack = even_glaze(60)
-  expect run(edit tight, west, 0.0).seconds.is_near(3.3, 0.2)
-  expect run(edit slack, west, 0.0).seconds.is_near(23.8, 0.3)
+  expect run(edit tight, west_edge, 0.0).seconds.is_near(3.3, 0.2)
+  expect run(edit slack, west_edge, 0.0).seconds.is_near(23.8, 0.3)
 }
 
 test "a crack is steered through its target, and runs on past it" {
   var glaze = even_glaze()
-  crossing = run(edit glaze, west, 0.0, steering: :toward(xy(0.0, 30.0)))
+  crossing = run(edit glaze, west_edge, 0.0, steering: :toward(xy(0.0, 30.0)))
   expect crossing.ending == :met_rim and crossing.tip.place.distance_to(xy(58.0, 54.0)) < 3.0
 }
 
 test "a crack comes round to the heading that it's given" {
   var one = even_glaze(), other = even_glaze()
-  expect run(edit one, west, 0.0, steering: :along(-0.5)).tip.heading.is_near(-0.5, 0.01)
-  expect run(edit other, west, 0.0, steering: :along(0.9)).tip.heading.is_near(0.9, 0.01)
+  expect run(edit one, west_edge, 0.0, steering: :along(-0.5)).tip.heading.is_near(-0.5, 0.01)
+  expect run(edit other, west_edge, 0.0, steering: :along(0.9)).tip.heading.is_near(0.9, 0.01)
 }
 
 test "a crack releases the glaze beside it, and leaves the rest" {
   var glaze = even_glaze(200)
-  _ = run(edit glaze, west, 0.0)
+  _ = run(edit glaze, west_edge, 0.0)
   along = [2.0, 10.0, -10.0, 28.0].map(y => glaze.tension.at(node_near(xy(0.0, y)), 0))
   expect along[0] < toughness and along[3] == 200
   expect 73 <= along[1] <= 88 and 73 <= along[2] <= 88
@@ -52,7 +52,7 @@ test "a crack releases the glaze beside it, and leaves the rest" {
 
 test "a crack shields the glaze beyond it from a later one" {
   var glaze = even_glaze()
-  _ = run(edit glaze, west, 0.0)
+  _ = run(edit glaze, west_edge, 0.0)
   before = glaze.tension.average(node_near(xy(5.0, -3.0)))
   _ = run(edit glaze, xy(0.0, 0.0), pi / 2.0, steering: :along(0.0))
   expect glaze.tension.average(node_near(xy(5.0, -3.0))) == before
@@ -62,7 +62,7 @@ test "a crack bends to meet an older one squarely, though it's aimed at a slant"
   degrees = each(25, 35, 45, 60, 75)
   is_held_on_slant = each(false, true)
   var glaze = even_glaze()
-  _ = run(edit glaze, west, 0.0)
+  _ = run(edit glaze, west_edge, 0.0)
 
   // This branch only gives the next a place to start. It releases nothing, so it bends nothing.
   expect glaze.start_crack(node_near(xy(-50.0, 0.0)))
@@ -78,14 +78,14 @@ test "a crack bends to meet an older one squarely, though it's aimed at a slant"
 
 test "a crack that reaches the rim at a slant leaves no tight wedge ahead of it" {
   var glaze = even_glaze(200)
-  end = run(edit glaze, west, -pi / 4.0).tip.place
+  end = run(edit glaze, west_edge, -pi / 4.0).tip.place
   expect end.distance_to(xy(0.0, -80.0)) < 3.0
   expect glaze.tension.average(node_near(xy(8.0, -78.0))) < 140.0
 }
 
 test "a crack that stalls releases only a little of the glaze ahead of it" {
   var glaze = Glaze(Tension(node => if place_of(node).x == 0.0 { 0 } else { 200 }))
-  expect run(edit glaze, west, 0.0).ending == :stalled
+  expect run(edit glaze, west_edge, 0.0).ending == :stalled
   expect glaze.tension.average(node_near(xy(2.0, 0.0))) < 180.0
   expect glaze.tension.average(node_near(xy(6.0, 0.0))) == 200.0
 }
