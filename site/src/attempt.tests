@@ -37,7 +37,7 @@ test "on each of the nine, what's taken over is the game that was shown, and so 
   expect_exact_take_overs(bowl, way_of(bowl))
 }
 
-test "the same goes for kiln bowls" {
+test "on a kiln bowl, what's taken over is the game that was shown, and so is each Undo" {
   set_time_limit(3m)
   label = Label.from_name(each("easy-7", "medium-2", "hard-417")) else panic("that's no label")
   fired = firing.fire(label)

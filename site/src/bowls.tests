@@ -4,87 +4,87 @@ import ./rules/vector { Vector }
 
 // A crack that starts near `aim`, is led toward `first` for a second and a half, and then toward
 // `second`.
-data Move { aim: Vector, first: Vector, second: Vector }
+data LedCrack { aim: Vector, first: Vector, second: Vector }
 
-fn move(aim: (F64, F64), first: (F64, F64), second: (F64, F64)) -> Move {
-  Move { aim: xy(aim.0, aim.1), first: xy(first.0, first.1), second: xy(second.0, second.1) }
+fn led(aim: (F64, F64), first: (F64, F64), second: (F64, F64)) -> LedCrack {
+  LedCrack { aim: xy(aim.0, aim.1), first: xy(first.0, first.1), second: xy(second.0, second.1) }
 }
 
 // These were found by a search. A change to how cracks move will call for new ones.
-fn solution(bowl: Bowl) -> List<Move> {
+fn solution(bowl: Bowl) -> List<LedCrack> {
   match bowl {
     :first_frost => [
-      move((-10, -54), (-43, 16), (15, -12)),
-      move((-58, 51), (58, 14), (-29, -15)),
+      led((-10, -54), (-43, 16), (15, -12)),
+      led((-58, 51), (58, 14), (-29, -15)),
     ]
     :four_winds => [
-      move((-10, -54), (-43, 16), (15, -12)),
-      move((-51, -18), (-19, 9), (-2, 50)),
-      move((-50, 24), (22, 41), (-13, -16)),
-      move((20, 29), (30, -28), (1, 45)),
+      led((-10, -54), (-43, 16), (15, -12)),
+      led((-51, -18), (-19, 9), (-2, 50)),
+      led((-50, 24), (22, 41), (-13, -16)),
+      led((20, 29), (30, -28), (1, 45)),
     ]
     :courtyard => [
-      move((-33, -36), (-37, -21), (-38, -25)),
-      move((-50, 24), (22, 41), (-13, -16)),
-      move((74, -8), (9, 45), (-12, 32)),
-      move((-57, 1), (18, -62), (1, -72)),
-      move((-50, -49), (-4, 13), (27, 18)),
-      move((26, -31), (6, 26), (37, -28)),
+      led((-33, -36), (-37, -21), (-38, -25)),
+      led((-50, 24), (22, 41), (-13, -16)),
+      led((74, -8), (9, 45), (-12, 32)),
+      led((-57, 1), (18, -62), (1, -72)),
+      led((-50, -49), (-4, 13), (27, 18)),
+      led((26, -31), (6, 26), (37, -28)),
     ]
     :still_pond => [
-      move((42, -47), (24, 23), (24, -54)),
-      move((46, -2), (37, -17), (30, -40)),
-      move((-9, 48), (46, 13), (-34, -14)),
-      move((-43, 12), (63, 18), (25, -3)),
+      led((42, -47), (24, 23), (24, -54)),
+      led((46, -2), (37, -17), (30, -40)),
+      led((-9, 48), (46, 13), (-34, -14)),
+      led((-43, 12), (63, 18), (25, -3)),
     ]
     :rapids => [
-      move((74, -8), (9, 45), (-12, 32)),
-      move((27, 33), (3, -71), (-37, 13)),
-      move((-7, 30), (-44, 47), (-33, -73)),
-      move((-60, -4), (-4, -71), (-8, -37)),
-      move((-52, 16), (6, -78), (-16, 54)),
+      led((74, -8), (9, 45), (-12, 32)),
+      led((27, 33), (3, -71), (-37, 13)),
+      led((-7, 30), (-44, 47), (-33, -73)),
+      led((-60, -4), (-4, -71), (-8, -37)),
+      led((-52, 16), (6, -78), (-16, 54)),
     ]
     :sweethearts => [
-      move((17, -62), (62, -1), (1, 70)),
-      move((75, 8), (9, 0), (-38, -14)),
-      move((-50, 24), (22, 41), (-13, -16)),
-      move((-52, 5), (-1, 52), (-64, 46)),
-      move((-21, 43), (67, -11), (-38, 48)),
-      move((30, 24), (28, 64), (-1, -17)),
-      move((45, -53), (13, 72), (-33, -28)),
+      led((17, -62), (62, -1), (1, 70)),
+      led((75, 8), (9, 0), (-38, -14)),
+      led((-50, 24), (22, 41), (-13, -16)),
+      led((-52, 5), (-1, 52), (-64, 46)),
+      led((-21, 43), (67, -11), (-38, 48)),
+      led((30, 24), (28, 64), (-1, -17)),
+      led((45, -53), (13, 72), (-33, -28)),
     ]
     :dry_garden => [
-      move((-10, -54), (-43, 16), (15, -12)),
-      move((-7, 16), (26, -68), (69, 9)),
-      move((35, -7), (11, -32), (-51, 19)),
-      move((-43, 12), (63, 18), (25, -3)),
-      move((27, 61), (18, -35), (79, -7)),
-      move((-73, 1), (79, -14), (4, -63)),
+      led((-10, -54), (-43, 16), (15, -12)),
+      led((-7, 16), (26, -68), (69, 9)),
+      led((35, -7), (11, -32), (-51, 19)),
+      led((-43, 12), (63, 18), (25, -3)),
+      led((27, 61), (18, -35), (79, -7)),
+      led((-73, 1), (79, -14), (4, -63)),
     ]
     :nautilus => [
-      move((-8, -66), (63, 39), (4, 61)),
-      move((-7, 16), (26, -68), (69, 9)),
-      move((-54, 46), (11, -5), (70, 30)),
-      move((-66, -13), (26, -50), (56, 21)),
-      move((-7, 30), (-44, 47), (-33, -73)),
-      move((-3, -25), (-19, -49), (22, 38)),
-      move((-52, 16), (6, -78), (-16, 54)),
-      move((41, 1), (-8, 36), (19, 3)),
-      move((33, -42), (33, -6), (-11, 43)),
+      led((-8, -66), (63, 39), (4, 61)),
+      led((-7, 16), (26, -68), (69, 9)),
+      led((-54, 46), (11, -5), (70, 30)),
+      led((-66, -13), (26, -50), (56, 21)),
+      led((-7, 30), (-44, 47), (-33, -73)),
+      led((-3, -25), (-19, -49), (22, 38)),
+      led((-52, 16), (6, -78), (-16, 54)),
+      led((41, 1), (-8, 36), (19, 3)),
+      led((33, -42), (33, -6), (-11, 43)),
     ]
     :night_bloom => [
-      move((-34, -27), (-38, -8), (-16, -37)),
-      move((-29, -25), (0, -14), (-64, 36)),
-      move((33, -42), (33, -6), (-11, 43)),
-      move((-9, 48), (46, 13), (-34, -14)),
-      move((32, 11), (77, -18), (-19, -72)),
-      move((60, -6), (-2, 76), (-28, 71)),
-      move((-69, 33), (26, 32), (-38, 24)),
-      move((-74, 16), (54, 12), (-48, -50)),
-      move((-60, 21), (2, 37), (-41, 3)),
-      move((25, -39), (7, -77), (-53, 40)),
-      move((-12, 51), (-4, -33), (18, 13)),
-      move((51, -35), (2, 24), (-51, -1)),
+      led((-34, -27), (-38, -8), (-16, -37)),
+      led((-29, -25), (0, -14), (-64, 36)),
+      led((33, -42), (33, -6), (-11, 43)),
+      led((-9, 48), (46, 13), (-34, -14)),
+      led((32, 11), (77, -18), (-19, -72)),
+      led((60, -6), (-2, 76), (-28, 71)),
+      led((-69, 33), (26, 32), (-38, 24)),
+      led((-74, 16), (54, 12), (-48, -50)),
+      led((-60, 21), (2, 37), (-41, 3)),
+      led((25, -39), (7, -77), (-53, 40)),
+      led((-12, 51), (-4, -33), (18, 13)),
+      led((51, -35), (2, 24), (-51, -1)),
     ]
     :kiln(_) => panic("only the nine have recorded solutions")
   }

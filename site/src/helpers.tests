@@ -76,6 +76,7 @@ pub fn half_finished(tab: BrowserTab) -> List<Text> {
 }
 
 pub fn tally(tab: BrowserTab) -> List<Text> { tab.texts(css(".tally dd")) }
+pub fn cracks(tab: BrowserTab) -> Text { tally(tab)[1].cut(' ').0 }
 pub fn warnings(tab: BrowserTab) -> List<Text> { tab.texts(css(".card-of-bowl .alert")) }
 pub fn is_running(tab: BrowserTab) -> Bool { advice(tab).starts_with("Lead") }
 pub fn is_watching(tab: BrowserTab) -> Bool { advice(tab).starts_with("You're watching") }
@@ -147,14 +148,14 @@ pub fn has_gold_near(tab: BrowserTab, x: F64, y: F64) -> Bool {
 
 // A piece and a shelf, in the form in which they've always been saved.
 pub fn saved_piece(bowl: Bowl, crack_count: Size) -> Text {
-  cracks = List.filled(crack_count, Text(`[{"x":-800,"y":0},{"x":800,"y":0}]`))
-  `{"bowl":"` + bowl.name() + `","cracks":[` + cracks.join(",") + `]}`
+  lines = List.filled(crack_count, Text(`[{"x":-800,"y":0},{"x":800,"y":0}]`))
+  `{"bowl":"` + bowl.name() + `","cracks":[` + lines.join(",") + `]}`
 }
 
 pub fn saved_shelf(pieces: [Text]) -> Text { `{"pieces":[` + pieces.join(",") + `]}` }
 
-pub fn anywhere(edit rng: random.Rng) -> Vector {
-  polar(80.0 * rng.float().sqrt(), 6.283 * rng.float())
+pub fn anywhere(edit rng: random.Rng, radius: F64 = 80.0) -> Vector {
+  polar(radius * rng.float().sqrt(), 6.283 * rng.float())
 }
 
 // Follows a way as a hand might. It misses each place by up to a cell, and takes up to a quarter of
@@ -204,6 +205,14 @@ pub fn fire_bowl(tab: BrowserTab, grade: Grade, number: Int) {
 
 pub fn kiln_bowls(tab: BrowserTab) -> List<Text> { tab.texts(css(".kiln-shelf .name")) }
 pub fn kiln_captions(tab: BrowserTab) -> List<Text> { tab.texts(css(".kiln-shelf .caption")) }
+
+// Chooses a bowl from either shelf, and counts its cracks.
+pub fn cracks_on(tab: BrowserTab, bowl_title: Str) -> Text {
+  tab.click(css("nav .plain[aria-label^='{bowl_title},']"))
+  wait_for_kiln(tab)
+  expect title(tab) == bowl_title
+  cracks(tab)
+}
 
 pub fn give_away(tab: BrowserTab, bowl_title: Str) {
   tab.click("Give away {bowl_title}")

@@ -1,20 +1,11 @@
 import test_tabs { BrowserTab, becomes_true, css, wait }
 import ./helpers {
-  advice, ask_kiln, crack, fire_bowl, follow, give_away, go_to, half_finished, is_running,
-  kiln_bowls, kiln_captions, open_game, point, press, question, saves, tally, title,
+  advice, ask_kiln, crack, cracks, cracks_on, fire_bowl, follow, give_away, go_to, half_finished,
+  is_running, kiln_bowls, kiln_captions, open_game, point, press, question, saves, tally, title,
   wait_for_ending, wait_for_kiln, way_for, west,
 }
 
 with test_tabs
-
-fn cracks(tab: BrowserTab) -> Text { tally(tab)[1].cut(' ').0 }
-
-fn cracks_on(tab: BrowserTab, bowl_title: Str) -> Text {
-  tab.click(css(".kiln-shelf .name", text: bowl_title))
-  wait_for_kiln(tab)
-  expect title(tab) == bowl_title
-  cracks(tab)
-}
 
 test "a bowl joins the shelf when its first crack ends, and stays when that's undone" {
   set_time_limit(2m)

@@ -10,7 +10,7 @@ import ./rules/way { played }
 with test_tabs
 
 // The colors all over the bowl, once they have settled.
-fn look(tab: BrowserTab) -> List<TestColor> {
+fn settled_colors(tab: BrowserTab) -> List<TestColor> {
   wait(6s)
   List.filled_by(49, i => color(tab, 17.0 * F64(i % 7 - 3), 17.0 * F64(i / 7 - 3)))
 }
@@ -26,11 +26,11 @@ test "a link gives a browser with nothing saved the same bowl" {
   tab = open_game()
   crack(tab, west)
   fire_bowl(tab, :easy, 417)
-  easy = look(tab)
+  easy = settled_colors(tab)
   fire_bowl(tab, :hard, 418)
-  next = look(tab)
+  next = settled_colors(tab)
   fire_bowl(tab, :hard, 417)
-  hard = look(tab)
+  hard = settled_colors(tab)
   expect tab.address() == "/#hard-417"
   expect differences(hard, easy) > 20 and differences(hard, next) > 20
   tab.click("Copy link")
@@ -40,7 +40,7 @@ test "a link gives a browser with nothing saved the same bowl" {
   friend = open_game(browser: "friend", address: "/#hard-417")
   wait_for_kiln(friend)
   expect title(friend) == "Hard 417" and tally(friend) == tally(tab)
-  expect differences(look(friend), hard) == 0
+  expect differences(settled_colors(friend), hard) == 0
 }
 
 test "a bad address is refused in words, and the page opens as usual" {

@@ -15,7 +15,7 @@ import ./ways { way_of }
 
 with test_tabs
 
-type Move =
+type Deed =
   | crack(Vector)
   | undo
   | start_over
@@ -27,18 +27,18 @@ type Move =
 
 data Aim { place: Vector, steering: Steering = :straight }
 
-data Attempt { aims: List<Aim> = [], earlier: List<List<Aim>> = [] }
+data ModelTry { aims: List<Aim> = [], earlier: List<List<Aim>> = [] }
 
-fn Attempt.is_all_in_undo(self) -> Bool { @aims.is_empty() and not @earlier.is_empty() }
+fn ModelTry.is_all_in_undo(self) -> Bool { @aims.is_empty() and not @earlier.is_empty() }
 
-fn Attempt.reloaded(self) -> Attempt {
-  Attempt { aims: @aims, earlier: List.filled_by(@aims.size, count => @aims[..count].list()) }
+fn ModelTry.reloaded(self) -> ModelTry {
+  ModelTry { aims: @aims, earlier: List.filled_by(@aims.size, count => @aims[..count].list()) }
 }
 
 data Model {
   bowl: Bowl = :first_frost,
-  attempt: Attempt = Attempt {},
-  waiting: Map<Bowl, Attempt> = Map(),
+  attempt: ModelTry = ModelTry {},
+  waiting: Map<Bowl, ModelTry> = Map(),
   best: Map<Bowl, Int> = Map(),
 
   // The number of cracks in the finished bowl that's on display.
@@ -54,8 +54,8 @@ fn Model.replay(self) -> Game {
   game
 }
 
-fn Model.apply(edit self, move: Move) {
-  match move {
+fn Model.apply(edit self, deed: Deed) {
+  match deed {
     :crack(aim) => if @shown is none { @crack(Aim { place: aim }) }
     :undo => if @shown is none and @attempt.earlier.pop() is some(aims) { @attempt.aims = aims }
     :start_over => {
@@ -67,7 +67,7 @@ fn Model.apply(edit self, move: Move) {
       // Looking at another bowl never costs the player a crack, or a step of Undo.
       @waiting[@bowl] = @attempt
       @bowl = bowl
-      @attempt = @waiting.swap_remove(bowl) else Attempt {}
+      @attempt = @waiting.swap_remove(bowl) else ModelTry {}
       @shown = if @attempt.aims.is_empty() { @best.get(bowl) } else { none }
     }
     :take_over(cracks, _) => {
@@ -96,11 +96,11 @@ fn Model.crack(edit self, aim: Aim) {
   count = @attempt.aims.size
   @best[@bowl] = min(count, @best.get(@bowl) else count)
   @shown = count
-  @attempt = Attempt {}
+  @attempt = ModelTry {}
 }
 
-fn make_move(tab: BrowserTab, move: Move) {
-  match move {
+fn carry_out(tab: BrowserTab, deed: Deed) {
+  match deed {
     :crack(aim) => {
       start_unsteered(tab, aim)
       if is_running(tab) { wait_for_ending(tab) }
@@ -144,7 +144,7 @@ fn expect_agreement(tab: BrowserTab, model: Model) {
 }
 
 // The aims are those that finish the first bowl, with now and then a wasted one.
-fn random_move(edit rng: random.Rng, model: Model) -> Move {
+fn random_deed(edit rng: random.Rng, model: Model) -> Deed {
   match rng.below(16) {
     0..=6 if model.attempt.aims.is_empty() => :crack(west)
     0..=6 => :crack(if rng.below(3) == 0 { wasted_branch } else { last_branch })
@@ -156,16 +156,16 @@ fn random_move(edit rng: random.Rng, model: Model) -> Move {
   }
 }
 
-// A move may be made while a new crack is running, which should then leave no trace.
-data Turn { move: Move, interrupts: Bool, after: Model }
+// A deed may be done while a new crack is running, which should then leave no trace.
+data Turn { deed: Deed, interrupts: Bool, after: Model }
 
 fn session(seed: Int) -> List<Turn> {
   var rng = random.new(seed), model = Model {}, turns = List<Turn>()
   for _ in 0..25 {
-    move = random_move(edit rng, model)
-    interrupts = move is :start_over | :choose(_) | :reload and rng.below(2) == 0
-    model.apply(move)
-    turns.push(Turn { move, interrupts, after: model })
+    deed = random_deed(edit rng, model)
+    interrupts = deed is :start_over | :choose(_) | :reload and rng.below(2) == 0
+    model.apply(deed)
+    turns.push(Turn { deed, interrupts, after: model })
   }
 
   turns
@@ -183,7 +183,7 @@ test "the page agrees with a plain model of a player's session" {
       wait(200ms)
     }
 
-    make_move(tab, turn.move)
+    carry_out(tab, turn.deed)
     expect_agreement(tab, turn.after)
   }
 }
@@ -191,20 +191,20 @@ test "the page agrees with a plain model of a player's session" {
 test "the sessions finish a bowl, look at it again, and come back to a half-finished one" {
   set_time_limit(120s)
   turns = seeds.flat_map(session)
-  expect turns.any(turn => turn.move is :crack(_) and turn.after.shown is not none)
-  expect turns.any(turn => turn.move is :choose(_) and turn.after.shown is not none)
-  expect turns.any(turn => turn.move is :choose(_) and not turn.after.attempt.aims.is_empty())
-  expect turns.any(turn => turn.move is :start_over and not turn.after.best.is_empty())
-  expect turns.any(turn => turn.move is :reload and not turn.after.best.is_empty())
+  expect turns.any(turn => turn.deed is :crack(_) and turn.after.shown is not none)
+  expect turns.any(turn => turn.deed is :choose(_) and turn.after.shown is not none)
+  expect turns.any(turn => turn.deed is :choose(_) and not turn.after.attempt.aims.is_empty())
+  expect turns.any(turn => turn.deed is :start_over and not turn.after.best.is_empty())
+  expect turns.any(turn => turn.deed is :reload and not turn.after.best.is_empty())
   expect turns.any(turn => turn.interrupts)
   expect turns.any(turn => turn.after.waiting.any((_, attempt) => not attempt.aims.is_empty()))
 
   // They also come back to a bowl whose cracks only Undo has, with a piece on display and without.
-  comebacks = turns.filter(turn => turn.move is :choose(_) and turn.after.attempt.is_all_in_undo())
+  comebacks = turns.filter(turn => turn.deed is :choose(_) and turn.after.attempt.is_all_in_undo())
   expect Set.of(comebacks.map(turn => turn.after.shown is none)).size == 2
 
   // They reload with cracks on the table, on a bowl that's on the shelf, and on one that's waiting.
-  reloads = turns.filter(turn => turn.move is :reload).map(turn => turn.after)
+  reloads = turns.filter(turn => turn.deed is :reload).map(turn => turn.after)
   expect reloads.any(model => model.attempt.aims.size > 1)
   expect reloads.any(model => not model.attempt.aims.is_empty() and model.best.has(model.bowl))
   expect reloads.any(model => model.waiting.any((_, attempt) => not attempt.aims.is_empty()))
@@ -215,9 +215,9 @@ test "watching and firing between the moves cost no piece, crack or step of Undo
   tab = open_game()
   var rng = random.new(each(30, 241)), model = Model {}
   for turn in 0..20 {
-    move = random_move(edit rng, model)
-    model.apply(move)
-    make_move(tab, move)
+    deed = random_deed(edit rng, model)
+    model.apply(deed)
+    carry_out(tab, deed)
     if turn % 2 == 0 {
       tab.press("s")
       wait(1600ms)
@@ -238,21 +238,21 @@ test "cracks that are taken over between the moves are like the player's own" {
   tab = open_game()
   var rng = random.new(each(30, 241)), model = Model {}
   for turn in 0..24 {
-    move = if turn % 4 == 2 {
-      Move.take_over(1 + rng.below(way_of(model.bowl).size - 1), model.attempt.aims.size)
+    deed = if turn % 4 == 2 {
+      Deed.take_over(1 + rng.below(way_of(model.bowl).size - 1), model.attempt.aims.size)
     } else {
-      random_move(edit rng, model)
+      random_deed(edit rng, model)
     }
 
-    model.apply(move)
-    make_move(tab, move)
+    model.apply(deed)
+    carry_out(tab, deed)
     expect_agreement(tab, model)
   }
 
   // No step of Undo has been lost, or added.
   while model.shown is none and not model.attempt.earlier.is_empty() {
     model.apply(:undo)
-    make_move(tab, :undo)
+    carry_out(tab, :undo)
     expect_agreement(tab, model)
   }
 }

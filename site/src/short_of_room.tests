@@ -29,15 +29,25 @@ fn leave_room(tab: BrowserTab, characters: Int = 3000) {
 
 fn make_ample_room(tab: BrowserTab) { tab.store(:local, "other", none) }
 
-fn finish(tab: BrowserTab, bowl: Bowl) {
-  go_to(tab, bowl)
-  follow(tab, way_of(bowl))
-  if tab.is_visible("Dismiss") { tab.click("Dismiss") }
-}
+fn easy(number: Number) -> Bowl { :kiln(firing.fire(Label { grade: :easy, number }).draft) }
 
-fn finish_easy_7(tab: BrowserTab) {
-  fire_bowl(tab, :easy, 7)
-  follow(tab, way_for("easy-7"))
+fn saved_try(tab: BrowserTab, bowl: Bowl) -> Text? { tab.stored(:local, "try/{bowl.name()}") }
+
+// Finishes a bowl by its way, and returns the try that was saved before the last crack. The others
+// are taken over, which is quick, unless they're to be played by hand.
+fn finish(tab: BrowserTab, bowl: Bowl, by_hand: Bool = false) -> ignorable Text? {
+  if bowl.label() is some(label) { fire_bowl(tab, :easy, label.number) } else { go_to(tab, bowl) }
+  way = if bowl is :kiln(_) { way_for(bowl.name()) } else { way_of(bowl) }
+  if by_hand {
+    follow(tab, way[..way.size - 1])
+  } else {
+    for key in ["s", "t"] { tab.press(key) }
+    if tab.is_visible(question) { agree(tab) }
+  }
+
+  before = saved_try(tab, bowl)
+  follow(tab, way[way.size - 1..])
+  before
 }
 
 const frost_warning = "First Frost isn't saved. This browser couldn't save the finished piece, so a reload would lose it."
@@ -46,8 +56,8 @@ test "the card names every piece that isn't saved, and their tries outlast a rel
   set_time_limit(3m)
   tab = open_game(is_calm: true)
   leave_room(tab)
-  finish(tab, :first_frost)
-  finish(tab, :four_winds)
+  finish(tab, :first_frost, by_hand: true)
+  finish(tab, :four_winds, by_hand: true)
   warning = "First Frost and Four Winds aren't saved. This browser couldn't save the finished pieces, so a reload would lose them."
   expect warnings(tab) == [warning] and captions(tab)[..2] == ["flawless", "flawless"]
   go_to(tab, :rapids)
@@ -59,11 +69,11 @@ test "the card names every piece that isn't saved, and their tries outlast a rel
   expect half_finished(tab) == ["First Frost: 1 crack", "Four Winds: 3 cracks"]
 }
 
-test "the same goes for a kiln bowl" {
+test "the card names a kiln bowl's piece that isn't saved, and its try outlasts a reload" {
   set_time_limit(3m)
   tab = open_game(is_calm: true)
   leave_room(tab)
-  finish_easy_7(tab)
+  finish(tab, easy(7), by_hand: true)
   expect warnings(tab) == [frost_warning.replace("First Frost", "Easy 7")]
   expect kiln_captions(tab) == ["flawless"]
   tab.reload()
@@ -75,12 +85,12 @@ test "once there's room, an unsaved piece joins what another tab has saved" {
   set_time_limit(3m)
   one = open_game(is_calm: true)
   leave_room(one)
-  finish(one, :first_frost)
+  finish(one, :first_frost, by_hand: true)
   make_ample_room(one)
   other = open_game(is_calm: true)
-  finish(other, :four_winds)
+  finish(other, :four_winds, by_hand: true)
   other.close()
-  finish(one, :still_pond)
+  finish(one, :still_pond, by_hand: true)
   for _ in 0..2 {
     expect captions(one)[..4] == ["flawless", "flawless", "7 flowers", "flawless"]
     expect one.is_visible("3 of 9 finished") and warnings(one) == [] and half_finished(one) == []
@@ -91,29 +101,14 @@ test "once there's room, an unsaved piece joins what another tab has saved" {
 test "giving a bowl away makes room for an unsaved piece" {
   set_time_limit(3m)
   tab = open_game(is_calm: true)
-  finish_easy_7(tab)
+  finish(tab, easy(7), by_hand: true)
   leave_room(tab)
-  finish(tab, :first_frost)
+  finish(tab, :first_frost, by_hand: true)
   expect warnings(tab) == [frost_warning]
   give_away(tab, "Easy 7")
   expect warnings(tab) == []
   tab.reload()
   expect captions(tab)[0] == "flawless" and kiln_bowls(tab) == []
-}
-
-fn easy(number: Number) -> Bowl { :kiln(firing.fire(Label { grade: :easy, number }).draft) }
-
-fn saved_try(tab: BrowserTab, bowl: Bowl) -> Text? { tab.stored(:local, "try/{bowl.name()}") }
-
-// This takes over all but the last crack, which is quick. Returns the try that was then saved.
-fn finish_quickly(tab: BrowserTab, bowl: Bowl) -> Text? {
-  if bowl.label() is some(label) { fire_bowl(tab, :easy, label.number) } else { go_to(tab, bowl) }
-  for key in ["s", "t"] { tab.press(key) }
-  if tab.is_visible(question) { agree(tab) }
-  before = saved_try(tab, bowl)
-  way = if bowl is :kiln(_) { way_for(bowl.name()) } else { way_of(bowl) }
-  follow(tab, way[way.size - 1..])
-  before
 }
 
 fn is_saved(tab: BrowserTab, bowl: Bowl) -> Bool {
@@ -129,7 +124,7 @@ test "a piece that needs its own try's room is saved, and one that needs more le
   set_time_limit(3m)
   bowl = if each(false, true) { easy(7) } else { Bowl.four_winds }
   roomy = open_game(is_calm: true, browser: "roomy")
-  _ = finish_quickly(roomy, bowl)
+  finish(roomy, bowl)
   needed = room_used(roomy)
   roomy.close()
 
@@ -137,7 +132,7 @@ test "a piece that needs its own try's room is saved, and one that needs more le
   for spare in [200, -1] {
     tab = open_game(is_calm: true, browser: "tight {spare}")
     leave_room(tab, needed + spare - room_used(tab))
-    before = finish_quickly(tab, bowl)
+    before = finish(tab, bowl)
     fits = spare > 0
     expect is_saved(tab, bowl) == fits and warnings(tab).is_empty() == fits
     expect (before?.size else 0) > 220 and (saved_try(tab, bowl) == before) == not fits
@@ -149,7 +144,7 @@ test "an unsaved piece is on display like any other, and its try isn't lost with
   set_time_limit(3m)
   tab = open_game(is_calm: true)
   leave_room(tab)
-  before = finish_quickly(tab, :four_winds)
+  before = finish(tab, :four_winds)
   go_to(tab, :rapids)
   go_to(tab, :four_winds)
   expect advice(tab).starts_with("Flawless!") and half_finished(tab) == []
@@ -164,7 +159,7 @@ test "Start over leaves an unsaved piece's try, until a new try has a crack" {
   (new_cracks, alone, cracks) = each((0, "3 of 5", 3), (1, "1 of 5", 1))
   tab = open_game(is_calm: true)
   leave_room(tab)
-  finish(tab, :four_winds)
+  finish(tab, :four_winds, by_hand: true)
   tab.press("r")
   follow(tab, way_of(:four_winds)[..new_cracks])
   expect warnings(tab) == [frost_warning.replace("First Frost", "Four Winds")]
@@ -177,7 +172,7 @@ test "a piece that's saved late leaves a new try alone, whichever tab made that"
   set_time_limit(3m)
   tab = open_game(is_calm: true)
   leave_room(tab)
-  _ = finish_quickly(tab, :four_winds)
+  finish(tab, :four_winds)
   maker = if each(false, true) { open_game(is_calm: true) } else { tab }
   maker.press("r")
   follow(maker, way_of(:four_winds)[..1])
@@ -210,11 +205,11 @@ test "an unsaved piece that's given away, in either tab, never comes back" {
   set_time_limit(3m)
   tab = open_game(is_calm: true)
   leave_room(tab)
-  _ = finish_quickly(tab, easy(7))
+  finish(tab, easy(7))
   give_away(if each(false, true) { open_game(is_calm: true) } else { tab }, "Easy 7")
   expect warnings(tab) == [] and kiln_bowls(tab) == []
   make_ample_room(tab)
-  _ = finish_quickly(tab, easy(8))
+  finish(tab, easy(8))
   tab.reload()
   expect kiln_bowls(tab) == ["Easy 8"]
 }
@@ -222,11 +217,11 @@ test "an unsaved piece that's given away, in either tab, never comes back" {
 test "if the browser refuses every write, the page says so, and catches up once it can" {
   set_time_limit(3m)
   tab = open_game(is_calm: true)
-  _ = finish_quickly(tab, easy(7))
+  finish(tab, easy(7))
   tab.set_storage_full(true)
   give_away(tab, "Easy 7")
   expect tab.has_text(css(".toast"), "a reload may bring the bowl back")
-  for bowl in [easy(8), Bowl.four_winds, Bowl.first_frost] { _ = finish_quickly(tab, bowl) }
+  for bowl in [easy(8), Bowl.four_winds, Bowl.first_frost] { finish(tab, bowl) }
   expect warnings(tab).map(it => Text(it.cut('.').0))
     == ["First Frost, Four Winds and Easy 8 aren't saved"]
   tab.set_storage_full(false)
@@ -241,14 +236,14 @@ test "if the browser refuses every write, the page says so, and catches up once 
 test "a shelf that can't be read is put aside before a piece is saved over it" {
   tab = open_game(is_calm: true)
   tab.store(:local, "shelf", "damaged")
-  _ = finish_quickly(tab, :first_frost)
+  finish(tab, :first_frost)
   expect is_saved(tab, :first_frost) and tab.stored(:local, "shelf.unread") == "damaged"
 }
 
-type Step = finish(Bowl) | give_away(Bowl) | crack | start_over | switch_room
+type Errand = finish(Bowl) | give_away(Bowl) | crack | start_over | switch_room
 
 // The last two bowls are from the kiln.
-fn random_step(edit rng: random.Rng, bowls: [Bowl]) -> Step {
+fn random_errand(edit rng: random.Rng, bowls: [Bowl]) -> Errand {
   match rng.below(12) {
     0..=5 => :finish(bowls[rng.below(4)])
     6 | 7 => :give_away(bowls[2 + rng.below(2)])
@@ -268,10 +263,10 @@ test "whatever two tabs do, a piece is saved or named, and keeps its try until i
   // Which tab has finished which bowl, and the try that was saved until then.
   var finished = Map<(Int, Bowl), Text?>()
   for _ in 0..16 {
-    (at, step) = (rng.below(2), random_step(edit rng, bowls))
+    (at, errand) = (rng.below(2), random_errand(edit rng, bowls))
     tab = tabs[at]
-    match step {
-      :finish(bowl) => finished[(at, bowl)] = finish_quickly(tab, bowl)
+    match errand {
+      :finish(bowl) => finished[(at, bowl)] = finish(tab, bowl)
       :give_away(bowl) => {
         if not kiln_bowls(tab).has(bowl.title()) { continue }
         give_away(tab, bowl.title())
@@ -289,7 +284,7 @@ test "whatever two tabs do, a piece is saved or named, and keeps its try until i
       }
     }
 
-    if has_room and step is :finish(_) | :give_away(_) | :crack { expect warnings(tab) == [] }
+    if has_room and errand is :finish(_) | :give_away(_) | :crack { expect warnings(tab) == [] }
     for i, seen in tabs {
       for bowl in bowls {
         is_named = warnings(seen).join(" ").contains(bowl.title())

@@ -6,9 +6,9 @@ import ./rules/game { Game }
 import ./rules/move { Leg }
 import ./rules/vector { Vector, xy }
 import ./helpers {
-  advice, anywhere, brightness, captions, crack, finish_first_bowl, follow, go_to, is_running,
-  last_branch, open_game, point, press, saved_piece, saved_shelf, start_unsteered, tally, title,
-  unsteered_game, wait_for_ending, warnings, wasted_branch, west,
+  advice, anywhere, brightness, captions, crack, cracks, cracks_on, finish_first_bowl, follow,
+  go_to, is_running, last_branch, open_game, point, press, saved_piece, saved_shelf,
+  start_unsteered, tally, title, unsteered_game, wait_for_ending, warnings, wasted_branch, west,
 }
 import ./ways { way_of }
 
@@ -74,13 +74,6 @@ test "a new try at a bowl that's on the shelf is saved too, and leaves its piece
   expect captions(tab)[0] == "flawless" and tab.stored(:local, "shelf") == shelf
 }
 
-fn cracks(tab: BrowserTab) -> Text { tally(tab)[1].cut(' ').0 }
-
-fn cracks_on(tab: BrowserTab, bowl: Bowl) -> Text {
-  go_to(tab, bowl)
-  cracks(tab)
-}
-
 test "two tabs on different bowls lose nothing, and a damaged try costs no other" {
   set_time_limit(120s)
   (one, other) = (open_game(), open_game())
@@ -91,15 +84,15 @@ test "two tabs on different bowls lose nothing, and a damaged try costs no other
   crack(other, west)
   expect becomes_true(30s, () => not is_running(one))
   third = open_game()
-  expect cracks_on(third, :first_frost) == "1" and cracks_on(third, :rapids) == "1"
+  expect cracks_on(third, "First Frost") == "1" and cracks_on(third, "Rapids") == "1"
 
   third.store(:local, "try/rapids", "damaged")
   fourth = open_game()
-  expect cracks_on(fourth, :rapids) == "0" and cracks_on(fourth, :first_frost) == "1"
+  expect cracks_on(fourth, "Rapids") == "0" and cracks_on(fourth, "First Frost") == "1"
 
   // The tab that made it still has it.
   go_to(other, :four_winds)
-  expect cracks_on(other, :rapids) == "1"
+  expect cracks_on(other, "Rapids") == "1"
 }
 
 test "on the same bowl the later save wins, but never changes the try on a table" {
@@ -108,12 +101,12 @@ test "on the same bowl the later save wins, but never changes the try on a table
   crack(one, west)
   other = open_game()
   crack(other, wasted_branch)
-  expect cracks(one) == "1" and cracks_on(one, :first_frost) == "1"
+  expect cracks(one) == "1" and cracks_on(one, "First Frost") == "1"
 
   // Leaving a bowl saves nothing, even in the middle of a crack.
   press(one, last_branch)
   go_to(one, :rapids)
-  expect cracks_on(one, :first_frost) == "2"
+  expect cracks_on(one, "First Frost") == "2"
 
   one.click("Start over")
   expect cracks(other) == "2"
@@ -161,7 +154,7 @@ test "a damaged try is dropped, and costs no other try and no piece" {
     expect tab.stored(:local, "try/first_frost") is none and tab.stored(:local, "shelf") == shelf
   }
 
-  expect cracks_on(tab, :rapids) == "1"
+  expect cracks_on(tab, "Rapids") == "1"
 }
 
 test "a try that can't be read gives up its room, even if its bowl is never chosen" {
@@ -183,7 +176,7 @@ test "if a try can't be saved, the page says so until it is, and play goes on" {
 
   // The older try that did get saved doesn't take this one's place.
   go_to(tab, :rapids)
-  expect warnings(tab) == [warning] and cracks_on(tab, :first_frost) == "2"
+  expect warnings(tab) == [warning] and cracks_on(tab, "First Frost") == "2"
 
   tab.set_storage_full(false)
   crack(tab, xy(37.0, 8.0))
@@ -208,7 +201,7 @@ test "the card names each bowl whose try couldn't be saved, until that bowl's ne
   follow(tab, way_of(:rapids)[1..2])
   expect warnings(tab) == [warning.replace(" or Rapids", "")]
   tab.reload()
-  expect cracks_on(tab, :rapids) == "2" and cracks_on(tab, :first_frost) == "0"
+  expect cracks_on(tab, "Rapids") == "2" and cracks_on(tab, "First Frost") == "0"
 }
 
 fn steer_by_pointer(tab: BrowserTab, aim: Vector, targets: [Vector]) {
@@ -238,8 +231,8 @@ fn moves_saved_by(tab: BrowserTab, bowl: Bowl) -> List<Move> {
   moves_in(text) else panic("the try can't be read")
 }
 
-// The colors on and beside every line, once they have settled, with the arrow that's on offer.
-fn look(tab: BrowserTab, lines: [List<Vector>]) -> List<Int> {
+// It's on and beside every line, once the picture has settled, with the arrow that's on offer.
+fn brightness_along(tab: BrowserTab, lines: [List<Vector>]) -> List<Int> {
   point(tab, xy(0.0, 89.0))
   wait(6s)
   places = lines.flat_map(line => List.filled_by(8, i => line[i * (line.size - 1) / 7]))
@@ -273,7 +266,7 @@ test "curved cracks come back as they were, and the next runs as it would have" 
   expect sixth[0] == sixth[1] and sixth[0].size == 6
   expect tally(reloaded) == tally(played) and advice(reloaded) == advice(played)
   lines = Attempt.replayed(:night_bloom, sixth[0])?.game.lines() else panic("it can't be replayed")
-  (seen, seen_again) = (look(played, lines), look(reloaded, lines))
+  (seen, seen_again) = (brightness_along(played, lines), brightness_along(reloaded, lines))
   for i, level in seen { expect (seen_again[i] - level).abs() <= 2 }
 }
 
@@ -301,7 +294,8 @@ test "after a reload, Undo takes back 60 cracks one at a time, and no more" {
   tab = open_game()
   tab.store(:local, "try/sweethearts", text_of(longest_try().moves))
   tab.reload()
-  expect cracks_on(tab, :sweethearts) == "61" and advice(tab).starts_with("No line has the tension")
+  expect cracks_on(tab, "Sweethearts") == "61"
+    and advice(tab).starts_with("No line has the tension")
   for undone in 1..=60 {
     tab.click("Undo")
     expect cracks(tab) == "{61 - undone}"

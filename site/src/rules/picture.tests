@@ -1,6 +1,7 @@
 // The proofs are about the lattice, but the player sees smooth lines. These tests play at random,
 // and hold the drawn lines to the same rules by plain geometry, which knows nothing of the lattice.
 import random
+import ../helpers { anywhere }
 import ../words { advice }
 import ./design { Design, Flower, Patch }
 import ./game { Game }
@@ -48,18 +49,14 @@ fn are_separated(game: Game, a: Vector, b: Vector) -> Bool {
 
 fn key_of(point: Vector) -> (u64, u64) { (point.x.bits(), point.y.bits()) }
 
-fn anywhere(edit rng: random.Rng, radius: F64) -> Vector {
-  polar(radius * rng.float().sqrt(), rng.float() * 6.283)
-}
-
 fn random_design(edit rng: random.Rng) -> Design {
   var flowers = List<Flower>()
   for _ in 0..2 + rng.below(5) {
-    flowers.push(Flower { place: anywhere(edit rng, 65.0), radius: 5.0 })
+    flowers.push(Flower { place: anywhere(edit rng, radius: 65.0), radius: 5.0 })
   }
 
   patch = Patch {
-    place: anywhere(edit rng, 70.0),
+    place: anywhere(edit rng, radius: 70.0),
     radius: 30.0,
     change: rng.float() * 300.0 - 150.0,
   }
@@ -71,14 +68,14 @@ fn random_steering(edit rng: random.Rng) -> Steering {
   match rng.below(5) {
     0 | 1 => :along(rng.float() * 6.283)
     2 => :straight
-    else => :toward(anywhere(edit rng, 90.0))
+    else => :toward(anywhere(edit rng, radius: 90.0))
   }
 }
 
 fn random_game(seed: Int, most_cracks: Int = 9) -> Game {
   var rng = random.new(seed)
   var game = Game(random_design(edit rng))
-  while game.ends.size < most_cracks and game.start(anywhere(edit rng, 80.0)) {
+  while game.ends.size < most_cracks and game.start(anywhere(edit rng)) {
     while game.run(rng.float(), random_steering(edit rng)) is none {}
   }
 
