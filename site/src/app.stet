@@ -72,7 +72,7 @@ view Page() {
     <KilnShelf/>
     if commands.shows_help { <Help on.close={commands.close_help()}/> }
     if commands.shows_kiln {
-      <KilnDialog on.fire={commands.fire(value)} on.close={commands.close_kiln()}/>
+      <KilnDialog on.fire={commands.go_to(:to_fire(value))} on.close={commands.close_kiln()}/>
     }
     if orders.waiting_for_room is some(wanted) {
       <RoomDialog

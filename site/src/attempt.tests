@@ -1,9 +1,9 @@
+import ./helpers { way_of }
 import ./bowls { nine }
 import ./kiln/firing
 import ./kiln/label { Label }
 import ./rules/demo { Demo }
 import ./rules/way { Stroke, after_stroke }
-import ./ways { way_of }
 
 // Watches the whole way, and takes over whenever a crack has just started or ended.
 fn expect_exact_take_overs(bowl: Bowl, way: [Stroke]) {

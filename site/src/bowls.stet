@@ -72,10 +72,7 @@ pub fn Bowl.title(self) -> Text { @particulars().title }
 pub fn Bowl.finish(self) -> Finish { @particulars().finish }
 pub fn Bowl.species(self) -> Species { @particulars().species }
 
-// It's none for one of the nine.
-pub fn Bowl.label(self) -> Label? {
-  if self is :kiln(draft) { draft.label } else { none }
-}
+pub fn Bowl.has_label(self, label: Label) -> Bool { self is :kiln(draft) and draft.label == label }
 
 pub fn Bowl.note(self) -> Str {
   match self {
@@ -136,10 +133,22 @@ pub fn Bowl.design(self) -> Design {
   }
 }
 
-// The one of the nine that follows this one of them. The first follows the last.
-pub fn Bowl.next(self) -> Bowl {
-  at = nine.find(self) else panic("a kiln bowl is followed by the next number")
-  nine[(at + 1) % nine.size]
+// The nine have their own order, and every kiln bowl comes after them.
+pub fn Bowl.position(self) -> Int { nine.find(self) else nine.size }
+
+// How a bowl is asked for. A kiln bowl's draft isn't known until its label has been fired.
+pub type Choice = ready(Bowl) | to_fire(Label)
+
+pub fn Bowl.choice(self) -> Choice {
+  if self is :kiln(draft) { :to_fire(draft.label) } else { :ready(self) }
+}
+
+// The first of the nine follows the last, and a kiln bowl is followed by the next number.
+pub fn Choice.next(self) -> Choice {
+  match self {
+    :ready(bowl) => :ready(nine[(bowl.position() + 1) % nine.size])
+    :to_fire(label) => :to_fire(label.next())
+  }
 }
 
 fn flower(x: F64, y: F64, radius: F64) -> Flower { Flower { place: xy(x, y), radius } }

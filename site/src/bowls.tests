@@ -135,7 +135,8 @@ test "no flower's paint holds any tension, and each has its heart well inside it
   }
 }
 
-expect Bowl.first_frost.next() == :four_winds and Bowl.night_bloom.next() == :first_frost
+expect Bowl.first_frost.choice().next() == :ready(:four_winds)
+expect Bowl.night_bloom.choice().next() == :ready(:first_frost)
 expect Bowl.night_bloom.design().flowers.size == 13
 
 test "each of the nine is saved under the name that it has always had" {

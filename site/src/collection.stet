@@ -137,10 +137,10 @@ pub fn Collection.without(self, unwanted: [Piece]) -> Collection {
 
 pub fn Collection.give_away(edit self, label: Label) {
   claim every piece: Piece {
-    @pieces.has(piece) == ((old @pieces).has(piece) and piece.bowl.label() != label)
+    @pieces.has(piece) == ((old @pieces).has(piece) and not piece.bowl.has_label(label))
   }
 
-  @pieces.retain(piece => piece.bowl.label() != label)
+  @pieces.retain(piece => not piece.bowl.has_label(label))
 }
 
 pub fn Collection.finished_count(self) -> Int { nine.count(bowl => @piece_of(bowl) is not none) }

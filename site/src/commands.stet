@@ -2,9 +2,9 @@
 import widgets/dialog
 import widgets/shortcuts { Command }
 import widgets/toasts
-import ./bowls { Bowl }
+import ./bowls { Choice }
 import ./consent
-import ./kiln/label { Label }
+import ./kiln/draft { Draft }
 import ./orders
 import ./play
 import ./sound
@@ -61,11 +61,7 @@ pub fn run(action: Action) {
     :take_over => take_over()
     :back => watch.stop()
     :new_bowl => @shows_kiln = true
-    :next_bowl => if play.bowl.label() is some(label) {
-      fire(label.next())
-    } else {
-      go_to(play.bowl.next())
-    }
+    :next_bowl => go_to(play.bowl.choice().next())
   }
 }
 
@@ -85,35 +81,37 @@ action take_over() {
   turn_to_bowl()
 }
 
-pub fn go_to(bowl: Bowl) {
-  if bowl.label() is some(label) { return fire(label) }
-  orders.cancel()
-  play.choose(bowl)
+pub fn go_to(choice: Choice) {
+  match choice {
+    :ready(bowl) => {
+      orders.cancel()
+      play.choose(bowl)
+    }
+    :to_fire(label) => {
+      close_kiln()
+      orders.request(label)
+    }
+  }
+
   turn_to_bowl()
 }
 
-pub fn fire(label: Label) {
-  close_kiln()
-  orders.request(label)
-  turn_to_bowl()
-}
-
-pub fn make_room(unwanted: Bowl) {
+pub fn make_room(unwanted: Draft) {
   orders.make_room(unwanted)
   turn_to_bowl()
 }
 
-pub action ask_to_give_away(bowl: Bowl) {
+pub action ask_to_give_away(draft: Draft) {
   skip if running
 
   is_sure = await dialog.confirm(
-    "Give away {bowl.title()}?",
+    "Give away {draft.label.title()}?",
     detail: "Its piece and its cracks will be gone. You can always fire the same bowl again.",
     accept: "Give away",
     is_destructive: true,
   )
 
-  if is_sure { play.give_away(bowl) }
+  if is_sure { play.give_away(draft) }
 }
 
 // On a phone, the shelf is a long way below the bowl.

@@ -7,6 +7,7 @@ import ./rules/design { Design }
 import ./rules/game { Game }
 import ./rules/vector { Vector, polar, xy }
 import ./rules/way { Stroke }
+import ./ways
 
 pub const canvas = css("#bowl")
 
@@ -218,6 +219,8 @@ pub fn give_away(tab: BrowserTab, bowl_title: Str) {
   tab.click("Give away {bowl_title}")
   agree(tab)
 }
+
+pub fn way_of(bowl: Bowl) -> List<Stroke> { ways.known_way(bowl, Map()) else way_for(bowl.name()) }
 
 pub fn way_for(name: Str) -> List<Stroke> {
   firing.fire(Label.from_name(name) else panic("that's no label")).way

@@ -2,7 +2,6 @@
 // other's. The key says which bowl it is, and its value only where that stands in the order, so
 // damage can't take a bowl off the shelf.
 import storage
-import ./bowls { Bowl }
 import ./kiln/draft { Draft }
 import ./kiln/label { Label }
 import ./pieces
@@ -19,19 +18,22 @@ var only_here: List<Entry> = []
 live other_tabs = storage.watch("kiln/", on.outside_change: hear_other_tab())
 
 // They're newest first. A piece keeps its bowl here even if that has lost its key.
-pub live bowls: List<Bowl> = {
-  entries = (@saved + @only_here).sorted_by(entry => -entry.rank)
-  var found = Map<Label, Bowl>()
-  for bowl in entries.map(it => Bowl.kiln(it.draft)) + pieces.shown.pieces.map(it => it.bowl) {
-    if bowl.label() is some(label) { _ = found.get_or_insert(label, bowl) }
+pub live drafts: List<Draft> = {
+  var found = Map<Label, Draft>()
+  for entry in (@saved + @only_here).sorted_by(entry => -entry.rank) {
+    _ = found.get_or_insert(entry.draft.label, entry.draft)
+  }
+
+  for piece in pieces.shown.pieces {
+    if piece.bowl is :kiln(draft) { _ = found.get_or_insert(draft.label, draft) }
   }
 
   found.values()
 }
 
-pub fn has(label: Label) -> Bool { @bowls.any(bowl => bowl.label() == label) }
+pub fn has(label: Label) -> Bool { @drafts.any(draft => draft.label == label) }
 
-pub fn is_too_full_for(label: Label) -> Bool { @bowls.size >= place_count and not has(label) }
+pub fn is_too_full_for(label: Label) -> Bool { @drafts.size >= place_count and not has(label) }
 
 // A bowl that's already here keeps its place.
 pub fn join(draft: Draft) {

@@ -7,7 +7,7 @@ import ./orders
 import ./play
 import ./words
 
-live ending = play.bowl.label()?.name() else ""
+live ending = if play.bowl is :kiln(draft) { draft.label.name() } else { "" }
 
 // If the address ends in anything else, then the player has changed it.
 var known_ending = ""

@@ -62,7 +62,7 @@ helper saved_shelf(key: Str) {
   pub live kept = @saved.without(@given_away).pieces
 
   pub fn leave_out(label: Label) {
-    @given_away += @saved.pieces.filter(piece => piece.bowl.label() == label)
+    @given_away += @saved.pieces.filter(piece => piece.bowl.has_label(label))
   }
 
   // It starts from what the browser has now, so nothing that another tab has saved is lost.

@@ -4,6 +4,7 @@ import ./attempt { Attempt, new_history }
 import ./bowls { Bowl, nine }
 import ./collection { Piece }
 import ./consent { Consent }
+import ./kiln/draft { Draft }
 import ./kiln_shelf
 import ./orders
 import ./pieces
@@ -47,7 +48,7 @@ tested claim if @on_display is some(piece) { piece.bowl == @bowl }
 tested claim if watch.demo is some(demo) { demo.game.design == @game.design and @phase != :running }
 
 task pick_up_where_left {
-  kept = nine + kiln_shelf.bowls
+  kept = nine + kiln_shelf.drafts.map(draft => Bowl.kiln(draft))
   tries.drop_unreadable(kept)
   tries.count_cracks()
   if kept.has(@last_chosen.value) { take_in_saved_try(@last_chosen.value) }
@@ -75,7 +76,7 @@ fn take_in_saved_try(bowl: Bowl) {
   if saved is :outdated { return }
 
   // Another tab may have given it away.
-  if bowl.label() is some(label) and not kiln_shelf.has(label) { @set_aside.swap_remove(bowl) }
+  if bowl is :kiln(draft) and not kiln_shelf.has(draft.label) { @set_aside.swap_remove(bowl) }
   moves: List<Move> = match saved {
     :current(latest) => latest
     :fallback(_) => []
@@ -98,11 +99,10 @@ fn put_on_table(bowl: Bowl) {
   scenes.begin_fresh()
 }
 
-pub fn give_away(bowl: Bowl) {
-  :kiln(draft) = bowl else panic("only a kiln bowl can be given away")
+pub fn give_away(draft: Draft) {
   saving.give_away(draft)
-  @set_aside.retain((waiting, _) => waiting.label() != draft.label)
-  if @bowl.label() == draft.label { put_on_table(@bowl) }
+  @set_aside.retain((waiting, _) => not waiting.has_label(draft.label))
+  if @bowl.has_label(draft.label) { put_on_table(@bowl) }
 }
 
 pub fn start_crack(aim: Vector) {

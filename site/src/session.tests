@@ -6,12 +6,11 @@ import test_tabs { BrowserTab, becomes_true, wait }
 import ./bowls { Bowl, nine }
 import ./helpers {
   advice, agree, captions, fire_bowl, go_to, is_running, last_branch, open_game, question, saves,
-  start_unsteered, tally, title, wait_for_ending, wasted_branch, west,
+  start_unsteered, tally, title, wait_for_ending, wasted_branch, way_of, west,
 }
 import ./rules/game { Game }
 import ./rules/tip { Steering }
 import ./rules/vector { Vector, xy }
-import ./ways { way_of }
 
 with test_tabs
 

@@ -4,6 +4,7 @@ import widgets/dialog
 import ./bowls { Bowl, nine }
 import ./collection { Piece }
 import ./commands
+import ./kiln/draft { Draft }
 import ./kiln/label { Label }
 import ./kiln_shelf { place_count }
 import ./paint/camera { Camera, display_tilt }
@@ -18,7 +19,13 @@ pub view Shelf() {
     <h3>"Your shelf" <span>"{pieces.shown.finished_count()} of {nine.size} finished"</span></h3>
     <ul>
       for bowl in nine key bowl.name() {
-        <li><Place bowl={bowl} is_current={bowl == play.bowl} on.pick={commands.go_to(bowl)}/></li>
+        <li>
+          <Place
+            bowl={bowl}
+            is_current={bowl == play.bowl}
+            on.pick={commands.go_to(bowl.choice())}
+          />
+        </li>
       }
     </ul>
   </nav>
@@ -26,22 +33,27 @@ pub view Shelf() {
 
 pub view KilnShelf() {
   <nav class="ledge kiln-shelf" aria-label="Kiln bowls" tabindex="-1">
-    <h3>"Kiln shelf" <span>"{kiln_shelf.bowls.size} of {place_count} places"</span></h3>
-    if kiln_shelf.bowls.is_empty() { <p>"A new bowl joins this shelf with its first crack."</p> }
+    <h3>"Kiln shelf" <span>"{kiln_shelf.drafts.size} of {place_count} places"</span></h3>
+    if kiln_shelf.drafts.is_empty() { <p>"A new bowl joins this shelf with its first crack."</p> }
     <ul>
-      for bowl in kiln_shelf.bowls key bowl.name() {
+      for draft in kiln_shelf.drafts key draft.label.name() {
+        bowl = Bowl.kiln(draft)
         <li>
-          <Place bowl={bowl} is_current={bowl == play.bowl} on.pick={commands.go_to(bowl)}/>
+          <Place
+            bowl={bowl}
+            is_current={bowl == play.bowl}
+            on.pick={commands.go_to(bowl.choice())}
+          />
           <button
             class="link"
             aria-label="Give away {bowl.title()}"
-            on.click={commands.ask_to_give_away(bowl)}
+            on.click={commands.ask_to_give_away(draft)}
           >
             "Give away"
           </button>
         </li>
       }
-      for _ in kiln_shelf.bowls.size..place_count {
+      for _ in kiln_shelf.drafts.size..place_count {
         <li class="vacant" aria-hidden="true"></li>
       }
     </ul>
@@ -49,8 +61,8 @@ pub view KilnShelf() {
 }
 
 // Picking a bowl and giving it away are two presses, so that a stray one costs nothing.
-pub view RoomDialog(wanted: Label, on.give_away: Bowl, on.close) {
-  var picked: Bowl? = none
+pub view RoomDialog(wanted: Label, on.give_away: Draft, on.close) {
+  var picked: Draft? = none
 
   <dialog.AlertDialog
     class="ledge making-room"
@@ -62,8 +74,9 @@ pub view RoomDialog(wanted: Label, on.give_away: Bowl, on.close) {
       "The kiln shelf is full. To fire {wanted.title()}, pick a bowl to give away, with its piece and its cracks."
     </p>
     <ul>
-      for bowl in kiln_shelf.bowls key bowl.name() {
-        <li><Place bowl={bowl} is_current={@picked == bowl} on.pick={@picked = bowl}/></li>
+      for draft in kiln_shelf.drafts key draft.label.name() {
+        bowl = Bowl.kiln(draft)
+        <li><Place bowl={bowl} is_current={@picked == draft} on.pick={@picked = draft}/></li>
       }
     </ul>
     <footer>
@@ -73,7 +86,7 @@ pub view RoomDialog(wanted: Label, on.give_away: Bowl, on.close) {
         disabled={@picked is none}
         on.click={on.give_away(@picked else return)}
       >
-        if @picked is some(bowl) { "Give away {bowl.title()}" } else { "Give away" }
+        if @picked is some(draft) { "Give away {draft.label.title()}" } else { "Give away" }
       </button>
     </footer>
   </dialog.AlertDialog>

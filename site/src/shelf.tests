@@ -3,9 +3,8 @@ import ./bowls { Bowl, nine }
 import ./helpers {
   advice, canvas, captions, crack, finish_first_bowl, finish_with_a_wasted_crack, follow, go_to,
   half_finished, has_gold_near, is_running, last_branch, open_game, press, saved_piece, saved_shelf,
-  tally, title, wasted_branch, west,
+  tally, title, wasted_branch, way_of, west,
 }
-import ./ways { way_of }
 
 with test_tabs
 

@@ -6,11 +6,10 @@ import ./collection { Collection }
 import ./helpers {
   advice, agree, captions, crack, finish_with_a_wasted_crack, fire_bowl, follow, give_away, go_to,
   half_finished, kiln_bowls, kiln_captions, open_game, press, question, saved_piece, saved_shelf,
-  tally, title, wait_for_kiln, warnings, way_for, west,
+  tally, title, wait_for_kiln, warnings, way_for, way_of, west,
 }
 import ./kiln/firing
 import ./kiln/label { Label, Number }
-import ./ways { way_of }
 
 with test_tabs
 
@@ -36,8 +35,8 @@ fn saved_try(tab: BrowserTab, bowl: Bowl) -> Text? { tab.stored(:local, "try/{bo
 // Finishes a bowl by its way, and returns the try that was saved before the last crack. The others
 // are taken over, which is quick, unless they're to be played by hand.
 fn finish(tab: BrowserTab, bowl: Bowl, by_hand: Bool = false) -> ignorable Text? {
-  if bowl.label() is some(label) { fire_bowl(tab, :easy, label.number) } else { go_to(tab, bowl) }
-  way = if bowl is :kiln(_) { way_for(bowl.name()) } else { way_of(bowl) }
+  if bowl is :kiln(it) { fire_bowl(tab, :easy, it.label.number) } else { go_to(tab, bowl) }
+  way = way_of(bowl)
   if by_hand {
     follow(tab, way[..way.size - 1])
   } else {

@@ -4,11 +4,10 @@ import ./bowls { Bowl }
 import ./helpers {
   advice, agree, ask_kiln, brightness, canvas, captions, color, crack, finish_first_bowl, fire_bowl,
   follow, go_to, half_finished, is_dot, is_ring, is_running, is_watching, kiln_captions, open_game,
-  pixel, question, saves, tally, title, wait_for_kiln, wasted_branch, west,
+  pixel, question, saves, tally, title, wait_for_kiln, wasted_branch, way_of, west,
 }
 import ./rules/vector { Vector, polar, xy }
 import ./rules/way { Stroke, played }
-import ./ways { way_of }
 
 with test_tabs
 

@@ -8,9 +8,9 @@ import ./rules/vector { Vector, xy }
 import ./helpers {
   advice, anywhere, brightness, captions, crack, cracks, cracks_on, finish_first_bowl, follow,
   go_to, is_running, last_branch, open_game, point, press, saved_piece, saved_shelf,
-  start_unsteered, tally, title, unsteered_game, wait_for_ending, warnings, wasted_branch, west,
+  start_unsteered, tally, title, unsteered_game, wait_for_ending, warnings, wasted_branch, way_of,
+  west,
 }
-import ./ways { way_of }
 
 with test_tabs
 

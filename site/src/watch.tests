@@ -3,11 +3,10 @@ import ./bowls { Bowl }
 import ./helpers {
   advice, brightness, captions, color, crack, finish_first_bowl, follow, go_to, half_finished,
   is_dot, is_ring, is_running, is_watching, last_branch, open_game, place_on_shelf, press, saves,
-  tally, title, wait_for_kiln, way_for, west,
+  tally, title, wait_for_kiln, way_for, way_of, west,
 }
 import ./paint/marks { Mark, marks_for }
 import ./rules/vector { polar, xy }
-import ./ways { way_of }
 
 with test_tabs
 

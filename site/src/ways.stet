@@ -1,10 +1,13 @@
 // The way that Show me plays on each of the nine. rules/route.stet found them, and these are the
 // ones that an unsteady hand followed best. A change to how cracks move will call for new ones.
 import ./bowls { Bowl }
+import ./kiln/firing { Fired }
+import ./kiln/label { Label }
 import ./rules/vector { xy }
 import ./rules/way { Stroke }
 
-pub fn way_of(bowl: Bowl) -> List<Stroke> {
+// A kiln bowl's way comes from its firing, so it's none until that's in `fired`.
+pub fn known_way(bowl: Bowl, fired: Map<Label, Fired>) -> List<Stroke>? {
   match bowl {
     :first_frost => [
       stroke((76, -13), (32, -6)),
@@ -79,7 +82,7 @@ pub fn way_of(bowl: Bowl) -> List<Stroke> {
       stroke((24, -41), (-57, -38)),
       stroke((-31, -22), (-47, -50)),
     ]
-    :kiln(_) => panic("a kiln bowl's way comes from its firing")
+    :kiln(draft) => fired.get(draft.label)?.way
   }
 }
 

@@ -1,5 +1,5 @@
 import ./bowls { nine }
-import ./helpers { is_finished_by_hand }
+import ./helpers { is_finished_by_hand, way_of }
 import ./rules/way { played }
 
 test "each of the nine is finished flawlessly by its way, even with an unsteady hand" {

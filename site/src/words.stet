@@ -1,5 +1,5 @@
 // What the page says about a game.
-import ./bowls { Bowl, nine }
+import ./bowls { Bowl }
 import ./collection { Piece }
 import ./kiln/label { Label }
 import ./paint/marks { marks_for }
@@ -79,7 +79,7 @@ pub fn piece_warning(unsaved: [Piece]) -> Text? {
 }
 
 fn titles_of(bowls: [Bowl]) -> List<Text> {
-  bowls.sorted_by(bowl => nine.find(bowl) else nine.size).map(bowl => bowl.title())
+  bowls.sorted_by(bowl => bowl.position()).map(bowl => bowl.title())
 }
 
 pub const not_given_away =

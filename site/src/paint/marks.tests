@@ -1,8 +1,7 @@
 import random
 import ../bowls { nine }
-import ../helpers { anywhere }
+import ../helpers { anywhere, way_of }
 import ../rules/vector { polar }
-import ../ways { way_of }
 
 fn expect_readable(way: [Stroke]) {
   marks = marks_for(way)

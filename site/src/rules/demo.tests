@@ -1,5 +1,5 @@
+import ../helpers { way_of }
 import ../bowls { Bowl }
-import ../ways { way_of }
 
 test "a demo makes the same cracks as its way, at any frame rate" {
   (design, way) = (Bowl.rapids.design(), way_of(:rapids))
