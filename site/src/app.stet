@@ -4,6 +4,7 @@ import widgets/dialog
 import widgets/toasts
 import ./card { Card }
 import ./commands
+import ./dialogs
 import ./double_click
 import ./hand
 import ./help { Help }
@@ -27,7 +28,7 @@ claim never uses Glaze.advance except [Tip.creep]
 // A bowl leaves the kiln shelf only when the player has been asked, in one of these two ways.
 claim never uses kiln_shelf.remove except [play.give_away]
 claim never uses pieces.give_away except [play.give_away]
-claim never uses play.give_away except [commands.ask_to_give_away, commands.make_room]
+claim never uses play.give_away except [dialogs.ask_to_give_away, dialogs.make_room]
 
 with sound.Speaker = sound.WebAudio {}
 
@@ -70,14 +71,14 @@ view Page() {
     <Card/>
     <Shelf/>
     <KilnShelf/>
-    if commands.shows_help { <Help on.close={commands.close_help()}/> }
-    if commands.shows_kiln {
-      <KilnDialog on.fire={commands.go_to(:to_fire(value))} on.close={commands.close_kiln()}/>
+    if dialogs.shows_help { <Help on.close={dialogs.close_help()}/> }
+    if dialogs.shows_kiln {
+      <KilnDialog on.fire={commands.go_to(:to_fire(value))} on.close={dialogs.close_kiln()}/>
     }
     if orders.waiting_for_room is some(wanted) {
       <RoomDialog
         wanted={wanted}
-        on.give_away={commands.make_room(value)}
+        on.give_away={dialogs.make_room(value)}
         on.close={orders.cancel()}
       />
     }

@@ -1,10 +1,9 @@
-// The things that both a button and a key can do.
-import widgets/dialog
+// What the page's buttons and keys do. Those that open a dialog go on in dialogs.stet.
 import widgets/shortcuts { Command }
 import widgets/toasts
 import ./bowls { Choice }
-import ./consent
-import ./kiln/draft { Draft }
+import ./dialogs
+import ./hand
 import ./orders
 import ./play
 import ./sound
@@ -37,14 +36,6 @@ pub const listed: List<Command<Action>> = [
 // Anyone would try this, so the help needn't list it.
 const all: List<Command<Action>> = listed + [Command { id: :undo, label: "Undo", keys: "mod+z" }]
 
-pub var shows_help = false
-pub var shows_kiln = false
-
-live is_asking = take_over.running or ask_to_give_away.running
-
-// A running crack waits while the player's attention is elsewhere, and so does Show me.
-pub live is_paused = @shows_help or @shows_kiln or @is_asking or orders.is_pending
-
 var listener = shortcuts.Listener()
 
 pub fn hear(event: KeyEvent) {
@@ -55,12 +46,12 @@ pub fn run(action: Action) {
   match action {
     :undo => play.undo_crack()
     :start_over => play.start_over()
-    :help => @shows_help = true
+    :help => dialogs.open_help()
     :toggle_sound => sound.toggle()
     :show_me => show_me()
-    :take_over => take_over()
+    :take_over => dialogs.ask_to_take_over()
     :back => watch.stop()
-    :new_bowl => @shows_kiln = true
+    :new_bowl => dialogs.open_kiln()
     :next_bowl => go_to(play.bowl.choice().next())
   }
 }
@@ -69,16 +60,7 @@ fn show_me() {
   if not play.can_watch { return }
   way = orders.way_of(play.bowl) else return toasts.show(words.kiln_failure, kind: :error)
   watch.start(play.game.design, way)
-  turn_to_bowl()
-}
-
-action take_over() {
-  skip if running
-
-  if not play.can_take_over { return }
-  agreed = await consent.to_replace(play.cracks_at_stake(), play.bowl) else return
-  play.take_over(agreed)
-  turn_to_bowl()
+  hand.turn_to_bowl()
 }
 
 pub fn go_to(choice: Choice) {
@@ -88,37 +70,10 @@ pub fn go_to(choice: Choice) {
       play.choose(bowl)
     }
     :to_fire(label) => {
-      close_kiln()
+      dialogs.close_kiln()
       orders.request(label)
     }
   }
 
-  turn_to_bowl()
+  hand.turn_to_bowl()
 }
-
-pub fn make_room(unwanted: Draft) {
-  orders.make_room(unwanted)
-  turn_to_bowl()
-}
-
-pub action ask_to_give_away(draft: Draft) {
-  skip if running
-
-  is_sure = await dialog.confirm(
-    "Give away {draft.label.title()}?",
-    detail: "Its piece and its cracks will be gone. You can always fire the same bowl again.",
-    accept: "Give away",
-    is_destructive: true,
-  )
-
-  if is_sure { play.give_away(draft) }
-}
-
-// On a phone, the shelf is a long way below the bowl.
-fn turn_to_bowl() {
-  Window.focus("bowl")
-  Window.scroll_into_view("bowl")
-}
-
-pub fn close_help() { @shows_help = false }
-pub fn close_kiln() { @shows_kiln = false }

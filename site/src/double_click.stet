@@ -10,27 +10,32 @@ const tap_reach = 30.0
 
 data Press { place: Vector, time: F64 }
 
-// This is set from a press on a dialog's button or backdrop until a separate one.
-var in_dialog: Press? = none
-pub live may_follow = @in_dialog is not none
+// A press on a dialog's button or backdrop. It outlasts the dialog, until a separate press comes.
+var first_half: Press? = none
 
-// For every mousedown on the page.
-pub fn hear(event: PointerEvent) {
+// This hears every mousedown on the page.
+pub fn hear(mousedown: PointerEvent) {
   // A second click would otherwise move the focus, or select a word.
-  if is_second_click(event) { event.prevent_default() } else { @in_dialog = none }
-  target = browser.event_of(event.handle)?.target?.as<Element>() else return
+  if is_second_click(mousedown) { mousedown.prevent_default() } else { @first_half = none }
+  target = browser.event_of(mousedown.handle)?.target?.as<Element>() else return
   if target.matches("dialog, dialog button, dialog button *") {
-    @in_dialog = Press { place: place_of(event), time: event.time_stamp }
+    @first_half = Press { place: place_of(mousedown), time: mousedown.time_stamp }
   }
 }
 
-// For a mousedown.
-pub fn is_second_click(event: PointerEvent) -> Bool { @may_follow and event.click_count > 1 }
+// A mouse's pointerdown has no count of clicks, but the mousedown that follows it does.
+pub type Verdict = separate | second_half | unknown_until_mousedown
 
-// For a finger's or a pen's pointerdown.
-pub fn is_second_tap(event: PointerEvent) -> Bool {
-  first = @in_dialog else return false
-  event.time_stamp - first.time < tap_time and place_of(event).distance_to(first.place) < tap_reach
+pub fn judge(pointerdown: PointerEvent) -> Verdict {
+  first = @first_half else return :separate
+  if not pointerdown.touch and not pointerdown.pen { return :unknown_until_mousedown }
+  is_soon = pointerdown.time_stamp - first.time < tap_time
+  is_near = place_of(pointerdown).distance_to(first.place) < tap_reach
+  if is_soon and is_near { :second_half } else { :separate }
+}
+
+pub fn is_second_click(mousedown: PointerEvent) -> Bool {
+  @first_half is not none and mousedown.click_count > 1
 }
 
 fn place_of(event: PointerEvent) -> Vector { xy(event.client_x, event.client_y) }

@@ -13,8 +13,8 @@ pub var aim = xy(-62.0, 0.0)
 // While a finger or a button is down, other pointers are ignored.
 var held_pointer: Int? = none
 
-// Just after a dialog, a mouse's press waits for its mousedown, which comes next and has its count.
-var awaits_count = false
+// This is set from a pointerdown that may be half of a double click, until its mousedown tells.
+var is_start_put_off = false
 
 var held_keys = Set<Text>()
 pub var is_using_keys = false
@@ -34,18 +34,18 @@ pub live steering: Steering = if not @is_using_keys {
 
 pub fn press(event: PointerEvent) {
   if event.button != 0 or @held_pointer is not none { return }
-  is_mouse = not event.touch and not event.pen
-  if not is_mouse and double_click.is_second_tap(event) { return event.prevent_default() }
+  verdict = double_click.judge(event)
+  if verdict == :second_half { return event.prevent_default() }
   @held_pointer = event.id
   follow(event)
   if not event.touch { sound.wake() }
-  @awaits_count = is_mouse and double_click.may_follow
-  if not @awaits_count { start_at_pointer() }
+  @is_start_put_off = verdict == :unknown_until_mousedown
+  if verdict == :separate { start_at_pointer() }
 }
 
-pub fn count_press(event: PointerEvent) {
-  if @awaits_count and not double_click.is_second_click(event) { start_at_pointer() }
-  @awaits_count = false
+pub fn start_unless_second_click(mousedown: PointerEvent) {
+  if @is_start_put_off and not double_click.is_second_click(mousedown) { start_at_pointer() }
+  @is_start_put_off = false
 }
 
 fn start_at_pointer() {
@@ -94,6 +94,12 @@ pub fn move_aim(seconds: F64) {
   if play.phase != :aiming or @key_direction == Vector {} { return }
   moved = @aim + polar(aim_speed * seconds, @key_direction.angle())
   @aim = polar(min(moved.length(), F64(bowl_radius)), moved.angle())
+}
+
+// On a phone, the shelf is a long way below the bowl.
+pub fn turn_to_bowl() {
+  Window.focus("bowl")
+  Window.scroll_into_view("bowl")
 }
 
 // A key or a button that's let go in another window is never reported.

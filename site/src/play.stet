@@ -3,11 +3,11 @@ import storage
 import ./attempt { Attempt, new_history }
 import ./bowls { Bowl, nine }
 import ./collection { Piece }
-import ./consent { Consent }
 import ./kiln/draft { Draft }
 import ./kiln_shelf
 import ./orders
 import ./pieces
+import ./questions { Consent }
 import ./rules/game { Game, Phase }
 import ./rules/glaze { Ending }
 import ./rules/move { Move }

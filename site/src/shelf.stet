@@ -4,6 +4,7 @@ import widgets/dialog
 import ./bowls { Bowl, nine }
 import ./collection { Piece }
 import ./commands
+import ./dialogs
 import ./kiln/draft { Draft }
 import ./kiln/label { Label }
 import ./kiln_shelf { place_count }
@@ -47,7 +48,7 @@ pub view KilnShelf() {
           <button
             class="link"
             aria-label="Give away {bowl.title()}"
-            on.click={commands.ask_to_give_away(draft)}
+            on.click={dialogs.ask_to_give_away(draft)}
           >
             "Give away"
           </button>

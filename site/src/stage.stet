@@ -1,8 +1,9 @@
 // The canvas, and the loop that moves and paints it.
 import browser
-import ./commands
+import ./dialogs
 import ./hand
 import ./on_view { Subject }
+import ./orders
 import ./paint/drawing { Pen, wipe }
 import ./paint/scene { Scene }
 import ./play
@@ -15,6 +16,9 @@ import ./watch
 // now and then. That spares the battery while the player thinks.
 const settling_time = 4000.0
 const resting_frame_time = 1000.0
+
+// A running crack waits while the player's attention is elsewhere, and so does Show me.
+live is_paused = dialogs.is_open or orders.in_kiln is not none
 
 // Everything that the picture depends on, apart from the time.
 data Outlook {
@@ -43,7 +47,7 @@ fn animate(canvas: HTMLCanvasElement) {
     seconds = min(gap, 100.0) / 1000.0
     last_frame = now
     hand.move_aim(seconds)
-    if not commands.is_paused {
+    if not @is_paused {
       play.advance(seconds, hand.steering)
       watch.advance(seconds)
     }
@@ -120,7 +124,7 @@ pub view Stage() {
     on.keydown.space.prevent={hand.start_by_key(event)}
     on.keydown.enter={hand.start_by_key(event)}
     on.pointerdown={hand.press(event)}
-    on.mousedown={hand.count_press(event)}
+    on.mousedown={hand.start_unless_second_click(event)}
     on.pointermove={hand.follow(event)}
     on.pointerup={hand.lift(event)}
     on.pointercancel={hand.lose(event)}
