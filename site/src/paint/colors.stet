@@ -46,3 +46,6 @@ fn palette(slack: Int, even: Int, tight: Int, petal: Int, petal_base: Int) -> Pa
 }
 
 expect hex(0x102030).mixed(hex(0x304050), 0.5).css(opacity: 0.5) == "rgb(32 48 64 / 0.500)"
+
+// The color of a crack's tip, and of the guides to it.
+pub const ember = hex(0xffc861)

@@ -1,14 +1,11 @@
-// The cracks while they're being made, and the marks that help to steer them.
+// The cracks while they're being made, and the guides that help to steer them.
 import browser
 import math { tau }
 import ../rules/game { End }
 import ../rules/tip { Tip }
 import ../rules/vector { Vector, polar }
-import ./colors { Palette, hex }
+import ./colors { Palette, ember, hex }
 import ./drawing { Pen, circle, fill, scatter, stroke, trace_line }
-import ./marks { Mark, pin_radius }
-
-const ember = hex(0xffc861)
 
 pub fn paint_cracks(pen: Pen, lines: [List<Vector>], palette: Palette) {
   pen.begin_path()
@@ -90,61 +87,4 @@ pub fn paint_cursor(pen: Pen, aim: Vector) {
   circle(pen, aim, 2.2)
   stroke(pen, "rgb(30 16 6 / 0.6)", 0.9)
   stroke(pen, "#fffdf4", 0.45)
-}
-
-// A numbered dot shows where to press for a crack, and a numbered ring where to lead it.
-pub fn paint_marks(pen: Pen, marks: [Mark]) {
-  paint_pins(pen, marks.filter(mark => mark.stands_aside()))
-  for mark in marks {
-    match mark.kind {
-      :press => paint_press(pen, mark.number_at, mark.number)
-      :lead => paint_lead(pen, mark.number_at, mark.number)
-    }
-  }
-}
-
-// Each has a small dot or ring on its place, and a line to its number. The dot fits inside the
-// ring, and all the dark edges go underneath, so that two on one spot both show.
-fn paint_pins(pen: Pen, marks: [Mark]) {
-  for mark in marks {
-    trace_leader(pen, mark)
-    stroke(pen, "#1e1006", 1.2)
-    circle(pen, mark.place, pin_radius)
-    fill(pen, "#1e1006")
-  }
-
-  for mark in marks {
-    color = if mark.kind == :press { ember.css() } else { "#fffdf4" }
-    trace_leader(pen, mark)
-    stroke(pen, color, 0.45)
-    circle(pen, mark.place, if mark.kind == :press { 0.7 } else { 0.95 })
-    if mark.kind == :press { fill(pen, color) } else { stroke(pen, color, 0.35) }
-  }
-}
-
-fn trace_leader(pen: Pen, mark: Mark) {
-  outward = polar(1.0, (mark.number_at - mark.place).angle())
-  pen.begin_path()
-  trace_line(pen, [mark.place + outward, mark.number_at - outward * mark.kind.radius])
-}
-
-fn paint_press(pen: Pen, place: Vector, number: Int) {
-  circle(pen, place, 2.7)
-  fill(pen, ember.css())
-  stroke(pen, "rgb(30 16 6 / 0.75)", 0.35)
-  paint_number(pen, place, number, "#1e1006")
-}
-
-fn paint_lead(pen: Pen, place: Vector, number: Int) {
-  circle(pen, place, 3.0)
-  fill(pen, "rgb(30 16 6 / 0.8)")
-  stroke(pen, "#fffdf4", 0.5)
-  paint_number(pen, place, number, "#fffdf4")
-}
-
-fn paint_number(pen: Pen, place: Vector, number: Int, color: Str) {
-  pen.font = "bold 3.4px system-ui, sans-serif"
-  pen.text_align = :center
-  pen.fill_style = color
-  pen.fill_text("{number}", place.x, place.y + 1.2)
 }

@@ -11,7 +11,7 @@ import ./colors { palette_of }
 import ./cracks
 import ./drawing { Pen, circle, ease }
 import ./flowers { paint_flower }
-import ./marks { marks_for }
+import ./marks { marks_for, paint_marks }
 import ./showpiece { Showing, paint_showpiece }
 import ./stalls { paint_stalling_glaze }
 import ./stress { Wash, paint_grain, paint_halo, paint_wash }
@@ -131,9 +131,9 @@ pub fn Scene.paint_demo(self, pen: Pen, demo: Demo) {
   if demo.stroke() is some(stroke) {
     aim = if demo.game.phase() == :running { stroke.lead } else { stroke.press }
     @paint_guides(pen, demo.game, aim, false)
-    cracks.paint_marks(pen, marks_for([stroke], first_number: demo.game.ends.size + 1))
+    paint_marks(pen, marks_for([stroke], first_number: demo.game.ends.size + 1))
   } else {
-    cracks.paint_marks(pen, marks_for(demo.way))
+    paint_marks(pen, marks_for(demo.way))
   }
 }
 
