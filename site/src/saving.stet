@@ -36,6 +36,7 @@ pub fn finish(piece: Piece) {
 }
 
 // The bowl's try, its piece and its place on the kiln shelf all go, which may make room for others.
+// If the browser won't let the piece go, a toast says so, and it goes with its shelf's next save.
 pub fn give_away(draft: Draft) {
   tries.drop(:kiln(draft))
   is_piece_gone = pieces.give_away(draft.label)
